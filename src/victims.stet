@@ -1,0 +1,51 @@
+// The rules that every set of victims obeys, whichever search proposed it.
+pub type Importance = Int where 1 <= it <= 1000
+
+// What the guard knows about one job at one moment.
+pub data Reading {
+  name: Text,
+  memory_bytes: Size,
+  unsaved_ms: Size,  // the processor time since its last save
+  importance: Importance = 1,
+  is_protected: Bool = false,
+  can_signal: Bool = true,
+}
+
+pub fn Reading.is_candidate(self) -> Bool { not @is_protected and @can_signal }
+
+// The work that stopping this job would waste, weighted by its importance.
+pub fn Reading.cost(self) -> Int { @unsaved_ms * @importance }
+
+pub fn total_memory(jobs: [Reading]) -> Int { jobs.sum(job => job.memory_bytes) }
+
+pub spec fn memory_of(jobs: [Reading]) -> Int { jobs.sum(job => job.memory_bytes) }
+
+// The victims free enough, and wouldn't without any one of them.
+pub spec fn is_just_enough(victims: [Reading], needed_bytes: Int) -> Bool {
+  memory_of(victims) >= needed_bytes
+    and every victim in victims { memory_of(victims) - victim.memory_bytes < needed_bytes }
+}
+
+// Starts with every candidate as a victim, and spares each one that the rest can do without, from
+// first to last. A search only chooses that order, so no slip in it can break these claims.
+pub fn spare_in_order(candidates: [Reading], needed_bytes: Int) -> List<Reading> {
+  proved require memory_of(candidates) >= needed_bytes
+  claim is_just_enough(result, needed_bytes)
+  claim every victim in result { candidates.has(victim) }
+  claim every job: Reading {
+    result.count(it => it == job) <= candidates.count(it => it == job)
+  }
+
+  var victims = List<Reading>(), surplus = total_memory(candidates) - needed_bytes
+  for at, job in candidates {
+    invariant 0 <= surplus == memory_of(victims) + memory_of(candidates[at..]) - needed_bytes
+    invariant every victim in victims { victim.memory_bytes > surplus and candidates.has(victim) }
+    invariant every other: Reading {
+      victims.count(it => it == other) <= candidates[..at].count(it => it == other)
+    }
+
+    if job.memory_bytes <= surplus { surplus -= job.memory_bytes } else { victims.push(job) }
+  }
+
+  victims
+}
