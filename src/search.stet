@@ -1,0 +1,146 @@
+// Finds the cheapest set of jobs that frees enough memory, which is a knapsack problem.
+//
+// It considers the jobs one at a time, cheapest per byte first, and keeps a frontier of partial
+// sets. A set is dropped if another frees as much for no more, or if it can't beat the best
+// complete set so far. If the frontier still outgrows its width, only the most promising sets are
+// kept.
+import ./victims { Reading }
+
+// How many partial sets a search may keep, over all of its steps. This bounds its time and memory
+// on a machine that's already short. It's a count and not a deadline, so that the answer doesn't
+// depend on the machine's load. It's always enough for 15 jobs.
+pub const usual_effort = 1 << 19
+
+pub data Proposal {
+  jobs: List<Reading>,
+  is_exact: Bool,  // false if a set that might have been cheaper was dropped for lack of room
+}
+
+// Of two sets that waste the same work, the one with fewer victims is cheaper.
+data Price { cost: Int, victim_count: Int }
+Price is Ordered
+
+// A set that's stored as its last job's position, and a link to the rest.
+data Link { position: Size, rest: Size? }
+
+data PartialSet {
+  freed: Int,
+  price: Price,
+  link: Size?,
+  cost_floor: Int = 0,  // no way of completing it costs less
+}
+
+// A partial set, with all the jobs from `start` up to `end` added.
+data CompleteSet { price: Price, link: Size?, start: Size, end: Size }
+
+type Search {
+  jobs: List<Reading>,
+  needed_bytes: Int,
+  memory_before: List<Int>,  // the total for the jobs before each position
+  cost_before: List<Int>,
+  links: List<Link> = [],
+  best: CompleteSet? = none,
+}
+
+fn is_better_value(a: Reading, b: Reading) -> Bool {
+  a_rate = i128(a.cost()) * b.memory_bytes
+  b_rate = i128(b.cost()) * a.memory_bytes
+  a_rate < b_rate or (a_rate == b_rate and a.memory_bytes > b.memory_bytes)
+}
+
+fn running_totals(jobs: [Reading], amount: fn(Reading) -> Int) -> List<Int> {
+  var totals: List<Int> = [0]
+  for at, job in jobs { totals.push(totals[at] + amount(job)) }
+  totals
+}
+
+fn Search.new(candidates: [Reading], needed_bytes: Int) -> Search {
+  var jobs = candidates.filter(job => job.memory_bytes > 0)
+  jobs.sort_with((a, b) => is_better_value(a, b))
+  memory_before = running_totals(jobs, job => job.memory_bytes)
+  cost_before = running_totals(jobs, job => job.cost())
+  Search { jobs, needed_bytes, memory_before, cost_before }
+}
+
+// Completes the set with the jobs from `start` on, in order, and keeps that if it's the best yet.
+// Returns what it would cost if a part of the last job could be stopped, which no real completion
+// can beat. Returns none if the set is already complete, or never can be.
+fn Search.try_completing(edit self, set: PartialSet, start: Size) -> Int? {
+  goal = @memory_before[start] + @needed_bytes - set.freed
+  end = start + @memory_before[start..].partition_point(memory => memory < goal)
+  if end > @jobs.size { return none }
+
+  price = Price {
+    cost: set.price.cost + @cost_before[end] - @cost_before[start],
+    victim_count: set.price.victim_count + end - start,
+  }
+
+  if not (@best is some(best) and best.price <= price) {
+    @best = CompleteSet { price, link: set.link, start, end }
+  }
+
+  if end == start { return none }
+  last = @jobs[end - 1]
+  refund = i128(last.cost()) * (@memory_before[end] - goal) / last.memory_bytes
+  price.cost - Int(refund)
+}
+
+fn Search.with_job(edit self, set: PartialSet, position: Size) -> PartialSet {
+  @links.push(Link { position, rest: set.link })
+  job = @jobs[position]
+  price = Price { cost: set.price.cost + job.cost(), victim_count: set.price.victim_count + 1 }
+  PartialSet { freed: set.freed + job.memory_bytes, price, link: @links.size - 1 }
+}
+
+// Tries each set with and without one more job, and returns those that could still win.
+fn Search.advance(edit self, frontier: [PartialSet], position: Size) -> List<PartialSet> {
+  var sets = copy frontier
+  for set in frontier { sets.push(@with_job(set, position)) }
+  sets.sort_by(set => (-set.freed, set.price))
+
+  var next = List<PartialSet>(), lowest: Price? = none
+  for set in sets {
+    if lowest is some(price) and price <= set.price { continue }
+    lowest = set.price
+    cost_floor = @try_completing(set, position + 1) else continue
+    if @best is some(best) and best.price.cost < cost_floor { continue }
+    next.push(PartialSet { ..set, cost_floor })
+  }
+
+  next
+}
+
+fn Search.jobs_in(self, set: CompleteSet) -> List<Reading> {
+  var jobs = copy @jobs[set.start..set.end], link = set.link
+  while link is some(at) {
+    jobs.push(@jobs[@links[at].position])
+    link = @links[at].rest
+  }
+
+  jobs
+}
+
+// The candidates have to hold enough between them.
+pub fn cheapest(candidates: [Reading], needed_bytes: Int, effort: Size) -> Proposal {
+  require 0 < needed_bytes <= victims.total_memory(candidates)
+
+  var search = Search.new(candidates, needed_bytes), is_exact = true
+  var frontier: List<PartialSet> = [
+    PartialSet { freed: 0, price: Price { cost: 0, victim_count: 0 }, link: none },
+  ]
+  _ = search.try_completing(frontier[0], 0)
+
+  job_count = search.jobs.size
+  width = effort / job_count
+  for position in 0..job_count {
+    frontier = search.advance(frontier, position)
+    if frontier.size > width {
+      frontier.sort_by_int(set => set.cost_floor)
+      frontier.truncate(width)
+      is_exact = false
+    }
+  }
+
+  best = search.best else panic("all the candidates together free enough")
+  Proposal { jobs: search.jobs_in(best), is_exact }
+}
