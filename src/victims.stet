@@ -11,6 +11,8 @@ pub data Reading {
   can_signal: Bool = true,
 }
 
+pub Reading is Ordered
+
 pub fn Reading.is_candidate(self) -> Bool { not @is_protected and @can_signal }
 
 // The work that stopping this job would waste, weighted by its importance.

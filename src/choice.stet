@@ -1,0 +1,96 @@
+// Decides which jobs to stop, from the readings and the budget alone.
+import ./search
+import ./victims { Reading, is_just_enough, memory_of, total_memory }
+
+// Each alternative takes a search of its own, so only this many victims get one.
+const max_alternatives = 10
+
+// A set of jobs that could be stopped.
+pub data Plan { victims: List<Reading>, cost: Int }
+
+pub data Choice {
+  chosen: Plan,
+  rejected: List<Plan>,  // cheapest first
+  is_exact: Bool,        // false if the search was cut short, so that a cheaper set may exist
+}
+
+pub type Decision =
+  | fits
+  | cannot_fit  // The jobs that can't be stopped are over the budget by themselves.
+  | stop(Choice)
+
+spec fn is_sound(plan: Plan, jobs: [Reading], needed_bytes: Int) -> Bool {
+  is_just_enough(plan.victims, needed_bytes)
+    and plan.cost == plan.victims.sum(job => job.unsaved_ms * job.importance)
+    and every victim in plan.victims { jobs.has(victim) }
+    and every job: Reading {
+      plan.victims.count(it => it == job) <= jobs.count(it => it == job)
+    }
+}
+
+// Returns the best plan that the search finds, and whether it's certain to be the cheapest.
+fn best_plan(candidates: [Reading], needed_bytes: Int, effort: Size) -> (Plan, Bool) {
+  proved require memory_of(candidates) >= needed_bytes
+  claim is_sound(result.0, candidates, needed_bytes)
+
+  proposal = search.cheapest(candidates, needed_bytes, effort)
+  proposed = Set.of(proposal.jobs)
+  order = candidates.sorted_by(job => (proposed.has(job), -job.cost()))
+  chosen = victims.spare_in_order(order, needed_bytes)
+  (Plan { victims: chosen, cost: chosen.sum(job => job.cost()) }, proposal.is_exact)
+}
+
+// The alternatives are the best ways to spare each of the victims that have most to lose.
+fn choose(candidates: [Reading], needed_bytes: Int, effort: Size) -> Choice {
+  proved require memory_of(candidates) >= needed_bytes
+  claim is_sound(result.chosen, candidates, needed_bytes)
+  claim every plan in result.rejected {
+    is_sound(plan, candidates, needed_bytes) and plan.cost >= result.chosen.cost
+  }
+
+  (first, is_exact) = best_plan(candidates, needed_bytes, effort)
+  var plans: List<Plan> = [first]
+  for spared in first.victims.first_items(max_alternatives) {
+    invariant plans.size > 0 and every plan in plans { is_sound(plan, candidates, needed_bytes) }
+
+    others = candidates.filter(job => job != spared)
+    if total_memory(others) >= needed_bytes {
+      plans.push_unique(best_plan(others, needed_bytes, effort).0)
+    }
+  }
+
+  // If the first search was cut short, an alternative may turn out to be cheaper.
+  plans.sort_by(plan => (plan.cost, plan.victims.size))
+  Choice { chosen: plans[0], rejected: plans[1..], is_exact }
+}
+
+pub fn decide(
+  readings: [Reading],
+  budget_bytes: Size,
+  effort: Size = search.usual_effort,
+) -> Decision uses nothing {
+  claim (result is :fits) == (memory_of(readings) <= budget_bytes)
+  claim (result is :cannot_fit)
+    == (memory_of(readings.filter(job => job.is_protected or not job.can_signal)) > budget_bytes)
+  claim if result is :stop(choice) {
+    every plan in [choice.chosen] + choice.rejected {
+      is_sound(plan, readings, memory_of(readings) - budget_bytes)
+        and plan.cost >= choice.chosen.cost
+        and every victim in plan.victims { not victim.is_protected and victim.can_signal }
+    }
+  }
+
+  // The harm: work is never thrown away to stop a job that holds no memory.
+  claim if result is :stop(choice) {
+    choice.chosen.victims.size > 0
+      and every victim in choice.chosen.victims { victim.memory_bytes > 0 }
+  }
+
+  needed_bytes = total_memory(readings) - budget_bytes
+  if needed_bytes <= 0 { return :fits }
+
+  // Sorting keeps the order of the list from settling a tie.
+  candidates = readings.filter(job => job.is_candidate()).sorted()
+  if total_memory(candidates) < needed_bytes { return :cannot_fit }
+  :stop(choose(candidates, needed_bytes, effort))
+}
