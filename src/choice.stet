@@ -64,6 +64,11 @@ fn choose(candidates: [Reading], needed_bytes: Int, effort: Size) -> Choice {
   Choice { chosen: plans[0], rejected: plans[1..], is_exact }
 }
 
+// Sorting keeps the order of the list from settling a tie.
+fn candidates_in(readings: [Reading]) -> List<Reading> {
+  readings.filter(job => job.is_candidate()).sorted()
+}
+
 pub fn decide(
   readings: [Reading],
   budget_bytes: Size,
@@ -89,8 +94,19 @@ pub fn decide(
   needed_bytes = total_memory(readings) - budget_bytes
   if needed_bytes <= 0 { return :fits }
 
-  // Sorting keeps the order of the list from settling a tie.
-  candidates = readings.filter(job => job.is_candidate()).sorted()
+  candidates = candidates_in(readings)
   if total_memory(candidates) < needed_bytes { return :cannot_fit }
   :stop(choose(candidates, needed_bytes, effort))
+}
+
+// The same readings give the same decision, in whatever order they're listed.
+pub proof fn order_is_ignored(a: [Reading], b: [Reading], budget_bytes: Size, effort: Size) {
+  require is_permutation(a, b)
+  claim if decide(a, budget_bytes, effort) returns first {
+    if decide(b, budget_bytes, effort) returns second { first == second }
+  }
+
+  permutation_filter(a, b, job => job.is_candidate())
+  prove candidates_in(a) == candidates_in(b)
+  prove memory_of(a) == memory_of(b)
 }
