@@ -1,0 +1,66 @@
+// Asks Linux about other processes. One that has just exited is no error: it's left out, and has
+// no memory.
+import io
+import unix
+import ./proc { ProcessStat }
+
+// Returns none if the process is gone.
+fn read_if_present(path: Path) -> List<u8>? {
+  FileInfo.forget_causes()
+  io.read(path) catch e {
+    if e.reason is :missing or FileInfo.take_cause(e.reason)?.name() == "ESRCH" { return none }
+    fail e
+  }
+}
+
+// Once the main thread has ended, only the other threads' files show the process's memory.
+fn read_memory_file(process: ProcessStat, name: Str) -> List<u8>? {
+  pid = process.id.pid
+  if process.state is not :main_thread_ended { return read_if_present("/proc/{pid}/{name}") }
+
+  threads = io.list_names("/proc/{pid}/task") catch io.Error { reason: :missing, .. } {
+    return none
+  }
+
+  thread = try threads.first_where(it => it != "{pid}")
+  read_if_present("/proc/{pid}/task/{thread}/{name}")
+}
+
+pub fn processes() -> List<ProcessStat> {
+  var found = List<ProcessStat>()
+  for name in io.list_names("/proc") {
+    if name.to_int() is none { continue }
+    path: Path = "/proc/{name}/stat"
+
+    // With the mount option hidepid, other users' processes are listed but can't be read.
+    contents = read_if_present(path) catch io.Error { reason: :denied, .. } { continue }
+    found.push(proc.parse_stat(contents else continue) else fail io.error(path, :invalid))
+  }
+
+  found
+}
+
+// Quick, and never less than `private_memory`, since each process counts a shared page in full.
+pub fn memory_ceiling(process: ProcessStat) -> Size {
+  status = read_memory_file(process, "status") else return 0
+  proc.parse_bytes(status, "RssAnon:") else 0  // The line goes when the memory is released.
+}
+
+// Splits each page among the forked processes that share it, for which Linux has to visit every
+// page. It only shows that to the process's owner, and only from 5.3. Others get the ceiling.
+pub fn private_memory(process: ProcessStat) -> Size {
+  rollup = read_memory_file(process, "smaps_rollup") catch io.Error { reason: :denied, .. } { none }
+
+  if rollup is some(contents) and proc.parse_bytes(contents, "Pss_Anon:") is some(bytes) {
+    return bytes
+  }
+
+  memory_ceiling(process)
+}
+
+pub fn can_signal(process: ProcessStat) -> Bool {
+  path: Path = "/proc/{process.id.pid}/status"
+  target = read_if_present(path) else return true
+  sender = io.read("/proc/{Process.pid()}/status")
+  proc.can_signal(sender, target) else fail io.error(path, :invalid)
+}

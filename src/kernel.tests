@@ -1,0 +1,49 @@
+// These tests put a made-up /proc on a fake disk. The scripts in test/ use the real one.
+import system { FakeDisk }
+
+fn stat_line(pid: Int, state: Str, threads: Int) -> Text {
+  "{pid} (job) {state} 1 0 0 0 -1 0 0 0 0 0 5 5 0 0 20 0 {threads} 0 700 0\n"
+}
+
+fn fake_proc() -> FakeDisk {
+  var disk = FakeDisk.new()
+  for (path, contents) in [
+    ("meminfo", ""),
+    ("10/stat", stat_line(10, "S", 1)),
+    ("10/status", "RssAnon: 8 kB\n"),
+    ("10/smaps_rollup", "Pss: 7 kB\nPss_Anon: 4 kB\n"),
+    ("11/stat", stat_line(11, "Z", 2)),
+    ("11/status", "Name: job\n"),
+    ("11/task/11/status", "Name: job\n"),
+    ("11/task/13/status", "RssAnon: 3 kB\n"),
+    ("12/status", ""),
+  ] {
+    disk.files["/proc/{path}"] = copy contents.bytes
+  }
+
+  disk
+}
+
+with Fs, Disk, FileInfo, FileControl = fake_proc()
+
+test "a process that exits during the listing is left out" {
+  expect processes().map(it => it.id.pid) == [10, 11]
+}
+
+test "a line that can't be parsed isn't taken for an exit" {
+  Fs.files["/proc/12/stat"] = []
+  expect processes() fails io.Error { reason: :invalid, .. }
+}
+
+test "memory is the process's share, or its ceiling if Linux doesn't give that" {
+  process = processes()[0]
+  expect private_memory(process) == 4096 and memory_ceiling(process) == 8192
+  io.save("/proc/10/smaps_rollup", "Pss: 7 kB\n")
+  expect private_memory(process) == 8192
+  io.remove_tree("/proc/10")
+  expect private_memory(process) == 0 and memory_ceiling(process) == 0
+}
+
+test "memory is found through another thread once the main one has ended" {
+  expect private_memory(processes()[1]) == 3072
+}

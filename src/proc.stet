@@ -1,0 +1,71 @@
+// Parses the files that Linux keeps for each process in /proc. See proc(5).
+const ms_per_tick = 10  // Linux reports times in hundredths of a second, whatever its own timer.
+const cap_kill = 1 << 5
+
+// Names one process, even after its pid has been reused.
+pub data ProcessId { pid: Int, start_ticks: Int }
+
+pub type State =
+  | running
+  | main_thread_ended  // It looks like a zombie, but its other threads still hold its memory.
+  | exited             // It's a zombie, which has freed its memory and awaits its parent.
+
+pub data ProcessStat {
+  id: ProcessId,
+  parent_pid: Int,
+  state: State = :running,
+  own_ms: Size = 0,     // the processor time of all its threads
+  reaped_ms: Size = 0,  // the processor time of the children that it has waited for
+}
+
+pub fn ProcessId.started_after_boot(self) -> Duration {
+  Duration.from_ms(@start_ticks) * ms_per_tick
+}
+
+// Reads /proc/PID/stat. The name, in parentheses, may hold any bytes, even ") ".
+pub fn parse_stat(contents: [u8]) -> ProcessStat? {
+  pid = try contents.cut(' ').0.to_int()
+  fields = (try contents.cut_last(')').1).words().list()
+  if fields.size < 20 { return none }
+
+  is_zombie = fields[0] == "Z" or fields[0] == "X"
+  thread_count = try fields[17].to_int()
+  ProcessStat {
+    id: ProcessId { pid, start_ticks: try fields[19].to_int() },
+    parent_pid: try fields[1].to_int(),
+    state: if not is_zombie {
+      :running
+    } else if thread_count > 1 {
+      :main_thread_ended
+    } else {
+      :exited
+    },
+    own_ms: try processor_ms(fields[11], fields[12]),
+    reaped_ms: try processor_ms(fields[13], fields[14]),
+  }
+}
+
+fn processor_ms(user_ticks: [u8], system_ticks: [u8]) -> Size? {
+  ticks = try (try user_ticks.to_int()).checked_add(try system_ticks.to_int())
+  Size.of(try ticks.checked_mul(ms_per_tick))
+}
+
+// Finds a word on a line such as "RssAnon:  116 kB", where word 0 is the label.
+fn word_of(contents: [u8], label: Str, index: Size) -> [u8]? {
+  line = try contents.split('\n').first_where(it => it.starts_with(label))
+  line.words().get(index)
+}
+
+// Reads an amount of memory from /proc/PID/status or /proc/PID/smaps_rollup.
+pub fn parse_bytes(contents: [u8], label: Str) -> Size? {
+  kib = try (try word_of(contents, label, 1)).to_int()
+  Size.of(try kib.checked_mul(1024))
+}
+
+// The rule of kill(2), applied to the /proc/PID/status of two processes.
+pub fn can_signal(sender: [u8], target: [u8]) -> Bool? {
+  capabilities = try (try word_of(sender, "CapEff:", 1)).parse_digits(16)
+  real_and_effective = [try word_of(sender, "Uid:", 1), try word_of(sender, "Uid:", 2)]
+  real_and_saved = [try word_of(target, "Uid:", 1), try word_of(target, "Uid:", 3)]
+  (capabilities & cap_kill) != 0 or real_and_effective.any(user => real_and_saved.has(user))
+}

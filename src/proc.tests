@@ -1,0 +1,51 @@
+fn stat_line(name: [u8], state: Str, threads: Int) -> List<u8> {
+  concat([
+    "2414 (",
+    name,
+    ") {state} 2388 2388 1521 0 -1 4227084 3236 6638 23 2 400 10 30 2 20 0 {threads} 0 29732 0\n",
+  ])
+}
+
+test "a process can't disguise its figures with its name" (name: List<u8>) {
+  expected = ProcessStat {
+    id: ProcessId { pid: 2414, start_ticks: 29732 },
+    parent_pid: 2388,
+    own_ms: 4100,
+    reaped_ms: 320,
+  }
+
+  expect parse_stat(stat_line(name, "S", 1)) == expected
+  expect parse_stat(stat_line("a) Z 1 (\n", "D", 1)) == expected
+  expect expected.id.started_after_boot() == 297_320ms
+}
+
+test "a zombie has only exited once all its threads have" {
+  expect parse_stat(stat_line("job", "Z", 1))?.state == State.exited
+  expect parse_stat(stat_line("job", "Z", 2))?.state == State.main_thread_ended
+  expect parse_stat(stat_line("job", "T", 2))?.state == State.running
+}
+
+test "a cut or damaged line isn't read" {
+  expect parse_stat(each("", "12 (job) S 1 2 3", "(job)")) is none
+  expect parse_stat(stat_line("job", "S", 1).replace(" 400 ", " x ")) is none
+}
+
+test parse_bytes {
+  "Pss: 755 kB\nPss_Anon:    116 kB\n", "Pss_Anon:"   => 118_784
+  "Name:\tRssAnon: 9\nRssAnon:\t  2 kB\n", "RssAnon:" => 2048
+  "Name:\tkthreadd\n", "RssAnon:"                     => none
+}
+
+fn status(users: Str, capabilities: Str = "0000000000000000") -> Text {
+  "Name:\tjob\nUid:\t{users}\nCapEff:\t{capabilities}\n"
+}
+
+test "a process may be signaled by its own user, or with CAP_KILL" {
+  ann = status("1000\t1000\t1000\t1000")
+  expect can_signal(ann, ann) == true
+  expect can_signal(ann, status("1000\t0\t0\t0")) == true
+  expect can_signal(ann, status("0\t0\t1000\t0")) == true
+  expect can_signal(ann, status("0\t1000\t0\t1000")) == false
+  expect can_signal(status("7\t7\t7\t7", "0000000000000020"), ann) == true
+  expect can_signal(status("0\t0\t0\t0", "000001ffffffffdf"), ann) == false
+}
