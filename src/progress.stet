@@ -1,0 +1,73 @@
+// Works out how much of a job's processor time has been spent since its last save.
+//
+// A checkpoint's time says when the job saved, but not how much it had done by then. That has to
+// come from the guard's own looks, or else be estimated.
+
+// A file's time may be this far from the clock's, since some disks round it.
+pub const file_time_slack = 2s
+
+// How the unsaved time is known.
+pub table Basis | text: Str {
+  no_save       | "no save"
+  seen          | "save seen"
+  estimated     | "estimated"
+}
+
+pub data Look {
+  at: Moment,
+  age: Duration,  // how long the job has existed
+  processor_ms: Size,
+  checkpoint_modified: Moment?,  // none if there's no checkpoint
+}
+
+data Save { modified: Moment, saved_ms: Size, basis: Basis }
+
+// `save` outlasts a missing checkpoint, in case the same one comes back.
+pub type Progress { latest: Look, save: Save? }
+
+// For a save that the guard didn't see, assumes that the job has worked at an even pace.
+fn estimate_save(look: Look, modified: Moment) -> Save {
+  // The harm: a checkpoint that's left from an earlier run, or dated in the future, never makes
+  // this run's work look saved.
+  claim if look.at - modified >= look.age or modified > look.at + file_time_slack {
+    result.saved_ms == 0
+  }
+
+  claim result.saved_ms <= look.processor_ms
+
+  since_ms = max((look.at - modified).ms(), 0)
+  age_ms = look.age.ms()
+  if since_ms >= age_ms or modified > look.at + file_time_slack {
+    return Save { modified, saved_ms: 0, basis: :no_save }
+  }
+
+  saved_ms = i128(look.processor_ms) * (age_ms - since_ms) / age_ms
+  Save { modified, saved_ms: Size(saved_ms), basis: :estimated }
+}
+
+pub fn Progress.new(look: Look) -> Progress {
+  Progress { latest: look, save: look.checkpoint_modified.map(time => estimate_save(look, time)) }
+}
+
+pub fn Progress.update(edit self, look: Look) {
+  if look.checkpoint_modified is some(modified) and @save?.modified != modified {
+    // The work since the previous look may have followed the save, so it counts as unsaved.
+    @save = if modified >= @latest.at - file_time_slack {
+      Save { modified, saved_ms: @latest.processor_ms, basis: :seen }
+    } else {
+      estimate_save(look, modified)
+    }
+  }
+
+  @latest = look
+}
+
+// Returns the processor time since the last save, and how that's known.
+pub fn Progress.unsaved(self) -> (Size, Basis) {
+  if @latest.checkpoint_modified is not none and @save is some(save) {
+    // The total dips if one pass over /proc found a child both running and reaped.
+    return (max(@latest.processor_ms - save.saved_ms, 0), save.basis)
+  }
+
+  (@latest.processor_ms, :no_save)
+}
