@@ -1,0 +1,145 @@
+// The jobs that are being watched: finding them, keeping up with them and measuring them.
+import io
+import system
+import unix
+import ./family { Family, ProcessTable }
+import ./job_list { Entry }
+import ./kernel
+import ./proc { ProcessId, ProcessStat }
+import ./progress { Basis, Look, Progress }
+import ./victims { Reading }
+
+// A list that can't be followed without the risk of stopping the wrong process.
+pub type UnsafeList =
+  | newer_than_list(job: Text)
+  | overlap(outer: Text, inner: Text)
+  | holds_guard(job: Text)
+
+UnsafeList is Shown {
+  fn text(self) -> LogLine {
+    match self {
+      :newer_than_list(job) =>
+        "the process for {job} started after the list was written, so its pid may have been reused"
+      :overlap(outer, inner) => "{inner} is part of {outer}, so list only one of them"
+      :holds_guard(job) => "the guard itself is part of {job}"
+    }
+  }
+}
+
+pub data Measurement { reading: Reading, pid: Int, basis: Basis }
+
+type Job { entry: Entry, root: ProcessId, family: Family, progress: Progress }
+
+// Holds only jobs that are still running. No process is in two of them.
+pub type Jobs { running: List<Job> }
+
+fn age_of(id: ProcessId) -> Duration {
+  Duration.from_ms(Process.read_clock(:since_boot) / 1_000_000) - id.started_after_boot()
+}
+
+// A checkpoint that can't be examined counts as no save, which errs toward keeping its job.
+fn checkpoint_modified(entry: Entry) -> Moment? {
+  stat = io.stat(try entry.checkpoint) catch _ { none }
+  stat?.modified.moment()
+}
+
+fn look_at(entry: Entry, root: ProcessId, processes: Family) -> Look {
+  modified = checkpoint_modified(entry)
+  processor_ms = Size(processes.processor_ms())
+  Look { at: Clock.now(), age: age_of(root), processor_ms, checkpoint_modified: modified }
+}
+
+// Ties each entry to the process that has its pid now. `written` is when the list was saved.
+pub fn Jobs.find(entries: [Entry], written: Moment) -> Jobs {
+  processes = ProcessTable.new(kernel.processes())
+  var running = List<Job>()
+  for entry in entries {
+    if entry.checkpoint is some(path) {
+      _ = io.stat(path) catch e { Log.line("can't see the checkpoint of {entry.name}: {e}") }
+    }
+
+    if processes.with_pid(entry.pid) is some(root) and root.state is not :exited {
+      if Clock.now() - age_of(root.id) > written + progress.file_time_slack {
+        fail UnsafeList.newer_than_list(entry.name)
+      }
+
+      members = Family.new(root.id, processes)
+      first_look = look_at(entry, root.id, members)
+      running.push(Job {
+        entry,
+        root: root.id,
+        family: members,
+        progress: Progress.new(first_look),
+      })
+    } else {
+      Log.line("{entry.name} isn't running")
+    }
+  }
+
+  check_apart(running)
+  Jobs { running }
+}
+
+fn check_apart(jobs: [Job]) {
+  for outer in jobs {
+    name = outer.entry.name
+    if outer.family.has_pid(Process.pid()) { fail UnsafeList.holds_guard(name) }
+    for inner in jobs {
+      if inner.entry.name != name and outer.family.has_pid(inner.root.pid) {
+        fail UnsafeList.overlap(name, inner.entry.name)
+      }
+    }
+  }
+}
+
+pub fn Jobs.is_empty(self) -> Bool { @running.is_empty() }
+
+// Catches up with each job's processes and saves, and forgets the jobs that have ended.
+pub fn Jobs.update(edit self) {
+  processes = ProcessTable.new(kernel.processes())
+  for edit job in @running {
+    job.family.update(processes)
+    job.progress.update(look_at(job.entry, job.root, job.family))
+  }
+
+  @running.retain(job => not job.family.living().is_empty())
+}
+
+// A quick figure that's never less than the total of `measure`.
+pub fn Jobs.memory_ceiling(self) -> Int {
+  var total = 0
+  for job in @running {
+    for process in job.family.living() { total += kernel.memory_ceiling(process) }
+  }
+
+  total
+}
+
+// One pass can count a page twice: when a worker exits, its share moves to one that's yet to be
+// read, and a child that's about to exec may show all of its parent's memory. So that neither gets
+// a job stopped, each process counts for the lower of two passes.
+fn private_memory(processes: [ProcessStat]) -> Size {
+  first_pass = processes.map(process => kernel.private_memory(process))
+  var total: Size = 0
+  for at, process in processes { total += min(first_pass[at], kernel.private_memory(process)) }
+  total
+}
+
+fn Job.measure(self) -> Measurement {
+  claim if succeeds { result.reading.is_protected == @entry.is_protected }
+
+  living = @family.living()
+  (unsaved_ms, basis) = @progress.unsaved()
+  reading = Reading {
+    name: @entry.name,
+    memory_bytes: private_memory(living),
+    unsaved_ms,
+    importance: @entry.importance,
+    is_protected: @entry.is_protected,
+    can_signal: living.all(process => kernel.can_signal(process)),
+  }
+
+  Measurement { reading, pid: @root.pid, basis }
+}
+
+pub fn Jobs.measure(self) -> List<Measurement> { @running.map(job => job.measure()) }

@@ -1,0 +1,73 @@
+import system { FakeLog }
+import tasks
+import unix { FakeProcess }
+import ./workstation { Task, put }
+
+with Fs, Disk, FileInfo, FileControl = workstation.new_disk(),
+  Process, ProcessControl = FakeProcess.new(),
+  Log = FakeLog.new()
+
+const mib = 1 << 20
+
+fn find(pids: [Int]) -> Jobs {
+  Jobs.find(pids.map(pid => Entry { name: "j{pid}", pid: job_list.Pid(pid) }), Clock.now())
+}
+
+test "a job's reading covers its descendants, and nothing else" {
+  put(Task { pid: 10, mib: 3, processor_seconds: 2 })
+  put(Task { pid: 11, parent_pid: 10, mib: 4, processor_seconds: 5 })
+  put(Task { pid: 12, mib: 100, processor_seconds: 100 })
+  entry = Entry { name: "a", pid: 10, importance: 4, is_protected: true }
+  jobs = Jobs.find([entry], Clock.now())
+  expected = Reading {
+    name: "a",
+    memory_bytes: 7 * mib,
+    unsaved_ms: 7000,
+    importance: 4,
+    is_protected: true,
+  }
+
+  expect jobs.measure() == [Measurement { reading: expected, pid: 10, basis: :no_save }]
+  expect jobs.memory_ceiling() == 7 * mib
+}
+
+test "a share that moves between processes during a pass isn't counted twice" {
+  put(Task { pid: 10 })
+  put(Task { pid: 11, parent_pid: 10 })
+  jobs = find([10])
+  for kib in [4, 8, 0, 8] { Fs.read.answer_next(:ok(copy "Pss_Anon: {kib} kB".bytes)) }
+  expect jobs.measure()[0].reading.memory_bytes == 8192
+}
+
+test "a job with a process of another user can't be signaled" {
+  put(Task { pid: 10 })
+  put(Task { pid: 11, parent_pid: 10, user: 0 })
+  expect not find([10]).measure()[0].reading.can_signal
+}
+
+test "a job that has ended is forgotten, even if its pid is reused" {
+  put(Task { pid: 10 })
+  var jobs = find([10, 20])
+  expect Log.lines == [`"j20" isn't running`] and not jobs.is_empty()
+  put(Task { pid: 10, start_ticks: 5 })
+  put(Task { pid: 20 })
+  jobs.update()
+  expect jobs.is_empty()
+}
+
+test "a list is refused if it's older than one of its processes" {
+  written = Clock.now()
+  _ = tasks.sleep(3s)
+  put(Task { pid: 10, start_ticks: workstation.ticks_now() })
+  expect Jobs.find([Entry { name: "a", pid: 10 }], written) fails UnsafeList.newer_than_list("a")
+}
+
+test "jobs may not hold each other, or the guard" {
+  put(Task { pid: 10 })
+  put(Task { pid: 11, parent_pid: 10 })
+  expect find([11, 10]) fails UnsafeList.overlap("j10", "j11")
+  twins = [Entry { name: "a", pid: 11 }, Entry { name: "b", pid: 11 }]
+  expect Jobs.find(twins, Clock.now()) fails UnsafeList.overlap("a", "b")
+  put(Task { pid: workstation.own_pid, parent_pid: 11 })
+  expect find([10]) fails UnsafeList.holds_guard("j10")
+}
