@@ -19,6 +19,19 @@ pub type Decision =
   | cannot_fit  // The jobs that can't be stopped are over the budget by themselves.
   | stop(Choice)
 
+pub fn Plan.names(self) -> List<Text> { @victims.map(job => job.name).sorted() }
+
+pub table Objection | text: Str {
+  costs_more        | "it wastes more work"
+  more_jobs         | "it stops more jobs"
+  tie               | "it's no better"
+}
+
+pub fn Choice.objection_to(self, plan: Plan) -> Objection {
+  if plan.cost > @chosen.cost { return :costs_more }
+  if plan.victims.size > @chosen.victims.size { :more_jobs } else { :tie }
+}
+
 spec fn is_sound(plan: Plan, jobs: [Reading], needed_bytes: Int) -> Bool {
   is_just_enough(plan.victims, needed_bytes)
     and plan.cost == plan.victims.sum(job => job.unsaved_ms * job.importance)

@@ -4,14 +4,14 @@ fn job(name: Str, memory_bytes: Int, unsaved_ms: Int) -> Reading {
   Reading { name, memory_bytes: Size(memory_bytes), unsaved_ms: Size(unsaved_ms) }
 }
 
-fn Plan.names(self) -> Text { @victims.map(it => it.name).sorted().join("+") }
+fn Plan.label(self) -> Text { @names().join("+") }
 
 // Describes a decision as the victims, followed by the alternatives.
 fn outcome(readings: [Reading], budget_bytes: Size) -> Text {
   match decide(readings, budget_bytes) {
     :fits => "fits"
     :cannot_fit => "cannot fit"
-    :stop(choice) => ([choice.chosen.names()] + choice.rejected.map(it => it.names())).join(" < ")
+    :stop(choice) => ([choice.chosen.label()] + choice.rejected.map(it => it.label())).join(" < ")
   }
 }
 
@@ -39,6 +39,14 @@ test "a job that's protected or out of reach counts against the budget, but isn'
 
 test "a job with nothing to lose is still spared if it isn't needed" {
   expect outcome([job("saved", 1, 0), job("large", 10, 50)], 5) == "large"
+}
+
+test "each alternative has a reason for its rejection" {
+  :stop(choice) = decide([job("a", 4, 0), job("b", 4, 0)], 4) else panic("it's over budget")
+  expect choice.objection_to(choice.rejected[0]) == :tie
+  expect choice.objection_to(Plan { ..choice.chosen, cost: 1 }) == :costs_more
+  both = Plan { victims: choice.chosen.victims + choice.rejected[0].victims, cost: 0 }
+  expect choice.objection_to(both) == :more_jobs
 }
 
 fn random_jobs(edit rng: random.Rng, count: Int, range: Int) -> List<Reading> {
@@ -80,7 +88,7 @@ test "the choice is the cheapest, and so is the way to spare each victim" (seed:
     :cannot_fit => expect lowest_cost(jobs, budget_bytes) is none
     :stop(choice) => {
       expect choice.is_exact and lowest_cost(jobs, budget_bytes) == choice.chosen.cost
-      expect choice.rejected.all(it => it.names() != choice.chosen.names())
+      expect choice.rejected.all(it => it.label() != choice.chosen.label())
       for victim in choice.chosen.victims {
         sparing = choice.rejected.filter(it => not it.victims.has(victim)).map(it => it.cost)
         expect sparing.min() == lowest_cost(jobs, budget_bytes, victim.name)
