@@ -28,7 +28,13 @@ UnsafeList is Shown {
 
 pub data Measurement { reading: Reading, pid: Int, basis: Basis }
 
-type Job { entry: Entry, root: ProcessId, family: Family, progress: Progress }
+type Job {
+  entry: Entry,
+  root: ProcessId,
+  family: Family,
+  progress: Progress,
+  out_of_reach: Set<ProcessId> = Set(),  // the processes that Linux has refused to signal
+}
 
 // Holds only jobs that are still running. No process is in two of them.
 pub type Jobs { running: List<Job> }
@@ -136,10 +142,57 @@ fn Job.measure(self) -> Measurement {
     unsaved_ms,
     importance: @entry.importance,
     is_protected: @entry.is_protected,
-    can_signal: living.all(process => kernel.can_signal(process)),
+    can_signal: living.all(it => not @out_of_reach.has(it.id) and kernel.can_signal(it)),
   }
 
   Measurement { reading, pid: @root.pid, basis }
 }
 
 pub fn Jobs.measure(self) -> List<Measurement> { @running.map(job => job.measure()) }
+
+// The oldest process goes first, so that it can't replace the workers that it sees exit.
+// Returns the last failure that's worth another try.
+fn Job.signal(edit self, kind: unix.SignalKind) -> system.FsError? {
+  require not @entry.is_protected
+
+  claim before ProcessControl.signal_exact(pid, start_ticks, _) {
+    not (old @entry).is_protected and any process in (old @family).living() {
+      process.id.pid == pid and process.id.start_ticks == start_ticks
+    }
+  }
+
+  var failure: system.FsError? = none
+  for process in @family.living() {
+    match ProcessControl.signal_exact(process.id.pid, process.id.start_ticks, kind) {
+      :done | :failed(:missing) => {}
+      :failed(:denied) => _ = @out_of_reach.add(process.id)
+      :failed(reason) => failure = reason
+    }
+  }
+
+  failure
+}
+
+// Signals each process of the named jobs, even if that fails for some.
+pub fn Jobs.signal(edit self, names: [Text], kind: unix.SignalKind) -> system.FsError? {
+  var failure: system.FsError? = none
+  for edit job in @running {
+    if names.has(job.entry.name) { failure = job.signal(kind) else failure }
+  }
+
+  failure
+}
+
+// Those of the named jobs that haven't ended.
+pub fn Jobs.survivors(self, names: [Text]) -> List<Text> {
+  names.filter(name => @running.any(job => job.entry.name == name))
+}
+
+// Those of the named jobs that have a process left which signals can reach.
+pub fn Jobs.stoppable(self, names: [Text]) -> List<Text> {
+  left = @running.filter(
+    job => names.has(job.entry.name)
+      and job.family.living().any(it => not job.out_of_reach.has(it.id))
+  )
+  left.map(job => job.entry.name)
+}

@@ -1,6 +1,7 @@
 // Helpers that play the part of Linux, by keeping a /proc on the fake disk.
 import io
 import system { FakeDisk }
+import tasks
 import unix
 
 pub const own_pid = 4242  // FakeProcess's
@@ -37,3 +38,10 @@ pub fn put(task: Task) {
 pub fn end(pid: Int) { io.remove_tree("/proc/{pid}") }
 
 pub fn ticks_now() -> Int { Process.read_clock(:since_boot) / 10_000_000 }
+
+pub fn signals_to(pid: Int) -> List<unix.SignalKind> {
+  calls = ProcessControl.signal_exact.calls.filter(call => call.args.pid == pid)
+  calls.map(call => call.args.what)
+}
+
+pub fn pause(time: Duration) { _ = tasks.sleep(time) }

@@ -1,0 +1,10 @@
+// Logs a trouble that lasts, without repeating it at every look.
+import system
+
+pub type Warnings { given: Set<Text> = Set() }
+
+pub fn Warnings.new() -> Warnings { Warnings {} }
+
+pub fn Warnings.give(edit self, message: Str) {
+  if @given.add(message) { Log.line("{system.unquoted_line(message)}") }
+}
