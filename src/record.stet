@@ -1,0 +1,106 @@
+// Keeps a record of what the guard decides and does, as a line of JSON for each event.
+import io
+import json { Json }
+import ./choice { Choice, Objection, Plan }
+import ./jobs { Measurement }
+import ./progress { Basis }
+import ./stopping { Outcome }
+import ./victims
+
+const lock_wait = 1s  // Someone who locks the file to read it mustn't hold up a stop.
+
+data JobLine {
+  name: Text,
+  pid: Int,
+  memory_bytes: Int,
+  unsaved_ms: Int,
+  basis: Basis,
+  importance: Int,
+  protected: Bool,
+  can_signal: Bool,
+}
+
+data PlanLine { victims: List<Text>, freed_bytes: Int, cost: Int, objection: Objection? = none }
+
+data Started { time: Moment, budget_bytes: Int }
+data CannotFit { time: Moment, budget_bytes: Int, jobs: List<JobLine> }
+
+data Chosen {
+  time: Moment,
+  budget_bytes: Int,
+  jobs: List<JobLine>,
+  chosen: PlanLine,
+  rejected: List<PlanLine>,
+  is_exact: Bool,
+}
+
+data Stopped { time: Moment, victims: List<Text>, killed: List<Text>, survivors: List<Text> }
+
+type Event = started(Started) | cannot_fit(CannotFit) | chosen(Chosen) | stopped(Stopped)
+
+Event is Json { tag = :member("event") }
+
+fn job_line(job: Measurement) -> JobLine {
+  reading = job.reading
+  JobLine {
+    name: reading.name,
+    pid: job.pid,
+    memory_bytes: reading.memory_bytes,
+    unsaved_ms: reading.unsaved_ms,
+    basis: job.basis,
+    importance: reading.importance,
+    protected: reading.is_protected,
+    can_signal: reading.can_signal,
+  }
+}
+
+fn plan_line(plan: Plan, objection: Objection?) -> PlanLine {
+  freed_bytes = victims.total_memory(plan.victims)
+  PlanLine { victims: plan.names(), freed_bytes, cost: plan.cost, objection }
+}
+
+pub type Record { file: Path, lock: io.Lock }
+
+// Fails with `busy` if another guard is using the folder. Two guards would each choose victims for
+// the same shortage.
+pub fn Record.open(folder: Path, budget_bytes: Size) -> Record {
+  io.make_folders(folder)
+  record = Record { file: "{folder}/decisions.jsonl", lock: io.lock("{folder}/", 0s) }
+  record.append(:started(Started { time: Clock.now(), budget_bytes }))
+  record
+}
+
+fn Record.append(self, event: Event) {
+  io.append_lines(@file, "{json.encode(event)}\n", wait: lock_wait)
+}
+
+// A full disk mustn't leave the choice to the kernel, so the guard carries on without the file.
+fn Record.append_or_print(self, event: Event) {
+  @append(event) catch e {
+    Log.line("can't add to the record: {e}")
+    io.print_error(json.encode(event))
+  }
+}
+
+pub fn Record.add_cannot_fit(self, measured: [Measurement], budget_bytes: Size) {
+  lines = measured.map(job => job_line(job))
+  @append_or_print(:cannot_fit(CannotFit { time: Clock.now(), budget_bytes, jobs: lines }))
+}
+
+pub fn Record.add_choice(self, measured: [Measurement], budget_bytes: Size, choice: Choice) {
+  event = Chosen {
+    time: Clock.now(),
+    budget_bytes,
+    jobs: measured.map(job => job_line(job)),
+    chosen: plan_line(choice.chosen, none),
+    rejected: choice.rejected.map(plan => plan_line(plan, choice.objection_to(plan))),
+    is_exact: choice.is_exact,
+  }
+
+  @append_or_print(:chosen(event))
+}
+
+pub fn Record.add_outcome(self, names: [Text], outcome: Outcome) {
+  Outcome { killed, survivors } = outcome
+  @append_or_print(:stopped(Stopped { time: Clock.now(), victims: names, killed, survivors }))
+}
