@@ -1,15 +1,24 @@
 // cheapest plan --jobs FILE --budget SIZE
+// cheapest watch --jobs FILE --budget SIZE --records FOLDER [--interval TIME] [--grace TIME]
 import cli
 import io
 import settings
 import ./choice
+import ./guard { Policy }
 import ./job_list { JobList }
 import ./jobs { Jobs }
+import ./record { Record }
 import ./report
+import ./stopping
+
+// Signals are only sent to stop the victims that a round of the guard has chosen.
+claim never uses ProcessControl except [stopping.stop]
+claim never uses stopping.stop except [guard.run_round]
 
 // Keeps a list of jobs within a memory budget, by stopping those with the least work to lose.
 type Command =
-  | plan(Plan)  // measure once, and show what would be stopped
+  | plan(Plan)    // measure once, and show what would be stopped
+  | watch(Watch)  // keep measuring, and stop jobs when they're over budget
 
 Command is cli.Cli
 
@@ -19,6 +28,24 @@ data Plan {
 }
 
 Plan is cli.Cli { budget as "--budget SIZE" }
+
+data Watch {
+  jobs: cli.File,           // the list of jobs, in JSON
+  budget: Budget,           // how much memory they may hold in all, such as 48G
+  records: cli.File,        // where to keep decisions.jsonl
+  interval: Interval = 1s,  // the pause between measurements
+  grace: Grace = 10s,       // how long a victim has between SIGTERM and SIGKILL
+}
+
+Watch is cli.Cli {
+  budget as "--budget SIZE"
+  records as "--records FOLDER"
+  interval as "--interval TIME"
+  grace as "--grace TIME"
+}
+
+type Interval = Duration where it > 0s, "must be more than 0s"
+type Grace = Duration where it >= 0s, "can't be negative"
 
 data Budget { bytes: Size }
 
@@ -37,6 +64,7 @@ Budget is Shown, FromText {
 fn Command.list_path(self) -> Path {
   match self {
     :plan(options) => options.jobs.path()
+    :watch(options) => options.jobs.path()
   }
 }
 
@@ -52,14 +80,34 @@ fn print_plan(watched: Jobs, budget_bytes: Size) {
   io.write_stdout(report.describe(measured, budget_bytes, decision))
 }
 
-fn main() -> u8 {
-  command = cli.read<Command>("cheapest") catch e { return cli.report(e) }
-  watched = find_jobs(command.list_path()) catch e { return io.report(2, "cheapest: {e}") }
+fn watch(edit watched: Jobs, options: Watch) -> u8 {
+  Watch { records, budget, interval, grace, .. } = options
+  log = Record.open(records.path(), budget.bytes) catch e {
+    if e.reason is :busy {
+      return io.report(2, "cheapest: another guard is using {records}")
+    }
+
+    return io.report(2, "cheapest: {e}")
+  }
+
+  guard.watch(edit watched, Policy { budget_bytes: budget.bytes, interval, grace }, log)
+  Log.line("every job has ended")
+  0
+}
+
+fn run(command: Command) -> u8 {
+  claim if command is :plan(_) { ProcessControl.signal_exact never called }
+
+  var watched = find_jobs(command.list_path()) catch e { return io.report(2, "cheapest: {e}") }
   match command {
     :plan(options) => print_plan(watched, options.budget.bytes)
-  } catch e {
-    return io.report(1, "cheapest: {e}")
+    :watch(options) => return watch(edit watched, options)
   }
 
   0
+}
+
+fn main() -> u8 {
+  command = cli.read<Command>("cheapest") catch e { return cli.report(e) }
+  run(command) catch e { io.report(1, "cheapest: {e}") }
 }

@@ -1,15 +1,18 @@
 // These tests run the real main on a made-up /proc, in simulated time.
+import json
 import system { FakeEnv, FakeLog, FakeStdout }
-import unix { FakeProcess }
-import ./workstation { Task, put }
+import tasks
+import unix { FakeProcess, FakeStderr }
+import ./workstation { Task, end, pause, put, signals_to }
 
 with Fs, Disk, FileInfo, FileControl = workstation.new_disk(),
-  Process, ProcessControl = FakeProcess.new(),
+  Process, ProcessControl = FakeProcess { live_pids: [10, 20, 30, 40] },
+  Stderr = FakeStderr {},
   Env = FakeEnv { vars: Map(), arguments: [] },
   Stdout = FakeStdout {},
   Log = FakeLog.new()
 
-fn run(arguments: Str) -> u8 {
+fn run_command(arguments: Str) -> u8 {
   Env.arguments = arguments.words().map(word => copy word)
   main()
 }
@@ -34,7 +37,7 @@ fn start_four_jobs() {
 
 test "plan shows the readings, the choice and the alternatives, and signals nothing" {
   start_four_jobs()
-  expect run("plan --jobs jobs.json --budget 500M") == 0
+  expect run_command("plan --jobs jobs.json --budget 500M") == 0
   expect Stdout.out.utf8_lossy() == """
     JOB       PID  MEMORY     UNSAVED WORK       IMPORTANCE  COST
     climate   10   400.0 MiB  166h40m (no save)  1           166h40m
@@ -52,7 +55,7 @@ test "plan shows the readings, the choice and the alternatives, and signals noth
 
 test "a budget needs a unit" {
   start_four_jobs()
-  expect run("plan --jobs jobs.json --budget {each("48", "G", "-1G", "1.5X")}") == 2
+  expect run_command("plan --jobs jobs.json --budget {each("48", "G", "-1G", "1.5X")}") == 2
   expect Budget.read("1.5G") == Budget { bytes: 3 << 29 }
 }
 
@@ -68,6 +71,98 @@ test "a list with a mistake is refused" {
     (`{"name": "a\n", "pid": 10}`, "must be printable"),
   )
   io.save("jobs.json", "\{\"jobs\": [{entries}]}")
-  expect run("plan --jobs jobs.json --budget 1G") == 2
+  expect run_command("plan --jobs jobs.json --budget 1G") == 2
   expect Log.lines.size == 1 and Log.lines[0].contains(complaint)
+}
+
+// Runs the guard while `scene` plays the jobs, and then ends those that are left.
+fn watch_while(budget: Str, scene: concurrent fn() fails io.Error | json.Error) {
+  (exit_code, _) = tasks.all(
+    () => run_command("watch --jobs jobs.json --budget {budget} --records records"),
+    () => {
+      scene()
+      for pid in [10, 20, 30, 40] { end(pid) }
+    },
+  )
+  expect exit_code == 0
+}
+
+// Each event in the record, with the victims that it names.
+fn events() -> List<Text> {
+  io.read_text("records/decisions.jsonl").lines().map(line => {
+    event = json.parse(line)
+    kind = event.at("event").text()
+    if kind != "chosen" { return copy kind }
+    names = event.at("chosen").at("victims").decode<List<Text>>()
+    "chose {names.join("+")}"
+  })
+}
+
+test "nothing more is chosen until the victims have exited, and then only if it's still needed" {
+  start_four_jobs()
+  watch_while("500M", () => {
+    pause(2s)
+    expect events() == ["started", "chose build+tests"]
+    end(20)
+    put(Task { pid: 10, mib: 900, processor_seconds: 600_000 })
+    pause(5s)
+    put(Task { pid: 10, mib: 400, processor_seconds: 600_000 })
+    end(30)
+    pause(5s)
+    expect events() == ["started", "chose build+tests", "stopped"] and signals_to(10) == []
+
+    put(Task { pid: 10, mib: 401, processor_seconds: 600_000 })
+    pause(2s)
+  })
+
+  expect events() == ["started", "chose build+tests", "stopped", "chose climate", "stopped"]
+  expect signals_to(40) == []
+}
+
+test "a job that has just saved is the cheapest to lose" {
+  start_four_jobs()
+  io.save("jobs.json", io.read_text("jobs.json").replace(`10}`, `10, "checkpoint": "saved"}`))
+  watch_while("700M", () => {
+    pause(5s)
+    Fs.time = Clock.now().ms() * 1_000_000
+    io.save("saved", "")
+    pause(5s)
+    put(Task { pid: 10, mib: 500, processor_seconds: 600_005 })
+    pause(2s)
+  })
+
+  expect events() == ["started", "chose climate", "stopped"]
+}
+
+test "nothing is stopped while the protected job is over budget by itself" {
+  start_four_jobs()
+  watch_while("99M", () => pause(10s))
+  expect events() == ["started", "cannot_fit"]
+  expect ProcessControl.signal_exact never called
+}
+
+test "the guard outlasts a /proc that it can't read, and a record that it can't write" {
+  start_four_jobs()
+  watch_while("620M", () => {
+    pause(2s)
+    io.save("/proc/40/stat", "")
+    pause(5s)
+    Fs.denied = ["records/decisions.jsonl"]
+    put(Task { pid: 40, mib: 101 })
+    pause(2s)
+    expect signals_to(20) == [:term, :cont]
+  })
+
+  expect Log.lines.count(line => line.starts_with("can't measure")) == 1
+  expect Stderr.bytes.contains(`"chosen":{"victims":["build"]`)
+}
+
+test "a second guard with the same records refuses to start" {
+  start_four_jobs()
+  watch_while("1G", () => {
+    pause(2s)
+    expect run_command("watch --jobs jobs.json --budget 1M --records records") == 2
+  })
+
+  expect events() == ["started"] and ProcessControl.signal_exact never called
 }

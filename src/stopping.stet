@@ -14,6 +14,10 @@ pub data Outcome {
 
 pub type Canceled {}
 
+Canceled is Shown {
+  fn text(self) -> LogLine { "the wait for the victims was canceled" }
+}
+
 type Stopping { names: List<Text>, warnings: Warnings }
 
 // If /proc can't be read, the victims are still taken to be running.

@@ -1,0 +1,66 @@
+// The guard's loop: measure, choose, record, stop, and only then measure again.
+import io
+import tasks
+import ./choice
+import ./jobs { Jobs }
+import ./record { Record }
+import ./report
+import ./stopping
+import ./warnings { Warnings }
+
+pub data Policy { budget_bytes: Size, interval: Duration, grace: Duration }
+
+// Returns whether the jobs can't fit. That's only reported when it begins, and not at every round.
+fn run_round(edit watched: Jobs, policy: Policy, log: Record, could_not_fit: Bool) -> Bool {
+  // Each round stops at most one set of victims, which it chose from its own measurement.
+  claim stopping.stop.calls.size <= 1
+  claim before Jobs.measure(_) { Jobs.update returned _ and not stopping.stop called }
+  claim before choice.decide(readings, budget_bytes, _) {
+    budget_bytes == policy.budget_bytes
+      and any Jobs.measure(_) returned measured { readings == measured.map(job => job.reading) }
+  }
+
+  // Only the chosen jobs are stopped, and the choice goes on record first.
+  claim before stopping.stop(_, names, _) {
+    any choice.decide(_, _, _) returned :stop(made) {
+      names == made.chosen.names() and Record.add_choice(choice: made) returned _
+    }
+  }
+
+  watched.update()
+  if watched.memory_ceiling() <= policy.budget_bytes { return false }
+
+  measured = watched.measure()
+  decision = choice.decide(measured.map(job => job.reading), policy.budget_bytes)
+  match decision {
+    :fits => {}
+    :cannot_fit => if not could_not_fit {
+      log.add_cannot_fit(measured, policy.budget_bytes)
+      io.print_error(report.describe(measured, policy.budget_bytes, decision))
+    }
+    :stop(made) => {
+      log.add_choice(measured, policy.budget_bytes, made)
+      io.print_error(report.describe(measured, policy.budget_bytes, decision))
+
+      names = made.chosen.names()
+      outcome = stopping.stop(edit watched, names, policy.grace)
+      log.add_outcome(names, outcome)
+      for name in outcome.survivors { Log.line("Linux wouldn't let the guard stop all of {name}") }
+    }
+  }
+
+  decision is :cannot_fit
+}
+
+// Returns when every job has ended.
+pub fn watch(edit watched: Jobs, policy: Policy, log: Record) {
+  var could_not_fit = false, warnings = Warnings.new()
+  loop {
+    could_not_fit = run_round(edit watched, policy, log, could_not_fit) catch io.Error(e) {
+      warnings.give("can't measure the jobs, and will keep trying: {e}")
+      could_not_fit
+    }
+
+    if watched.is_empty() or tasks.sleep(policy.interval) is not :woke { return }
+  }
+}
