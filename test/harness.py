@@ -1,0 +1,80 @@
+# Starts real jobs for the scripts beside this file, and makes sure that none outlives them.
+import atexit
+import json
+import os
+import subprocess
+import sys
+import time
+
+PROGRAM = os.environ["PROGRAM"]
+
+# Every job begins with this. `ready` tells the test that the job is set up, and `rest` waits until
+# the test ends, however it ends.
+PRELUDE = """
+import ctypes, mmap, os, select, signal, subprocess, sys, threading, time
+def hold(mib): return bytearray(b"x") * (mib << 20)
+def work(seconds):
+    end = time.process_time() + seconds
+    while time.process_time() < end: pass
+def ready(*words): print(*words, flush=True)
+def is_over(): return bool(select.select([0], [], [], 0)[0])
+def rest():
+    os.read(0, 1)
+    os._exit(0)
+"""
+
+
+def start(command, **options):
+    process = subprocess.Popen(command, **options)
+    atexit.register(process.kill)
+    return process
+
+
+def start_job(code):
+    job = start([sys.executable, "-c", PRELUDE + code], stdin=subprocess.PIPE, stdout=subprocess.PIPE)
+    job.said = job.stdout.readline().decode().strip()
+    return job
+
+
+def write_list(**jobs):
+    """Each job is a process, or a process and more fields for its entry."""
+    entries = []
+    for name, job in jobs.items():
+        process, fields = job if isinstance(job, tuple) else (job, {})
+        entries.append({"name": name, "pid": process.pid, **fields})
+    with open("jobs.json", "w") as file:
+        json.dump({"jobs": entries}, file)
+
+
+def plan(budget):
+    command = [PROGRAM, "plan", "--jobs", "jobs.json", "--budget", budget]
+    return subprocess.run(command, stdout=subprocess.PIPE, text=True, check=True).stdout
+
+
+def watch(budget, records, grace="1s"):
+    command = [PROGRAM, "watch", "--jobs", "jobs.json", "--budget", budget, "--records", records]
+    with open(f"{records}.log", "a") as log:
+        return start(command + ["--interval", "50ms", "--grace", grace], stderr=log)
+
+
+def events(records, kind):
+    try:
+        lines = open(f"{records}/decisions.jsonl").read().split("\n")[:-1]
+    except FileNotFoundError:
+        return []
+    return [event for event in map(json.loads, lines) if event["event"] == kind]
+
+
+def wait_for(condition):
+    deadline = time.monotonic() + 60
+    while not (result := condition()):
+        assert time.monotonic() < deadline, "timed out"
+        time.sleep(0.02)
+    return result
+
+
+def is_running(pid):
+    try:
+        return open(f"/proc/{pid}/stat").read().rpartition(")")[2].split()[0] not in "ZX"
+    except (FileNotFoundError, ProcessLookupError):
+        return False

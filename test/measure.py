@@ -1,0 +1,59 @@
+#!/usr/bin/env python3
+# Checks the built program's readings against real processes whose memory and work are known.
+import re
+import time
+
+from harness import events, plan, start_job, wait_for, watch, write_list
+
+write_list(
+    plain=start_job("data = hold(64); work(0.5); ready(); rest()"),
+    forked=start_job("""
+data = hold(64)
+for _ in range(3):
+    if os.fork() == 0: rest()
+ready(); rest()"""),
+    mapped=start_job("""
+with open("data", "wb") as file: file.truncate(64 << 20)
+file = open("data", "rb")
+data = mmap.mmap(file.fileno(), 0, prot=mmap.PROT_READ)
+sum(data[::4096]); ready(); rest()"""),
+    headless=start_job("""
+data = hold(64)
+threading.Thread(target=lambda: (time.sleep(0.3), ready(), rest())).start()
+ctypes.CDLL(None).pthread_exit(0)"""),
+    reaper=start_job("""
+ctypes.CDLL(None).prctl(15, b"a) Z 1 \\n\\xff")  # PR_SET_NAME
+if os.fork() == 0: work(0.5); os._exit(0)
+os.wait(); ready(); rest()"""),
+)
+
+output = plan("1G")
+print(output)
+rows = re.findall(r"^(\w+) +\d+ +([\d.]+) MiB +([\d.]+)s", output, re.M)
+mib = {name: float(memory) for name, memory, _ in rows}
+seconds = {name: float(work) for name, _, work in rows}
+
+# Python itself takes a few MiB.
+assert all(64 <= mib[name] < 84 for name in ["plain", "forked", "headless"])
+assert mib["mapped"] < 20
+assert all(0.48 <= seconds[name] < 1.5 for name in ["plain", "reaper"])
+
+# Workers that come and go share their parent's memory, and never push it over the budget.
+write_list(
+    busy=start_job("""
+data = hold(64)
+if os.fork() == 0: rest()
+ready()
+while not is_over():
+    workers = []
+    for number in range(4):
+        workers.append(os.fork())
+        if workers[-1] == 0: time.sleep(0.003 * number); os._exit(0)
+    subprocess.run(["true"])
+    for pid in workers: os.waitpid(pid, 0)"""),
+)
+guard = watch("96M", "busy")
+wait_for(lambda: events("busy", "started"))
+time.sleep(4)
+assert guard.poll() is None
+assert open("busy.log").read() == "", open("busy.log").read()

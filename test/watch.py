@@ -1,0 +1,58 @@
+#!/usr/bin/env python3
+# Runs the built guard over real jobs, with real signals.
+import os
+import signal
+import time
+
+from harness import events, is_running, start_job, wait_for, watch, write_list
+
+# The biggest job has most to lose, so two others go. One of those is suspended, and saves at
+# SIGTERM. The other has a child that ignores SIGTERM, and outlives its parent.
+week = start_job("data = hold(200); work(2); ready(); rest()")
+polite = start_job("""
+data = hold(60)
+signal.signal(signal.SIGTERM, lambda *_: (open("goodbye", "w").close(), os._exit(7)))
+ready(); rest()""")
+stubborn = start_job("""
+if os.fork() == 0:
+    signal.signal(signal.SIGTERM, signal.SIG_IGN)
+    data = hold(60); ready(os.getpid())
+rest()""")
+database = start_job("data = hold(220); ready(); rest()")
+bystander = start_job("data = hold(120); ready(); rest()")
+polite.send_signal(signal.SIGSTOP)
+write_list(week=week, polite=polite, stubborn=stubborn, database=(database, {"protected": True}))
+
+guard = watch("480M", "first", grace="3s")
+[stopped] = wait_for(lambda: events("first", "stopped"))
+assert not is_running(int(stubborn.said))
+assert polite.wait() == 7 and os.path.exists("goodbye")
+assert stopped["killed"] == ["stubborn"] and stopped["survivors"] == []
+assert watch("1M", "first").wait() == 2  # The folder is in use.
+
+time.sleep(0.3)
+print(open("first.log").read())
+[choice] = events("first", "chosen")
+assert choice["chosen"]["victims"] == ["polite", "stubborn"] and choice["is_exact"]
+assert [plan["victims"] for plan in choice["rejected"]] == [["week"]]
+assert all(job.poll() is None for job in [week, database, bystander])
+for job in [week, database]:
+    job.kill()
+assert guard.wait(60) == 0
+
+# A save makes an old job the cheapest. Its checkpoint is a link, in a folder that's made later.
+old = start_job("data = hold(100); work(1.5); ready(); rest()")
+young = start_job("data = hold(100); work(0.5); ready(); os.read(0, 1); more = hold(60); rest()")
+write_list(old=(old, {"checkpoint": "saves/latest"}), young=young)
+guard = watch("240M", "second", grace="0s")
+wait_for(lambda: events("second", "started"))
+os.mkdir("saves")
+open("epoch-1", "w").close()
+os.symlink("../epoch-1", "saves/latest")
+young.stdin.write(b".")
+young.stdin.flush()
+
+wait_for(lambda: events("second", "stopped"))
+[choice] = events("second", "chosen")
+assert choice["chosen"]["victims"] == ["old"] and choice["jobs"][0]["basis"] == "seen"
+assert old.poll() is not None and young.poll() is None
