@@ -121,9 +121,9 @@ pub fn Jobs.memory_ceiling(self) -> Int {
   total
 }
 
-// One pass can count a page twice: when a worker exits, its share moves to one that's yet to be
-// read, and a child that's about to exec may show all of its parent's memory. So that neither gets
-// a job stopped, each process counts for the lower of two passes.
+// One pass can count a page twice, since the share of a worker that exits moves to one that's yet
+// to be read. So that this can't get a job stopped, each process counts for the lower of two
+// passes.
 fn private_memory(processes: [ProcessStat]) -> Size {
   first_pass = processes.map(process => kernel.private_memory(process))
   var total: Size = 0

@@ -13,6 +13,11 @@ fn read_if_present(path: Path) -> List<u8>? {
   }
 }
 
+// Also returns none if Linux hides the file from this user.
+fn read_if_visible(path: Path) -> List<u8>? {
+  read_if_present(path) catch io.Error { reason: :denied, .. } { none }
+}
+
 // Once the main thread has ended, only the other threads' files show the process's memory.
 fn read_memory_file(process: ProcessStat, name: Str) -> List<u8>? {
   pid = process.id.pid
@@ -33,8 +38,8 @@ pub fn processes() -> List<ProcessStat> {
     path: Path = "/proc/{name}/stat"
 
     // With the mount option hidepid, other users' processes are listed but can't be read.
-    contents = read_if_present(path) catch io.Error { reason: :denied, .. } { continue }
-    found.push(proc.parse_stat(contents else continue) else fail io.error(path, :invalid))
+    contents = read_if_visible(path) else continue
+    found.push(proc.parse_stat(contents) else fail io.error(path, :invalid))
   }
 
   found
@@ -46,11 +51,22 @@ pub fn memory_ceiling(process: ProcessStat) -> Size {
   proc.parse_bytes(status, "RssAnon:") else 0  // The line goes when the memory is released.
 }
 
+// The child of vfork or posix_spawn shows all of its parent's memory as its own until it calls
+// exec. /proc doesn't mark it, but it has exactly its parent's figures. The child of a plain fork
+// doesn't, since it starts without its parent's pages of mapped files.
+fn borrows_parents_memory(process: ProcessStat) -> Bool {
+  if process.has_execed { return false }
+  child = read_if_present("/proc/{process.id.pid}/status") else return false
+  parent = read_if_visible("/proc/{process.parent_pid}/status") else return false
+  ["RssAnon:", "RssFile:"].all(it => proc.parse_bytes(child, it) == proc.parse_bytes(parent, it))
+}
+
 // Splits each page among the forked processes that share it, for which Linux has to visit every
 // page. It only shows that to the process's owner, and only from 5.3. Others get the ceiling.
 pub fn private_memory(process: ProcessStat) -> Size {
-  rollup = read_memory_file(process, "smaps_rollup") catch io.Error { reason: :denied, .. } { none }
+  if borrows_parents_memory(process) { return 0 }
 
+  rollup = read_memory_file(process, "smaps_rollup") catch io.Error { reason: :denied, .. } { none }
   if rollup is some(contents) and proc.parse_bytes(contents, "Pss_Anon:") is some(bytes) {
     return bytes
   }

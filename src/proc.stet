@@ -1,6 +1,7 @@
 // Parses the files that Linux keeps for each process in /proc. See proc(5).
 const ms_per_tick = 10  // Linux reports times in hundredths of a second, whatever its own timer.
 const cap_kill = 1 << 5
+const forked_without_exec = 0x40  // PF_FORKNOEXEC
 
 // Names one process, even after its pid has been reused.
 pub data ProcessId { pid: Int, start_ticks: Int }
@@ -14,6 +15,7 @@ pub data ProcessStat {
   id: ProcessId,
   parent_pid: Int,
   state: State = :running,
+  has_execed: Bool = true,
   own_ms: Size = 0,     // the processor time of all its threads
   reaped_ms: Size = 0,  // the processor time of the children that it has waited for
 }
@@ -40,6 +42,7 @@ pub fn parse_stat(contents: [u8]) -> ProcessStat? {
     } else {
       :exited
     },
+    has_execed: ((try fields[6].to_int()) & forked_without_exec) == 0,
     own_ms: try processor_ms(fields[11], fields[12]),
     reaped_ms: try processor_ms(fields[13], fields[14]),
   }

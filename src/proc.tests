@@ -25,6 +25,10 @@ test "a zombie has only exited once all its threads have" {
   expect parse_stat(stat_line("job", "T", 2))?.state == State.running
 }
 
+test "a flag tells a child that hasn't called exec" {
+  expect parse_stat(stat_line("job", "S", 1).replace("4227084", "4227148"))?.has_execed == false
+}
+
 test "a cut or damaged line isn't read" {
   expect parse_stat(each("", "12 (job) S 1 2 3", "(job)")) is none
   expect parse_stat(stat_line("job", "S", 1).replace(" 400 ", " x ")) is none

@@ -1,9 +1,15 @@
 #!/usr/bin/env python3
 # Checks the built program's readings against real processes whose memory and work are known.
+import atexit
+import os
 import re
 import time
 
 from harness import events, plan, start_job, wait_for, watch, write_list
+
+# The child of posix_spawn borrows its parent's memory until it execs. Opening this holds it there.
+os.mkfifo("gate")
+atexit.register(os.open, "gate", os.O_RDWR)
 
 write_list(
     plain=start_job("data = hold(64); work(0.5); ready(); rest()"),
@@ -21,6 +27,10 @@ sum(data[::4096]); ready(); rest()"""),
 data = hold(64)
 threading.Thread(target=lambda: (time.sleep(0.3), ready(), rest())).start()
 ctypes.CDLL(None).pthread_exit(0)"""),
+    spawning=start_job("""
+data = hold(64); ready()
+os.posix_spawnp("true", ["true"], {}, file_actions=[(os.POSIX_SPAWN_OPEN, 9, "gate", os.O_RDONLY, 0)])
+rest()"""),
     reaper=start_job("""
 ctypes.CDLL(None).prctl(15, b"a) Z 1 \\n\\xff")  # PR_SET_NAME
 if os.fork() == 0: work(0.5); os._exit(0)
@@ -34,7 +44,7 @@ mib = {name: float(memory) for name, memory, _ in rows}
 seconds = {name: float(work) for name, _, work in rows}
 
 # Python itself takes a few MiB.
-assert all(64 <= mib[name] < 84 for name in ["plain", "forked", "headless"])
+assert all(64 <= mib[name] < 84 for name in ["plain", "forked", "headless", "spawning"])
 assert mib["mapped"] < 20
 assert all(0.48 <= seconds[name] < 1.5 for name in ["plain", "reaper"])
 
