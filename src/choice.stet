@@ -19,7 +19,11 @@ pub type Decision =
   | cannot_fit  // The jobs that can't be stopped are over the budget by themselves.
   | stop(Choice)
 
-pub fn Plan.names(self) -> List<Text> { @victims.map(job => job.name).sorted() }
+pub fn Plan.names(self) -> List<Text> {
+  claim is_permutation(result, @victims.map(job => job.name))
+
+  @victims.map(job => job.name).sorted()
+}
 
 pub table Objection | text: Str {
   costs_more        | "it wastes more work"

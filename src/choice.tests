@@ -49,6 +49,13 @@ test "each alternative has a reason for its rejection" {
   expect choice.objection_to(both) == :more_jobs
 }
 
+test "of many victims, the ten costliest get an alternative" {
+  jobs = List.filled_by(13, at => job("job {at}", 1, at))
+  :stop(choice) = decide(jobs, 1) else panic("it's over budget")
+  spared = choice.rejected.map(plan => jobs.find_where(it => not plan.victims.has(it)) else -1)
+  expect spared == [11, 10, 9, 8, 7, 6, 5, 4, 3, 2]
+}
+
 fn random_jobs(edit rng: random.Rng, count: Int, range: Int) -> List<Reading> {
   var jobs = List<Reading>()
   for number in 0..count {

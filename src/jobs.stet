@@ -175,6 +175,8 @@ fn Job.signal(edit self, kind: unix.SignalKind) -> system.FsError? {
 
 // Signals each process of the named jobs, even if that fails for some.
 pub fn Jobs.signal(edit self, names: [Text], kind: unix.SignalKind) -> system.FsError? {
+  claim before Job.signal(job, _) { names.has(job.entry.name) }
+
   var failure: system.FsError? = none
   for edit job in @running {
     if names.has(job.entry.name) { failure = job.signal(kind) else failure }

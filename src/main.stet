@@ -12,7 +12,8 @@ import ./report
 import ./stopping
 
 // Signals are only sent to stop the victims that a round of the guard has chosen.
-claim never uses ProcessControl except [stopping.stop]
+claim never uses ProcessControl except [jobs.Job.signal]
+claim never uses jobs.Job.signal except [stopping.stop]
 claim never uses stopping.stop except [guard.run_round]
 
 // Keeps a list of jobs within a memory budget, by stopping those with the least work to lose.

@@ -37,6 +37,7 @@ fn Stopping.send(edit self, edit watched: Jobs, kind: unix.SignalKind) {
 // The victims aren't frozen with SIGSTOP first. If that left a stopped process in an orphaned
 // group, Linux would hang up the whole group, which may hold a protected job.
 pub fn stop(edit watched: Jobs, names: [Text], grace: Duration) -> Outcome {
+  claim before Jobs.signal(_, signaled, _) { signaled == names }
   claim if succeeds { watched.stoppable(names).is_empty() }
 
   var stopping = Stopping { names, warnings: Warnings.new() }, killed = List<Text>()
