@@ -71,3 +71,13 @@ test "jobs may not hold each other, or the guard" {
   put(Task { pid: workstation.own_pid, parent_pid: 11 })
   expect find([10]) fails UnsafeList.holds_guard("j10")
 }
+
+test "a checkpoint that can't be examined counts as no save, with a warning" {
+  put(Task { pid: 10, processor_seconds: 3 })
+  io.save("saved", "")
+  Fs.denied = ["saved"]
+  [job] = Jobs.find([Entry { name: "a", pid: 10, checkpoint: "saved" }], Clock.now()).measure()
+    else panic("there's one job")
+  expect job.basis == :no_save and job.reading.unsaved_ms == 3000
+  expect Log.lines.size == 1 and Log.lines[0].starts_with("can't see the checkpoint")
+}

@@ -47,3 +47,22 @@ test "memory is the process's share, or its ceiling if Linux doesn't give that" 
 test "memory is found through another thread once the main one has ended" {
   expect private_memory(processes()[1]) == 3072
 }
+
+test "another user's process gets its ceiling, and a hidden one is left out" {
+  Fs.denied = ["/proc/10/smaps_rollup", "/proc/11/stat"]
+  expect processes().map(process => private_memory(process)) == [8192]
+}
+
+test "a failed read isn't taken for an exit" {
+  Fs.read.answer_next(:failed(each(:too_many, :other)))
+  expect processes() fails io.Error { .. }
+}
+
+test "a child that borrows its parent's memory has none of its own" {
+  child = ProcessStat { ..processes()[0], parent_pid: 12, has_execed: false }
+  io.save("/proc/12/status", "RssAnon: 8 kB\nRssFile: 4 kB\n")
+  expect private_memory(child) == 4096
+  io.save("/proc/10/status", "RssAnon: 8 kB\nRssFile: 4 kB\n")
+  expect private_memory(child) == 0
+  expect private_memory(ProcessStat { ..child, has_execed: true }) == 4096
+}

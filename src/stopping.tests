@@ -85,3 +85,15 @@ test "a process that Linux won't signal isn't waited for, and its job is no long
   expect result == (Outcome { killed: [], survivors: ["a"] }, 1)
   expect watched.measure().map(job => job.reading.can_signal) == [false, true]
 }
+
+test "a signal that fails for another reason doesn't get a victim off" {
+  var watched = two_jobs()
+  ProcessControl.signal_exact.answer_next(:failed(:other))
+  result = stop_a(edit watched, () => {
+    end(11)
+    pause(6s)
+    end(10)
+  })
+
+  expect result == (Outcome { killed: ["a"], survivors: [] }, 6) and Log.lines.size == 1
+}
