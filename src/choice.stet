@@ -123,7 +123,6 @@ pub proof fn order_is_ignored(a: [Reading], b: [Reading], budget_bytes: Size, ef
     if decide(b, budget_bytes, effort) returns second { first == second }
   }
 
-  permutation_filter(a, b, job => job.is_candidate())
   prove candidates_in(a) == candidates_in(b)
   prove memory_of(a) == memory_of(b)
 }
