@@ -49,6 +49,7 @@ wait_for(lambda: events("second", "started"))
 os.mkdir("saves")
 open("epoch-1", "w").close()
 os.symlink("../epoch-1", "saves/latest")
+time.sleep(0.5)  # A round that was already under way could miss the save.
 young.stdin.write(b".")
 young.stdin.flush()
 
