@@ -1,16 +1,10 @@
 # Notes
 
 ## Open questions about the spec
-- **What if stopping every job that may be stopped still wouldn't meet the budget?** No set frees
-  enough, so the guard stops nothing, records that, and keeps watching. Stopping them all would
-  leave the machine more room, but would throw away their work and still miss the budget.
-- **What is "private memory"?** Here it's a job's anonymous memory in RAM. A page that its forked
-  workers share counts once, where counting only each process's own pages would miss it altogether.
-  Mapped files, shared memory, reserved huge pages and swap don't count.
-- **How does importance weigh against work?** They're multiplied, so an hour at importance 3 is
-  worth three hours at importance 1.
-- **How much work followed a save that the guard didn't see?** Linux keeps no history of processor
-  time, so the guard assumes that the job worked at an even pace, and marks the figure as estimated.
+- **Should a guard that runs as root tell apart the pages that a job shares inside and outside
+  itself?** Linux shows that to root, but only in /proc/PID/pagemap and /proc/kpagecount, which Stet
+  doesn't let a program open. It would take a helper in another language. So root, like any other
+  user, gets the pages that each process holds alone.
 
 ## Rules that must always hold
 1. A protected job is never chosen or signaled.
@@ -20,8 +14,15 @@
 5. Identical readings give the same choice.
 6. Only a victim's own processes are signaled, and never a stranger that has taken over a pid.
 7. Every stop is on record, with the alternatives that were rejected.
+8. Where Linux shows the guard a job's sharing, its reading is never more than its exit would give
+   back.
+9. Memory that a job shares only with its own workers counts, once. The exception is where those
+   processes also share with the outside, and the guard can't tell which pages are which.
 
 ## Other rules
+- If no set of jobs frees enough, the guard stops nothing, records that, and keeps watching.
+- Work since a save that the guard didn't see is estimated as if the job worked at an even pace, and
+  is marked as estimated.
 - Of sets that waste the same work, the one with fewest victims is chosen.
 - A budget needs a unit. K, M and G are powers of 1,024, and jobs that exactly fill it fit.
 - A process stays in its job after its parent exits. One that's orphaned before the guard has seen
@@ -30,8 +31,6 @@
   process started more than 2 seconds after the list was saved. A job that isn't running is skipped
   with a warning.
 - A job with a process that the guard may not signal counts against the budget, but isn't chosen.
-- Where Linux hides a process's share of forked pages, as it does from other users, each of those
-  pages counts in full. Run the guard as root to measure everyone's jobs exactly.
 - A checkpoint counts as no save if it's missing, can't be examined, is older than its job, or is
   dated in the future when the guard starts. A relative path starts at the guard's working folder.
 - The work between a save and the measurement before it counts as unsaved.

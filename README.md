@@ -42,6 +42,21 @@ Build it with `stet build -o cheapest`.
 
 The list is read once. To change it, restart the guard. Keep it outside the `--records` folder, since the guard refuses a list that it could edit itself.
 
+## What counts as memory
+
+A job's private memory is the anonymous memory in RAM that only its own processes hold. Mapped files, shared memory, reserved huge pages and swap don't count.
+
+- A page that's shared only among the job's own processes counts once.
+- A page that it shares with any process outside it, listed or not, isn't in its reading and doesn't count against the budget. It counts once the job is its only holder, so a reading can jump when another process exits.
+
+So if a launcher loads data and forks experiments, and you list the experiments, that data is under no budget. **To put it under the budget, list the launcher as one job,** which then includes its experiments.
+
+There are limits to what the guard can see:
+- If a job's forked processes share pages both inside and outside it, the guard can't tell which are which, even as root. It counts only the pages that each of them holds alone, so the reading may be far too low.
+- Where Linux hides a process's sharing, as it does from other users and before version 5.3, all its anonymous pages count in full. Run the guard as root to see everyone's.
+- A hidden process outside the job can go unnoticed as a holder of its workers' pages, and then they count for the workers' part of them. So can a stranger whose pages KSM has merged with the job's, before Linux 6.6.
+- Pages that a process has written over a private mapping of a file count as anonymous. If it shares both written and unwritten pages of such mappings, and shares with the outside, some of its own may be missed.
+
 ## The record
 
 `watch` adds a line of JSON to decisions.jsonl in the `--records` folder for each `event`:
@@ -66,6 +81,6 @@ The list is read once. To change it, restart the guard. Keep it outside the `--r
 **Only tested:**
 - That the chosen set is the cheapest, against trying every subset. The search is exact for up to 15 jobs, and usually for hundreds. Its work is bounded, so if many jobs cost nearly the same per byte it may settle for the best that it has found, and it says so (`"is_exact": false`).
 - That the guard waits for its victims to exit before it measures again.
-- Measuring memory, processor time and saves, and what the record says.
+- Measuring memory, processor time and saves, and what the record says. Memory is compared with a model of pages, over generated histories of forks.
 
-The scripts in test/ use real processes, up to a thousand jobs. Other users' processes are only tested on a made-up /proc.
+The scripts in test/ use real processes, up to a thousand jobs. Other users' processes and KSM are only tested on a made-up /proc.

@@ -2,15 +2,59 @@
 import ./proc { ProcessId, ProcessStat }
 
 // All of the machine's processes, from one pass over /proc.
-pub type ProcessTable { by_pid: Map<Int, ProcessStat>, children: Map<Int, List<ProcessStat>> }
+pub type ProcessTable {
+  by_pid: Map<Int, ProcessStat>,
+  children: Map<Int, List<ProcessStat>>,
+  by_stack_start: Map<Int?, List<ProcessStat>>,
+}
 
 pub fn ProcessTable.new(processes: [ProcessStat]) -> ProcessTable {
   var children = Map<Int, List<ProcessStat>>()
   for process in processes { children.get_or_insert(process.parent_pid, []).push(process) }
-  ProcessTable { by_pid: Map.of(processes, it => (it.id.pid, it)), children }
+  ProcessTable {
+    by_pid: Map.of(processes, it => (it.id.pid, it)),
+    children,
+    by_stack_start: processes.group_by(it => it.stack_start),
+  }
 }
 
 pub fn ProcessTable.with_pid(self, pid: Int) -> ProcessStat? { @by_pid.get(pid) }
+
+// The process whose exec made the memory that this one has inherited. It can't be traced for an
+// orphan.
+fn ProcessTable.founder(self, process: ProcessStat) -> ProcessId? {
+  var ancestor = process
+  while not ancestor.has_execed {
+    parent = try @with_pid(ancestor.parent_pid)
+    is_older = parent.id.start_ticks <= ancestor.id.start_ticks
+    if parent.stack_start != process.stack_start or not is_older { return none }
+    ancestor = parent
+  }
+
+  ancestor.id
+}
+
+// Kin are the processes that come from one exec by forks alone, and so may share anonymous pages.
+// They have the same stack, even as orphans. So may strangers, where addresses aren't randomized,
+// but then their founders differ. `kin` are a job's processes with one stack.
+pub fn ProcessTable.has_other_kin(self, kin: [ProcessStat]) -> Bool {
+  stack_start = kin.first()?.stack_start else return false
+  same_stack = @by_stack_start.get(stack_start) else return false
+  ids = Set.of(kin.map(it => it.id))
+  founders = Set.of(kin.map(it => @founder(it)))
+  same_stack.any(other => {
+    if ids.has(other.id) { return false }
+    founder = @founder(other)
+    founder is none or founders.has(none) or founders.has(founder)
+  })
+}
+
+// Whether it may be the fork of a process whose stack Linux hides. init only adopts orphans.
+pub fn ProcessTable.has_hidden_parent(self, process: ProcessStat) -> Bool {
+  not process.has_execed
+    and process.parent_pid != 1
+    and @with_pid(process.parent_pid)?.stack_start is none
+}
 
 // Returns those of `known` that still exist, and all their descendants.
 fn ProcessTable.with_descendants(self, known: [ProcessId]) -> Map<ProcessId, ProcessStat> {

@@ -1,5 +1,4 @@
 // Plays the part of Linux page by page, so that a test knows what each job's exit would give back.
-import io
 import system { FakeLog }
 import unix { FakeProcess }
 import ./job_list { Entry }
@@ -10,7 +9,7 @@ with Fs, Disk, FileInfo, FileControl = workstation.new_disk(),
   Process, ProcessControl = FakeProcess.new(),
   Log = FakeLog.new()
 
-const page_kib = 64
+const page_kib = 1024
 
 // A process has three mappings. Only exec writes to page 1, and each fork has its own page 2.
 const stack = (1, 3)
@@ -76,11 +75,16 @@ fn Machine.holders(self, frame: Int) -> List<Int> {
 
 fn is_anonymous(frame: Int) -> Bool { frame >= first_anonymous_frame }
 
+fn Machine.share_kib(self, frames: [Int]) -> Int {
+  frames.sum(it => (page_kib << 12) / @holders(it).size) >> 12
+}
+
 // The lines that smaps and smaps_rollup have in common.
 fn Machine.figures(self, frames: [Int]) -> Text {
   shared = frames.count(it => @holders(it).size > 1)
   """
     Rss: {frames.size * page_kib} kB
+    Pss: {@share_kib(frames)} kB
     Shared_Clean: 0 kB
     Shared_Dirty: {shared * page_kib} kB
     Private_Clean: 0 kB
@@ -90,53 +94,18 @@ fn Machine.figures(self, frames: [Int]) -> Text {
     """
 }
 
+fn Task.frames_in(self, mapping: (Int, Int)) -> List<Int> {
+  @frames.filter_map((page, frame) => if mapping.0 <= page < mapping.1 { frame } else { none })
+}
+
 fn Machine.smaps(self, task: Task) -> Text {
-  var text = ""
-  for (start, end) in [stack, heap, mapped_file] {
-    text.add("{(start * page_kib * 1024).hex(8)}-{(end * page_kib * 1024).hex(8)} rw-p 0 00:00 0\n")
-    text.add("KernelPageSize: {page_kib} kB\n")
-    text.add(@figures(task.frames.filter_map((page, it) => if start <= page < end {
-      it
-    } else {
-      none
-    })))
-
-    text.add("VmFlags: rd wr\n")
-  }
-
-  text
+  [stack, heap, mapped_file].map(it => "{@figures(task.frames_in(it))}VmFlags: rd wr\n").join("")
 }
 
-// What the guard's user may see. Root in a container can open kpagecount, but sees no frames.
-type Viewer = root | root_in_container | user
-
-fn Machine.pagemap(self, task: Task, viewer: Viewer) -> List<u8> {
-  var entries = List<u8>()
-  for page in 0..mapped_file.1 {
-    var entry: u64 = 0
-    if task.frames.get(page) is some(frame) {
-      entry = u64(1) << 63
-      if not is_anonymous(frame) { entry |= 1 << 61 }
-      if @holders(frame).size == 1 { entry |= 1 << 56 }
-      if viewer is :root { entry |= u64(frame) }
-    }
-
-    entries.put_le64(entry)
-  }
-
-  entries
-}
-
-fn Machine.write_proc(self, viewer: Viewer) {
-  var counts = List<u8>()
-  for frame in 0..@next_frame { counts.put_le64(u64(@holders(frame).size)) }
-  Fs.files["/proc/kpagecount"] = counts
-  if viewer is :user { Fs.denied.push("/proc/kpagecount") }
-
+fn Machine.write_proc(self) {
   for task in @tasks {
     Task { pid, parent_pid, stack_start, .. } = task
     anonymous = task.frames.values().filter(it => is_anonymous(it))
-    share_kib = anonymous.sum(it => (page_kib << 12) / @holders(it).size) >> 12
     flags = if task.has_execed { 0 } else { 0x40 }
     for (name, contents) in [
       (
@@ -147,13 +116,11 @@ fn Machine.write_proc(self, viewer: Viewer) {
         "status",
         "Uid: 1000 1000 1000 1000\nRssAnon: {anonymous.size * page_kib} kB\nRssFile: {pid} kB\n",
       ),
-      ("smaps_rollup", "Pss_Anon: {share_kib} kB\n{@figures(task.frames.values())}"),
+      ("smaps_rollup", "Pss_Anon: {@share_kib(anonymous)} kB\n{@figures(task.frames.values())}"),
       ("smaps", @smaps(task)),
     ] {
       Fs.files["/proc/{pid}/{name}"] = copy contents.bytes
     }
-
-    Fs.files["/proc/{pid}/pagemap"] = @pagemap(task, viewer)
   }
 }
 
@@ -196,14 +163,25 @@ fn Machine.take_step(edit self, step: Step) {
   }
 }
 
+// Where a mapping has shared pages of both kinds, smaps doesn't show how many of the rest are
+// anonymous.
+fn Machine.is_blurred(self, frame: Int) -> Bool {
+  @tasks.map(task => task.frames_in(mapped_file)).any(frames => {
+    shared = frames.filter(it => @holders(it).size > 1)
+    frames.has(frame)
+      and shared.any(it => is_anonymous(it))
+      and shared.any(it => not is_anonymous(it))
+  })
+}
+
 type Steps = List<Step> where it.size <= 30
 
-test "a reading is what the job's exit would give back" (steps: Steps, viewer: Viewer) {
+test "a reading is what the job's exit would give back" (steps: Steps) {
   var machine = Machine {}
   launcher = machine.start()
   for page in [heap.0, mapped_file.0] { machine.write(launcher, page) }
   for step in steps { machine.take_step(step) }
-  machine.write_proc(viewer)
+  machine.write_proc()
 
   for task in machine.tasks {
     job = machine.with_descendants(task.pid)
@@ -213,10 +191,104 @@ test "a reading is what the job's exit would give back" (steps: Steps, viewer: V
       if not holders.any(it => job.has(it)) { continue }
       held += 1
       if holders.all(it => job.has(it)) { given_back += 1 }
-      if holders.size == 1 { held_alone += 1 }
+      if holders.size == 1 and not machine.is_blurred(frame) { held_alone += 1 }
     }
 
     least = if held == given_back { given_back } else { held_alone }
     expect least <= reading_pages(task.pid) <= given_back
   }
+}
+
+// Has the process fill its heap with four pages, and then fork a worker, whose pid is returned.
+fn Machine.load_and_fork(edit self, pid: Int) -> Int {
+  for page in heap.0..heap.1 { @write(pid, page) }
+  @fork(pid)
+}
+
+test "a file's pages don't count, but what the job has written over them does" {
+  var machine = Machine {}
+  launcher = machine.start()
+  job = machine.fork(launcher)
+  _ = machine.fork(launcher)
+  var written = 0
+  for page in mapped_file.0..mapped_file.1 {
+    readers: List<Int> = each([], [job], [job, launcher])
+    for pid in readers { machine.task(pid).frames[page] = page }
+    if readers.is_empty() {
+      machine.write(job, page)
+      written += 1
+    }
+  }
+
+  machine.write_proc()
+  expect reading_pages(job) == 1 + written
+}
+
+test "a program's workers count, though its wrapper shares with a shell outside" {
+  var machine = Machine {}
+  wrapper = machine.fork(machine.start())
+  program = machine.fork(wrapper)
+  machine.exec(program)
+  _ = machine.load_and_fork(program)
+  machine.write_proc()
+  expect reading_pages(wrapper) == 1 + 2 + 4 + 1
+}
+
+test "strangers aren't taken for kin where addresses aren't randomized" {
+  var machine = Machine {}
+  jobs = [machine.start(), machine.start()]
+  for pid in jobs {
+    machine.task(pid).stack_start = 9000
+    _ = machine.load_and_fork(pid)
+  }
+
+  machine.write_proc()
+  expect jobs.all(pid => reading_pages(pid) == 2 + 4 + 1)
+}
+
+test "pages that a hidden launcher holds don't count" {
+  var machine = Machine {}
+  launcher = machine.start()
+  job = machine.load_and_fork(launcher)
+  has_helper = each(false, true)
+  if has_helper { _ = machine.fork(job) }
+  machine.task(launcher).stack_start = 0
+  machine.write_proc()
+  if each(false, true) { Fs.denied.push("/proc/{launcher}/stat") }
+  expect reading_pages(job) == if has_helper { 2 } else { 1 }
+}
+
+test "a worker that was forked after the listing isn't taken for an outsider" {
+  var machine = Machine {}
+  starter = machine.start()
+  job = machine.fork(starter)
+  if each(false, true) { machine.exec(job) }
+  machine.exit(starter)
+  _ = machine.load_and_fork(job)
+  late = machine.fork(job)
+  machine.write_proc()
+  _ = Fs.files.swap_remove("/proc/{late}/stat")
+  expect reading_pages(job) == 6  // It lacks only the late worker's share.
+}
+
+test "a process whose sharing is hidden counts its pages in full" {
+  var machine = Machine {}
+  launcher = machine.start()
+  job = machine.load_and_fork(launcher)
+  if each(false, true) { machine.task(job).stack_start = 0 }
+  machine.write_proc()
+  for name in ["smaps_rollup", "smaps"] { Fs.denied.push("/proc/{job}/{name}") }
+  expect reading_pages(job) == 2 + 4
+}
+
+test "a page that's merged with a stranger's doesn't count" {
+  var machine = Machine {}
+  job = machine.start()
+  stranger = machine.start()
+  machine.write(stranger, heap.0)
+  machine.task(job).frames[heap.0] = machine.task(stranger).frames[heap.0]
+  _ = machine.fork(job)
+  machine.write_proc()
+  Fs.files["/proc/{job}/smaps_rollup"].extend("KSM: {page_kib} kB\n")
+  expect reading_pages(job) == 2
 }

@@ -5,7 +5,8 @@ import unix
 import ./family { Family, ProcessTable }
 import ./job_list { Entry }
 import ./kernel
-import ./proc { ProcessId, ProcessStat }
+import ./memory
+import ./proc { ProcessId }
 import ./progress { Basis, Look, Progress }
 import ./victims { Reading }
 
@@ -37,7 +38,10 @@ type Job {
 }
 
 // Holds only jobs that are still running. No process is in two of them.
-pub type Jobs { running: List<Job> }
+pub type Jobs {
+  running: List<Job>,
+  processes: ProcessTable,  // the whole machine's, as of the last update
+}
 
 fn age_of(id: ProcessId) -> Duration {
   Duration.from_ms(Process.read_clock(:since_boot) / 1_000_000) - id.started_after_boot()
@@ -83,7 +87,7 @@ pub fn Jobs.find(entries: [Entry], written: Moment) -> Jobs {
   }
 
   check_apart(running)
-  Jobs { running }
+  Jobs { running, processes }
 }
 
 fn check_apart(jobs: [Job]) {
@@ -102,9 +106,9 @@ pub fn Jobs.is_empty(self) -> Bool { @running.is_empty() }
 
 // Catches up with each job's processes and saves, and forgets the jobs that have ended.
 pub fn Jobs.update(edit self) {
-  processes = ProcessTable.new(kernel.processes())
+  @processes = ProcessTable.new(kernel.processes())
   for edit job in @running {
-    job.family.update(processes)
+    job.family.update(@processes)
     job.progress.update(look_at(job.entry, job.root, job.family))
   }
 
@@ -121,24 +125,14 @@ pub fn Jobs.memory_ceiling(self) -> Int {
   total
 }
 
-// One pass can count a page twice, since the share of a worker that exits moves to one that's yet
-// to be read. So that this can't get a job stopped, each process counts for the lower of two
-// passes.
-fn private_memory(processes: [ProcessStat]) -> Size {
-  first_pass = processes.map(process => kernel.private_memory(process))
-  var total: Size = 0
-  for at, process in processes { total += min(first_pass[at], kernel.private_memory(process)) }
-  total
-}
-
-fn Job.measure(self) -> Measurement {
+fn Job.measure(self, processes: ProcessTable) -> Measurement {
   claim if succeeds { result.reading.is_protected == @entry.is_protected }
 
   living = @family.living()
   (unsaved_ms, basis) = @progress.unsaved()
   reading = Reading {
     name: @entry.name,
-    memory_bytes: private_memory(living),
+    memory_bytes: memory.private_bytes(living, processes),
     unsaved_ms,
     importance: @entry.importance,
     is_protected: @entry.is_protected,
@@ -148,7 +142,7 @@ fn Job.measure(self) -> Measurement {
   Measurement { reading, pid: @root.pid, basis }
 }
 
-pub fn Jobs.measure(self) -> List<Measurement> { @running.map(job => job.measure()) }
+pub fn Jobs.measure(self) -> List<Measurement> { @running.map(job => job.measure(@processes)) }
 
 // The oldest process goes first, so that it can't replace the workers that it sees exit.
 // Returns the last failure that's worth another try.

@@ -35,7 +35,10 @@ test "a share that moves between processes during a pass isn't counted twice" {
   put(Task { pid: 10 })
   put(Task { pid: 11, parent_pid: 10 })
   jobs = find([10])
-  for kib in [4, 8, 0, 8] { Fs.read.answer_next(:ok(copy "Pss_Anon: {kib} kB".bytes)) }
+  for kib in [4, 8, 0, 8] {
+    Fs.read.answer_next(:ok(copy "Pss_Anon: {kib} kB\nAnonymous: 8 kB".bytes))
+  }
+
   expect jobs.measure()[0].reading.memory_bytes == 8192
 }
 

@@ -2,7 +2,7 @@
 // no memory.
 import io
 import unix
-import ./proc { ProcessStat }
+import ./proc { Mapping, ProcessStat }
 
 // Returns none if the process is gone.
 fn read_if_present(path: Path) -> List<u8>? {
@@ -39,13 +39,18 @@ pub fn processes() -> List<ProcessStat> {
 
     // With the mount option hidepid, other users' processes are listed but can't be read.
     contents = read_if_visible(path) else continue
-    found.push(proc.parse_stat(contents) else fail io.error(path, :invalid))
+    var process = proc.parse_stat(contents) else fail io.error(path, :invalid)
+    if process.state is :main_thread_ended and read_memory_file(process, "stat") is some(thread) {
+      process.stack_start = proc.parse_stat(thread)?.stack_start
+    }
+
+    found.push(process)
   }
 
   found
 }
 
-// Quick, and never less than `private_memory`, since each process counts a shared page in full.
+// Quick, and never less than its `share`, since each process counts a shared page in full.
 pub fn memory_ceiling(process: ProcessStat) -> Size {
   status = read_memory_file(process, "status") else return 0
   proc.parse_bytes(status, "RssAnon:") else 0  // The line goes when the memory is released.
@@ -61,17 +66,39 @@ fn borrows_parents_memory(process: ProcessStat) -> Bool {
   ["RssAnon:", "RssFile:"].all(it => proc.parse_bytes(child, it) == proc.parse_bytes(parent, it))
 }
 
-// Splits each page among the forked processes that share it, for which Linux has to visit every
-// page. It only shows that to the process's owner, and only from 5.3. Others get the ceiling.
-pub fn private_memory(process: ProcessStat) -> Size {
-  if borrows_parents_memory(process) { return 0 }
+// What a process has of the anonymous memory in RAM.
+pub data Share {
+  bytes: Size = 0,        // with each page split among the processes that hold it
+  whole_bytes: Size = 0,  // with each page in full
+  is_hidden: Bool = false,
+  // KSM has merged some with identical pages, which may be anyone's.
+  has_merged_pages: Bool = false,
+}
+
+// Linux has to visit every page for this. It only shows it to the process's owner, and only from
+// 5.3. Others get the ceiling.
+pub fn share(process: ProcessStat) -> Share {
+  if borrows_parents_memory(process) { return Share {} }
 
   rollup = read_memory_file(process, "smaps_rollup") catch io.Error { reason: :denied, .. } { none }
-  if rollup is some(contents) and proc.parse_bytes(contents, "Pss_Anon:") is some(bytes) {
-    return bytes
+  if rollup is some(contents)
+      and proc.parse_bytes(contents, "Pss_Anon:") is some(bytes)
+      and proc.parse_bytes(contents, "Anonymous:") is some(whole_bytes) {
+    return Share {
+      bytes,
+      whole_bytes,
+      has_merged_pages: proc.parse_bytes(contents, "KSM:") is some(merged) and merged > 0,
+    }
   }
 
-  memory_ceiling(process)
+  ceiling = memory_ceiling(process)
+  Share { bytes: ceiling, whole_bytes: ceiling, is_hidden: true }
+}
+
+pub fn mappings(process: ProcessStat) -> List<Mapping> {
+  smaps = read_memory_file(process, "smaps") catch io.Error { reason: :denied, .. } { none }
+  contents = smaps else return []
+  proc.parse_mappings(contents) else fail io.error("/proc/{process.id.pid}/smaps", :invalid)
 }
 
 pub fn can_signal(process: ProcessStat) -> Bool {

@@ -11,7 +11,7 @@ fn fake_proc() -> FakeDisk {
     ("meminfo", ""),
     ("10/stat", stat_line(10, "S", 1)),
     ("10/status", "RssAnon: 8 kB\n"),
-    ("10/smaps_rollup", "Pss: 7 kB\nPss_Anon: 4 kB\n"),
+    ("10/smaps_rollup", "Pss: 7 kB\nPss_Anon: 4 kB\nAnonymous: 8 kB\n"),
     ("11/stat", stat_line(11, "Z", 2)),
     ("11/status", "Name: job\n"),
     ("11/task/11/status", "Name: job\n"),
@@ -37,20 +37,25 @@ test "a line that can't be parsed isn't taken for an exit" {
 
 test "memory is the process's share, or its ceiling if Linux doesn't give that" {
   process = processes()[0]
-  expect private_memory(process) == 4096 and memory_ceiling(process) == 8192
+  expect share(process).bytes == 4096 and memory_ceiling(process) == 8192
   io.save("/proc/10/smaps_rollup", "Pss: 7 kB\n")
-  expect private_memory(process) == 8192
+  expect share(process).bytes == 8192
   io.remove_tree("/proc/10")
-  expect private_memory(process) == 0 and memory_ceiling(process) == 0
+  expect share(process).bytes == 0 and memory_ceiling(process) == 0
 }
 
 test "memory is found through another thread once the main one has ended" {
-  expect private_memory(processes()[1]) == 3072
+  expect share(processes()[1]).bytes == 3072
+}
+
+test "the stack is found through another thread once the main one has ended" {
+  io.save("/proc/11/task/13/stat", stat_line(13, "S", 2).replace("\n", " 0 0 0 0 9000 0\n"))
+  expect processes()[1].stack_start == 9000
 }
 
 test "another user's process gets its ceiling, and a hidden one is left out" {
   Fs.denied = ["/proc/10/smaps_rollup", "/proc/11/stat"]
-  expect processes().map(process => private_memory(process)) == [8192]
+  expect processes().map(process => share(process).bytes) == [8192]
 }
 
 test "a failed read isn't taken for an exit" {
@@ -61,8 +66,8 @@ test "a failed read isn't taken for an exit" {
 test "a child that borrows its parent's memory has none of its own" {
   child = ProcessStat { ..processes()[0], parent_pid: 12, has_execed: false }
   io.save("/proc/12/status", "RssAnon: 8 kB\nRssFile: 4 kB\n")
-  expect private_memory(child) == 4096
+  expect share(child).bytes == 4096
   io.save("/proc/10/status", "RssAnon: 8 kB\nRssFile: 4 kB\n")
-  expect private_memory(child) == 0
-  expect private_memory(ProcessStat { ..child, has_execed: true }) == 4096
+  expect share(child).bytes == 0
+  expect share(ProcessStat { ..child, has_execed: true }).bytes == 4096
 }

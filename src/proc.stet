@@ -18,6 +18,9 @@ pub data ProcessStat {
   has_execed: Bool = true,
   own_ms: Size = 0,     // the processor time of all its threads
   reaped_ms: Size = 0,  // the processor time of the children that it has waited for
+
+  // Where exec put its stack, which a fork inherits. Linux hides it from other users.
+  stack_start: Int? = none,
 }
 
 pub fn ProcessId.started_after_boot(self) -> Duration {
@@ -45,6 +48,11 @@ pub fn parse_stat(contents: [u8]) -> ProcessStat? {
     has_execed: ((try fields[6].to_int()) & forked_without_exec) == 0,
     own_ms: try processor_ms(fields[11], fields[12]),
     reaped_ms: try processor_ms(fields[13], fields[14]),
+    stack_start: if fields.get(25)?.to_int() is some(address) and address != 0 {
+      address
+    } else {
+      none
+    },
   }
 }
 
@@ -59,10 +67,38 @@ fn word_of(contents: [u8], label: Str, index: Size) -> [u8]? {
   line.words().get(index)
 }
 
-// Reads an amount of memory from /proc/PID/status or /proc/PID/smaps_rollup.
+// Reads an amount of memory from /proc/PID/status, smaps or smaps_rollup.
 pub fn parse_bytes(contents: [u8], label: Str) -> Size? {
   kib = try (try word_of(contents, label, 1)).to_int()
   Size.of(try kib.checked_mul(1024))
+}
+
+// A range of addresses in /proc/PID/smaps. That of a file has anonymous pages too, where the
+// process has written to a private copy.
+pub data Mapping {
+  resident_bytes: Size,
+  anonymous_bytes: Size,
+  unshared_bytes: Size,  // the pages of either kind that nothing else maps
+  share_bytes: Size,     // with each page split among its holders, rounded down to a KiB
+}
+
+// Each mapping's lines end with its VmFlags.
+pub fn parse_mappings(smaps: [u8]) -> List<Mapping>? {
+  var mappings = List<Mapping>(), rest: [u8] = smaps
+  while rest.cut_bytes("\nVmFlags:") is (lines, some(after)) {
+    clean = try parse_bytes(lines, "Private_Clean:")
+    dirty = try parse_bytes(lines, "Private_Dirty:")
+    mappings.push(Mapping {
+      resident_bytes: try parse_bytes(lines, "Rss:"),
+      anonymous_bytes: try parse_bytes(lines, "Anonymous:"),
+      unshared_bytes: try Size.of(clean + dirty),
+      share_bytes: try parse_bytes(lines, "Pss:"),
+    })
+
+    rest = try after.cut('\n').1
+  }
+
+  if rest.is_empty() { mappings } else { none }
 }
 
 // The rule of kill(2), applied to the /proc/PID/status of two processes.

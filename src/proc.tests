@@ -40,6 +40,37 @@ test parse_bytes {
   "Name:\tkthreadd\n", "RssAnon:"                     => none
 }
 
+test "the start of the stack is read, unless Linux hides it" {
+  line = stat_line("job", "S", 1)
+  expect parse_stat(line.replace("\n", " 0 0 5 6 9000 0\n"))?.stack_start == 9000
+  expect parse_stat(line.replace("\n", " 0 0 1 1 0 0\n"))?.stack_start is none
+}
+
+const smaps = """
+  00003000-00008000 rw-p 00000000 fe:00 24     /data/VmFlags: Anonymous: 9
+  Rss:                  16 kB
+  Pss:                  13 kB
+  Pss_Dirty:             8 kB
+  Private_Clean:         4 kB
+  Private_Dirty:         8 kB
+  Anonymous:             4 kB
+  VmFlags: rd wr mr mw me
+
+  """
+
+test "mappings are read whatever their files are called, and not if they're damaged" {
+  expected = Mapping {
+    resident_bytes: 16_384,
+    anonymous_bytes: 4096,
+    unshared_bytes: 12_288,
+    share_bytes: 13_312,
+  }
+
+  count = each(0..3)
+  expect parse_mappings(smaps.repeat(count)) == List.filled(count, expected)
+  expect parse_mappings(smaps.replace(each("Rss:", "VmFlags: rd"), "x")) is none
+}
+
 fn status(users: Str, capabilities: Str = "0000000000000000") -> Text {
   "Name:\tjob\nUid:\t{users}\nCapEff:\t{capabilities}\n"
 }

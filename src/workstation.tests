@@ -31,7 +31,7 @@ pub fn put(task: Task) {
   times = "{processor_seconds * 100} 0 0 0 20 0 1 0 {start_ticks}"
   io.make_folders("/proc/{pid}")
   io.save("/proc/{pid}/status", status(user, mib))
-  io.save("/proc/{pid}/smaps_rollup", "Pss_Anon: {mib * 1024} kB\n")
+  io.save("/proc/{pid}/smaps_rollup", "Pss_Anon: {mib * 1024} kB\nAnonymous: {mib * 1024} kB\n")
   io.save("/proc/{pid}/stat", "{pid} (job) S {parent_pid} 0 0 0 -1 0 0 0 0 0 {times} 0\n")
 }
 

@@ -101,11 +101,55 @@ def sharing_inside_and_outside():
     end(launcher)
 
 
+def files_and_shared_memory_dont_count():
+    with open("data", "wb") as file:
+        file.truncate(120 << 20)
+    launcher, runs = start_sweep(
+        load='data = mmap.mmap(os.open("data", os.O_RDONLY), 0, mmap.MAP_PRIVATE); sum(data[:80 << 20:4096])',
+        then="data[:30 << 20:4096] = bytes(30 << 8); sum(data[:(80 if number else 120) << 20:4096]); "
+        "shared = mmap.mmap(-1, 20 << 20); shared.write(hold(20))",
+    )
+    expect_mib(40, 50, **runs)
+    end(launcher)
+
+
+def orphans_pages_dont_count():
+    job = start_job("""
+data = hold(100)
+if os.fork() == 0:
+    if os.fork() == 0: rest()
+    os._exit(0)
+os.wait()
+if os.fork() == 0: rest()
+own = hold(10); ready(); rest()""")
+    expect_mib(10, 20, job=job)
+    end(job)
+
+
+def launcher_is_hard_to_see():
+    for disguise in [
+        "threading.Thread(target=lambda: (time.sleep(0.3), ready(pid), rest())).start(); libc.pthread_exit(0)",
+        "libc.prctl(4, 0); ready(pid); rest()",  # PR_SET_DUMPABLE
+    ]:
+        launcher = start_job(f"""
+data = hold(100); libc = ctypes.CDLL(None); done, report = os.pipe()
+if (pid := os.fork()) == 0:
+    if os.fork() == 0: rest()
+    own = hold(10); os.write(report, b"."); rest()
+os.read(done, 1)
+{disguise}""")
+        expect_mib(10, 20, job=SimpleNamespace(pid=int(launcher.said)))
+        end(launcher)
+
+
 def run_cases():
     launchers_data_counts_for_its_only_holder()
     overwritten_data_counts()
     daemons_workers_count_once()
     sharing_inside_and_outside()
+    files_and_shared_memory_dont_count()
+    orphans_pages_dont_count()
+    launcher_is_hard_to_see()
 
 
 run_cases()
