@@ -142,6 +142,17 @@ os.read(done, 1)
         end(launcher)
 
 
+def sharers_come_and_go():
+    launcher, runs = start_sweep(load="data = hold(200)", then="""
+        def fork_helpers():
+            while not is_over(): os.waitpid(os.fork() or os._exit(0), 0)
+        threading.Thread(target=fork_helpers).start()""")
+    expect_victims([], "60M", **runs)
+    kill(launcher)
+    expect_victims([], "60M", **runs)
+    end(launcher)
+
+
 def run_cases():
     launchers_data_counts_for_its_only_holder()
     overwritten_data_counts()
@@ -150,6 +161,7 @@ def run_cases():
     files_and_shared_memory_dont_count()
     orphans_pages_dont_count()
     launcher_is_hard_to_see()
+    sharers_come_and_go()
 
 
 run_cases()
