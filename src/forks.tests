@@ -25,7 +25,15 @@ data Task {
   frames: Map<Int, Int>,  // the frame of RAM that each of its pages is in
 }
 
-type Machine { tasks: List<Task> = [], last_pid: Int = 9, next_frame: Int = first_anonymous_frame }
+// The child of vfork, which uses its parent's memory while one of the parent's threads waits.
+data Borrower { pid: Int, parent_pid: Int }
+
+type Machine {
+  tasks: List<Task> = [],
+  borrowers: List<Borrower> = [],
+  last_pid: Int = 9,
+  next_frame: Int = first_anonymous_frame,
+}
 
 fn Machine.task(self, pid: Int) -> edit Task {
   @tasks.first_where(it => it.pid == pid) else panic("no such process")
@@ -37,6 +45,7 @@ fn Machine.write(edit self, pid: Int, page: Int) {
 }
 
 fn Machine.exec(edit self, pid: Int) {
+  @borrowers.retain(it => it.parent_pid != pid)
   @task(pid) = Task { ..@task(pid), has_execed: true, stack_start: @next_frame, frames: Map() }
   for page in stack.0..stack.1 { @write(pid, page) }
 }
@@ -62,7 +71,14 @@ fn Machine.fork(edit self, parent_pid: Int) -> Int {
   @last_pid
 }
 
+fn Machine.vfork(edit self, parent_pid: Int) {
+  if @borrowers.any(it => it.parent_pid == parent_pid) { return }
+  @last_pid += 1
+  @borrowers.push(Borrower { pid: @last_pid, parent_pid })
+}
+
 fn Machine.exit(edit self, pid: Int) {
+  @borrowers.retain(it => it.parent_pid != pid)
   @tasks.retain(it => it.pid != pid)
   for edit task in @tasks {
     if task.parent_pid == pid { task.parent_pid = 1 }
@@ -102,25 +118,59 @@ fn Machine.smaps(self, task: Task) -> Text {
   [stack, heap, mapped_file].map(it => "{@figures(task.frames_in(it))}VmFlags: rd wr\n").join("")
 }
 
+fn Task.stat(self, state: Str) -> Text {
+  flags = if @has_execed { 0 } else { 0x40 }
+  times = "0 0 0 0 20 0 1 0 0"
+  "{@pid} (job) {state} {@parent_pid} 0 0 0 -1 {flags} 0 0 0 0 {times} 0 0 0 0 0 {@stack_start} 0\n"
+}
+
+// A program has read its own startup code, which its forks never run.
+fn Task.status(self) -> Text {
+  anonymous_kib = @frames.values().count(it => is_anonymous(it)) * page_kib
+  file_kib = @frames.size * page_kib - anonymous_kib + if @has_execed { 64 } else { 0 }
+  "Uid: 1000 1000 1000 1000\nRssAnon: {anonymous_kib} kB\nRssFile: {file_kib} kB\n"
+}
+
+fn Machine.memory_files(self, task: Task) -> List<(Text, Text)> {
+  anonymous = task.frames.values().filter(it => is_anonymous(it))
+  [
+    ("status", task.status()),
+    ("smaps_rollup", "Pss_Anon: {@share_kib(anonymous)} kB\n{@figures(task.frames.values())}"),
+    ("smaps", @smaps(task)),
+  ]
+}
+
+// The main thread forks, and a second one waits for any borrower.
+fn Machine.thread_files(self, task: Task) -> List<(Text, Text)> {
+  children = @tasks.filter(it => it.parent_pid == task.pid).map(it => "{it.pid} ")
+  var files: List<(Text, Text)> = [
+    ("stat", task.stat("S")),
+    ("task/{task.pid}/stat", task.stat("S")),
+    ("task/{task.pid}/children", children.join("")),
+  ]
+
+  if @borrowers.first_where(it => it.parent_pid == task.pid) is some(borrower) {
+    thread = "task/{task.pid + 1000}"
+    files += [("{thread}/stat", task.stat("D")), ("{thread}/children", "{borrower.pid} ")]
+  }
+
+  files
+}
+
+fn put_files(pid: Int, files: [(Text, Text)]) {
+  for (name, contents) in files { Fs.files["/proc/{pid}/{name}"] = copy contents.bytes }
+}
+
 fn Machine.write_proc(self) {
   for task in @tasks {
-    Task { pid, parent_pid, stack_start, .. } = task
-    anonymous = task.frames.values().filter(it => is_anonymous(it))
-    flags = if task.has_execed { 0 } else { 0x40 }
-    for (name, contents) in [
-      (
-        "stat",
-        "{pid} (job) S {parent_pid} 0 0 0 -1 {flags} 0 0 0 0 0 0 0 0 20 0 1 0 0 0 0 0 0 0 {stack_start} 0\n",
-      ),
-      (
-        "status",
-        "Uid: 1000 1000 1000 1000\nRssAnon: {anonymous.size * page_kib} kB\nRssFile: {pid} kB\n",
-      ),
-      ("smaps_rollup", "Pss_Anon: {@share_kib(anonymous)} kB\n{@figures(task.frames.values())}"),
-      ("smaps", @smaps(task)),
-    ] {
-      Fs.files["/proc/{pid}/{name}"] = copy contents.bytes
-    }
+    put_files(task.pid, @thread_files(task) + @memory_files(task))
+  }
+
+  for borrower in @borrowers {
+    Borrower { pid, parent_pid } = borrower
+    parent = @task(parent_pid)
+    child = Task { ..parent, pid, parent_pid, has_execed: false }
+    put_files(pid, @thread_files(child) + @memory_files(parent))
   }
 }
 
@@ -141,7 +191,15 @@ fn Machine.with_descendants(self, pid: Int) -> List<Int> {
   pids
 }
 
-type Step = start | fork(u8) | exec(u8) | exit(u8) | write(u8, u8) | read_file(u8, u8) | remap(u8)
+type Step =
+  | start
+  | fork(u8)
+  | vfork(u8)
+  | exec(u8)
+  | exit(u8)
+  | write(u8, u8)
+  | read_file(u8, u8)
+  | remap(u8)
 
 fn Machine.pick(self, who: u8) -> Int { @tasks[Int(who) % @tasks.size].pid }
 
@@ -149,6 +207,7 @@ fn Machine.take_step(edit self, step: Step) {
   match step {
     :start => _ = @start()
     :fork(who) => _ = @fork(@pick(who))
+    :vfork(who) => @vfork(@pick(who))
     :exec(who) => @exec(@pick(who))
     :exit(who) => if @tasks.size > 1 { @exit(@pick(who)) }
     :write(who, page) => @write(@pick(who), heap.0 + Int(page) % 8)
@@ -203,6 +262,16 @@ test "a reading is what the job's exit would give back" (steps: Steps) {
 fn Machine.load_and_fork(edit self, pid: Int) -> Int {
   for page in heap.0..heap.1 { @write(pid, page) }
   @fork(pid)
+}
+
+test "forks of forks count, though they have exactly their parents' figures" {
+  var machine = Machine {}
+  job = machine.start()
+  var last = machine.load_and_fork(job)
+  for _ in 0..5 { last = machine.fork(last) }
+  if each(false, true) { machine.vfork(last - 1) }
+  machine.write_proc()
+  expect reading_pages(job) == 2 + 4 + 6
 }
 
 test "a file's pages don't count, but what the job has written over them does" {

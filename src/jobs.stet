@@ -43,10 +43,6 @@ pub type Jobs {
   processes: ProcessTable,  // the whole machine's, as of the last update
 }
 
-fn age_of(id: ProcessId) -> Duration {
-  Duration.from_ms(Process.read_clock(:since_boot) / 1_000_000) - id.started_after_boot()
-}
-
 // A checkpoint that can't be examined counts as no save, which errs toward keeping its job.
 fn checkpoint_modified(entry: Entry) -> Moment? {
   stat = io.stat(try entry.checkpoint) catch _ { none }
@@ -56,7 +52,7 @@ fn checkpoint_modified(entry: Entry) -> Moment? {
 fn look_at(entry: Entry, root: ProcessId, processes: Family) -> Look {
   modified = checkpoint_modified(entry)
   processor_ms = Size(processes.processor_ms())
-  Look { at: Clock.now(), age: age_of(root), processor_ms, checkpoint_modified: modified }
+  Look { at: Clock.now(), age: kernel.age_of(root), processor_ms, checkpoint_modified: modified }
 }
 
 // Ties each entry to the process that has its pid now. `written` is when the list was saved.
@@ -69,7 +65,7 @@ pub fn Jobs.find(entries: [Entry], written: Moment) -> Jobs {
     }
 
     if processes.with_pid(entry.pid) is some(root) and root.state is not :exited {
-      if Clock.now() - age_of(root.id) > written + progress.file_time_slack {
+      if Clock.now() - kernel.age_of(root.id) > written + progress.file_time_slack {
         fail UnsafeList.newer_than_list(entry.name)
       }
 

@@ -2,7 +2,9 @@
 // no memory.
 import io
 import unix
-import ./proc { Mapping, ProcessStat }
+import ./proc { Mapping, ProcessId, ProcessStat }
+
+const longest_vfork_delay = 2s  // from the child's start until its parent has begun to wait
 
 // Returns none if the process is gone.
 fn read_if_present(path: Path) -> List<u8>? {
@@ -18,16 +20,16 @@ fn read_if_visible(path: Path) -> List<u8>? {
   read_if_present(path) catch io.Error { reason: :denied, .. } { none }
 }
 
+fn threads_of(pid: Int) -> List<Text> {
+  io.list_names("/proc/{pid}/task") catch io.Error { reason: :missing, .. } { [] }
+}
+
 // Once the main thread has ended, only the other threads' files show the process's memory.
 fn read_memory_file(process: ProcessStat, name: Str) -> List<u8>? {
   pid = process.id.pid
   if process.state is not :main_thread_ended { return read_if_present("/proc/{pid}/{name}") }
 
-  threads = io.list_names("/proc/{pid}/task") catch io.Error { reason: :missing, .. } {
-    return none
-  }
-
-  thread = try threads.first_where(it => it != "{pid}")
+  thread = try threads_of(pid).first_where(it => it != "{pid}")
   read_if_present("/proc/{pid}/task/{thread}/{name}")
 }
 
@@ -50,20 +52,44 @@ pub fn processes() -> List<ProcessStat> {
   found
 }
 
+pub fn age_of(id: ProcessId) -> Duration {
+  Duration.from_ms(Process.read_clock(:since_boot) / 1_000_000) - id.started_after_boot()
+}
+
 // Quick, and never less than its `share`, since each process counts a shared page in full.
 pub fn memory_ceiling(process: ProcessStat) -> Size {
   status = read_memory_file(process, "status") else return 0
   proc.parse_bytes(status, "RssAnon:") else 0  // The line goes when the memory is released.
 }
 
-// The child of vfork or posix_spawn shows all of its parent's memory as its own until it calls
-// exec. /proc doesn't mark it, but it has exactly its parent's figures. The child of a plain fork
-// doesn't, since it starts without its parent's pages of mapped files.
-fn borrows_parents_memory(process: ProcessStat) -> Bool {
+// Whether a child that's yet to exec shows exactly its parent's memory.
+fn mirrors_parent(process: ProcessStat) -> Bool {
   if process.has_execed { return false }
   child = read_if_present("/proc/{process.id.pid}/status") else return false
   parent = read_if_visible("/proc/{process.parent_pid}/status") else return false
   ["RssAnon:", "RssFile:"].all(it => proc.parse_bytes(child, it) == proc.parse_bytes(parent, it))
+}
+
+fn parent_is_fork(process: ProcessStat) -> Bool {
+  stat = read_if_visible("/proc/{process.parent_pid}/stat") else return false
+  proc.parse_stat(stat)?.has_execed == false
+}
+
+// A thread that calls vfork is blocked until its newest child execs or exits.
+fn parent_waits_for(process: ProcessStat) -> Bool {
+  threads_of(process.parent_pid).any(thread => {
+    folder: Path = "/proc/{process.parent_pid}/task/{thread}"
+    stat = read_if_visible("{folder}/stat") else return false
+    may_be_waiting = match proc.parse_activity(stat) {
+      :blocked => true
+      :runnable => age_of(process.id) < longest_vfork_delay
+      :at_rest => false
+    }
+
+    if not may_be_waiting { return false }
+    children = read_if_visible("{folder}/children") else return true  // Some kernels lack it.
+    children.words().last()?.to_int() == process.id.pid
+  })
 }
 
 // What a process has of the anonymous memory in RAM.
@@ -75,11 +101,23 @@ pub data Share {
   has_merged_pages: Bool = false,
 }
 
+// The child of vfork or posix_spawn borrows its parent's memory until it calls exec, and shows all
+// of it as its own. /proc doesn't mark such a child, but it mirrors its parent.
+//
+// A program's fork doesn't, since it starts without the program's pages of mapped files. But a
+// fork's fork often does. So that one counts, if it shares pages as a fork must and its parent
+// isn't waiting for it.
+pub fn share(process: ProcessStat) -> Share {
+  if not mirrors_parent(process) { return shown_share(process) }
+  if not parent_is_fork(process) or parent_waits_for(process) { return Share {} }
+
+  shown = shown_share(process)
+  if shown.bytes < shown.whole_bytes { shown } else { Share {} }
+}
+
 // Linux has to visit every page for this. It only shows it to the process's owner, and only from
 // 5.3. Others get the ceiling.
-pub fn share(process: ProcessStat) -> Share {
-  if borrows_parents_memory(process) { return Share {} }
-
+fn shown_share(process: ProcessStat) -> Share {
   rollup = read_memory_file(process, "smaps_rollup") catch io.Error { reason: :denied, .. } { none }
   if rollup is some(contents)
       and proc.parse_bytes(contents, "Pss_Anon:") is some(bytes)

@@ -1,5 +1,7 @@
 // These tests put a made-up /proc on a fake disk. The scripts in test/ use the real one.
 import system { FakeDisk }
+import tasks
+import unix { FakeProcess }
 
 fn stat_line(pid: Int, state: Str, threads: Int) -> Text {
   "{pid} (job) {state} 1 0 0 0 -1 0 0 0 0 0 5 5 0 0 20 0 {threads} 0 700 0\n"
@@ -24,7 +26,7 @@ fn fake_proc() -> FakeDisk {
   disk
 }
 
-with Fs, Disk, FileInfo, FileControl = fake_proc()
+with Fs, Disk, FileInfo, FileControl = fake_proc(), Process = FakeProcess.new()
 
 test "a process that exits during the listing is left out" {
   expect processes().map(it => it.id.pid) == [10, 11]
@@ -70,4 +72,39 @@ test "a child that borrows its parent's memory has none of its own" {
   io.save("/proc/10/status", "RssAnon: 8 kB\nRssFile: 4 kB\n")
   expect share(child).bytes == 0
   expect share(ProcessStat { ..child, has_execed: true }).bytes == 4096
+}
+
+// Makes process 10 a child that has just started, and mirrors a parent that's a fork itself.
+fn mirroring_child(parent_state: Str) -> ProcessStat {
+  id = ProcessId { pid: 10, start_ticks: Process.read_clock(:since_boot) / 10_000_000 }
+  stat = stat_line(12, parent_state, 1).replace("-1 0", "-1 64")
+  io.make_folders("/proc/12/task/12")
+  io.save("/proc/12/stat", stat)
+  io.save("/proc/12/task/12/stat", stat)
+  io.save("/proc/12/status", io.read("/proc/10/status"))
+  ProcessStat { id, parent_pid: 12, has_execed: false }
+}
+
+test "a fork's child only borrows while its parent may be waiting for it" {
+  (state, children, age, borrows) = each(
+    ("D", "9 10 ", 1h, true),
+    ("D", "10 14 ", 0s, false),
+    ("R", "10 ", 1s, true),
+    ("R", "10 ", 3s, false),
+    ("S", "10 ", 0s, false),
+  )
+  child = mirroring_child(state)
+  io.save("/proc/12/task/12/children", children)
+  _ = tasks.sleep(age)
+  expect share(child).bytes == if borrows { 0 } else { 4096 }
+}
+
+test "a blocked parent is taken to be waiting, where Linux doesn't list children" {
+  expect share(mirroring_child("D")).bytes == 0
+}
+
+test "a child that mirrors its parent and shares no page is no fork" {
+  child = mirroring_child("S")
+  io.save("/proc/10/smaps_rollup", "Pss_Anon: 8 kB\nAnonymous: 8 kB\n")
+  expect share(child).bytes == 0
 }

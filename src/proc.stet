@@ -56,6 +56,18 @@ pub fn parse_stat(contents: [u8]) -> ProcessStat? {
   }
 }
 
+pub type Activity =
+  | runnable
+  | blocked  // It's in a wait that most signals can't interrupt.
+  | at_rest  // It's asleep, stopped or ended.
+
+// Reads what a thread is doing from /proc/PID/task/TID/stat.
+pub fn parse_activity(contents: [u8]) -> Activity {
+  state = contents.cut_last(')').1 else return :at_rest
+  if state.starts_with(" R") { return :runnable }
+  if state.starts_with(" D") { :blocked } else { :at_rest }
+}
+
 fn processor_ms(user_ticks: [u8], system_ticks: [u8]) -> Size? {
   ticks = try (try user_ticks.to_int()).checked_add(try system_ticks.to_int())
   Size.of(try ticks.checked_mul(ms_per_tick))

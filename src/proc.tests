@@ -25,6 +25,12 @@ test "a zombie has only exited once all its threads have" {
   expect parse_stat(stat_line("job", "T", 2))?.state == State.running
 }
 
+test "a process can't disguise what it's doing with its name" {
+  (state, activity) =
+    each(("R", Activity.runnable), ("D", Activity.blocked), ("S", Activity.at_rest))
+  expect parse_activity(stat_line("a) D (b) R", state, 1)) == activity
+}
+
 test "a flag tells a child that hasn't called exec" {
   expect parse_stat(stat_line("job", "S", 1).replace("4227084", "4227148"))?.has_execed == false
 }

@@ -57,6 +57,8 @@ def stop(title, code, victims, at_least_mib, is_exact=True):
 
 stop("alone", "data = hold(60)", ["starter"], 60)
 stop("pool", "data = hold(60); fork('a'); fork('b', lambda: overwrite(20))", ["starter"], 80)
+stop("chain", "data = hold(60); fork('a', lambda: fork('b', lambda: fork('c', lambda: fork('d'))))",
+     ["starter"], 60)
 stop("experiment", "data = hold(60); fork('a', lambda: hold(10)); fork('b')", ["a"], 10)
 stop("overwriter", "data = hold(60); fork('a', lambda: overwrite(20)); fork('b')", ["a"], 20)
 

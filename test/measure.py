@@ -31,6 +31,23 @@ ctypes.CDLL(None).pthread_exit(0)"""),
 data = hold(64); ready()
 os.posix_spawnp("true", ["true"], {}, file_actions=[(os.POSIX_SPAWN_OPEN, 9, "gate", os.O_RDONLY, 0)])
 rest()"""),
+    chain=start_job("""
+data = hold(64)
+for _ in range(6):
+    if os.fork() != 0: rest()
+ready(); rest()"""),
+    spawning_fork=start_job("""
+if os.fork() != 0: rest()
+data = hold(64)
+if os.fork() == 0: rest()
+ready()
+os.posix_spawnp("true", ["true"], {}, file_actions=[(os.POSIX_SPAWN_OPEN, 9, "gate", os.O_RDONLY, 0)])
+rest()"""),
+    cloned=start_job("""
+data = hold(64); libc = ctypes.CDLL(None); stack = ctypes.create_string_buffer(1 << 16)
+if os.fork() == 0: rest()
+libc.clone(libc.getchar, ctypes.byref(stack, 1 << 15), 0x100 | signal.SIGCHLD, None)  # CLONE_VM
+ready(); rest()"""),
     reaper=start_job("""
 ctypes.CDLL(None).prctl(15, b"a) Z 1 \\n\\xff")  # PR_SET_NAME
 if os.fork() == 0: work(0.5); os._exit(0)
@@ -44,7 +61,8 @@ mib = {name: float(memory) for name, memory, _ in rows}
 seconds = {name: float(work) for name, _, work in rows}
 
 # Python itself takes a few MiB.
-assert all(64 <= mib[name] < 84 for name in ["plain", "forked", "headless", "spawning"])
+assert all(64 <= mib[name] < 84 for name in mib if name not in ["mapped", "reaper"])
+assert len(mib) == 9
 assert mib["mapped"] < 20
 assert all(0.48 <= seconds[name] < 1.5 for name in ["plain", "reaper"])
 
