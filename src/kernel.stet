@@ -62,12 +62,19 @@ pub fn memory_ceiling(process: ProcessStat) -> Size {
   proc.parse_bytes(status, "RssAnon:") else 0  // The line goes when the memory is released.
 }
 
-// Whether a child that's yet to exec shows exactly its parent's memory.
+// Whether a child that's yet to exec shows the same memory as its parent. The parent's other
+// threads may be changing it, so the parent's figures only have to lie between two of the child's.
 fn mirrors_parent(process: ProcessStat) -> Bool {
   if process.has_execed { return false }
-  child = read_if_present("/proc/{process.id.pid}/status") else return false
+  path: Path = "/proc/{process.id.pid}/status"
+  earlier = read_if_present(path) else return false
   parent = read_if_visible("/proc/{process.parent_pid}/status") else return false
-  ["RssAnon:", "RssFile:"].all(it => proc.parse_bytes(child, it) == proc.parse_bytes(parent, it))
+  later = read_if_present(path) else return false
+  ["RssAnon:", "RssFile:"].all(label => {
+    first = proc.parse_bytes(earlier, label) else 0
+    last = proc.parse_bytes(later, label) else 0
+    min(first, last) <= (proc.parse_bytes(parent, label) else 0) <= max(first, last)
+  })
 }
 
 fn parent_is_fork(process: ProcessStat) -> Bool {

@@ -108,3 +108,10 @@ test "a child that mirrors its parent and shares no page is no fork" {
   io.save("/proc/10/smaps_rollup", "Pss_Anon: 8 kB\nAnonymous: 8 kB\n")
   expect share(child).bytes == 0
 }
+
+test "a child borrows its parent's memory, even if that's changing" {
+  child = ProcessStat { ..processes()[0], parent_pid: 12, has_execed: false }
+  (sizes, borrows) = each(([8, 12, 16], true), ([16, 8, 8], true), ([8, 20, 16], false))
+  for kib in sizes { Fs.read.answer_next(:ok(copy "RssAnon: {kib} kB\n".bytes)) }
+  expect share(child).bytes == if borrows { 0 } else { 4096 }
+}

@@ -66,9 +66,20 @@ assert len(mib) == 9
 assert mib["mapped"] < 20
 assert all(0.48 <= seconds[name] < 1.5 for name in ["plain", "reaper"])
 
+
+def expect_never_over(budget, name, code):
+    job = start_job(code)
+    write_list(**{name: job})
+    guard = watch(budget, name)
+    wait_for(lambda: events(name, "started"))
+    time.sleep(4)
+    assert guard.poll() is None
+    assert open(f"{name}.log").read() == "", open(f"{name}.log").read()
+    job.kill()
+
+
 # Workers that come and go share their parent's memory, and never push it over the budget.
-write_list(
-    busy=start_job("""
+expect_never_over("96M", "busy", """
 data = hold(64)
 if os.fork() == 0: rest()
 ready()
@@ -78,10 +89,17 @@ while not is_over():
         workers.append(os.fork())
         if workers[-1] == 0: time.sleep(0.003 * number); os._exit(0)
     subprocess.run(["true"])
-    for pid in workers: os.waitpid(pid, 0)"""),
-)
-guard = watch("96M", "busy")
-wait_for(lambda: events("busy", "started"))
-time.sleep(4)
-assert guard.poll() is None
-assert open("busy.log").read() == "", open("busy.log").read()
+    for pid in workers: os.waitpid(pid, 0)""")
+
+# Nor does a child of posix_spawn, while another thread keeps changing the memory that it borrows.
+expect_never_over("130M", "growing", """
+data = hold(64); libc = ctypes.CDLL(None)
+def fill_and_free():
+    while not is_over():
+        with mmap.mmap(-1, 40 << 20, mmap.MAP_PRIVATE) as scratch: scratch[::4096] = bytes(40 << 8)
+threading.Thread(target=fill_and_free).start()
+actions = ctypes.create_string_buffer(256)
+libc.posix_spawn_file_actions_init(actions)
+libc.posix_spawn_file_actions_addopen(actions, 9, b"gate", os.O_RDONLY, 0)
+ready()
+libc.posix_spawnp(None, b"true", actions, None, (ctypes.c_char_p * 2)(b"true"), None)""")
