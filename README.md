@@ -53,8 +53,10 @@ So if a launcher loads data and forks experiments, and you list the experiments,
 
 There are limits to what the guard can see:
 - If a job's forked processes share pages both inside and outside it, the guard can't tell which are which, even as root. It counts only the pages that each of them holds alone, so the reading may be far too low.
+- Processes are read one at a time. If a worker comes or goes meanwhile, the job still counts for all that any one of its processes holds, and what the others hold alone. That covers a pool's data. But that one reading can miss a new worker's own pages, and pages that only a few of the workers share. It can also miss part of the data, if the pool leaves Linux to reap its workers.
 - Where Linux hides a process's sharing, as it does from other users and before version 5.3, all its anonymous pages count in full. Run the guard as root to see everyone's.
-- A hidden process outside the job can go unnoticed as a holder of its workers' pages, and then they count for the workers' part of them. So can a stranger whose pages KSM has merged with the job's, before Linux 6.6.
+- A hidden process outside the job can go unnoticed as a holder of its workers' pages, and then they count for the workers' part of them, or in full in a reading during which a worker comes, goes or spawns a program. So can a stranger whose pages KSM has merged with the job's, before Linux 6.6.
+- Linux doesn't mark a child that uses its parent's own memory, as `vfork`'s does, so the guard goes by their having the same figures. A real fork has those too if its parent is a fork, and is then told apart by whether the parent is waiting for it. A fork that's still mistaken loses its own pages from the reading. The other mistake takes a bare `clone(CLONE_VM)` in a forked process, whose share can then count twice.
 - Pages that a process has written over a private mapping of a file count as anonymous. If it shares both written and unwritten pages of such mappings, and shares with the outside, some of its own may be missed.
 
 ## The record

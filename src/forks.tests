@@ -112,6 +112,19 @@ test "pages that a hidden launcher holds don't count" {
   expect reading_pages(job) == if has_helper { 2 } else { 1 }
 }
 
+test "a hidden launcher is noticed, even if the job's workers hold more than it shares" {
+  var machine = Machine {}
+  launcher = machine.start()
+  job = machine.load_and_fork(launcher)
+  for worker in [machine.fork(job), machine.fork(job)] {
+    for page in mapped_file.0..mapped_file.1 { machine.write(worker, page) }
+  }
+
+  machine.task(launcher).stack_start = 0
+  write_proc(machine)
+  expect reading_pages(job) == 1 + 5 + 5
+}
+
 test "a worker that was forked after the listing isn't taken for an outsider" {
   var machine = Machine {}
   starter = machine.start()
@@ -122,7 +135,31 @@ test "a worker that was forked after the listing isn't taken for an outsider" {
   late = machine.fork(job)
   write_proc(machine)
   _ = Fs.files.swap_remove("/proc/{late}/stat")
-  expect reading_pages(job) == 6  // It lacks only the late worker's share.
+  expect reading_pages(job) == 2 + 4 + 1  // It lacks only the late worker's own page.
+}
+
+test "a job that holds still isn't charged for the share of a holder that's hidden" {
+  var machine = Machine {}
+  starter = machine.start()
+  job = machine.load_and_fork(starter)
+  hidden = machine.fork(starter)
+  machine.exit(starter)
+  has_helper = each(false, true)
+  if has_helper { _ = machine.fork(job) }
+  machine.task(hidden).stack_start = 0
+  write_proc(machine)
+
+  // With a helper, the holder goes unnoticed, and the job counts two thirds of five pages.
+  expect reading_pages(job) == if has_helper { 2 + 4 } else { 1 }
+}
+
+test "a program's data counts in full, though its fork is taken for a borrower" {
+  var machine = Machine {}
+  job = machine.start()
+  worker = machine.load_and_fork(job)
+  write_proc(machine)
+  Fs.files["/proc/{worker}/status"] = Fs.files["/proc/{job}/status"]
+  expect reading_pages(job) == 2 + 4
 }
 
 test "a process whose sharing is hidden counts its pages in full" {

@@ -24,6 +24,12 @@ fn threads_of(pid: Int) -> List<Text> {
   io.list_names("/proc/{pid}/task") catch io.Error { reason: :missing, .. } { [] }
 }
 
+// Oldest first. Returns none if the thread is gone, or this kernel was built without that file.
+fn children_of(pid: Int, thread: Str) -> List<Int>? {
+  contents = try read_if_visible("/proc/{pid}/task/{thread}/children")
+  contents.words().filter_map(word => word.to_int())
+}
+
 // Once the main thread has ended, only the other threads' files show the process's memory.
 fn read_memory_file(process: ProcessStat, name: Str) -> List<u8>? {
   pid = process.id.pid
@@ -85,8 +91,7 @@ fn parent_is_fork(process: ProcessStat) -> Bool {
 // A thread that calls vfork is blocked until its newest child execs or exits.
 fn parent_waits_for(process: ProcessStat) -> Bool {
   threads_of(process.parent_pid).any(thread => {
-    folder: Path = "/proc/{process.parent_pid}/task/{thread}"
-    stat = read_if_visible("{folder}/stat") else return false
+    stat = read_if_visible("/proc/{process.parent_pid}/task/{thread}/stat") else return false
     may_be_waiting = match proc.parse_activity(stat) {
       :blocked => true
       :runnable => age_of(process.id) < longest_vfork_delay
@@ -94,8 +99,8 @@ fn parent_waits_for(process: ProcessStat) -> Bool {
     }
 
     if not may_be_waiting { return false }
-    children = read_if_visible("{folder}/children") else return true  // Some kernels lack it.
-    children.words().last()?.to_int() == process.id.pid
+    children = children_of(process.parent_pid, thread) else return true
+    children.last() == process.id.pid
   })
 }
 
@@ -103,6 +108,7 @@ fn parent_waits_for(process: ProcessStat) -> Bool {
 pub data Share {
   bytes: Size = 0,        // with each page split among the processes that hold it
   whole_bytes: Size = 0,  // with each page in full
+  alone_bytes: Size = 0,  // it holds at least this much alone
   is_hidden: Bool = false,
   // KSM has merged some with identical pages, which may be anyone's.
   has_merged_pages: Bool = false,
@@ -132,6 +138,7 @@ fn shown_share(process: ProcessStat) -> Share {
     return Share {
       bytes,
       whole_bytes,
+      alone_bytes: proc.parse_alone_bytes(contents) else 0,
       has_merged_pages: proc.parse_bytes(contents, "KSM:") is some(merged) and merged > 0,
     }
   }
@@ -144,6 +151,20 @@ pub fn mappings(process: ProcessStat) -> List<Mapping> {
   smaps = read_memory_file(process, "smaps") catch io.Error { reason: :denied, .. } { none }
   contents = smaps else return []
   proc.parse_mappings(contents) else fail io.error("/proc/{process.id.pid}/smaps", :invalid)
+}
+
+// The pids of the children that it has now.
+pub fn children(process: ProcessStat) -> List<Int> {
+  pid = process.id.pid
+  threads_of(pid).flat_map(thread => children_of(pid, thread) else [])
+}
+
+// Whether it has begun to exit, called exec or reaped a child since it was listed.
+pub fn has_moved_on(process: ProcessStat) -> Bool {
+  if memory_ceiling(process) == 0 { return true }
+  contents = read_if_visible("/proc/{process.id.pid}/stat") else return true
+  now = proc.parse_stat(contents) else return true
+  now.has_execed != process.has_execed or now.reaped_faults != process.reaped_faults
 }
 
 pub fn can_signal(process: ProcessStat) -> Bool {

@@ -3,6 +3,8 @@ import ./family { ProcessTable }
 import ./kernel { Share }
 import ./proc { Mapping, ProcessStat }
 
+const rounding_bytes = 1024  // Linux rounds each share down to a KiB.
+
 // Where all of a page's holders are in the job, their shares of it add up to one page. Where some
 // may be outside, only the pages that a process holds alone count. (pagemap could tell root which
 // of the others stay inside, but Stet can't read that file at an offset.)
@@ -14,28 +16,90 @@ pub fn private_bytes(members: [ProcessStat], processes: ProcessTable) -> Size {
   var total: Size = 0
   for _, kin in members.group_by(it => it.stack_start) {
     first_pass = kin.map(process => kernel.share(process))
-    is_exposed = may_share_outside(kin, first_pass, processes)
-    for at, process in kin {
-      first = first_pass[at]
-      mappings = if is_exposed and not first.is_hidden { kernel.mappings(process) } else { none }
-      share_bytes = min(first.bytes, kernel.share(process).bytes)
-      total += if mappings is some(found) { held_alone(found, share_bytes) } else { share_bytes }
+    total += if may_share_outside(kin, first_pass, members, processes) {
+      exposed_bytes(kin, first_pass)
+    } else {
+      enclosed_bytes(lower_shares(kin, first_pass), members, processes)
     }
   }
 
   total
 }
 
-fn may_share_outside(kin: [ProcessStat], shares: [Share], processes: ProcessTable) -> Bool {
+fn may_share_outside(
+  kin: [ProcessStat],
+  shares: [Share],
+  members: [ProcessStat],
+  processes: ProcessTable,
+) -> Bool {
   if shares.all(it => it.bytes == it.whole_bytes) { return false }
   if shares.any(it => it.has_merged_pages) or processes.has_other_kin(kin) { return true }
 
-  // If they had their pages to themselves, their shares would cover what any one of them holds.
-  // The rest may be with a process that Linux hides. But among workers, it's likelier to be with
-  // one that was forked a moment ago.
-  shares_bytes = shares.sum(it => it.bytes)
-  shares.any(it => it.whole_bytes > shares_bytes)
-    and (kin.size == 1 or kin.any(it => processes.has_hidden_parent(it)))
+  // Missing shares may be with a process that Linux hides. But if the job has workers, they're
+  // likelier to be with one that was forked a moment ago.
+  if not are_some_missing(shares) { return false }
+  kin.any(it => processes.has_hidden_parent(it))
+    or (kin.size == 1 and not has_turned_over(members, processes))
+}
+
+// Between them, processes hold all that any one of them does, and all that the others hold alone.
+fn least_held(shares: [Share]) -> Size {
+  widest = shares.max_by(it => it.whole_bytes - it.alone_bytes) else return 0
+  Size(widest.whole_bytes - widest.alone_bytes + shares.sum(it => it.alone_bytes))
+}
+
+// Whether some of their pages must have a holder whose share isn't among these.
+fn are_some_missing(shares: [Share]) -> Bool {
+  least_held(shares) > shares.sum(it => it.bytes + rounding_bytes)
+}
+
+// Whether the job has gained or lost a process since the listing.
+fn has_turned_over(members: [ProcessStat], processes: ProcessTable) -> Bool {
+  // A child that's reaped between these two questions is caught by the second.
+  members.any(process => {
+    kernel.children(process).any(pid => processes.with_pid(pid) is none)
+      or kernel.has_moved_on(process)
+  })
+}
+
+// Makes the second pass, and returns the lower of each figure.
+fn lower_shares(kin: [ProcessStat], first_pass: [Share]) -> List<Share> {
+  var shares = List<Share>()
+  for at, process in kin {
+    first = first_pass[at]
+    second = kernel.share(process)
+    shares.push(Share {
+      bytes: min(first.bytes, second.bytes),
+      whole_bytes: min(first.whole_bytes, second.whole_bytes),
+      alone_bytes: min(first.alone_bytes, second.alone_bytes),
+    })
+  }
+
+  shares
+}
+
+// The memory of kin that share with nothing outside the job.
+//
+// Their shares leave out those of any worker that came or went since the listing, or was taken for
+// a borrower. That's only made up for if there was one, since the missing shares may also be a
+// hidden outsider's.
+fn enclosed_bytes(shares: [Share], members: [ProcessStat], processes: ProcessTable) -> Size {
+  lacks_worker = are_some_missing(shares)
+    and (shares.any(it => it.whole_bytes == 0) or has_turned_over(members, processes))
+  if lacks_worker { least_held(shares) } else { Size(shares.sum(it => it.bytes)) }
+}
+
+// The memory of kin that may share with the outside. It makes the second pass too.
+fn exposed_bytes(kin: [ProcessStat], first_pass: [Share]) -> Size {
+  var total: Size = 0
+  for at, process in kin {
+    first = first_pass[at]
+    mappings = if first.is_hidden { none } else { kernel.mappings(process) }
+    share_bytes = min(first.bytes, kernel.share(process).bytes)
+    total += if mappings is some(found) { held_alone(found, share_bytes) } else { share_bytes }
+  }
+
+  total
 }
 
 // The anonymous memory that a process shares with no other. `share_bytes` is its share of all its
@@ -47,8 +111,8 @@ fn held_alone(mappings: [Mapping], share_bytes: Size) -> Size {
   plain = mappings.filter(it => 0 < it.anonymous_bytes == it.resident_bytes)
   mixed = mappings.filter(it => 0 < it.anonymous_bytes < it.resident_bytes)
 
-  // Linux rounds each share down, so the plain mappings may have up to a KiB more each.
-  mixed_share_bytes = share_bytes - plain.sum(it => it.share_bytes + 1024)
+  // The plain mappings may each have had their shares rounded down.
+  mixed_share_bytes = share_bytes - plain.sum(it => it.share_bytes + rounding_bytes)
   bytes = plain.sum(it => it.unshared_bytes) + least_held_alone(mixed, mixed_share_bytes)
   min(Size(bytes), share_bytes)
 }

@@ -13,6 +13,8 @@ pub data Task {
   has_execed: Bool,
   stack_start: Int,
   frames: Map<Int, Int>,  // the frame of RAM that each of its pages is in
+  reaped_count: Int = 0,
+  is_exiting: Bool = false,  // It still holds its pages, but /proc no longer shows them.
 }
 
 // The child of vfork, which uses its parent's memory while one of the parent's threads waits.
@@ -69,8 +71,10 @@ pub fn Machine.vfork(edit self, parent_pid: Int) {
 
 pub fn Machine.exit(edit self, pid: Int) {
   @borrowers.retain(it => it.parent_pid != pid)
+  parent_pid = @task(pid).parent_pid
   @tasks.retain(it => it.pid != pid)
   for edit task in @tasks {
+    if task.pid == parent_pid { task.reaped_count += 1 }
     if task.parent_pid == pid { task.parent_pid = 1 }
   }
 }
@@ -79,7 +83,7 @@ pub fn Machine.holders(self, frame: Int) -> List<Int> {
   @tasks.filter(task => task.frames.values().has(frame)).map(task => task.pid)
 }
 
-fn is_anonymous(frame: Int) -> Bool { frame >= first_anonymous_frame }
+pub fn is_anonymous(frame: Int) -> Bool { frame >= first_anonymous_frame }
 
 fn Machine.share_kib(self, frames: [Int]) -> Int {
   frames.sum(it => (page_kib << 12) / @holders(it).size) >> 12
@@ -110,8 +114,9 @@ fn Machine.smaps(self, task: Task) -> Text {
 
 fn Task.stat(self, state: Str) -> Text {
   flags = if @has_execed { 0 } else { 0x40 }
-  times = "0 0 0 0 20 0 1 0 0"
-  "{@pid} (job) {state} {@parent_pid} 0 0 0 -1 {flags} 0 0 0 0 {times} 0 0 0 0 0 {@stack_start} 0\n"
+  figures = "{flags} 0 {@reaped_count} 0 0 0 0 0 0 20 0 1 0 0 0 0 0 0 0"
+  stack_start = if @is_exiting { 0 } else { @stack_start }
+  "{@pid} (job) {state} {@parent_pid} 0 0 0 -1 {figures} {stack_start} 0\n"
 }
 
 // A program has read its own startup code, which its forks never run.
@@ -122,6 +127,7 @@ fn Task.status(self) -> Text {
 }
 
 fn Machine.memory_files(self, task: Task) -> List<(Text, Text)> {
+  if task.is_exiting { return [("status", "Uid: 1000 1000 1000 1000\n")] }
   anonymous = task.frames.values().filter(it => is_anonymous(it))
   [
     ("status", task.status()),

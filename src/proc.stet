@@ -16,8 +16,9 @@ pub data ProcessStat {
   parent_pid: Int,
   state: State = :running,
   has_execed: Bool = true,
-  own_ms: Size = 0,     // the processor time of all its threads
-  reaped_ms: Size = 0,  // the processor time of the children that it has waited for
+  own_ms: Size = 0,        // the processor time of all its threads
+  reaped_ms: Size = 0,     // the processor time of the children that it has waited for
+  reaped_faults: Int = 0,  // their page faults, of which even the briefest child has some
 
   // Where exec put its stack, which a fork inherits. Linux hides it from other users.
   stack_start: Int? = none,
@@ -48,6 +49,7 @@ pub fn parse_stat(contents: [u8]) -> ProcessStat? {
     has_execed: ((try fields[6].to_int()) & forked_without_exec) == 0,
     own_ms: try processor_ms(fields[11], fields[12]),
     reaped_ms: try processor_ms(fields[13], fields[14]),
+    reaped_faults: try fields[8].to_int(),
     stack_start: if fields.get(25)?.to_int() is some(address) and address != 0 {
       address
     } else {
@@ -83,6 +85,15 @@ fn word_of(contents: [u8], label: Str, index: Size) -> [u8]? {
 pub fn parse_bytes(contents: [u8], label: Str) -> Size? {
   kib = try (try word_of(contents, label, 1)).to_int()
   Size.of(try kib.checked_mul(1024))
+}
+
+// Reads the fewest anonymous bytes that a process holds alone from /proc/PID/smaps_rollup. Its
+// unshared pages include those of files, but each of those is also in its share of files in full.
+pub fn parse_alone_bytes(rollup: [u8]) -> Size? {
+  unshared =
+    (try parse_bytes(rollup, "Private_Clean:")) + (try parse_bytes(rollup, "Private_Dirty:"))
+  file_share = (try parse_bytes(rollup, "Pss:")) - (try parse_bytes(rollup, "Pss_Anon:"))
+  Size.of(max(unshared - file_share, 0))
 }
 
 // A range of addresses in /proc/PID/smaps. That of a file has anonymous pages too, where the

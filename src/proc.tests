@@ -12,6 +12,7 @@ test "a process can't disguise its figures with its name" (name: List<u8>) {
     parent_pid: 2388,
     own_ms: 4100,
     reaped_ms: 320,
+    reaped_faults: 6638,
   }
 
   expect parse_stat(stat_line(name, "S", 1)) == expected
@@ -44,6 +45,12 @@ test parse_bytes {
   "Pss: 755 kB\nPss_Anon:    116 kB\n", "Pss_Anon:"   => 118_784
   "Name:\tRssAnon: 9\nRssAnon:\t  2 kB\n", "RssAnon:" => 2048
   "Name:\tkthreadd\n", "RssAnon:"                     => none
+}
+
+test parse_alone_bytes {
+  "Pss: 9 kB\nPss_Anon: 6 kB\nPrivate_Clean: 2 kB\nPrivate_Dirty: 5 kB\n" => 4096
+  "Pss: 9 kB\nPss_Anon: 1 kB\nPrivate_Clean: 2 kB\nPrivate_Dirty: 0 kB\n" => 0
+  "Pss: 9 kB\nPrivate_Clean: 2 kB\nPrivate_Dirty: 5 kB\n"                 => none
 }
 
 test "the start of the stack is read, unless Linux hides it" {
