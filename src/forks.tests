@@ -17,8 +17,10 @@ fn write_proc(machine: Machine) {
 }
 
 fn reading_bytes(pid: Int) -> Int {
-  Jobs.find([Entry { name: "a", pid: job_list.Pid(pid) }], Clock.now())
-    .measure()[0].reading.memory_bytes
+  jobs = Jobs.find([Entry { name: "a", pid: job_list.Pid(pid) }], Clock.now())
+  bytes = jobs.measure()[0].reading.memory_bytes
+  expect bytes <= jobs.memory_ceiling()
+  bytes
 }
 
 // Rounds up, since Linux rounds each process's share down to a KiB.

@@ -20,6 +20,14 @@ fn run_round(edit watched: Jobs, policy: Policy, log: Record, could_not_fit: Boo
       and any Jobs.measure(_) returned measured { readings == measured.map(job => job.reading) }
   }
 
+  // A shortage is never passed over. The round only skips measuring if the ceiling fits.
+  claim if succeeds {
+    choice.decide called
+      or any Jobs.memory_ceiling(_) returned bytes { bytes <= policy.budget_bytes }
+  }
+
+  claim after choice.decide(_, _, _) returned :stop(_) { stopping.stop called }
+
   // Only the chosen jobs are stopped, and the choice goes on record first.
   claim before stopping.stop(_, names, _) {
     any choice.decide(_, _, _) returned :stop(made) {

@@ -4,7 +4,7 @@ import system
 import unix
 import ./family { Family, ProcessTable }
 import ./job_list { Entry }
-import ./kernel
+import ./kernel { Residency }
 import ./memory
 import ./proc { ProcessId }
 import ./progress { Basis, Look, Progress }
@@ -111,11 +111,24 @@ pub fn Jobs.update(edit self) {
   @running.retain(job => not job.family.living().is_empty())
 }
 
-// A quick figure that's never less than the total of `measure`.
+spec fn resident_bytes(jobs: [Job], resident: Residency) -> Int {
+  jobs.sum(job => resident.of_all(job.family.living()))
+}
+
+// A quick figure that's never less than the total of `measure`. The two claims meet at
+// `resident_bytes`.
 pub fn Jobs.memory_ceiling(self) -> Int {
+  claim every resident: Residency {
+    if succeeds and kernel.ceilings_cover(resident) { result >= resident_bytes(@running, resident) }
+  }
+
   var total = 0
-  for job in @running {
-    for process in job.family.living() { total += kernel.memory_ceiling(process) }
+  for at, job in @running {
+    invariant every resident: Residency {
+      if kernel.ceilings_cover(resident) { total >= resident_bytes(@running[..at], resident) }
+    }
+
+    total += memory.ceiling_bytes(job.family.living())
   }
 
   total
@@ -123,6 +136,11 @@ pub fn Jobs.memory_ceiling(self) -> Int {
 
 fn Job.measure(self, processes: ProcessTable) -> Measurement {
   claim if succeeds { result.reading.is_protected == @entry.is_protected }
+  claim every resident: Residency {
+    if succeeds and kernel.shares_are_within(resident) {
+      result.reading.memory_bytes <= resident.of_all(@family.living())
+    }
+  }
 
   living = @family.living()
   (unsaved_ms, basis) = @progress.unsaved()
@@ -138,7 +156,26 @@ fn Job.measure(self, processes: ProcessTable) -> Measurement {
   Measurement { reading, pid: @root.pid, basis }
 }
 
-pub fn Jobs.measure(self) -> List<Measurement> { @running.map(job => job.measure(@processes)) }
+pub fn Jobs.measure(self) -> List<Measurement> {
+  claim every resident: Residency {
+    if succeeds and kernel.shares_are_within(resident) {
+      result.sum(job => job.reading.memory_bytes) <= resident_bytes(@running, resident)
+    }
+  }
+
+  var measured = List<Measurement>()
+  for at, job in @running {
+    invariant every resident: Residency {
+      if kernel.shares_are_within(resident) {
+        measured.sum(it => it.reading.memory_bytes) <= resident_bytes(@running[..at], resident)
+      }
+    }
+
+    measured.push(job.measure(@processes))
+  }
+
+  measured
+}
 
 // The oldest process goes first, so that it can't replace the workers that it sees exit.
 // Returns the last failure that's worth another try.

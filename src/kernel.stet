@@ -62,7 +62,8 @@ pub fn age_of(id: ProcessId) -> Duration {
   Duration.from_ms(Process.read_clock(:since_boot) / 1_000_000) - id.started_after_boot()
 }
 
-// Quick, and never less than its `share`, since each process counts a shared page in full.
+// Quick, and never less than its `share`, since each process counts a shared page in full. That's
+// what the claims about a `Residency` assume of Linux.
 pub fn memory_ceiling(process: ProcessStat) -> Size {
   status = read_memory_file(process, "status") else return 0
   proc.parse_bytes(status, "RssAnon:") else 0  // The line goes when the memory is released.
@@ -112,6 +113,30 @@ pub data Share {
   is_hidden: Bool = false,
   // KSM has merged some with identical pages, which may be anyone's.
   has_merged_pages: Bool = false,
+}
+
+// How much anonymous memory each process has in RAM. The claims that tie a reading to the ceiling
+// hold for any such figures, if Linux's answers agree with them as the next functions say.
+pub data Residency { bytes: Map<ProcessId, Size> }
+
+pub spec fn Residency.of_process(self, process: ProcessStat) -> Int {
+  @bytes.get(process.id) else 0
+}
+
+pub spec fn Residency.of_all(self, processes: [ProcessStat]) -> Int {
+  processes.sum(process => @of_process(process))
+}
+
+pub spec fn Share.is_within(self, limit: Int) -> Bool {
+  @bytes <= limit and @whole_bytes <= limit and @alone_bytes <= limit
+}
+
+pub spec fn shares_are_within(resident: Residency) -> Bool {
+  every share(process) returned found { found.is_within(resident.of_process(process)) }
+}
+
+pub spec fn ceilings_cover(resident: Residency) -> Bool {
+  every memory_ceiling(process) returned bytes { bytes >= resident.of_process(process) }
 }
 
 // The child of vfork or posix_spawn borrows its parent's memory until it calls exec, and shows all

@@ -1,9 +1,27 @@
 // Measures a job's private memory: the anonymous memory in RAM that only its own processes hold.
 import ./family { ProcessTable }
-import ./kernel { Share }
+import ./kernel { Residency, Share }
 import ./proc { Mapping, ProcessStat }
 
 const rounding_bytes = 1024  // Linux rounds each share down to a KiB.
+
+// A quick figure that's never less than `private_bytes`.
+pub fn ceiling_bytes(members: [ProcessStat]) -> Int {
+  claim every resident: Residency {
+    if succeeds and kernel.ceilings_cover(resident) { result >= resident.of_all(members) }
+  }
+
+  var total = 0
+  for at, process in members {
+    invariant every resident: Residency {
+      if kernel.ceilings_cover(resident) { total >= resident.of_all(members[..at]) }
+    }
+
+    total += kernel.memory_ceiling(process)
+  }
+
+  total
+}
 
 // Where all of a page's holders are in the job, their shares of it add up to one page. Where some
 // may be outside, only the pages that a process holds alone count. (pagemap could tell root which
@@ -13,17 +31,47 @@ const rounding_bytes = 1024  // Linux rounds each share down to a KiB.
 // to be read. So that this can't get a job stopped, each process counts for the lower of two
 // passes.
 pub fn private_bytes(members: [ProcessStat], processes: ProcessTable) -> Size {
+  claim every resident: Residency {
+    if succeeds and kernel.shares_are_within(resident) { result <= resident.of_all(members) }
+  }
+
   var total: Size = 0
-  for _, kin in members.group_by(it => it.stack_start) {
-    first_pass = kin.map(process => kernel.share(process))
-    total += if may_share_outside(kin, first_pass, members, processes) {
-      exposed_bytes(kin, first_pass)
-    } else {
-      enclosed_bytes(lower_shares(kin, first_pass), members, processes)
+  groups = members.group_by(it => it.stack_start)
+  entries = groups.entry_list()
+  for at, group in entries {
+    invariant every resident: Residency {
+      if kernel.shares_are_within(resident) {
+        total <= entries[..at].sum(it => resident.of_all(it.value))
+      }
     }
+
+    total += kin_bytes(group.value, members, processes)
+  }
+
+  prove every resident: Residency {
+    entries.sum(it => resident.of_all(it.value)) == resident.of_all(members)
+  } by {
+    sum_by_groups(members, it => it.stack_start, groups, it => resident.of_process(it))
   }
 
   total
+}
+
+fn kin_bytes(kin: [ProcessStat], members: [ProcessStat], processes: ProcessTable) -> Size {
+  claim every resident: Residency {
+    if succeeds and kernel.shares_are_within(resident) { result <= resident.of_all(kin) }
+  }
+
+  first_pass = kin.map(process => kernel.share(process))
+  if may_share_outside(kin, first_pass, members, processes) {
+    return exposed_bytes(kin, first_pass)
+  }
+
+  enclosed_bytes(lower_shares(kin, first_pass), members, processes)
+}
+
+spec fn largest_figure(share: Share) -> Int {
+  max(share.bytes, max(share.whole_bytes, share.alone_bytes))
 }
 
 fn may_share_outside(
@@ -44,6 +92,8 @@ fn may_share_outside(
 
 // Between them, processes hold all that any one of them does, and all that the others hold alone.
 fn least_held(shares: [Share]) -> Size {
+  claim result <= shares.sum(it => largest_figure(it))
+
   widest = shares.max_by(it => it.whole_bytes - it.alone_bytes) else return 0
   Size(widest.whole_bytes - widest.alone_bytes + shares.sum(it => it.alone_bytes))
 }
@@ -64,8 +114,20 @@ fn has_turned_over(members: [ProcessStat], processes: ProcessTable) -> Bool {
 
 // Makes the second pass, and returns the lower of each figure.
 fn lower_shares(kin: [ProcessStat], first_pass: [Share]) -> List<Share> {
+  claim every resident: Residency {
+    if succeeds and kernel.shares_are_within(resident) {
+      result.sum(it => largest_figure(it)) <= resident.of_all(kin)
+    }
+  }
+
   var shares = List<Share>()
   for at, process in kin {
+    invariant every resident: Residency {
+      if kernel.shares_are_within(resident) {
+        shares.sum(it => largest_figure(it)) <= resident.of_all(kin[..at])
+      }
+    }
+
     first = first_pass[at]
     second = kernel.share(process)
     shares.push(Share {
@@ -84,6 +146,8 @@ fn lower_shares(kin: [ProcessStat], first_pass: [Share]) -> List<Share> {
 // a borrower. That's only made up for if there was one, since the missing shares may also be a
 // hidden outsider's.
 fn enclosed_bytes(shares: [Share], members: [ProcessStat], processes: ProcessTable) -> Size {
+  claim if succeeds { result <= shares.sum(it => largest_figure(it)) }
+
   lacks_worker = are_some_missing(shares)
     and (shares.any(it => it.whole_bytes == 0) or has_turned_over(members, processes))
   if lacks_worker { least_held(shares) } else { Size(shares.sum(it => it.bytes)) }
@@ -91,8 +155,16 @@ fn enclosed_bytes(shares: [Share], members: [ProcessStat], processes: ProcessTab
 
 // The memory of kin that may share with the outside. It makes the second pass too.
 fn exposed_bytes(kin: [ProcessStat], first_pass: [Share]) -> Size {
+  claim every resident: Residency {
+    if succeeds and kernel.shares_are_within(resident) { result <= resident.of_all(kin) }
+  }
+
   var total: Size = 0
   for at, process in kin {
+    invariant every resident: Residency {
+      if kernel.shares_are_within(resident) { total <= resident.of_all(kin[..at]) }
+    }
+
     first = first_pass[at]
     mappings = if first.is_hidden { none } else { kernel.mappings(process) }
     share_bytes = min(first.bytes, kernel.share(process).bytes)
@@ -105,7 +177,6 @@ fn exposed_bytes(kin: [ProcessStat], first_pass: [Share]) -> Size {
 // The anonymous memory that a process shares with no other. `share_bytes` is its share of all its
 // anonymous memory.
 fn held_alone(mappings: [Mapping], share_bytes: Size) -> Size {
-  // The quick check against the budget relies on a reading never being more than the shares.
   claim result <= share_bytes
 
   plain = mappings.filter(it => 0 < it.anonymous_bytes == it.resident_bytes)

@@ -11,7 +11,7 @@ from harness import events, plan, start_job, wait_for, watch, write_list
 os.mkfifo("gate")
 atexit.register(os.open, "gate", os.O_RDWR)
 
-write_list(
+jobs = dict(
     plain=start_job("data = hold(64); work(0.5); ready(); rest()"),
     forked=start_job("""
 data = hold(64)
@@ -54,6 +54,8 @@ if os.fork() == 0: work(0.5); os._exit(0)
 os.wait(); ready(); rest()"""),
 )
 
+write_list(**jobs)
+time.sleep(0.3)  # for the last of them to come to rest
 output = plan("1G")
 print(output)
 rows = re.findall(r"^(\w+) +\d+ +([\d.]+) MiB +([\d.]+)s", output, re.M)
@@ -65,6 +67,14 @@ assert all(64 <= mib[name] < 84 for name in mib if name not in ["mapped", "reape
 assert len(mib) == 9
 assert mib["mapped"] < 20
 assert all(0.48 <= seconds[name] < 1.5 for name in ["plain", "reaper"])
+
+# The quick figure that lets `watch` skip measuring hides no shortage, even a small one. `plan`
+# rounds to a tenth of a MiB.
+for name, job in jobs.items():
+    write_list(**{name: (job, {"protected": True})})
+    guard = watch(f"{int((mib[name] - 0.1) * 1024)}K", f"over-{name}")
+    wait_for(lambda: events(f"over-{name}", "cannot_fit"))
+    guard.kill()
 
 
 def expect_never_over(budget, name, code):
