@@ -6,19 +6,34 @@ pub type ProcessTable {
   by_pid: Map<Int, ProcessStat>,
   children: Map<Int, List<ProcessStat>>,
   by_stack_start: Map<Int?, List<ProcessStat>>,
+  listing: ProofOnly<List<ProcessStat>>,
 }
+  claim every pid, process in @by_pid { process.id.pid == pid and @listing.has(process) }
+  claim every process in @listing { @by_pid.has(process.id.pid) }
+  claim every pid, children in @children {
+    every child in children { child.parent_pid == pid and @listing.has(child) }
+  }
+  claim every child in @listing {
+    @children.get(child.parent_pid) is some(children) and children.has(child)
+  }
 
 pub fn ProcessTable.new(processes: [ProcessStat]) -> ProcessTable {
-  var children = Map<Int, List<ProcessStat>>()
-  for process in processes { children.get_or_insert(process.parent_pid, []).push(process) }
+  claim result.listing == processes
+
   ProcessTable {
     by_pid: Map.of(processes, it => (it.id.pid, it)),
-    children,
+    children: processes.group_by(it => it.parent_pid),
     by_stack_start: processes.group_by(it => it.stack_start),
+    listing: proof_only(processes),
   }
 }
 
-pub fn ProcessTable.with_pid(self, pid: Int) -> ProcessStat? { @by_pid.get(pid) }
+pub fn ProcessTable.with_pid(self, pid: Int) -> ProcessStat? {
+  claim (result is none) == @listing.all(it => it.id.pid != pid)
+  claim if result is some(process) { process.id.pid == pid and @listing.has(process) }
+
+  @by_pid.get(pid)
+}
 
 // The process whose exec made the memory that this one has inherited. It can't be traced for an
 // orphan.
@@ -56,14 +71,75 @@ pub fn ProcessTable.has_hidden_parent(self, process: ProcessStat) -> Bool {
     and @with_pid(process.parent_pid)?.stack_start is none
 }
 
+spec fn is_child(child: ProcessStat, parent: ProcessId) -> Bool {
+  child.parent_pid == parent.pid and child.id.start_ticks >= parent.start_ticks
+}
+
+// Whether `own` has the children of each of its processes that's in the listing. The descendants of
+// a process are those that are in every such set with it.
+spec fn has_children(own: Set<ProcessId>, listing: [ProcessStat]) -> Bool {
+  every parent in listing {
+    every child in listing {
+      if own.has(parent.id) and is_child(child, parent.id) { own.has(child.id) }
+    }
+  }
+}
+
 // Returns those of `known` that still exist, and all their descendants.
 fn ProcessTable.with_descendants(self, known: [ProcessId]) -> Map<ProcessId, ProcessStat> {
+  claim every id, process in result { process.id == id }
+
+  // No stranger is found.
+  claim every own: Set<ProcessId> {
+    if known.all(id => own.has(id)) and has_children(own, @listing) {
+      every id, _ in result { own.has(id) }
+    }
+  }
+
+  // No descendant is missed.
+  claim every id in known {
+    if @with_pid(id.pid)?.id == id { result.has(id) }
+  }
+
+  claim every id, _ in result {
+    every child in @listing {
+      if is_child(child, id) { result.has(child.id) }
+    }
+  }
+
   var found = Map<ProcessId, ProcessStat>(), pending = List<ProcessStat>()
-  for id in known {
+  for at, id in known {
+    invariant every process in pending { known.has(process.id) and @listing.has(process) }
+    invariant every seen in known[..at] {
+      if @with_pid(seen.pid)?.id == seen {
+        any process in pending { process.id == seen }
+      }
+    }
+
     if @with_pid(id.pid) is some(process) and process.id == id { pending.push(process) }
   }
 
   while pending.pop() is some(process) {
+    invariant every id, it in found { it.id == id }
+    invariant every it in pending { @listing.has(it) }
+    invariant every own: Set<ProcessId> {
+      if known.all(id => own.has(id)) and has_children(own, @listing) {
+        (every id, _ in found { own.has(id) }) and every it in pending { own.has(it.id) }
+      }
+    }
+
+    invariant every id in known {
+      if @with_pid(id.pid)?.id == id {
+        found.has(id) or any it in pending { it.id == id }
+      }
+    }
+
+    invariant every id, _ in found {
+      every child in @listing {
+        if is_child(child, id) { found.has(child.id) or pending.has(child) }
+      }
+    }
+
     if found.has(process.id) { continue }
     found[process.id] = process
 
@@ -80,18 +156,58 @@ fn ProcessTable.with_descendants(self, known: [ProcessId]) -> Map<ProcessId, Pro
 // When a member waits for a child, Linux adds the child's time to the member's `reaped_ms`. That's
 // the only trace of a child too brief to be seen, but it repeats the time of one that was seen.
 pub type Family {
+  pub readonly root: ProcessId,
   members: Map<ProcessId, ProcessStat>,
-  counted_ms: Int,       // the members' own time, and all that was reaped before the first look
-  reaped_ms: Int = 0,    // the time that members have reaped since the first look
+  counted_ms: Int,  // the members' own time, and all that was reaped before the first look
+  reaped_ms: Int = 0,  // the time that members have reaped since the first look
   repeated_ms: Int = 0,  // the part of that which had been counted already
+  listings: ProofOnly<List<List<ProcessStat>>>,  // all that it has seen
+}
+  claim every id, process in @members { process.id == id and descends(id, @root, @listings) }
+
+// Whether it's the root, or the listings show a line of children that leads to it from the root.
+spec fn descends(id: ProcessId, root: ProcessId, listings: [List<ProcessStat>]) -> Bool {
+  every own: Set<ProcessId> {
+    if own.has(root) and every listing in listings { has_children(own, listing) } { own.has(id) }
+  }
+}
+
+pub spec fn Family.descends_from_root(self, id: ProcessId) -> Bool {
+  descends(id, @root, @listings)
 }
 
 pub fn Family.new(root: ProcessId, processes: ProcessTable) -> Family {
+  claim result.root == root and result.listings == [processes.listing]
+  claim if processes.with_pid(root.pid)?.id == root { result.members.has(root) }
+  claim result.has_all_children(processes)
+
   members = processes.with_descendants([root])
-  Family { members, counted_ms: members.values().sum(it => it.own_ms + it.reaped_ms) }
+  Family {
+    root,
+    members,
+    counted_ms: members.values().sum(it => it.own_ms + it.reaped_ms),
+    listings: proof_only([processes.listing]),
+  }
+}
+
+spec fn Family.has_all_children(self, processes: ProcessTable) -> Bool {
+  every id, _ in @members {
+    every child in processes.listing {
+      if is_child(child, id) { @members.has(child.id) }
+    }
+  }
 }
 
 pub fn Family.update(edit self, processes: ProcessTable) {
+  claim @root == old @root and @listings == old @listings + [processes.listing]
+
+  // A member stays for as long as it's listed, and its children join.
+  claim every id, _ in old @members {
+    if processes.with_pid(id.pid)?.id == id { @members.has(id) }
+  }
+
+  claim @has_all_children(processes)
+
   current = processes.with_descendants(@members.keys())
   for id, process in current {
     before = @members.get(id)
@@ -107,6 +223,7 @@ pub fn Family.update(edit self, processes: ProcessTable) {
   }
 
   @members = current
+  @listings = proof_only(@listings + [processes.listing])
 }
 
 // A parent that ignores SIGCHLD reaps nothing, so less may be reaped than was expected.
@@ -114,6 +231,9 @@ pub fn Family.processor_ms(self) -> Int { @counted_ms + max(@reaped_ms - @repeat
 
 // The members that haven't exited, oldest first.
 pub fn Family.living(self) -> List<ProcessStat> {
+  claim every process in result { @descends_from_root(process.id) }
+  claim every _, process in @members { result.has(process) == (process.state is not :exited) }
+
   living = @members.values().filter(it => it.state is not :exited)
   living.sorted_by(it => (it.id.start_ticks, it.id.pid))
 }

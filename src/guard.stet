@@ -62,6 +62,9 @@ fn run_round(edit watched: Jobs, policy: Policy, log: Record, could_not_fit: Boo
 
 // Returns when every job has ended.
 pub fn watch(edit watched: Jobs, policy: Policy, log: Record) {
+  // A wait for victims that was cut short is never followed by another measurement.
+  claim before Jobs.measure(_) { stopping.stop never failed }
+
   var could_not_fit = false, warnings = Warnings.new()
   loop {
     could_not_fit = run_round(edit watched, policy, log, could_not_fit) catch io.Error(e) {

@@ -31,11 +31,11 @@ pub data Measurement { reading: Reading, pid: Int, basis: Basis }
 
 type Job {
   entry: Entry,
-  root: ProcessId,
   family: Family,
   progress: Progress,
   out_of_reach: Set<ProcessId> = Set(),  // the processes that Linux has refused to signal
 }
+  claim @family.root.pid == @entry.pid
 
 // Holds only jobs that are still running. No process is in two of them.
 pub type Jobs {
@@ -49,10 +49,11 @@ fn checkpoint_modified(entry: Entry) -> Moment? {
   stat?.modified.moment()
 }
 
-fn look_at(entry: Entry, root: ProcessId, processes: Family) -> Look {
+fn look_at(entry: Entry, processes: Family) -> Look {
   modified = checkpoint_modified(entry)
   processor_ms = Size(processes.processor_ms())
-  Look { at: Clock.now(), age: kernel.age_of(root), processor_ms, checkpoint_modified: modified }
+  age = kernel.age_of(processes.root)
+  Look { at: Clock.now(), age, processor_ms, checkpoint_modified: modified }
 }
 
 // Ties each entry to the process that has its pid now. `written` is when the list was saved.
@@ -70,13 +71,8 @@ pub fn Jobs.find(entries: [Entry], written: Moment) -> Jobs {
       }
 
       members = Family.new(root.id, processes)
-      first_look = look_at(entry, root.id, members)
-      running.push(Job {
-        entry,
-        root: root.id,
-        family: members,
-        progress: Progress.new(first_look),
-      })
+      first_look = look_at(entry, members)
+      running.push(Job { entry, family: members, progress: Progress.new(first_look) })
     } else {
       Log.line("{entry.name} isn't running")
     }
@@ -91,7 +87,7 @@ fn check_apart(jobs: [Job]) {
     name = outer.entry.name
     if outer.family.has_pid(Process.pid()) { fail UnsafeList.holds_guard(name) }
     for inner in jobs {
-      if inner.entry.name != name and outer.family.has_pid(inner.root.pid) {
+      if inner.entry.name != name and outer.family.has_pid(inner.entry.pid) {
         fail UnsafeList.overlap(name, inner.entry.name)
       }
     }
@@ -105,7 +101,7 @@ pub fn Jobs.update(edit self) {
   @processes = ProcessTable.new(kernel.processes())
   for edit job in @running {
     job.family.update(@processes)
-    job.progress.update(look_at(job.entry, job.root, job.family))
+    job.progress.update(look_at(job.entry, job.family))
   }
 
   @running.retain(job => not job.family.living().is_empty())
@@ -153,7 +149,7 @@ fn Job.measure(self, processes: ProcessTable) -> Measurement {
     can_signal: living.all(it => not @out_of_reach.has(it.id) and kernel.can_signal(it)),
   }
 
-  Measurement { reading, pid: @root.pid, basis }
+  Measurement { reading, pid: @entry.pid, basis }
 }
 
 pub fn Jobs.measure(self) -> List<Measurement> {
@@ -188,6 +184,11 @@ fn Job.signal(edit self, kind: unix.SignalKind) -> system.FsError? {
     }
   }
 
+  // The harm: no stranger is signaled, even one that has taken over a member's pid.
+  claim before ProcessControl.signal_exact(pid, start_ticks, _) {
+    (old @family).descends_from_root(ProcessId { pid, start_ticks })
+  }
+
   var failure: system.FsError? = none
   for process in @family.living() {
     match ProcessControl.signal_exact(process.id.pid, process.id.start_ticks, kind) {
@@ -219,6 +220,11 @@ pub fn Jobs.survivors(self, names: [Text]) -> List<Text> {
 
 // Those of the named jobs that have a process left which signals can reach.
 pub fn Jobs.stoppable(self, names: [Text]) -> List<Text> {
+  claim result.is_empty() == every job in @running {
+    not names.has(job.entry.name)
+      or every process in job.family.living() { job.out_of_reach.has(process.id) }
+  }
+
   left = @running.filter(
     job => names.has(job.entry.name)
       and job.family.living().any(it => not job.out_of_reach.has(it.id))

@@ -84,3 +84,47 @@ test "a checkpoint that can't be examined counts as no save, with a warning" {
   expect job.basis == :no_save and job.reading.unsaved_ms == 3000
   expect Log.lines.size == 1 and Log.lines[0].starts_with("can't see the checkpoint")
 }
+
+// Pids come from a small range, so that strangers soon take them over.
+type Step = start(u8) | fork(u8, u8) | exit(u8)
+type Steps = List<Step> where it.size <= 20
+data Owned { task: Task, job: Text }
+
+test "a signal reaches all of a job's processes and no others, as pids are reused" (steps: Steps) {
+  var model: List<Owned> = [10, 11].map(pid => Owned { task: Task { pid }, job: "j{pid}" })
+  for it in model { put(it.task) }
+  var jobs = find([10, 11])
+  for number, step in steps {
+    free = [10, 11, 12, 13, 14, 15].filter(pid => model.all(it => it.task.pid != pid))
+    match step {
+      :start(which) => if not free.is_empty() {
+        task = Task { pid: free[Int(which) % free.size], start_ticks: number + 1 }
+        model.push(Owned { task, job: "none" })
+      }
+      :fork(who, which) => if not free.is_empty() and not model.is_empty() {
+        parent = model[Int(who) % model.size]
+        pid = free[Int(which) % free.size]
+        task = Task { pid, parent_pid: parent.task.pid, start_ticks: number + 1 }
+        model.push(Owned { task, job: parent.job })
+      }
+      :exit(who) => if not model.is_empty() {
+        ended = model.remove(Int(who) % model.size).task.pid
+        workstation.end(ended)
+        for edit it in model {
+          if it.task.parent_pid == ended { it.task.parent_pid = 1 }
+        }
+      }
+    }
+
+    for it in model { put(it.task) }
+
+    // The guard may miss an exit, and the new owner of its pid, but sees each fork in time.
+    if step is :fork(_, _) { jobs.update() }
+  }
+
+  jobs.update()
+  _ = jobs.signal(["j10"], :term)
+  signaled = ProcessControl.signal_exact.calls.map(call => (call.args.pid, call.args.start_time))
+  owned = model.filter(it => it.job == "j10").map(it => (it.task.pid, it.task.start_ticks))
+  expect signaled.sorted() == owned.sorted()
+}
