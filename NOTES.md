@@ -26,7 +26,8 @@
 - Of sets that waste the same work, the one with fewest victims is chosen.
 - A budget needs a unit. K, M and G are powers of 1,024, and jobs that exactly fill it fit.
 - A process stays in its job after its parent exits. One that's orphaned before the guard has seen
-  it, as a daemon is, belongs to no job, so list it by its own pid.
+  it, as a daemon is, belongs to no job, so list it by its own pid. One that another job
+  adopts stays in its own job alone.
 - The guard refuses a list in which one job is part of another, the guard is part of a job, or a
   process started more than 2 seconds after the list was saved. A job that isn't running is skipped
   with a warning.

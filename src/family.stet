@@ -85,8 +85,12 @@ spec fn has_children(own: Set<ProcessId>, listing: [ProcessStat]) -> Bool {
   }
 }
 
-// Returns those of `known` that still exist, and all their descendants.
-fn ProcessTable.with_descendants(self, known: [ProcessId]) -> Map<ProcessId, ProcessStat> {
+// Returns those of `known` that still exist, and all their descendants that aren't `taken`.
+fn ProcessTable.with_descendants(
+  self,
+  known: [ProcessId],
+  taken: Set<ProcessId>,
+) -> Map<ProcessId, ProcessStat> {
   claim every id, process in result { process.id == id }
 
   // No stranger is found.
@@ -96,6 +100,8 @@ fn ProcessTable.with_descendants(self, known: [ProcessId]) -> Map<ProcessId, Pro
     }
   }
 
+  claim every id, _ in result { known.has(id) or not taken.has(id) }
+
   // No descendant is missed.
   claim every id in known {
     if @with_pid(id.pid)?.id == id { result.has(id) }
@@ -103,7 +109,7 @@ fn ProcessTable.with_descendants(self, known: [ProcessId]) -> Map<ProcessId, Pro
 
   claim every id, _ in result {
     every child in @listing {
-      if is_child(child, id) { result.has(child.id) }
+      if is_child(child, id) { result.has(child.id) or taken.has(child.id) }
     }
   }
 
@@ -120,8 +126,11 @@ fn ProcessTable.with_descendants(self, known: [ProcessId]) -> Map<ProcessId, Pro
   }
 
   while pending.pop() is some(process) {
-    invariant every id, it in found { it.id == id }
-    invariant every it in pending { @listing.has(it) }
+    invariant every id, it in found { it.id == id and (known.has(id) or not taken.has(id)) }
+    invariant every it in pending {
+      @listing.has(it) and (known.has(it.id) or not taken.has(it.id))
+    }
+
     invariant every own: Set<ProcessId> {
       if known.all(id => own.has(id)) and has_children(own, @listing) {
         (every id, _ in found { own.has(id) }) and every it in pending { own.has(it.id) }
@@ -136,7 +145,9 @@ fn ProcessTable.with_descendants(self, known: [ProcessId]) -> Map<ProcessId, Pro
 
     invariant every id, _ in found {
       every child in @listing {
-        if is_child(child, id) { found.has(child.id) or pending.has(child) }
+        if is_child(child, id) {
+          found.has(child.id) or pending.has(child) or taken.has(child.id)
+        }
       }
     }
 
@@ -145,7 +156,11 @@ fn ProcessTable.with_descendants(self, known: [ProcessId]) -> Map<ProcessId, Pro
 
     // An older process can't be a child. Its parent's pid was reused during the pass.
     children = @children.get(process.id.pid) else continue
-    pending.append(children.filter(child => child.id.start_ticks >= process.id.start_ticks))
+    pending.append(
+      children.filter(
+        child => child.id.start_ticks >= process.id.start_ticks and not taken.has(child.id)
+      )
+    )
   }
 
   found
@@ -179,9 +194,9 @@ pub spec fn Family.descends_from_root(self, id: ProcessId) -> Bool {
 pub fn Family.new(root: ProcessId, processes: ProcessTable) -> Family {
   claim result.root == root and result.listings == [processes.listing]
   claim if processes.with_pid(root.pid)?.id == root { result.members.has(root) }
-  claim result.has_all_children(processes)
+  claim result.has_all_children(processes, [])
 
-  members = processes.with_descendants([root])
+  members = processes.with_descendants([root], Set())
   Family {
     root,
     members,
@@ -190,15 +205,16 @@ pub fn Family.new(root: ProcessId, processes: ProcessTable) -> Family {
   }
 }
 
-spec fn Family.has_all_children(self, processes: ProcessTable) -> Bool {
+spec fn Family.has_all_children(self, processes: ProcessTable, taken: [ProcessId]) -> Bool {
   every id, _ in @members {
     every child in processes.listing {
-      if is_child(child, id) { @members.has(child.id) }
+      if is_child(child, id) { @members.has(child.id) or taken.has(child.id) }
     }
   }
 }
 
-pub fn Family.update(edit self, processes: ProcessTable) {
+// A child that's `taken` doesn't join. It's another job's orphan, which a member has adopted.
+pub fn Family.update(edit self, processes: ProcessTable, taken: Set<ProcessId> = Set()) {
   claim @root == old @root and @listings == old @listings + [processes.listing]
 
   // A member stays for as long as it's listed, and its children join.
@@ -206,9 +222,10 @@ pub fn Family.update(edit self, processes: ProcessTable) {
     if processes.with_pid(id.pid)?.id == id { @members.has(id) }
   }
 
-  claim @has_all_children(processes)
+  claim @has_all_children(processes, taken.keys())
+  claim every id, _ in @members { (old @members).has(id) or not taken.has(id) }
 
-  current = processes.with_descendants(@members.keys())
+  current = processes.with_descendants(@members.keys(), taken)
   for id, process in current {
     before = @members.get(id)
     @counted_ms += process.own_ms - (before?.own_ms else 0)
@@ -237,5 +254,7 @@ pub fn Family.living(self) -> List<ProcessStat> {
   living = @members.values().filter(it => it.state is not :exited)
   living.sorted_by(it => (it.id.start_ticks, it.id.pid))
 }
+
+pub fn Family.ids(self) -> List<ProcessId> { @members.keys() }
 
 pub fn Family.has_pid(self, pid: Int) -> Bool { @members.any((id, _) => id.pid == pid) }

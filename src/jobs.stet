@@ -99,8 +99,9 @@ pub fn Jobs.is_empty(self) -> Bool { @running.is_empty() }
 // Catches up with each job's processes and saves, and forgets the jobs that have ended.
 pub fn Jobs.update(edit self) {
   @processes = ProcessTable.new(kernel.processes())
+  taken = Set.of(@running.flat_map(job => job.family.ids()))
   for edit job in @running {
-    job.family.update(@processes)
+    job.family.update(@processes, taken)
     job.progress.update(look_at(job.entry, job.family))
   }
 

@@ -75,6 +75,20 @@ test "jobs may not hold each other, or the guard" {
   expect find([10]) fails UnsafeList.holds_guard("j10")
 }
 
+// The first process of a pid namespace adopts the orphans of a job that has entered it.
+test "an orphan that another job adopts is only in its own job" {
+  for pid in [10, 20] { put(Task { pid }) }
+  put(Task { pid: 21, parent_pid: 20, mib: 5 })
+  entries = [Entry { name: "box", pid: 10 }, Entry { name: "visitor", pid: 20, is_protected: true }]
+  var jobs = Jobs.find(entries, Clock.now())
+  put(Task { pid: 21, parent_pid: 10, mib: 5 })
+  put(Task { pid: 22, parent_pid: 21, mib: 2 })
+  jobs.update()
+  _ = jobs.signal(["box"], :term)
+  expect ProcessControl.signal_exact.calls.map(call => call.args.pid) == [10]
+  expect jobs.measure().map(job => Int(job.reading.memory_bytes)) == [0, 7 * mib]
+}
+
 test "a checkpoint that can't be examined counts as no save, with a warning" {
   put(Task { pid: 10, processor_seconds: 3 })
   io.save("saved", "")
