@@ -4,7 +4,9 @@
 // sets. A set is dropped if another frees as much for no more, or if it can't beat the best
 // complete set so far. If the frontier still outgrows its width, only the most promising sets are
 // kept.
-import ./victims { Reading }
+part proofs/search
+
+import ./victims { Reading, is_among, memory_of, waste_of }
 
 // How many partial sets a search may keep, over all of its steps. This bounds its time and memory
 // on a machine that's already short. It's a count and not a deadline, so that the answer doesn't
@@ -21,7 +23,15 @@ data Price { cost: Int, victim_count: Int }
 Price is Ordered
 
 // A set that's stored as its last job's position, and a link to the rest.
-data Link { position: Size, rest: Size? }
+data Link { position: Size, rest: Size?, jobs: ProofOnly<List<Reading>> }
+
+spec fn jobs_at(links: [Link], link: Size?) -> [Reading] {
+  if link is some(at) and at < links.size { links[at].jobs } else { [] }
+}
+
+spec fn leads_into(links: [Link], link: Size?) -> Bool {
+  if link is some(at) { at < links.size } else { true }
+}
 
 data PartialSet {
   freed: Int,
@@ -30,8 +40,24 @@ data PartialSet {
   cost_floor: Int = 0,  // no way of completing it costs less
 }
 
+// Its figures are those of its jobs, which are all from `tried`.
+spec fn PartialSet.is_real(self, links: [Link], tried: [Reading]) -> Bool {
+  leads_into(links, @link)
+    and is_among(jobs_at(links, @link), tried)
+    and @freed == memory_of(jobs_at(links, @link))
+    and @price.cost == waste_of(jobs_at(links, @link))
+}
+
 // A partial set, with all the jobs from `start` up to `end` added.
 data CompleteSet { price: Price, link: Size?, start: Size, end: Size }
+
+spec fn CompleteSet.is_real(self, links: [Link], jobs: [Reading], needed_bytes: Int) -> Bool {
+  leads_into(links, @link)
+    and @start <= @end <= jobs.size
+    and is_among(jobs_at(links, @link), jobs[..@start])
+    and memory_of(jobs_at(links, @link)) + memory_of(jobs[@start..@end]) >= needed_bytes
+    and waste_of(jobs_at(links, @link)) + waste_of(jobs[@start..@end]) == @price.cost
+}
 
 type Search {
   jobs: List<Reading>,
@@ -41,6 +67,16 @@ type Search {
   links: List<Link> = [],
   best: CompleteSet? = none,
 }
+  claim @memory_before.size == @jobs.size + 1 and @cost_before.size == @jobs.size + 1
+  claim every at in 0..=@jobs.size {
+    @memory_before[at] == memory_of(@jobs[..at]) and @cost_before[at] == waste_of(@jobs[..at])
+  }
+  claim every at, link in @links {
+    link.position < @jobs.size
+      and leads_into(@links[..at], link.rest)
+      and link.jobs == [@jobs[link.position]] + jobs_at(@links, link.rest)
+  }
+  claim if @best is some(best) { best.is_real(@links, @jobs, @needed_bytes) }
 
 fn is_better_value(a: Reading, b: Reading) -> Bool {
   a_rate = i128(a.cost()) * b.memory_bytes
@@ -49,12 +85,23 @@ fn is_better_value(a: Reading, b: Reading) -> Bool {
 }
 
 fn running_totals(jobs: [Reading], amount: fn(Reading) -> Int) -> List<Int> {
+  claim result.size == jobs.size + 1
+  claim every at in 0..=jobs.size { result[at] == jobs[..at].sum(amount) }
+
   var totals: List<Int> = [0]
-  for at, job in jobs { totals.push(totals[at] + amount(job)) }
+  for at, job in jobs {
+    invariant totals.size == at + 1 and every i in 0..=at { totals[i] == jobs[..i].sum(amount) }
+
+    totals.push(totals[at] + amount(job))
+  }
+
   totals
 }
 
 fn Search.new(candidates: [Reading], needed_bytes: Int) -> Search {
+  claim is_permutation(result.jobs, candidates.filter(job => job.memory_bytes > 0))
+  claim result.needed_bytes == needed_bytes
+
   var jobs = candidates.filter(job => job.memory_bytes > 0)
   jobs.sort_with((a, b) => is_better_value(a, b))
   memory_before = running_totals(jobs, job => job.memory_bytes)
@@ -66,6 +113,8 @@ fn Search.new(candidates: [Reading], needed_bytes: Int) -> Search {
 // Returns what it would cost if a part of the last job could be stopped, which no real completion
 // can beat. Returns none if the set is already complete, or never can be.
 fn Search.try_completing(edit self, set: PartialSet, start: Size) -> Int? {
+  proved require start <= @jobs.size and set.is_real(@links, @jobs[..start])
+
   goal = @memory_before[start] + @needed_bytes - set.freed
   end = start + @memory_before[start..].partition_point(memory => memory < goal)
   if end > @jobs.size { return none }
@@ -86,20 +135,41 @@ fn Search.try_completing(edit self, set: PartialSet, start: Size) -> Int? {
 }
 
 fn Search.with_job(edit self, set: PartialSet, position: Size) -> PartialSet {
-  @links.push(Link { position, rest: set.link })
+  proved require position < @jobs.size and set.is_real(@links, @jobs[..position])
+  claim (old @links).is_prefix_of(@links)
+  claim result.is_real(@links, @jobs[..position + 1])
+
   job = @jobs[position]
+  @links.push(Link {
+    position,
+    rest: set.link,
+    jobs: proof_only([job] + jobs_at(@links, set.link)),
+  })
+
   price = Price { cost: set.price.cost + job.cost(), victim_count: set.price.victim_count + 1 }
   PartialSet { freed: set.freed + job.memory_bytes, price, link: @links.size - 1 }
 }
 
 // Tries each set with and without one more job, and returns those that could still win.
 fn Search.advance(edit self, frontier: [PartialSet], position: Size) -> List<PartialSet> {
+  proved require position < @jobs.size
+  proved require every set in frontier { set.is_real(@links, @jobs[..position]) }
+  claim every set in result { set.is_real(@links, @jobs[..position + 1]) }
+
   var sets = copy frontier
-  for set in frontier { sets.push(@with_job(set, position)) }
+  for set in frontier {
+    invariant every it in frontier { it.is_real(@links, @jobs[..position]) }
+    invariant every it in sets { it.is_real(@links, @jobs[..position + 1]) }
+
+    sets.push(@with_job(set, position))
+  }
+
   sets.sort_by(set => (-set.freed, set.price))
 
   var next = List<PartialSet>(), lowest: Price? = none
   for set in sets {
+    invariant every it in next { it.is_real(@links, @jobs[..position + 1]) }
+
     if lowest is some(price) and price <= set.price { continue }
     lowest = set.price
     cost_floor = @try_completing(set, position + 1) else continue
@@ -111,8 +181,14 @@ fn Search.advance(edit self, frontier: [PartialSet], position: Size) -> List<Par
 }
 
 fn Search.jobs_in(self, set: CompleteSet) -> List<Reading> {
+  proved require leads_into(@links, set.link) and set.start <= set.end <= @jobs.size
+  claim result == @jobs[set.start..set.end] + jobs_at(@links, set.link)
+
   var jobs = copy @jobs[set.start..set.end], link = set.link
   while link is some(at) {
+    invariant leads_into(@links, link)
+    invariant jobs + jobs_at(@links, link) == @jobs[set.start..set.end] + jobs_at(@links, set.link)
+
     jobs.push(@jobs[@links[at].position])
     link = @links[at].rest
   }
@@ -123,6 +199,7 @@ fn Search.jobs_in(self, set: CompleteSet) -> List<Reading> {
 // The candidates have to hold enough between them.
 pub fn cheapest(candidates: [Reading], needed_bytes: Int, effort: Size) -> Proposal {
   require 0 < needed_bytes <= victims.total_memory(candidates)
+  claim is_among(result.jobs, candidates) and memory_of(result.jobs) >= needed_bytes
 
   var search = Search.new(candidates, needed_bytes), is_exact = true
   var frontier: List<PartialSet> = [
@@ -133,6 +210,8 @@ pub fn cheapest(candidates: [Reading], needed_bytes: Int, effort: Size) -> Propo
   job_count = search.jobs.size
   width = effort / job_count
   for position in 0..job_count {
+    invariant every set in frontier { set.is_real(search.links, search.jobs[..position]) }
+
     frontier = search.advance(frontier, position)
     if frontier.size > width {
       frontier.sort_by_int(set => set.cost_floor)
@@ -142,5 +221,8 @@ pub fn cheapest(candidates: [Reading], needed_bytes: Int, effort: Size) -> Propo
   }
 
   best = search.best else panic("all the candidates together free enough")
-  Proposal { jobs: search.jobs_in(best), is_exact }
+  jobs = search.jobs_in(best)
+  proof among_parts(jobs_at(search.links, best.link), search.jobs, best.start, best.end)
+  prove is_among(jobs, search.jobs) and is_among(search.jobs, candidates)
+  Proposal { jobs, is_exact }
 }

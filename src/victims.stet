@@ -22,6 +22,13 @@ pub fn total_memory(jobs: [Reading]) -> Int { jobs.sum(job => job.memory_bytes) 
 
 pub spec fn memory_of(jobs: [Reading]) -> Int { jobs.sum(job => job.memory_bytes) }
 
+pub spec fn waste_of(jobs: [Reading]) -> Int { jobs.sum(job => job.unsaved_ms * job.importance) }
+
+// `part` has only jobs from `whole`, and none more often than that does.
+pub spec fn is_among(part: [Reading], whole: [Reading]) -> Bool {
+  every job: Reading { part.count(it => it == job) <= whole.count(it => it == job) }
+}
+
 // The victims free enough, and wouldn't without any one of them.
 pub spec fn is_just_enough(victims: [Reading], needed_bytes: Int) -> Bool {
   memory_of(victims) >= needed_bytes
