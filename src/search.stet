@@ -6,7 +6,7 @@
 // kept.
 part proofs/search
 
-import ./victims { Reading, is_among, memory_of, waste_of }
+import ./victims { Reading, is_among, is_cheapest, memory_of, waste_of }
 
 // How many partial sets a search may keep, over all of its steps. This bounds its time and memory
 // on a machine that's already short. It's a count and not a deadline, so that the answer doesn't
@@ -77,10 +77,46 @@ type Search {
       and link.jobs == [@jobs[link.position]] + jobs_at(@links, link.rest)
   }
   claim if @best is some(best) { best.is_real(@links, @jobs, @needed_bytes) }
+  claim is_by_value(@jobs)
+
+spec fn exact_cost(job: Reading) -> Int { job.unsaved_ms * job.importance }
+
+// Each job holds some memory, and they're in order of cost per byte.
+spec fn is_by_value(jobs: [Reading]) -> Bool {
+  (every job in jobs { job.memory_bytes > 0 }) and every j in 0..jobs.size {
+    every i in 0..j {
+      exact_cost(jobs[i]) * jobs[j].memory_bytes <= exact_cost(jobs[j]) * jobs[i].memory_bytes
+    }
+  }
+}
+
+// Whether some of the jobs free enough for no more than `limit`. It tries every subset.
+spec fn can_free(jobs: [Reading], needed_bytes: Int, limit: Int) -> Bool {
+  job = jobs.first() else return needed_bytes <= 0 and limit >= 0
+  can_free(jobs[1..], needed_bytes, limit)
+    or can_free(jobs[1..], needed_bytes - job.memory_bytes, limit - exact_cost(job))
+}
+
+// Whether some of `rest` complete the set for no more than `limit` in all.
+spec fn PartialSet.can_meet(self, rest: [Reading], needed_bytes: Int, limit: Int) -> Bool {
+  can_free(rest, needed_bytes - @freed, limit - @price.cost)
+}
+
+spec fn has_met(best: CompleteSet?, limit: Int) -> Bool {
+  best is some(set) and set.price.cost <= limit
+}
+
+// Whether the search has found a set that costs no more than `limit`, or can still make one from
+// one of these and the jobs from `start` on.
+spec fn Search.can_meet(self, sets: [PartialSet], start: Int, limit: Int) -> Bool {
+  has_met(@best, limit)
+    or (0 <= start <= @jobs.size
+      and any set in sets { set.can_meet(@jobs[start..], @needed_bytes, limit) })
+}
 
 fn is_better_value(a: Reading, b: Reading) -> Bool {
-  a_rate = i128(a.cost()) * b.memory_bytes
-  b_rate = i128(b.cost()) * a.memory_bytes
+  a_rate = i128(a.unsaved_ms) * a.importance * b.memory_bytes
+  b_rate = i128(b.unsaved_ms) * b.importance * a.memory_bytes
   a_rate < b_rate or (a_rate == b_rate and a.memory_bytes > b.memory_bytes)
 }
 
@@ -103,7 +139,9 @@ fn Search.new(candidates: [Reading], needed_bytes: Int) -> Search {
   claim result.needed_bytes == needed_bytes
 
   var jobs = candidates.filter(job => job.memory_bytes > 0)
+  proof value_is_an_order(jobs)
   jobs.sort_with((a, b) => is_better_value(a, b))
+  prove is_by_value(jobs)
   memory_before = running_totals(jobs, job => job.memory_bytes)
   cost_before = running_totals(jobs, job => job.cost())
   Search { jobs, needed_bytes, memory_before, cost_before }
@@ -114,9 +152,27 @@ fn Search.new(candidates: [Reading], needed_bytes: Int) -> Search {
 // can beat. Returns none if the set is already complete, or never can be.
 fn Search.try_completing(edit self, set: PartialSet, start: Size) -> Int? {
   proved require start <= @jobs.size and set.is_real(@links, @jobs[..start])
+  claim every limit: Int {
+    if has_met(old @best, limit) { has_met(@best, limit) }
+  }
+
+  claim result is none or set.freed < @needed_bytes
+  claim every limit: Int {
+    if set.can_meet(@jobs[start..], @needed_bytes, limit) {
+      if result is some(cost_floor) { cost_floor <= limit } else { has_met(@best, limit) }
+    }
+  }
 
   goal = @memory_before[start] + @needed_bytes - set.freed
   end = start + @memory_before[start..].partition_point(memory => memory < goal)
+  prove every limit: Int {
+    if set.can_meet(@jobs[start..], @needed_bytes, limit) {
+      set.price.cost <= limit and @needed_bytes - set.freed <= memory_of(@jobs[start..])
+    }
+  } by {
+    within_reach(@jobs[start..], @needed_bytes - set.freed, limit - set.price.cost)
+  }
+
   if end > @jobs.size { return none }
 
   price = Price {
@@ -131,6 +187,12 @@ fn Search.try_completing(edit self, set: PartialSet, start: Size) -> Int? {
   if end == start { return none }
   last = @jobs[end - 1]
   refund = i128(last.cost()) * (@memory_before[end] - goal) / last.memory_bytes
+  prove every limit: Int {
+    if set.can_meet(@jobs[start..], @needed_bytes, limit) { price.cost - refund <= limit }
+  } by {
+    floor_holds(@jobs, start, end, @needed_bytes - set.freed, limit - set.price.cost)
+  }
+
   price.cost - Int(refund)
 }
 
@@ -138,6 +200,8 @@ fn Search.with_job(edit self, set: PartialSet, position: Size) -> PartialSet {
   proved require position < @jobs.size and set.is_real(@links, @jobs[..position])
   claim (old @links).is_prefix_of(@links)
   claim result.is_real(@links, @jobs[..position + 1])
+  claim result.freed == set.freed + @jobs[position].memory_bytes
+  claim result.price.cost == set.price.cost + exact_cost(@jobs[position])
 
   job = @jobs[position]
   @links.push(Link {
@@ -154,24 +218,77 @@ fn Search.with_job(edit self, set: PartialSet, position: Size) -> PartialSet {
 fn Search.advance(edit self, frontier: [PartialSet], position: Size) -> List<PartialSet> {
   proved require position < @jobs.size
   proved require every set in frontier { set.is_real(@links, @jobs[..position]) }
-  claim every set in result { set.is_real(@links, @jobs[..position + 1]) }
+  claim every set in result {
+    set.is_real(@links, @jobs[..position + 1]) and set.freed < @needed_bytes
+  }
+
+  claim result.size <= 2 * frontier.size
+  claim every limit: Int {
+    if (old self).can_meet(frontier, position, limit) { @can_meet(result, position + 1, limit) }
+  }
 
   var sets = copy frontier
-  for set in frontier {
+  for at, set in frontier {
+    invariant sets.size == frontier.size + at and frontier.is_prefix_of(sets)
+    invariant every i in 0..at {
+      sets[frontier.size + i].freed == frontier[i].freed + @jobs[position].memory_bytes
+        and sets[frontier.size + i].price.cost
+          == frontier[i].price.cost + exact_cost(@jobs[position])
+    }
+
     invariant every it in frontier { it.is_real(@links, @jobs[..position]) }
     invariant every it in sets { it.is_real(@links, @jobs[..position + 1]) }
 
     sets.push(@with_job(set, position))
   }
 
+  prove every limit: Int {
+    if @can_meet(frontier, position, limit) { @can_meet(sets, position + 1, limit) }
+  } by {
+    branches(@jobs, position, frontier, sets, @needed_bytes, limit)
+  }
+
   sets.sort_by(set => (-set.freed, set.price))
+  prove every limit: Int {
+    if (old self).can_meet(frontier, position, limit) { @can_meet(sets, position + 1, limit) }
+  }
 
   var next = List<PartialSet>(), lowest: Price? = none
-  for set in sets {
-    invariant every it in next { it.is_real(@links, @jobs[..position + 1]) }
+  spec var leader = 0
+  for at, set in sets {
+    invariant every it in next {
+      it.is_real(@links, @jobs[..position + 1]) and it.freed < @needed_bytes
+    }
 
-    if lowest is some(price) and price <= set.price { continue }
+    invariant next.size <= at
+    invariant if lowest is some(price) { 0 <= leader < at and sets[leader].price == price }
+    invariant every limit: Int {
+      if has_met(old @best, limit) { has_met(@best, limit) }
+    }
+
+    invariant every limit: Int {
+      every i in 0..at {
+        if sets[i].can_meet(@jobs[position + 1..], @needed_bytes, limit) {
+          @can_meet(next, position + 1, limit)
+        }
+      }
+    }
+
+    if lowest is some(price) and price <= set.price {
+      prove sets[leader].freed >= set.freed and sets[leader].price.cost <= set.price.cost
+      prove every limit: Int {
+        if set.can_meet(@jobs[position + 1..], @needed_bytes, limit) {
+          sets[leader].can_meet(@jobs[position + 1..], @needed_bytes, limit)
+        }
+      } by {
+        dominates(sets[leader], set, @jobs[position + 1..], @needed_bytes, limit)
+      }
+
+      continue
+    }
+
     lowest = set.price
+    spec leader = at
     cost_floor = @try_completing(set, position + 1) else continue
     if @best is some(best) and best.price.cost < cost_floor { continue }
     next.push(PartialSet { ..set, cost_floor })
@@ -200,6 +317,8 @@ fn Search.jobs_in(self, set: CompleteSet) -> List<Reading> {
 pub fn cheapest(candidates: [Reading], needed_bytes: Int, effort: Size) -> Proposal {
   require 0 < needed_bytes <= victims.total_memory(candidates)
   claim is_among(result.jobs, candidates) and memory_of(result.jobs) >= needed_bytes
+  claim if result.is_exact { is_cheapest(waste_of(result.jobs), candidates, needed_bytes) }
+  claim if candidates.size <= 15 and effort >= usual_effort { result.is_exact }
 
   var search = Search.new(candidates, needed_bytes), is_exact = true
   var frontier: List<PartialSet> = [
@@ -210,7 +329,19 @@ pub fn cheapest(candidates: [Reading], needed_bytes: Int, effort: Size) -> Propo
   job_count = search.jobs.size
   width = effort / job_count
   for position in 0..job_count {
-    invariant every set in frontier { set.is_real(search.links, search.jobs[..position]) }
+    invariant every set in frontier {
+      set.is_real(search.links, search.jobs[..position]) and set.freed < needed_bytes
+    }
+
+    invariant every limit: Int {
+      if is_exact and can_free(search.jobs, needed_bytes, limit) {
+        search.can_meet(frontier, position, limit)
+      }
+    }
+
+    invariant if job_count <= 15 and effort >= usual_effort {
+      is_exact and frontier.size <= 1 << position
+    }
 
     frontier = search.advance(frontier, position)
     if frontier.size > width {
@@ -224,5 +355,19 @@ pub fn cheapest(candidates: [Reading], needed_bytes: Int, effort: Size) -> Propo
   jobs = search.jobs_in(best)
   proof among_parts(jobs_at(search.links, best.link), search.jobs, best.start, best.end)
   prove is_among(jobs, search.jobs) and is_among(search.jobs, candidates)
+  prove waste_of(jobs) == best.price.cost
+  prove if is_exact { not can_free(search.jobs, needed_bytes, best.price.cost - 1) } by {
+    prove best.price.cost >= 0
+    prove every set in frontier {
+      not set.can_meet(search.jobs[job_count..], needed_bytes, best.price.cost - 1)
+    }
+
+    prove not search.can_meet(frontier, job_count, best.price.cost - 1)
+  }
+
+  prove if is_exact { is_cheapest(best.price.cost, candidates, needed_bytes) } by {
+    none_is_cheaper(candidates, search.jobs, needed_bytes, best.price.cost)
+  }
+
   Proposal { jobs, is_exact }
 }

@@ -22,11 +22,22 @@ pub fn total_memory(jobs: [Reading]) -> Int { jobs.sum(job => job.memory_bytes) 
 
 pub spec fn memory_of(jobs: [Reading]) -> Int { jobs.sum(job => job.memory_bytes) }
 
-pub spec fn waste_of(jobs: [Reading]) -> Int { jobs.sum(job => job.unsaved_ms * job.importance) }
+pub spec fn waste_of(jobs: [Reading]) -> Int {
+  claim result >= 0
+
+  jobs.sum(job => job.unsaved_ms * job.importance)
+}
 
 // `part` has only jobs from `whole`, and none more often than that does.
 pub spec fn is_among(part: [Reading], whole: [Reading]) -> Bool {
   every job: Reading { part.count(it => it == job) <= whole.count(it => it == job) }
+}
+
+// No set of the candidates frees enough and wastes less than `cost`.
+pub spec fn is_cheapest(cost: Int, candidates: [Reading], needed_bytes: Int) -> Bool {
+  every other: List<Reading> {
+    if is_among(other, candidates) and memory_of(other) >= needed_bytes { cost <= waste_of(other) }
+  }
 }
 
 // The victims free enough, and wouldn't without any one of them.
