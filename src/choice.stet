@@ -1,6 +1,8 @@
 // Decides which jobs to stop, from the readings and the budget alone.
 import ./search
-import ./victims { Reading, is_just_enough, memory_of, total_memory }
+import ./victims {
+  Reading, is_among, is_cheapest, is_just_enough, memory_of, total_memory, waste_of,
+}
 
 // Each alternative takes a search of its own, so only this many victims get one.
 const max_alternatives = 10
@@ -38,21 +40,20 @@ pub fn Choice.objection_to(self, plan: Plan) -> Objection {
 
 spec fn is_sound(plan: Plan, jobs: [Reading], needed_bytes: Int) -> Bool {
   is_just_enough(plan.victims, needed_bytes)
-    and plan.cost == plan.victims.sum(job => job.unsaved_ms * job.importance)
+    and plan.cost == waste_of(plan.victims)
+    and is_among(plan.victims, jobs)
     and every victim in plan.victims { jobs.has(victim) }
-    and every job: Reading {
-      plan.victims.count(it => it == job) <= jobs.count(it => it == job)
-    }
 }
 
 // Returns the best plan that the search finds, and whether it's certain to be the cheapest.
 fn best_plan(candidates: [Reading], needed_bytes: Int, effort: Size) -> (Plan, Bool) {
   proved require memory_of(candidates) >= needed_bytes
   claim is_sound(result.0, candidates, needed_bytes)
+  claim if result.1 { is_cheapest(result.0.cost, candidates, needed_bytes) }
+  claim if search.is_small(candidates, effort) { result.1 }
 
   proposal = search.cheapest(candidates, needed_bytes, effort)
-  proposed = Set.of(proposal.jobs)
-  order = candidates.sorted_by(job => (proposed.has(job), -job.cost()))
+  order = proposal.jobs.sorted().sorted_by(job => -job.cost())
   chosen = victims.spare_in_order(order, needed_bytes)
   (Plan { victims: chosen, cost: chosen.sum(job => job.cost()) }, proposal.is_exact)
 }
@@ -65,10 +66,13 @@ fn choose(candidates: [Reading], needed_bytes: Int, effort: Size) -> Choice {
     is_sound(plan, candidates, needed_bytes) and plan.cost >= result.chosen.cost
   }
 
+  claim if result.is_exact { is_cheapest(result.chosen.cost, candidates, needed_bytes) }
+  claim if search.is_small(candidates, effort) { result.is_exact }
+
   (first, is_exact) = best_plan(candidates, needed_bytes, effort)
   var plans: List<Plan> = [first]
   for spared in first.victims.first_items(max_alternatives) {
-    invariant plans.size > 0 and every plan in plans { is_sound(plan, candidates, needed_bytes) }
+    invariant plans.has(first) and every plan in plans { is_sound(plan, candidates, needed_bytes) }
 
     others = candidates.filter(job => job != spared)
     if total_memory(others) >= needed_bytes {
@@ -83,7 +87,21 @@ fn choose(candidates: [Reading], needed_bytes: Int, effort: Size) -> Choice {
 
 // Sorting keeps the order of the list from settling a tie.
 fn candidates_in(readings: [Reading]) -> List<Reading> {
+  claim could_stop(result, readings) and every job in result { readings.has(job) }
+  claim every other: List<Reading> {
+    if could_stop(other, readings) { is_among(other, result) }
+  }
+
+  claim result.size <= readings.size
+  claim memory_of(result)
+    == memory_of(readings)
+      - memory_of(readings.filter(job => job.is_protected or not job.can_signal))
+
   readings.filter(job => job.is_candidate()).sorted()
+}
+
+spec fn could_stop(jobs: [Reading], readings: [Reading]) -> Bool {
+  is_among(jobs, readings) and every job in jobs { not job.is_protected and job.can_signal }
 }
 
 pub fn decide(
@@ -101,6 +119,17 @@ pub fn decide(
         and every victim in plan.victims { not victim.is_protected and victim.can_signal }
     }
   }
+
+  // No other way to fit the budget wastes less, and that's always settled for up to 15 jobs.
+  claim if result is :stop(choice) and choice.is_exact {
+    every other: List<Reading> {
+      if could_stop(other, readings) and memory_of(readings) - memory_of(other) <= budget_bytes {
+        choice.chosen.cost <= waste_of(other)
+      }
+    }
+  }
+
+  claim if result is :stop(choice) and search.is_small(readings, effort) { choice.is_exact }
 
   // The harm: work is never thrown away to stop a job that holds no memory.
   claim if result is :stop(choice) {

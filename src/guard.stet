@@ -5,6 +5,7 @@ import ./choice
 import ./jobs { Jobs }
 import ./record { Record }
 import ./report
+import ./search
 import ./stopping
 import ./warnings { Warnings }
 
@@ -15,8 +16,9 @@ fn run_round(edit watched: Jobs, policy: Policy, log: Record, could_not_fit: Boo
   // Each round stops at most one set of victims, which it chose from its own measurement.
   claim stopping.stop.calls.size <= 1
   claim before Jobs.measure(_) { Jobs.update returned _ and not stopping.stop called }
-  claim before choice.decide(readings, budget_bytes, _) {
+  claim before choice.decide(readings, budget_bytes, effort) {
     budget_bytes == policy.budget_bytes
+      and effort == search.usual_effort
       and any Jobs.measure(_) returned measured { readings == measured.map(job => job.reading) }
   }
 

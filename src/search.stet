@@ -13,6 +13,10 @@ import ./victims { Reading, is_among, is_cheapest, memory_of, waste_of }
 // depend on the machine's load. It's always enough for 15 jobs.
 pub const usual_effort = 1 << 19
 
+pub spec fn is_small(jobs: [Reading], effort: Size) -> Bool {
+  jobs.size <= 15 and effort >= usual_effort
+}
+
 pub data Proposal {
   jobs: List<Reading>,
   is_exact: Bool,  // false if a set that might have been cheaper was dropped for lack of room
@@ -318,7 +322,7 @@ pub fn cheapest(candidates: [Reading], needed_bytes: Int, effort: Size) -> Propo
   require 0 < needed_bytes <= victims.total_memory(candidates)
   claim is_among(result.jobs, candidates) and memory_of(result.jobs) >= needed_bytes
   claim if result.is_exact { is_cheapest(waste_of(result.jobs), candidates, needed_bytes) }
-  claim if candidates.size <= 15 and effort >= usual_effort { result.is_exact }
+  claim if is_small(candidates, effort) { result.is_exact }
 
   var search = Search.new(candidates, needed_bytes), is_exact = true
   var frontier: List<PartialSet> = [

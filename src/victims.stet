@@ -47,22 +47,19 @@ pub spec fn is_just_enough(victims: [Reading], needed_bytes: Int) -> Bool {
 }
 
 // Starts with every candidate as a victim, and spares each one that the rest can do without, from
-// first to last. A search only chooses that order, so no slip in it can break these claims.
+// first to last.
 pub fn spare_in_order(candidates: [Reading], needed_bytes: Int) -> List<Reading> {
   proved require memory_of(candidates) >= needed_bytes
   claim is_just_enough(result, needed_bytes)
   claim every victim in result { candidates.has(victim) }
-  claim every job: Reading {
-    result.count(it => it == job) <= candidates.count(it => it == job)
-  }
+  claim is_among(result, candidates) and waste_of(result) <= waste_of(candidates)
 
   var victims = List<Reading>(), surplus = total_memory(candidates) - needed_bytes
   for at, job in candidates {
     invariant 0 <= surplus == memory_of(victims) + memory_of(candidates[at..]) - needed_bytes
     invariant every victim in victims { victim.memory_bytes > surplus and candidates.has(victim) }
-    invariant every other: Reading {
-      victims.count(it => it == other) <= candidates[..at].count(it => it == other)
-    }
+    invariant is_among(victims, candidates[..at])
+      and waste_of(victims) <= waste_of(candidates[..at])
 
     if job.memory_bytes <= surplus { surplus -= job.memory_bytes } else { victims.push(job) }
   }
