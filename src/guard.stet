@@ -37,6 +37,8 @@ fn run_round(edit watched: Jobs, policy: Policy, log: Record, could_not_fit: Boo
     }
   }
 
+  claim after stopping.stop(_, names, _) returned _ { Record.add_outcome(names: names) called }
+
   watched.update()
   if watched.memory_ceiling() <= policy.budget_bytes { return false }
 

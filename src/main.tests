@@ -119,6 +119,16 @@ test "nothing more is chosen until the victims have exited, and then only if it'
   expect signals_to(40) == []
 }
 
+test "a victim that Linux won't signal is on record, and isn't chosen again" {
+  start_four_jobs()
+  ProcessControl.signal_exact.answer_next(:failed(:denied))
+  watch_while("600M", () => pause(5s))
+  expect events() == ["started", "chose build", "stopped", "chose tests", "stopped"]
+  expect io.read_text("records/decisions.jsonl").count(`"survivors":["build"]`) == 1
+  expect Log.lines.has("Linux wouldn't let the guard stop all of build")
+  expect Stderr.bytes.contains("can't be signaled")
+}
+
 test "a job that has just saved is the cheapest to lose" {
   start_four_jobs()
   io.save("jobs.json", io.read_text("jobs.json").replace(`10}`, `10, "checkpoint": "saved"}`))

@@ -76,6 +76,8 @@ fn Record.append(self, event: Event) {
 
 // A full disk mustn't leave the choice to the kernel, so the guard carries on without the file.
 fn Record.append_or_print(self, event: Event) {
+  claim io.append_lines returned _ or io.print_error called
+
   @append(event) catch e {
     Log.line("can't add to the record: {e}")
     io.print_error(json.encode(event))
@@ -88,6 +90,13 @@ pub fn Record.add_cannot_fit(self, measured: [Measurement], budget_bytes: Size) 
 }
 
 pub fn Record.add_choice(self, measured: [Measurement], budget_bytes: Size, choice: Choice) {
+  claim any Record.append_or_print(_, given) returned _ {
+    given is :chosen(event)
+      and event.chosen.cost == choice.chosen.cost
+      and event.chosen.victims == choice.chosen.names()
+      and event.rejected.map(it => it.victims) == choice.rejected.map(it => it.names())
+  }
+
   event = Chosen {
     time: Clock.now(),
     budget_bytes,
