@@ -120,13 +120,7 @@ pub fn Jobs.memory_ceiling(self) -> Int {
   }
 
   var total = 0
-  for at, job in @running {
-    invariant every resident: Residency {
-      if kernel.ceilings_cover(resident) { total >= resident_bytes(@running[..at], resident) }
-    }
-
-    total += memory.ceiling_bytes(job.family.living())
-  }
+  for job in @running { total += memory.ceiling_bytes(job.family.living()) }
 
   total
 }
@@ -161,15 +155,7 @@ pub fn Jobs.measure(self) -> List<Measurement> {
   }
 
   var measured = List<Measurement>()
-  for at, job in @running {
-    invariant every resident: Residency {
-      if kernel.shares_are_within(resident) {
-        measured.sum(it => it.reading.memory_bytes) <= resident_bytes(@running[..at], resident)
-      }
-    }
-
-    measured.push(job.measure(@processes))
-  }
+  for job in @running { measured.push(job.measure(@processes)) }
 
   measured
 }

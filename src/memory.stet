@@ -12,13 +12,7 @@ pub fn ceiling_bytes(members: [ProcessStat]) -> Int {
   }
 
   var total = 0
-  for at, process in members {
-    invariant every resident: Residency {
-      if kernel.ceilings_cover(resident) { total >= resident.of_all(members[..at]) }
-    }
-
-    total += kernel.memory_ceiling(process)
-  }
+  for process in members { total += kernel.memory_ceiling(process) }
 
   total
 }

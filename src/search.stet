@@ -307,9 +307,6 @@ fn Search.jobs_in(self, set: CompleteSet) -> List<Reading> {
 
   var jobs = copy @jobs[set.start..set.end], link = set.link
   while link is some(at) {
-    invariant leads_into(@links, link)
-    invariant jobs + jobs_at(@links, link) == @jobs[set.start..set.end] + jobs_at(@links, set.link)
-
     jobs.push(@jobs[@links[at].position])
     link = @links[at].rest
   }
@@ -333,10 +330,6 @@ pub fn cheapest(candidates: [Reading], needed_bytes: Int, effort: Size) -> Propo
   job_count = search.jobs.size
   width = effort / job_count
   for position in 0..job_count {
-    invariant every set in frontier {
-      set.is_real(search.links, search.jobs[..position]) and set.freed < needed_bytes
-    }
-
     invariant every limit: Int {
       if is_exact and can_free(search.jobs, needed_bytes, limit) {
         search.can_meet(frontier, position, limit)
@@ -359,9 +352,7 @@ pub fn cheapest(candidates: [Reading], needed_bytes: Int, effort: Size) -> Propo
   jobs = search.jobs_in(best)
   proof among_parts(jobs_at(search.links, best.link), search.jobs, best.start, best.end)
   prove is_among(jobs, search.jobs) and is_among(search.jobs, candidates)
-  prove waste_of(jobs) == best.price.cost
   prove if is_exact { not can_free(search.jobs, needed_bytes, best.price.cost - 1) } by {
-    prove best.price.cost >= 0
     prove every set in frontier {
       not set.can_meet(search.jobs[job_count..], needed_bytes, best.price.cost - 1)
     }

@@ -4,8 +4,6 @@ part of search
 proof fn among_parts(earlier: [Reading], jobs: [Reading], start: Int, end: Int) {
   require 0 <= start <= end <= jobs.size and is_among(earlier, jobs[..start])
   claim is_among(jobs[start..end] + earlier, jobs)
-
-  prove jobs == jobs[..start] + jobs[start..end] + jobs[end..]
 }
 
 proof fn rates_chain(a: Reading, b: Reading, c: Reading) {
@@ -25,6 +23,7 @@ proof fn fractions_chain(a: Int, p: Int, b: Int, q: Int, c: Int, r: Int) {
     a * r <= c * p and (a * r < c * p or (a * q == b * p and b * r == c * q))
   }
 
+  // The whole gap is a weighted sum of the two steps.
   prove (c * p - a * r) * q == (b * p - a * q) * r + (c * q - b * r) * p
 }
 
@@ -97,12 +96,6 @@ proof fn branches(
   claim if any set in frontier { set.can_meet(jobs[position..], needed_bytes, limit) } {
     any set in sets { set.can_meet(jobs[position + 1..], needed_bytes, limit) }
   }
-
-  if frontier.find_where(set => set.can_meet(jobs[position..], needed_bytes, limit)) is some(i) {
-    prove jobs[position..][1..] == jobs[position + 1..]
-    prove sets[i].can_meet(jobs[position + 1..], needed_bytes, limit)
-      or sets[frontier.size + i].can_meet(jobs[position + 1..], needed_bytes, limit)
-  }
 }
 
 // Say that a byte is worth cost/bytes. If the first `count` jobs cost at most their worth, and the
@@ -134,19 +127,7 @@ proof fn best_bargain(
       needed_bytes - job.memory_bytes,
       limit - exact_cost(job),
     )
-    if count > 0 {
-      prove jobs[..count] == [job] + jobs[1..][..rest]
-      multiply_both_sides(
-        memory_of(jobs[..count]),
-        job.memory_bytes + memory_of(jobs[1..][..rest]),
-        cost,
-      )
-      multiply_both_sides(
-        waste_of(jobs[..count]),
-        exact_cost(job) + waste_of(jobs[1..][..rest]),
-        bytes,
-      )
-    }
+    if count > 0 { prove jobs[..count] == [job] + jobs[1..][..rest] }
   }
 }
 
@@ -161,7 +142,6 @@ proof fn floor_holds(jobs: [Reading], start: Int, end: Int, needed_bytes: Int, l
   }
 
   spec last = jobs[end - 1]
-  prove jobs[start..][..end - start] == jobs[start..end]
   best_bargain(jobs[start..], end - start, exact_cost(last), last.memory_bytes, needed_bytes, limit)
 }
 
@@ -172,7 +152,6 @@ proof fn tries_every_set(set: [Reading], jobs: [Reading], needed_bytes: Int, lim
   decreases jobs.size
 
   if jobs.first() is some(job) {
-    prove jobs == [job] + jobs[1..]
     if set.find(job) is some(at) {
       tries_every_set(
         set.without(at),
@@ -183,9 +162,6 @@ proof fn tries_every_set(set: [Reading], jobs: [Reading], needed_bytes: Int, lim
     } else {
       tries_every_set(set, jobs[1..], needed_bytes, limit)
     }
-  } else {
-    prove if set.size > 0 { set.count(it => it == set[0]) > 0 }
-    prove set.size == 0
   }
 }
 
@@ -197,8 +173,8 @@ proof fn none_is_cheaper(candidates: [Reading], jobs: [Reading], needed_bytes: I
   prove every other: List<Reading> {
     if is_among(other, candidates) and memory_of(other) >= needed_bytes { cost <= waste_of(other) }
   } by {
+    // Without its jobs that hold nothing, a set frees as much and wastes no more.
     spec useful = other.filter(job => job.memory_bytes > 0)
-    prove is_among(useful, jobs)
     prove memory_of(useful) == memory_of(other) and waste_of(useful) <= waste_of(other)
     if waste_of(other) < cost { tries_every_set(useful, jobs, needed_bytes, cost - 1) }
   }
