@@ -54,6 +54,12 @@ fn job_line(job: Measurement) -> JobLine {
   }
 }
 
+spec fn PlanLine.describes(self, plan: Plan) -> Bool {
+  @victims == plan.names()
+    and @freed_bytes == victims.memory_of(plan.victims)
+    and @cost == plan.cost
+}
+
 fn plan_line(plan: Plan, objection: Objection?) -> PlanLine {
   freed_bytes = victims.total_memory(plan.victims)
   PlanLine { victims: plan.names(), freed_bytes, cost: plan.cost, objection }
@@ -92,9 +98,10 @@ pub fn Record.add_cannot_fit(self, measured: [Measurement], budget_bytes: Size) 
 pub fn Record.add_choice(self, measured: [Measurement], budget_bytes: Size, choice: Choice) {
   claim any Record.append_or_print(_, given) returned _ {
     given is :chosen(event)
-      and event.chosen.cost == choice.chosen.cost
-      and event.chosen.victims == choice.chosen.names()
-      and event.rejected.map(it => it.victims) == choice.rejected.map(it => it.names())
+      and event.is_exact == choice.is_exact
+      and event.chosen.describes(choice.chosen)
+      and event.rejected.size == choice.rejected.size
+      and every at, line in event.rejected { line.describes(choice.rejected[at]) }
   }
 
   event = Chosen {
@@ -110,6 +117,13 @@ pub fn Record.add_choice(self, measured: [Measurement], budget_bytes: Size, choi
 }
 
 pub fn Record.add_outcome(self, names: [Text], outcome: Outcome) {
+  claim any Record.append_or_print(_, given) returned _ {
+    given is :stopped(event)
+      and event.victims == names
+      and event.killed == outcome.killed
+      and event.survivors == outcome.survivors
+  }
+
   Outcome { killed, survivors } = outcome
   @append_or_print(:stopped(Stopped { time: Clock.now(), victims: names, killed, survivors }))
 }
