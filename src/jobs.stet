@@ -98,6 +98,15 @@ pub fn Jobs.is_empty(self) -> Bool { @running.is_empty() }
 
 // Catches up with each job's processes and saves, and forgets the jobs that have ended.
 pub fn Jobs.update(edit self) {
+  // The harm: a job is never tied to another process than the one that had its pid at the start.
+  claim every job in @running {
+    any before in old @running {
+      job.entry.name == before.entry.name
+        and job.entry.is_protected == before.entry.is_protected
+        and job.family.root == before.family.root
+    }
+  }
+
   @processes = ProcessTable.new(kernel.processes())
   taken = Set.of(@running.flat_map(job => job.family.ids()))
   for edit job in @running {
@@ -125,8 +134,14 @@ pub fn Jobs.memory_ceiling(self) -> Int {
   total
 }
 
+spec fn Measurement.is_of(self, entry: Entry) -> Bool {
+  @reading.name == entry.name
+    and @reading.importance == entry.importance
+    and @reading.is_protected == entry.is_protected
+}
+
 fn Job.measure(self, processes: ProcessTable) -> Measurement {
-  claim if succeeds { result.reading.is_protected == @entry.is_protected }
+  claim if succeeds { result.is_of(@entry) }
   claim every resident: Residency {
     if succeeds and kernel.shares_are_within(resident) {
       result.reading.memory_bytes <= resident.of_all(@family.living())
@@ -148,6 +163,11 @@ fn Job.measure(self, processes: ProcessTable) -> Measurement {
 }
 
 pub fn Jobs.measure(self) -> List<Measurement> {
+  // Each job has one reading, under the name by which it would be stopped.
+  claim if succeeds {
+    result.size == @running.size and every at, job in @running { result[at].is_of(job.entry) }
+  }
+
   claim every resident: Residency {
     if succeeds and kernel.shares_are_within(resident) {
       result.sum(job => job.reading.memory_bytes) <= resident_bytes(@running, resident)
@@ -174,6 +194,11 @@ fn Job.signal(edit self, kind: unix.SignalKind) -> system.FsError? {
   // The harm: no stranger is signaled, even one that has taken over a member's pid.
   claim before ProcessControl.signal_exact(pid, start_ticks, _) {
     (old @family).descends_from_root(ProcessId { pid, start_ticks })
+  }
+
+  // No living member is passed over.
+  claim every process in (old @family).living() {
+    ProcessControl.signal_exact(process.id.pid, process.id.start_ticks, kind) called
   }
 
   var failure: system.FsError? = none
