@@ -5,6 +5,12 @@
   itself?** Linux shows that to root, but only in /proc/PID/pagemap and /proc/kpagecount, which Stet
   doesn't let a program open. It would take a helper in another language. So root, like any other
   user, gets the pages that each process holds alone.
+- **May the search settle for a dearer set when there are more than 15 jobs?** Rule 3 has no
+  exception, but an exact search can take unbounded time and memory on a machine that's already
+  short. Today its work is bounded, and a choice that may break the rule is marked as not exact.
+- **Is one low reading acceptable while a job's workers come and go?** Rule 9 has no such exception,
+  but Linux can't show several processes at one instant unless the job is frozen. Today the job
+  isn't frozen, and that reading may be low within the limit that README.md gives.
 
 ## Rules that must always hold
 1. A protected job is never chosen or signaled.
@@ -26,8 +32,8 @@
 - Of sets that waste the same work, the one with fewest victims is chosen.
 - A budget needs a unit. K, M and G are powers of 1,024, and jobs that exactly fill it fit.
 - A process stays in its job after its parent exits. One that's orphaned before the guard has seen
-  it, as a daemon is, belongs to no job, so list it by its own pid. One that another job
-  adopts stays in its own job alone.
+  it, as a daemon is, belongs to no job, so list it by its own pid. If another job adopts an
+  orphan, it stays in its own job alone, unless the guard hadn't seen it: then it joins the adopter.
 - The guard refuses a list in which one job is part of another, the guard is part of a job, or a
   process started more than 2 seconds after the list was saved. A job that isn't running is skipped
   with a warning.
