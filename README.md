@@ -82,23 +82,23 @@ The proofs begin once /proc has been read and parsed, and end at the calls that 
 Beyond 15 jobs the search is usually exact too. But its work is bounded, so if many jobs cost nearly the same per byte it may settle for the best that it has found, and it says so. It's only tested, against trying every subset, that a tie goes to the fewest victims, and that each rejected set is the best way to spare a victim.
 
 **A round of `watch`** is proved:
-- It skips measuring only when a quick ceiling on the jobs' memory fits the budget. Otherwise each job gets one reading, with its own name, importance and protection.
+- It skips measuring only when a quick ceiling on the jobs' memory fits the budget, or /proc can't be read. Otherwise each job gets one reading, with its own name, importance and protection.
 - That ceiling is never below the total of the readings, provided that no figure read for a process's share is above the `RssAnon` read for it. That proviso is only tested. A job that grows just after its ceiling is read is noticed a round later.
 - It stops at most one set, which was chosen from that round's own measurement.
-- It doesn't measure again while it knows of a living process in a victim, other than one that Linux refused to signal. Telling an exit from /proc is only tested.
+- It doesn't measure again until it has found no living process in its victims, other than any that Linux refused to signal. Telling an exit from /proc is only tested.
 
 **Signals** are proved:
 - `plan` sends none.
-- One only goes to the pid and start time of a victim's listed process, or of a descendant of that, going by the listings of /proc that the guard has seen. A job is never tied to a later owner of its pid.
+- One only goes to the pid and start time of a victim's listed process, or of a descendant of that, going by the listings of /proc that the guard has seen. Once a job has been found, it's never tied to a later owner of its pid.
 - When a job is brought up to date with a listing, each child of a member joins, unless it's already taken by a job. A signal for the job is tried on every living member.
 
-It's only tested that every job is brought up to date, that no process is in two jobs, and that each victim gets SIGTERM and then SIGKILL. That the job being signaled isn't protected is also checked on every call.
+It's only tested that a list older than its processes is refused, that every job is brought up to date, that no process is in two jobs, and that each victim gets SIGTERM and then SIGKILL. That the job being signaled isn't protected is also checked on every call.
 
 **The record** is proved to be given each choice before any signal, with the victims, freed bytes and cost of the chosen and rejected sets, and then the outcome. It either adds a line or prints one. The text of that line is only tested.
 
 **Measuring** memory, processor time and saves is only tested:
 - Memory is compared with a model of pages, over generated histories of forks, and with workers that come and go between any two of the guard's reads.
-- For real victims, the recorded `freed_bytes` is within 64 KiB of what their exits give back. It's lower where two victims share pages with each other, or a job shares both inside and outside itself.
+- For real victims, the recorded `freed_bytes` is within 64 KiB of what their exits give back. It may be lower where two victims share pages with each other, or a job shares both inside and outside itself.
 - Real chains of forks, and real pools that keep replacing their workers, read at least the data that they hold, and don't count it twice.
 
 The scripts in test/ use real processes, up to a thousand jobs. Other users' processes and KSM are only tested on a made-up /proc.
