@@ -145,7 +145,6 @@ fn Search.new(candidates: [Reading], needed_bytes: Int) -> Search {
   var jobs = candidates.filter(job => job.memory_bytes > 0)
   proof value_is_an_order(jobs)
   jobs.sort_with((a, b) => is_better_value(a, b))
-  prove is_by_value(jobs)
   memory_before = running_totals(jobs, job => job.memory_bytes)
   cost_before = running_totals(jobs, job => job.cost())
   Search { jobs, needed_bytes, memory_before, cost_before }

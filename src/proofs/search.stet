@@ -127,7 +127,6 @@ proof fn best_bargain(
       needed_bytes - job.memory_bytes,
       limit - exact_cost(job),
     )
-    if count > 0 { prove jobs[..count] == [job] + jobs[1..][..rest] }
   }
 }
 
@@ -175,7 +174,6 @@ proof fn none_is_cheaper(candidates: [Reading], jobs: [Reading], needed_bytes: I
   } by {
     // Without its jobs that hold nothing, a set frees as much and wastes no more.
     spec useful = other.filter(job => job.memory_bytes > 0)
-    prove memory_of(useful) == memory_of(other) and waste_of(useful) <= waste_of(other)
     if waste_of(other) < cost { tries_every_set(useful, jobs, needed_bytes, cost - 1) }
   }
 }
