@@ -142,3 +142,12 @@ test "a signal reaches all of a job's processes and no others, as pids are reuse
   owned = model.filter(it => it.job == "j10").map(it => (it.task.pid, it.task.start_ticks))
   expect signaled.sorted() == owned.sorted()
 }
+
+// When another thread calls exec, it takes the main thread's place, and Linux discards the old one.
+test "a job isn't forgotten if a read catches its old main thread being discarded" {
+  put(Task { pid: 10 })
+  var jobs = find([10])
+  Fs.read.answer_next(:ok(copy "10 (job) X 0 -1 -1 0 -1 0 0 0 0 0 0 0 0 0 20 0 0 0 0 0\n".bytes))
+  jobs.update()
+  expect not jobs.is_empty()
+}
