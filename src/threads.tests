@@ -1,0 +1,53 @@
+// Checks that a job is running for just as long as one of its threads is, whichever that is.
+import io
+import system { FakeLog }
+import unix { FakeProcess }
+import ./kernel
+import ./workstation
+
+with Fs, Disk, FileInfo, FileControl = workstation.new_disk(),
+  Process, ProcessControl = FakeProcess.new(),
+  Log = FakeLog.new()
+
+table Thread | letter: Str | has_ended: Bool {
+  running    | "R"         | false
+  sleeping   | "S"         | false
+  blocked    | "D"         | false
+  stopped    | "T"         | false
+  traced     | "t"         | false
+  zombie     | "Z"         | true
+  dead       | "X"         | true
+}
+
+// The main thread comes first.
+type Threads = List<Thread> where 1 <= it.size <= 4
+
+fn stat(id: Int, thread: Thread, parent_pid: Int, thread_count: Int) -> List<u8> {
+  figures = "0 0 0 -1 0 0 0 0 0 0 0 0 0 20 0 {thread_count} 0 0 0"
+  "{id} (job) {thread.letter} {parent_pid} {figures}\n".into_bytes()
+}
+
+// Makes process 10, which holds 8 KiB. A thread that has ended doesn't show that.
+fn put_process(threads: [Thread]) {
+  for at, thread in threads {
+    memory = if thread.has_ended { "" } else { "RssAnon: 8 kB\n" }
+    for (name, contents) in [
+      ("stat", stat(10 + at, thread, 1, threads.size)),
+      ("status", "Uid: 1000 1000 1000 1000\n{memory}".into_bytes()),
+    ] {
+      Fs.files["/proc/10/task/{10 + at}/{name}"] = contents
+      if at == 0 { Fs.files["/proc/10/{name}"] = contents }
+    }
+  }
+}
+
+test "a read that catches a discarded thread changes nothing in the listing" (
+  threads: Threads?,
+  discarded: Thread,
+) {
+  if threads is some(present) { put_process(present) }
+  io.make_folders("/proc/10")
+  listing = kernel.processes()
+  Fs.read.answer_next(:ok(stat(10, discarded, 0, 0)))
+  expect kernel.processes() == listing
+}
