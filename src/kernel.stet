@@ -39,23 +39,25 @@ fn read_memory_file(process: ProcessStat, name: Str) -> List<u8>? {
   read_if_present("/proc/{pid}/task/{thread}/{name}")
 }
 
-pub fn processes() -> List<ProcessStat> {
-  var found = List<ProcessStat>()
-  for name in io.list_names("/proc") {
-    if name.to_int() is none { continue }
-    path: Path = "/proc/{name}/stat"
+// With the mount option hidepid, other users' processes are listed but can't be read.
+fn read_stat(pid: Int) -> ProcessStat? {
+  path: Path = "/proc/{pid}/stat"
+  process = proc.parse_stat(try read_if_visible(path)) else fail io.error(path, :invalid)
+  process
+}
 
-    // With the mount option hidepid, other users' processes are listed but can't be read.
-    contents = read_if_visible(path) else continue
-    var process = proc.parse_stat(contents) else fail io.error(path, :invalid)
-    if process.state is :main_thread_ended and read_memory_file(process, "stat") is some(thread) {
-      process.stack_start = proc.parse_stat(thread)?.stack_start
-    }
-
-    found.push(process)
+fn process_with(pid: Int) -> ProcessStat? {
+  var process = try read_stat(pid)
+  if process.state is :unsettled { process = try read_stat(pid) }
+  if process.state is :main_thread_ended and read_memory_file(process, "stat") is some(thread) {
+    process.stack_start = proc.parse_stat(thread)?.stack_start
   }
 
-  found
+  process
+}
+
+pub fn processes() -> List<ProcessStat> {
+  io.list_names("/proc").filter_map(name => process_with(try name.to_int()))
 }
 
 pub fn age_of(id: ProcessId) -> Duration {

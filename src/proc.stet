@@ -10,6 +10,7 @@ pub type State =
   | running
   | main_thread_ended  // It looks like a zombie, but its other threads still hold its memory.
   | exited             // It's a zombie, which has freed its memory and awaits its parent.
+  | unsettled          // Linux discarded its main thread during the read, at a reaping or an exec.
 
 pub data ProcessStat {
   id: ProcessId,
@@ -39,7 +40,9 @@ pub fn parse_stat(contents: [u8]) -> ProcessStat? {
   ProcessStat {
     id: ProcessId { pid, start_ticks: try fields[19].to_int() },
     parent_pid: try fields[1].to_int(),
-    state: if not is_zombie {
+    state: if thread_count == 0 {
+      :unsettled
+    } else if not is_zombie {
       :running
     } else if thread_count > 1 {
       :main_thread_ended

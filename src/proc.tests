@@ -23,6 +23,7 @@ test "a process can't disguise its figures with its name" (name: List<u8>) {
 test "a zombie has only exited once all its threads have" {
   expect parse_stat(stat_line("job", "Z", 1))?.state == State.exited
   expect parse_stat(stat_line("job", "Z", 2))?.state == State.main_thread_ended
+  expect parse_stat(stat_line("job", "Z", 0))?.state == State.unsettled
   expect parse_stat(stat_line("job", "T", 2))?.state == State.running
 }
 
