@@ -57,3 +57,16 @@ wait_for(lambda: events("second", "stopped"))
 [choice] = events("second", "chosen")
 assert choice["chosen"]["victims"] == ["old"] and choice["jobs"][0]["basis"] == "seen"
 assert old.poll() is not None and young.poll() is None
+
+# A debugger that's waiting at its prompt leaves a victim's threads as zombies, with no memory.
+debugged = start_job("""
+ctypes.CDLL(None).prctl(0x59616d61, ctypes.c_ulong(-1))  # PR_SET_PTRACER, to anyone
+data = hold(60); threading.Thread(target=rest).start(); ready(); rest()""")
+debugger = start_job(f"""
+threads = os.listdir("/proc/{debugged.pid}/task")
+ready(*[ctypes.CDLL(None).ptrace(0x4206, int(it), None, None) for it in threads])  # PTRACE_SEIZE
+rest()""")
+assert debugger.said == "0 0"
+write_list(debugged=debugged)
+assert watch("20M", "third", grace="0s").wait(30) == 0
+assert events("third", "stopped")[0]["survivors"] == []
