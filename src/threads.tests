@@ -2,6 +2,8 @@
 import io
 import system { FakeLog }
 import unix { FakeProcess }
+import ./job_list { Entry }
+import ./jobs { Jobs }
 import ./kernel
 import ./workstation
 
@@ -50,4 +52,16 @@ test "a read that catches a discarded thread changes nothing in the listing" (
   listing = kernel.processes()
   Fs.read.answer_next(:ok(stat(10, discarded, 0, 0)))
   expect kernel.processes() == listing
+}
+
+test "a job has all its memory until its last thread ends, and then it's gone" (threads: Threads) {
+  put_process([:running])
+  var jobs = Jobs.find([Entry { name: "a", pid: 10 }], Clock.now())
+  put_process(threads)
+  jobs.update()
+
+  expected: List<Int> = if threads.all(it => it.has_ended) { [] } else { [8192] }
+  expect jobs.measure().map(job => Int(job.reading.memory_bytes)) == expected
+  expect jobs.memory_ceiling() == expected.sum()
+  expect jobs.stoppable(["a"]).size == expected.size
 }
