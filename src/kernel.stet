@@ -2,7 +2,7 @@
 // no memory.
 import io
 import unix
-import ./proc { Mapping, ProcessId, ProcessStat }
+import ./proc { Activity, Mapping, ProcessId, ProcessStat }
 
 const longest_vfork_delay = 2s  // from the child's start until its parent has begun to wait
 
@@ -24,6 +24,11 @@ fn threads_of(pid: Int) -> List<Text> {
   io.list_names("/proc/{pid}/task") catch io.Error { reason: :missing, .. } { [] }
 }
 
+// Returns none if the thread is gone.
+fn activity_of(pid: Int, thread: Str) -> Activity? {
+  proc.parse_activity(try read_if_visible("/proc/{pid}/task/{thread}/stat"))
+}
+
 // Oldest first. Returns none if the thread is gone, or this kernel was built without that file.
 fn children_of(pid: Int, thread: Str) -> List<Int>? {
   contents = try read_if_visible("/proc/{pid}/task/{thread}/children")
@@ -31,12 +36,28 @@ fn children_of(pid: Int, thread: Str) -> List<Int>? {
 }
 
 // Once the main thread has ended, only the other threads' files show the process's memory.
+fn read_from_living_thread(pid: Int, name: Str) -> List<u8>? {
+  for thread in threads_of(pid) {
+    if thread == "{pid}" or activity_of(pid, thread) is some(:ended) { continue }
+    if read_if_present("/proc/{pid}/task/{thread}/{name}") is some(contents) { return contents }
+  }
+
+  none
+}
+
 fn read_memory_file(process: ProcessStat, name: Str) -> List<u8>? {
   pid = process.id.pid
-  if process.state is not :main_thread_ended { return read_if_present("/proc/{pid}/{name}") }
+  if process.state is :main_thread_ended { return read_from_living_thread(pid, name) }
+  read_if_present("/proc/{pid}/{name}")
+}
 
-  thread = try threads_of(pid).first_where(it => it != "{pid}")
-  read_if_present("/proc/{pid}/task/{thread}/{name}")
+// A debugger can keep ended threads as zombies for as long as it likes. While they're being read, a
+// thread may start another or take the main thread's place, so those are looked at again.
+fn have_all_threads_ended(pid: Int) -> Bool {
+  threads = threads_of(pid)
+  threads.all(thread => activity_of(pid, thread) is some(:ended))
+    and activity_of(pid, "{pid}") is some(:ended)
+    and threads_of(pid) == threads
 }
 
 // With the mount option hidepid, other users' processes are listed but can't be read.
@@ -49,6 +70,7 @@ fn read_stat(pid: Int) -> ProcessStat? {
 fn process_with(pid: Int) -> ProcessStat? {
   var process = try read_stat(pid)
   if process.state is :unsettled { process = try read_stat(pid) }
+  if process.state is :main_thread_ended and have_all_threads_ended(pid) { process.state = :exited }
   if process.state is :main_thread_ended and read_memory_file(process, "stat") is some(thread) {
     process.stack_start = proc.parse_stat(thread)?.stack_start
   }
@@ -94,11 +116,11 @@ fn parent_is_fork(process: ProcessStat) -> Bool {
 // A thread that calls vfork is blocked until its newest child execs or exits.
 fn parent_waits_for(process: ProcessStat) -> Bool {
   threads_of(process.parent_pid).any(thread => {
-    stat = read_if_visible("/proc/{process.parent_pid}/task/{thread}/stat") else return false
-    may_be_waiting = match proc.parse_activity(stat) {
+    activity = activity_of(process.parent_pid, thread) else return false
+    may_be_waiting = match activity {
       :blocked => true
       :runnable => age_of(process.id) < longest_vfork_delay
-      :at_rest => false
+      :at_rest | :ended => false
     }
 
     if not may_be_waiting { return false }

@@ -8,7 +8,7 @@ pub data ProcessId { pid: Int, start_ticks: Int }
 
 pub type State =
   | running
-  | main_thread_ended  // It looks like a zombie, but its other threads still hold its memory.
+  | main_thread_ended  // It looks like a zombie, but has other threads that may hold its memory.
   | exited             // It's a zombie, which has freed its memory and awaits its parent.
   | unsettled          // Linux discarded its main thread during the read, at a reaping or an exec.
 
@@ -64,12 +64,14 @@ pub fn parse_stat(contents: [u8]) -> ProcessStat? {
 pub type Activity =
   | runnable
   | blocked  // It's in a wait that most signals can't interrupt.
-  | at_rest  // It's asleep, stopped or ended.
+  | at_rest  // It's asleep or stopped.
+  | ended
 
 // Reads what a thread is doing from /proc/PID/task/TID/stat.
 pub fn parse_activity(contents: [u8]) -> Activity {
   state = contents.cut_last(')').1 else return :at_rest
   if state.starts_with(" R") { return :runnable }
+  if state.starts_with(" Z") or state.starts_with(" X") { return :ended }
   if state.starts_with(" D") { :blocked } else { :at_rest }
 }
 
