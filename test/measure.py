@@ -31,6 +31,14 @@ ctypes.CDLL(None).pthread_exit(0)"""),
 data = hold(64); ready()
 os.posix_spawnp("true", ["true"], {}, file_actions=[(os.POSIX_SPAWN_OPEN, 9, "gate", os.O_RDONLY, 0)])
 rest()"""),
+    headless_spawning=start_job("""
+data = hold(64)
+def spawn():
+    ready()
+    os.posix_spawnp("true", ["true"], {}, file_actions=[(os.POSIX_SPAWN_OPEN, 9, "gate", os.O_RDONLY, 0)])
+    rest()
+threading.Timer(0.3, spawn).start()
+ctypes.CDLL(None).pthread_exit(0)"""),
     chain=start_job("""
 data = hold(64)
 for _ in range(6):
@@ -64,7 +72,7 @@ seconds = {name: float(work) for name, _, work in rows}
 
 # Python itself takes a few MiB.
 assert all(64 <= mib[name] < 84 for name in mib if name not in ["mapped", "reaper"])
-assert len(mib) == 9
+assert len(mib) == 10
 assert mib["mapped"] < 20
 assert all(0.48 <= seconds[name] < 1.5 for name in ["plain", "reaper"])
 
