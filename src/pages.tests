@@ -15,6 +15,7 @@ pub data Task {
   frames: Map<Int, Int>,  // the frame of RAM that each of its pages is in
   reaped_count: Int = 0,
   is_exiting: Bool = false,  // It still holds its pages, but /proc no longer shows them.
+  has_main_thread: Bool = true,
 }
 
 // The child of vfork, which uses its parent's memory while one of the parent's threads waits.
@@ -39,6 +40,7 @@ pub fn Machine.write(edit self, pid: Int, page: Int) {
 pub fn Machine.exec(edit self, pid: Int) {
   @borrowers.retain(it => it.parent_pid != pid)
   @task(pid) = Task { ..@task(pid), has_execed: true, stack_start: @next_frame, frames: Map() }
+  @task(pid).has_main_thread = true
   for page in stack.0..stack.1 { @write(pid, page) }
 }
 
@@ -59,6 +61,7 @@ pub fn Machine.start(edit self) -> Int {
 pub fn Machine.fork(edit self, parent_pid: Int) -> Int {
   @last_pid += 1
   @tasks.push(Task { ..@task(parent_pid), pid: @last_pid, parent_pid, has_execed: false })
+  @task(@last_pid).has_main_thread = true
   @write(@last_pid, 2)
   @last_pid
 }
@@ -114,8 +117,9 @@ fn Machine.smaps(self, task: Task) -> Text {
 
 fn Task.stat(self, state: Str) -> Text {
   flags = if @has_execed { 0 } else { 0x40 }
-  figures = "{flags} 0 {@reaped_count} 0 0 0 0 0 0 20 0 1 0 0 0 0 0 0 0"
-  stack_start = if @is_exiting { 0 } else { @stack_start }
+  thread_count = if @has_main_thread { 1 } else { 2 }
+  figures = "{flags} 0 {@reaped_count} 0 0 0 0 0 0 20 0 {thread_count} 0 0 0 0 0 0 0"
+  stack_start = if @is_exiting or state == "Z" { 0 } else { @stack_start }
   "{@pid} (job) {state} {@parent_pid} 0 0 0 -1 {figures} {stack_start} 0\n"
 }
 
@@ -136,14 +140,23 @@ fn Machine.memory_files(self, task: Task) -> List<(Text, Text)> {
   ]
 }
 
-// The main thread forks, and a second one waits for any borrower.
+fn Task.working_thread(self) -> Int {
+  if @has_main_thread { @pid } else { @pid + 2000 }
+}
+
+// The working thread forks, and another waits for any borrower.
 fn Machine.thread_files(self, task: Task) -> List<(Text, Text)> {
   children = @tasks.filter(it => it.parent_pid == task.pid).map(it => "{it.pid} ")
+  main_stat = task.stat(if task.has_main_thread { "S" } else { "Z" })
   var files: List<(Text, Text)> = [
-    ("stat", task.stat("S")),
-    ("task/{task.pid}/stat", task.stat("S")),
-    ("task/{task.pid}/children", children.join("")),
+    ("stat", main_stat),
+    ("task/{task.pid}/stat", main_stat),
+    ("task/{task.working_thread()}/children", children.join("")),
   ]
+
+  if not task.has_main_thread {
+    files.push(("task/{task.working_thread()}/stat", task.stat("S")))
+  }
 
   if @borrowers.first_where(it => it.parent_pid == task.pid) is some(borrower) {
     thread = "task/{task.pid + 1000}"
@@ -157,12 +170,15 @@ fn Machine.thread_files(self, task: Task) -> List<(Text, Text)> {
 pub fn Machine.files_of(self, pid: Int) -> List<(Text, Text)> {
   if @borrowers.first_where(it => it.pid == pid) is some(borrower) {
     parent = @task(borrower.parent_pid)
-    child = Task { ..parent, pid, parent_pid: parent.pid, has_execed: false }
+    child = Task { ..parent, pid, parent_pid: parent.pid, has_execed: false, has_main_thread: true }
     return @thread_files(child) + @memory_files(parent)
   }
 
   task = @tasks.first_where(it => it.pid == pid) else return []
-  @thread_files(task) + @memory_files(task)
+  if task.has_main_thread { return @thread_files(task) + @memory_files(task) }
+
+  moved = @memory_files(task).map(((name, text)) => ("task/{task.working_thread()}/{name}", text))
+  @thread_files(task) + moved + @memory_files(Task { ..task, is_exiting: true })
 }
 
 pub fn Machine.pids(self) -> List<Int> { @tasks.map(it => it.pid) + @borrowers.map(it => it.pid) }
@@ -185,6 +201,7 @@ pub type Step =
   | write(u8, u8)
   | read_file(u8, u8)
   | remap(u8)
+  | end_main_thread(u8)
 
 pub fn Machine.pick(self, who: u8) -> Int { @tasks[Int(who) % @tasks.size].pid }
 
@@ -204,6 +221,7 @@ pub fn Machine.take_step(edit self, step: Step) {
       edit frames = @task(@pick(who)).frames
       if frames.swap_remove(heap.0) is some(frame) { frames[heap.0 + 1] = frame }
     }
+    :end_main_thread(who) => @task(@pick(who)).has_main_thread = false
   }
 }
 
