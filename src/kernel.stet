@@ -93,13 +93,20 @@ pub fn memory_ceiling(process: ProcessStat) -> Size {
   proc.parse_bytes(status, "RssAnon:") else 0  // The line goes when the memory is released.
 }
 
+// If the parent's main thread has ended, this is another thread's, which still shows its memory.
+fn parent_status(process: ProcessStat) -> List<u8>? {
+  status = try read_if_visible("/proc/{process.parent_pid}/status")
+  if proc.parse_bytes(status, "RssAnon:") is not none { return status }
+  read_from_living_thread(process.parent_pid, "status")
+}
+
 // Whether a child that's yet to exec shows the same memory as its parent. The parent's other
 // threads may be changing it, so the parent's figures only have to lie between two of the child's.
 fn mirrors_parent(process: ProcessStat) -> Bool {
   if process.has_execed { return false }
   path: Path = "/proc/{process.id.pid}/status"
   earlier = read_if_present(path) else return false
-  parent = read_if_visible("/proc/{process.parent_pid}/status") else return false
+  parent = parent_status(process) else return false
   later = read_if_present(path) else return false
   ["RssAnon:", "RssFile:"].all(label => {
     first = proc.parse_bytes(earlier, label) else 0
