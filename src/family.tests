@@ -81,3 +81,9 @@ test "the total is all the work that was done" (steps: List<Step>) {
     expect family.see(living) == total and family.living() == living
   }
 }
+
+test "a child that was never reaped doesn't hide the work of later ones" {
+  var family = family_of([process(10, 1), process(11, 10, 5000)])
+  for _ in 0..2 { expect family.see([process(10, 1)]) == 5000 }
+  expect family.see([process(10, 1, 0, 2000)]) == 7000
+}
