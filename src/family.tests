@@ -87,3 +87,48 @@ test "a child that was never reaped doesn't hide the work of later ones" {
   for _ in 0..2 { expect family.see([process(10, 1)]) == 5000 }
   expect family.see([process(10, 1, 0, 2000)]) == 7000
 }
+
+// The ways in which a worker's time can fail to reach the job's first process.
+type Loss = parent_never_waits | parent_killed_too
+
+data Round { worker_ms: u16, loss: Loss?, brief_ms: u16 }
+
+// A quiet pass parts each exit from the brief children, whose time could otherwise be the worker's.
+test "however other workers ended, brief children's work counts in full" (rounds: List<Round>) {
+  var root = process(10, 1), family = family_of([root]), total = 0
+  for number, round in rounds {
+    var parent = process(11 + 2 * number, 10)
+    worker = process(12 + 2 * number, parent.id.pid, round.worker_ms)
+    total += round.worker_ms
+    expect family.see([root, parent, worker]) == total
+
+    if round.loss is none { parent.reaped_ms = round.worker_ms }
+    if round.loss is not some(:parent_killed_too) { expect family.see([root, parent]) == total }
+    root.reaped_ms += parent.reaped_ms
+    for _ in 0..2 { expect family.see([root]) == total }
+
+    root.reaped_ms += round.brief_ms
+    total += round.brief_ms
+    for _ in 0..2 { expect family.see([root]) == total }
+  }
+}
+
+// A pass reads a child and its parent at different moments.
+type Reaping = seen_early | seen_with_exit | seen_late
+
+test "each child counts once, however its reaping and its exit fall among the passes" (
+  children: List<(u16, Reaping)>,
+) {
+  var family = family_of([process(10, 1)])
+  for pass in 0..children.size + 4 {
+    var listing: List<ProcessStat> = [process(10, 1)]
+    for at, (ms, reaping) in children {
+      if pass < at + 2 { listing.push(process(11 + at, 10, ms)) }
+      if pass >= at + 1 + Int(reaping) { listing[0].reaped_ms += ms }
+    }
+
+    _ = family.see(listing)
+  }
+
+  expect family.processor_ms() == children.sum(it => Int(it.0))
+}
