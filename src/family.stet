@@ -173,9 +173,11 @@ fn ProcessTable.with_descendants(
 pub type Family {
   pub readonly root: ProcessId,
   members: Map<ProcessId, ProcessStat>,
-  counted_ms: Int,  // the members' own time, and all that was reaped before the first look
-  reaped_ms: Int = 0,  // the time that members have reaped since the first look
-  repeated_ms: Int = 0,  // the part of that which had been counted already
+  counted_ms: Int,  // the members' own time, and the reaped time that's known not to repeat it
+
+  // What the last update saw reaped, beyond the time of the members that it saw go. It's negative
+  // if their time has yet to show up.
+  unmatched_ms: Int = 0,
   listings: ProofOnly<List<List<ProcessStat>>>,  // all that it has seen
 }
   claim every id, process in @members { process.id == id and descends(id, @root, @listings) }
@@ -226,25 +228,32 @@ pub fn Family.update(edit self, processes: ProcessTable, taken: Set<ProcessId> =
   claim every id, _ in @members { (old @members).has(id) or not taken.has(id) }
 
   current = processes.with_descendants(@members.keys(), taken)
+  var reaped_ms = 0
   for id, process in current {
     before = @members.get(id)
     @counted_ms += process.own_ms - (before?.own_ms else 0)
-    @reaped_ms += process.reaped_ms - (before?.reaped_ms else 0)
+    reaped_ms += process.reaped_ms - (before?.reaped_ms else 0)
   }
 
-  pids = Set.of(@members.keys().map(id => id.pid))
-  for id, process in @members {
-    if not current.has(id) and pids.has(process.parent_pid) {
-      @repeated_ms += process.own_ms + process.reaped_ms
-    }
-  }
+  // A child and its parent are read at different moments, so its reaping can show one pass before
+  // or after its exit. What isn't matched by then is a brief child's work, or will never be reaped.
+  departed_ms = @departed_ms(current)
+  balance_ms = @unmatched_ms + reaped_ms - departed_ms
+  @counted_ms += max(balance_ms - reaped_ms, 0)
+  @unmatched_ms = max(min(balance_ms, reaped_ms), -departed_ms)
 
   @members = current
   @listings = proof_only(@listings + [processes.listing])
 }
 
-// A parent that ignores SIGCHLD reaps nothing, so less may be reaped than was expected.
-pub fn Family.processor_ms(self) -> Int { @counted_ms + max(@reaped_ms - @repeated_ms, 0) }
+// The time of the members that have gone, and that another member may have reaped.
+fn Family.departed_ms(self, current: Map<ProcessId, ProcessStat>) -> Int {
+  reapers = Set.of(@members.keys().map(id => id.pid))
+  departed = @members.values().filter(it => not current.has(it.id) and reapers.has(it.parent_pid))
+  departed.sum(it => it.own_ms + it.reaped_ms)
+}
+
+pub fn Family.processor_ms(self) -> Int { @counted_ms + max(@unmatched_ms, 0) }
 
 // The members that haven't exited, oldest first.
 pub fn Family.living(self) -> List<ProcessStat> {
