@@ -248,7 +248,8 @@ pub fn Family.update(edit self, processes: ProcessTable, taken: Set<ProcessId> =
 
 // The time of the members that have gone, and that another member may have reaped.
 fn Family.departed_ms(self, current: Map<ProcessId, ProcessStat>) -> Int {
-  reapers = Set.of(@members.keys().map(id => id.pid))
+  waiting = @members.keys().filter(id => current.get(id)?.ignores_exits != true)
+  reapers = Set.of(waiting.map(id => id.pid))
   departed = @members.values().filter(it => not current.has(it.id) and reapers.has(it.parent_pid))
   departed.sum(it => it.own_ms + it.reaped_ms)
 }

@@ -1,6 +1,7 @@
 // Parses the files that Linux keeps for each process in /proc. See proc(5).
 const ms_per_tick = 10  // Linux reports times in hundredths of a second, whatever its own timer.
 const cap_kill = 1 << 5
+const sigchld = 1 << 16           // its bit in a set of signals
 const forked_without_exec = 0x40  // PF_FORKNOEXEC
 
 // Names one process, even after its pid has been reused.
@@ -17,9 +18,10 @@ pub data ProcessStat {
   parent_pid: Int,
   state: State = :running,
   has_execed: Bool = true,
-  own_ms: Size = 0,        // the processor time of all its threads
-  reaped_ms: Size = 0,     // the processor time of the children that it has waited for
-  reaped_faults: Int = 0,  // their page faults, of which even the briefest child has some
+  own_ms: Size = 0,             // the processor time of all its threads
+  reaped_ms: Size = 0,          // the processor time of the children that it has waited for
+  reaped_faults: Int = 0,       // their page faults, of which even the briefest child has some
+  ignores_exits: Bool = false,  // It ignores SIGCHLD, so it never gets its children's time.
 
   // Where exec put its stack, which a fork inherits. Linux hides it from other users.
   stack_start: Int? = none,
@@ -53,6 +55,7 @@ pub fn parse_stat(contents: [u8]) -> ProcessStat? {
     own_ms: try processor_ms(fields[11], fields[12]),
     reaped_ms: try processor_ms(fields[13], fields[14]),
     reaped_faults: try fields[8].to_int(),
+    ignores_exits: fields.get(30)?.to_int() is some(ignored) and (ignored & sigchld) != 0,
     stack_start: if fields.get(25)?.to_int() is some(address) and address != 0 {
       address
     } else {
