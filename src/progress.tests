@@ -50,3 +50,11 @@ test "a checkpoint from the future doesn't become a save when its time comes" {
   var progress = Progress.new(look(100, 8000, 150))
   expect progress.see(150, 9000, 150) == (9000, :no_save)
 }
+
+// A pass can find a child both running and reaped, just as its script is about to mark a save.
+test "a child that was counted twice before a save doesn't hide the work after it" {
+  var progress = Progress.new(look(100, 8000, none))
+  _ = progress.see(101, 16_000, none)
+  _ = progress.see(102, 8000, 101)
+  expect progress.see(110, 13_000, 101) == (5000, :seen)
+}
