@@ -24,6 +24,8 @@ data Save { modified: Moment, saved_ms: Size, basis: Basis }
 
 // `save` outlasts a missing checkpoint, in case the same one comes back.
 pub type Progress { latest: Look, save: Save? }
+  // The harm: work that's yet to be done never counts as saved.
+  claim if @save is some(save) { save.saved_ms <= @latest.processor_ms }
 
 // For a save that the guard didn't see, assumes that the job has worked at an even pace.
 fn estimate_save(look: Look, modified: Moment) -> Save {
