@@ -61,14 +61,15 @@ pub fn Progress.update(edit self, look: Look) {
     }
   }
 
+  // The total dips if the previous pass over /proc found a child both running and reaped.
+  if edit @save is some(save) { save.saved_ms = min(save.saved_ms, look.processor_ms) }
   @latest = look
 }
 
 // Returns the processor time since the last save, and how that's known.
 pub fn Progress.unsaved(self) -> (Size, Basis) {
   if @latest.checkpoint_modified is not none and @save is some(save) {
-    // The total dips if one pass over /proc found a child both running and reaped.
-    return (max(@latest.processor_ms - save.saved_ms, 0), save.basis)
+    return (@latest.processor_ms - save.saved_ms, save.basis)
   }
 
   (@latest.processor_ms, :no_save)
