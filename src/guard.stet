@@ -69,6 +69,12 @@ pub fn watch(edit watched: Jobs, policy: Policy, log: Record) {
   // A wait for victims that was cut short is never followed by another measurement.
   claim before Jobs.measure(_) { stopping.stop never failed }
 
+  // The harm: a reader that has stalled never holds up the guard, as it would at any of these.
+  claim never uses Log
+  claim never uses Stderr
+  claim never uses Stdout
+  claim never uses Console
+
   var could_not_fit = false, warnings = Warnings.new()
   loop {
     could_not_fit = run_round(edit watched, policy, log, could_not_fit) catch io.Error(e) {
