@@ -1,8 +1,10 @@
 // The guard's loop: measure, choose, record, stop, and only then measure again.
 import io
 import tasks
+import unix
 import ./choice
 import ./jobs { Jobs }
+import ./outbox { Backlog, Diversion, Outbox }
 import ./record { Record }
 import ./report
 import ./search
@@ -64,16 +66,9 @@ fn run_round(edit watched: Jobs, policy: Policy, log: Record, could_not_fit: Boo
   decision is :cannot_fit
 }
 
-// Returns when every job has ended.
-pub fn watch(edit watched: Jobs, policy: Policy, log: Record) {
+fn run_rounds(edit watched: Jobs, policy: Policy, log: Record) {
   // A wait for victims that was cut short is never followed by another measurement.
   claim before Jobs.measure(_) { stopping.stop never failed }
-
-  // The harm: a reader that has stalled never holds up the guard, as it would at any of these.
-  claim never uses Log
-  claim never uses Stderr
-  claim never uses Stdout
-  claim never uses Console
 
   var could_not_fit = false, warnings = Warnings.new()
   loop {
@@ -83,5 +78,22 @@ pub fn watch(edit watched: Jobs, policy: Policy, log: Record) {
     }
 
     if watched.is_empty() or tasks.sleep(policy.interval) is not :woke { return }
+  }
+}
+
+// The harm: a reader that has stalled never holds up the rounds. So this list has none of Log,
+// Stderr, Stdout and Console, whose writes block.
+fn run_diverted(edit watched: Jobs, policy: Policy, log: Record)
+    uses Outbox, files, tasks, Clock, Timer, Random, Process, ProcessControl, programs,
+      Log.implement, Stderr.implement {
+  with Log, Stderr = Diversion {} { run_rounds(edit watched, policy, log) }
+  Outbox.close()
+}
+
+// Returns when every job has ended, and all its messages are written.
+pub fn watch(edit watched: Jobs, policy: Policy, log: Record) {
+  changed = tasks.Notify.new()
+  with Outbox = Backlog.new(changed) {
+    _ = tasks.all(() => run_diverted(edit watched, policy, log), () => outbox.deliver(changed))
   }
 }

@@ -1,4 +1,5 @@
 // These tests run the real main on a made-up /proc, in simulated time.
+import exec
 import json
 import system { FakeEnv, FakeLog, FakeStdout }
 import tasks
@@ -77,6 +78,7 @@ test "a list with a mistake is refused" {
 
 // Runs the guard while `scene` plays the jobs, and then ends those that are left.
 fn watch_while(budget: Str, scene: concurrent fn() fails io.Error | json.Error) {
+  Exec.standard_stream.answer_next(:failed(:other))  // so that its messages go to the fake Stderr
   (exit_code, _) = tasks.all(
     () => run_command("watch --jobs jobs.json --budget {budget} --records records"),
     () => {
@@ -125,7 +127,7 @@ test "a victim that Linux won't signal is on record, and isn't chosen again" {
   watch_while("600M", () => pause(5s))
   expect events() == ["started", "chose build", "stopped", "chose tests", "stopped"]
   expect io.read_text("records/decisions.jsonl").count(`"survivors":["build"]`) == 1
-  expect Log.lines.has("Linux wouldn't let the guard stop all of build")
+  expect Stderr.bytes.utf8_lossy().lines().has("Linux wouldn't let the guard stop all of build")
   expect Stderr.bytes.contains("can't be signaled")
 }
 
@@ -163,7 +165,7 @@ test "the guard outlasts a /proc that it can't read, and a record that it can't 
     expect signals_to(20) == [:term, :cont]
   })
 
-  expect Log.lines.count(line => line.starts_with("can't measure")) == 1
+  expect Stderr.bytes.utf8_lossy().lines().count(line => line.starts_with("can't measure")) == 1
   expect Stderr.bytes.contains(`"chosen":{"victims":["build"]`)
 }
 
