@@ -11,6 +11,16 @@
 - **Is one low reading acceptable while a job's workers come and go?** Rule 9 has no such exception,
   but Linux can't show several processes at one instant unless the job is frozen. Today the job
   isn't frozen, and that reading may be low within the limit that README.md gives.
+- **Should a helper in another language ask Linux which processes use the same memory?** kcmp(2)
+  would say. Today the guard guesses, which breaks rule 8 for a bare `clone(CLONE_VM)` in a forked
+  process, and rule 9 for a fork that looks just like its parent, as after `mlockall`.
+- **Should a job be a control group?** Today a process that's orphaned between two looks escapes both
+  the budget and the stop, even one that a victim forks at SIGTERM. A control group would hold it,
+  but each job would have to be started in one.
+- **Is a checkpoint a save if it gets a future date while the guard is watching?** Today it is,
+  which suits a file server whose clock is ahead. But an old file with a wrong date that's copied
+  into place then makes its job look free to stop, though `plan` says "no save". The alternative is
+  never to count such a date, or only within some limit.
 
 ## Rules that must always hold
 1. A protected job is never chosen or signaled.
@@ -39,12 +49,16 @@
   with a warning.
 - A job with a process that the guard may not signal counts against the budget, but isn't chosen.
 - A checkpoint counts as no save if it's missing, can't be examined, is older than its job, or is
-  dated in the future when the guard starts. A relative path starts at the guard's working folder.
+  found dated in the future when the guard starts. Its date may be 2 seconds out. A relative path
+  starts at the guard's working folder.
 - The work between a save and the measurement before it counts as unsaved.
 - The guard waits as long as it takes for a victim to exit, but not for a process that Linux refuses
-  to signal.
+  to signal. A process has exited once all its threads have, even if a debugger keeps them as zombies.
 - If the record can't be written after the start, the event goes to standard error and the stop goes
   ahead. If /proc can't be read, the guard warns and keeps trying.
+- While nobody reads standard error, the guard carries on. It keeps about 1 MiB of messages, drops
+  and counts the rest, and doesn't exit until they're written. A warning at the start can still
+  block, and so can any message if standard error can't be opened as a stream.
 - Only one guard can use a records folder at a time. Guards with different folders don't know of
   each other.
 - A signal ends the guard at once, so a victim in its grace period then gets no SIGKILL.

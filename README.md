@@ -53,11 +53,17 @@ So if a launcher loads data and forks experiments, and you list the experiments,
 
 There are limits to what the guard can see:
 - If a job's forked processes share pages both inside and outside it, the guard can't tell which are which, even as root. It counts only the pages that each of them holds alone, so the reading may be far too low.
-- Processes are read one at a time. If a worker comes or goes meanwhile, the job still counts for all that any one of its processes holds, and what the others hold alone. That covers a pool's data. But that one reading can miss a new worker's own pages, and pages that only a few of the workers share. It can also miss part of the data, if the pool leaves Linux to reap its workers.
+- Processes are read one at a time. If a worker comes or goes meanwhile, the job still counts for all that any one of its processes holds, and what the others hold alone. That covers a pool's data. But that one reading can miss a new worker's own pages, and pages that only a few of the workers share. It can also miss part of the data, if the pool leaves Linux to reap its workers, or a whole process, if its main thread has ended and the others are being replaced.
 - Where Linux hides a process's sharing, as it does from other users and before version 5.3, all its anonymous pages count in full. Run the guard as root to see everyone's.
 - A hidden process outside the job can go unnoticed as a holder of its workers' pages, and then they count for the workers' part of them, or in full in a reading during which a worker comes, goes or spawns a program. So can a stranger whose pages KSM has merged with the job's, before Linux 6.6.
-- Linux doesn't mark a child that uses its parent's own memory, as `vfork`'s does, so the guard goes by their having the same figures. A real fork has those too if its parent is a fork, and is then told apart by whether the parent is waiting for it. A fork that's still mistaken loses its own pages from the reading. The other mistake takes a bare `clone(CLONE_VM)` in a forked process, whose share can then count twice.
+- Linux doesn't mark a child that uses its parent's own memory, as `vfork`'s does, so the guard goes by their having the same figures. A real fork has those too if its parent is a fork, and is then told apart by whether the parent is waiting for it. A fork that's still mistaken, as when it and its parent have both called `mlockall`, loses its own pages from the reading. The other mistake takes a bare `clone(CLONE_VM)` in a forked process, whose share can then count twice.
 - Pages that a process has written over a private mapping of a file count as anonymous. If it shares both written and unwritten pages of such mappings, and shares with the outside, some of its own may be missed.
+
+## What counts as work
+
+A job's work is the processor time of its processes, and of the children that they've waited for. Some can be missed:
+- If no process in the job waits for a child, as in a pool that ignores SIGCHLD, it only counts for the work that the guard saw it do.
+- If the guard couldn't tell that nobody would, as when a child is killed along with its parent, it may miss the work of brief children that end within one measurement of then.
 
 ## The record
 
@@ -79,7 +85,7 @@ The proofs begin once /proc has been read and parsed, and end at the calls that 
 - Each rejected set also frees just enough, has no protected job, and costs at least as much as the chosen one.
 - The same readings give the same decision, in any order.
 
-Beyond 15 jobs the search is usually exact too. But its work is bounded, so if many jobs cost nearly the same per byte it may settle for the best that it has found, and it says so. It's only tested, against trying every subset, that a tie goes to the fewest victims, and that each rejected set is the best way to spare a victim.
+Beyond 15 jobs the search is usually exact too. But its work is bounded, so if many jobs cost nearly the same per byte it may settle for the best that it has found, and it says so. That mark is only about the chosen set, and doesn't say whether the search for a rejected one was cut short. It's only tested, against trying every subset, that a tie goes to the fewest victims, and that each rejected set is the best way to spare a victim.
 
 **A round of `watch`** is proved:
 - It skips measuring only when a quick ceiling on the jobs' memory fits the budget, or /proc can't be read. Otherwise each job gets one reading, with its own name, importance and protection.
@@ -96,8 +102,11 @@ It's only tested that a list older than its processes is refused, that every job
 
 **The record** is proved to be given each choice before any signal, with the victims, freed bytes and cost of the chosen and rejected sets, and then the outcome. It either adds a line or prints one. The text of that line is only tested.
 
-**Measuring** memory, processor time and saves is only tested:
+**A stalled reader** of standard error doesn't hold up the rounds. The compiler checks that all their messages go to a queue. That writing them out doesn't block is only tested, on a full pipe and a paused terminal.
+
+**Measuring** memory, processor time and saves is only tested, apart from a proof that no more work counts as saved than has been measured:
 - Memory is compared with a model of pages, over generated histories of forks, and with workers that come and go between any two of the guard's reads.
+- Processor time is compared with generated histories in which children are reaped early, late or never.
 - For real victims, the recorded `freed_bytes` is within 64 KiB of what their exits give back. It may be lower where two victims share pages with each other, or a job shares both inside and outside itself.
 - Real chains of forks, and real pools that keep replacing their workers, read at least the data that they hold, and don't count it twice.
 

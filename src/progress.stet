@@ -29,8 +29,8 @@ pub type Progress { latest: Look, save: Save? }
 
 // For a save that the guard didn't see, assumes that the job has worked at an even pace.
 fn estimate_save(look: Look, modified: Moment) -> Save {
-  // The harm: a checkpoint that's left from an earlier run, or dated in the future, never makes
-  // this run's work look saved.
+  // The harm: an estimate never makes this run's work look saved by a checkpoint that's left from
+  // an earlier run, or dated in the future. A change that the guard sees isn't estimated.
   claim if look.at - modified >= look.age or modified > look.at + file_time_slack {
     result.saved_ms == 0
   }
