@@ -154,18 +154,16 @@ test "a job isn't forgotten if a read catches its old main thread being discarde
 
 // Linux reaps such a pool's workers itself, and gives their time to nobody.
 test "all the work counts in a pool that ignores SIGCHLD" (work_ticks: List<u8>) {
-  for pid in [10, 11] {
-    put(Task { pid, parent_pid: if pid == 10 { 1 } else { 10 } })
-  }
-
+  var pid = workstation.own_pid + 1
+  for task in [Task { pid: 10 }, Task { pid, parent_pid: 10 }] { put(task) }
   ignoring = io.read_text("/proc/10/stat").replace("\n", " 0 0 0 0 0 0 0 0 0 {1 << 16}\n")
   io.save("/proc/10/stat", ignoring)
   var jobs = find([10]), total_ms = 0
 
   // Each worker replaces the last, and does its work in children that are too brief to be seen.
-  for number, ticks in work_ticks {
-    pid = 12 + number
-    workstation.end(pid - 1)
+  for ticks in work_ticks {
+    workstation.end(pid)
+    pid += 1
     io.make_folders("/proc/{pid}")
     io.save("/proc/{pid}/stat", "{pid} (job) S 10 0 0 0 -1 0 0 0 0 0 0 0 {ticks} 0 20 0 1 0 0 0\n")
     jobs.update()
