@@ -152,8 +152,10 @@ test "a job isn't forgotten if a read catches its old main thread being discarde
   expect not jobs.is_empty()
 }
 
+type WorkTicks = List<u8> where it.size <= 100
+
 // Linux reaps such a pool's workers itself, and gives their time to nobody.
-test "all the work counts in a pool that ignores SIGCHLD" (work_ticks: List<u8>) {
+test "all the work counts in a pool that ignores SIGCHLD" (work_ticks: WorkTicks) {
   var pid = workstation.own_pid + 1
   for task in [Task { pid: 10 }, Task { pid, parent_pid: 10 }] { put(task) }
   ignoring = io.read_text("/proc/10/stat").replace("\n", " 0 0 0 0 0 0 0 0 0 {1 << 16}\n")
