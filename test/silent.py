@@ -1,0 +1,142 @@
+#!/usr/bin/env python3
+# Checks that the guard keeps guarding while a file server doesn't answer. Each case runs in a
+# process and a folder of its own, and they all run at once.
+import os
+import subprocess
+import sys
+import time
+
+from file_server import IS_SUPPORTED, FileServer
+from harness import PROGRAM, events, plan, start, start_job, wait_for, write_list
+
+YEAR = 365 * 24 * 3600
+
+
+def start_old():
+    return start_job("data = hold(100); work(2); ready(); rest()")
+
+
+def start_leak(mib=150, setup=""):
+    return start_job(f"{setup}\nwork(0.5); ready(); os.read(0, 1); data = hold({mib}); rest()")
+
+
+def grow(job):
+    job.stdin.write(b".")
+    job.stdin.flush()
+
+
+def save(date=None):
+    open("saving", "w").close()
+    os.utime("saving", date and (date, date))
+    os.rename("saving", "old.saved")
+    time.sleep(3)  # so that the guard sees it
+
+
+def watch(budget="200M", grace="10s"):
+    server = FileServer()
+    options = ["--jobs", "jobs.json", "--budget", budget, "--records", "records", "--grace", grace]
+    with open("log", "w") as log:
+        command = [*server.launcher, PROGRAM, "watch", *options]
+        guard = start(command, stderr=log, pass_fds=[server.other_end.fileno()])
+    wait_for(lambda: events("records", "started"))
+    time.sleep(2)  # The line has yet to be synced.
+    return guard, server
+
+
+def watch_old_and(leak, grace="10s"):
+    old = start_old()
+    write_list(old=(old, {"checkpoint": "old.saved"}), leak=leak)
+    return old, watch(grace=grace)[1]
+
+
+def logged(prefix):
+    return [line for line in open("log").read().splitlines() if line.startswith(prefix)]
+
+
+def victims_and_basis_of_old():
+    wait_for(lambda: events("records", "stopped"))
+    [choice] = events("records", "chosen")
+    return choice["chosen"]["victims"], choice["jobs"][0]["basis"]
+
+
+def a_silent_checkpoint_is_no_save():
+    leak = start_leak()
+    old, server = watch_old_and(leak)
+    save()
+    server.fall_silent("old.saved")
+    time.sleep(4)
+    grow(leak)
+    leak.wait(7)
+    assert victims_and_basis_of_old() == (["leak"], "no_save") and old.poll() is None
+    assert len(logged("the checkpoint of old ")) == 1
+
+
+def a_seen_save_outlasts_a_silence():
+    leak = start_leak()
+    old, server = watch_old_and(leak)
+    save()
+    server.fall_silent("old.saved")
+    time.sleep(5)
+    server.answer_again()
+    time.sleep(5)
+    grow(leak)
+    assert victims_and_basis_of_old() == (["old"], "seen") and leak.poll() is None
+
+
+def twenty_silent_checkpoints_hide_no_other_save():
+    old, leak = start_old(), start_leak(mib=220)  # The small jobs hold next to nothing.
+    small = {
+        f"small{it}": (start(["sleep", "300"]), {"protected": True, "checkpoint": f"far/{it}"})
+        for it in range(20)
+    }
+    write_list(old=(old, {"checkpoint": "old.saved"}), leak=leak, **small)
+    guard, server = watch("300M")
+    server.fall_silent("far")
+    save()
+    time.sleep(3)
+    threads = len(os.listdir(f"/proc/{guard.pid}/task"))
+    time.sleep(14)
+    assert len(os.listdir(f"/proc/{guard.pid}/task")) <= threads + 2
+    grow(leak)
+    old.wait(7)
+    assert victims_and_basis_of_old() == (["old"], "seen") and leak.poll() is None
+    assert len(logged("the checkpoint of small")) == 20
+
+
+def a_silence_during_the_grace_spares_no_victim():
+    leak = start_leak(setup="signal.signal(signal.SIGTERM, signal.SIG_IGN)")
+    _, server = watch_old_and(leak, grace="3s")
+    grow(leak)
+    wait_for(lambda: events("records", "chosen"))
+    server.fall_silent("old.saved")
+    leak.wait(9)
+    assert wait_for(lambda: events("records", "stopped"))[0]["killed"] == ["leak"]
+
+
+def a_date_that_changes_to_the_future_is_a_save():
+    leak = start_leak()
+    watch_old_and(leak)
+    save(date=time.time() + YEAR)
+    assert "(no save)" in plan("200M").splitlines()[1]
+    grow(leak)
+    assert victims_and_basis_of_old() == (["old"], "seen") and leak.poll() is None
+
+
+CASES = [
+    a_silent_checkpoint_is_no_save,
+    a_seen_save_outlasts_a_silence,
+    twenty_silent_checkpoints_hide_no_other_save,
+    a_silence_during_the_grace_spares_no_victim,
+    a_date_that_changes_to_the_future_is_a_save,
+]
+
+if not IS_SUPPORTED:
+    open(os.environ["SKIP_FILE"], "w").write("file_server.py only knows x86-64's system calls")
+elif sys.argv[1:]:
+    os.mkdir(sys.argv[1])
+    os.chdir(sys.argv[1])
+    globals()[sys.argv[1]]()
+else:
+    runs = {it.__name__: subprocess.Popen([sys.executable, __file__, it.__name__]) for it in CASES}
+    failed = [name for name, run in runs.items() if run.wait() != 0]
+    assert not failed, failed
