@@ -1,0 +1,155 @@
+// Runs the real main in simulated time, while a file server stops answering and comes back.
+import json
+import sim
+import system
+import unix { FakeProcess }
+import server/scenarios { main_host, read_file, set_disk_fault, start_command, wait, write_file }
+import ./main as guard
+import ./workstation { Task, signals_to }
+
+const pids = [10, 20, 30]
+const leak = 30
+
+with Process, ProcessControl = FakeProcess { live_pids: [10, 20, 30] }
+
+// A scene's stalled disk holds Fs.stat_path, but not the FileInfo.stat that io.stat calls.
+data StallingInfo {}
+
+StallingInfo is FileInfo {
+  fn stat(self, at: system.At, follow: Bool) -> FileInfo.stat {
+    _ = Fs.stat_path(at)
+    FileInfo.stat(at, follow)
+  }
+
+  forward stat_of,
+    id_of,
+    open_parent,
+    read_folder,
+    read_names,
+    read_link_in,
+    disk_space,
+    get_attribute,
+    read_attributes,
+    check_access,
+    has_writer_in,
+    real_path_of,
+    take_cause,
+    forget_causes,
+    are_new_files_private
+}
+
+fn main() -> u8 {
+  with FileInfo = StallingInfo {} { guard.main() }
+}
+
+// Times are counted in ticks, from when the guard has seen every job save.
+const tick = 250ms
+const interval = 4
+const grace = 8
+const allowed_delay = 20
+const time_to_notice = 10  // an interval, a second's wait for the answer, and some to spare
+
+type Ticks = Int where 0 <= it <= 40
+type Spells = List<Ticks> where it.size <= 6
+
+data Trial {
+  checkpoint_is_on_server: [Bool; 3],
+  spells: Spells,  // how long the server answers, then doesn't, then does, and so on
+  growth: Ticks,   // when the leak outgrows the budget
+}
+
+fn Trial.is_silent(self, now: Int) -> Bool {
+  var end = 0
+  for at, ticks in @spells {
+    end += ticks
+    if now < end { return at % 2 == 1 }
+  }
+
+  @spells.size % 2 == 1
+}
+
+// Whether the server was silent at each tick from `first` to `last`.
+fn Trial.silences(self, first: Int, last: Int) -> List<Bool> {
+  List.filled_by(last - first + 1, at => @is_silent(first + at))
+}
+
+fn Trial.checkpoint(self, job: Int) -> Text {
+  if @checkpoint_is_on_server[job] { "server/{job}" } else { "local/{job}" }
+}
+
+fn put(pid: Int, mib: Int) {
+  main_host().run_function(() => {
+    workstation.put(Task { pid, mib, processor_seconds: 9 }) catch e { panic("{e}") }
+  })
+}
+
+fn start_guard(trial: Trial) -> scenarios.HostProcess {
+  put(workstation.own_pid, 1)
+  var entries = List<Text>()
+  for job, pid in pids {
+    put(pid, 1)
+    entries.push("\{\"name\":\"j{job}\",\"pid\":{pid},\"checkpoint\":\"{trial.checkpoint(job)}\"}")
+  }
+
+  write_file("jobs.json", "\{\"jobs\": [{entries.join(",")}]}")
+  write_file("server/other", "")
+  running = start_command("watch --jobs jobs.json --budget 100M --records records --grace 2s")
+  wait(1500ms)
+  for job in 0..pids.size { write_file(trial.checkpoint(job), "") }
+  wait(1s)
+  running
+}
+
+// The leak ignores SIGTERM. Returns when it got that, and when it got SIGKILL.
+fn play(trial: Trial) -> (Int?, Int?) {
+  var termed: Int? = none, killed: Int? = none
+  for now in 0..=trial.growth + interval + grace + 2 * allowed_delay {
+    if trial.is_silent(now) != trial.is_silent(now - 1) {
+      set_disk_fault(if trial.is_silent(now) { :stalled("server") } else { :ok }, optional: true)
+    }
+
+    if now == trial.growth { put(leak, 200) }
+    wait(tick)
+    if termed is none and signals_to(leak).has(:term) { termed = now }
+    if killed is none and signals_to(leak).has(:kill) {
+      killed = now
+      main_host().run_function(() => workstation.end(leak) catch e { panic("{e}") })
+    }
+  }
+
+  (termed, killed)
+}
+
+fn bases_in(chosen: Str) -> List<Text> {
+  event = json.parse(chosen)
+  List.filled_by(pids.size, job => copy event.at("jobs").item(job).at("basis").text())
+}
+
+test "a job is stopped in time and on record, however a file server comes and goes" (trial: Trial)
+    with scenarios {
+  scenarios.run(main, autostart: false, () => {
+    sim.set_max_delay(0ms)
+    running = start_guard(trial)
+    (some(termed), some(killed)) = play(trial) else panic("the leak wasn't stopped")
+    expect termed <= trial.growth + interval + allowed_delay
+    expect termed + grace <= killed <= trial.growth + interval + grace + allowed_delay
+
+    lines = (read_file("records/decisions.jsonl") else "").lines().map(line => copy line)
+    expect lines.size == 3 and lines[2].contains(`"killed":["j2"]`)
+
+    // Only a silent checkpoint loses its save, with one warning for each silence at most.
+    silences = trial.silences(trial.growth - time_to_notice, termed)
+    for job, basis in bases_in(lines[1]) catch e { panic("{e}") } {
+      warnings = running.stderr().count("the checkpoint of j{job} ")
+      if not trial.checkpoint_is_on_server[job] {
+        expect basis == "seen" and warnings == 0
+      } else {
+        if not silences.has(true) { expect basis == "seen" }
+        if not silences.has(false) { expect basis == "no_save" and warnings > 0 }
+        expect warnings <= trial.spells.size.ceil_div(2)
+      }
+    }
+
+    running.signal(:kill)
+  })
+}
