@@ -2,6 +2,7 @@
 import io
 import tasks
 import unix
+import ./checkpoints { Checkpoints, Inquiries }
 import ./choice
 import ./jobs { Jobs }
 import ./kernel
@@ -43,6 +44,8 @@ fn run_round(edit watched: Jobs, policy: Policy, log: Record, could_not_fit: Boo
   claim after stopping.stop(_, names, _) returned _ { Record.add_outcome(names: names) called }
 
   watched.update()
+  if not checkpoints.wait_for_answers() { watched.update() }  // The listing is a second old by now.
+  watched.collect_answers()
   if watched.memory_ceiling() <= policy.budget_bytes { return false }
 
   measured = watched.measure()
@@ -74,7 +77,10 @@ fn run_rounds(edit watched: Jobs, policy: Policy, log: Record) {
   // The harm: a file server that has stopped answering never holds up the rounds. So apart from the
   // record, they only touch files through these functions, which read /proc.
   claim never uses files except [
-    kernel.read_if_present, kernel.threads_of, kernel.processes, kernel.can_signal,
+    kernel.read_if_present,
+    kernel.threads_of,
+    kernel.processes,
+    kernel.can_signal,
     Record.append,
   ]
 
@@ -94,7 +100,14 @@ fn run_rounds(edit watched: Jobs, policy: Policy, log: Record) {
 fn run_diverted(edit watched: Jobs, policy: Policy, log: Record)
     uses Outbox, files, tasks, Clock, Timer, Random, Process, ProcessControl, programs,
       Log.implement, Stderr.implement {
-  with Log, Stderr = Diversion {} { run_rounds(edit watched, policy, log) }
+  entries = watched.with_checkpoints()
+  with Log, Stderr = Diversion {}, Checkpoints = Inquiries.new() {
+    tasks.cancel_when(
+      () => run_rounds(edit watched, policy, log),
+      () => checkpoints.answer_questions(entries),
+    )
+  }
+
   Outbox.close()
 }
 

@@ -2,6 +2,7 @@
 import io
 import system
 import unix
+import ./checkpoints { Checkpoints }
 import ./family { Family, ProcessTable }
 import ./job_list { Entry }
 import ./kernel { Residency }
@@ -43,17 +44,11 @@ pub type Jobs {
   processes: ProcessTable,  // the whole machine's, as of the last update
 }
 
-// A checkpoint that can't be examined counts as no save, which errs toward keeping its job.
-fn checkpoint_modified(entry: Entry) -> Moment? {
-  stat = io.stat(try entry.checkpoint) catch _ { none }
-  stat?.modified.moment()
-}
-
-fn look_at(entry: Entry, processes: Family) -> Look {
-  modified = checkpoint_modified(entry)
+// Leaves out the checkpoint.
+fn look_at(processes: Family) -> Look {
   processor_ms = Size(processes.processor_ms())
   age = kernel.age_of(processes.root)
-  Look { at: Clock.now(), age, processor_ms, checkpoint_modified: modified }
+  Look { at: Clock.now(), age, processor_ms }
 }
 
 // Ties each entry to the process that has its pid now. `written` is when the list was saved.
@@ -71,7 +66,8 @@ pub fn Jobs.find(entries: [Entry], written: Moment) -> Jobs {
       }
 
       members = Family.new(root.id, processes)
-      first_look = look_at(entry, members)
+      modified = checkpoints.modified(entry)
+      first_look = Look { ..look_at(members), checkpoint_modified: modified }
       running.push(Job { entry, family: members, progress: Progress.new(first_look) })
     } else {
       Log.line("{entry.name} isn't running")
@@ -96,25 +92,56 @@ fn check_apart(jobs: [Job]) {
 
 pub fn Jobs.is_empty(self) -> Bool { @running.is_empty() }
 
-// Catches up with each job's processes and saves, and forgets the jobs that have ended.
-pub fn Jobs.update(edit self) {
-  // The harm: a job is never tied to another process than the one that had its pid at the start.
-  claim every job in @running {
-    any before in old @running {
+pub fn Jobs.with_checkpoints(self) -> List<Entry> {
+  @running.map(job => job.entry).filter(entry => entry.checkpoint is not none)
+}
+
+// The harm: a job is never tied to another process than the one that had its pid at the start.
+spec fn are_same_jobs(jobs: [Job], earlier: [Job]) -> Bool {
+  every job in jobs {
+    any before in earlier {
       job.entry.name == before.entry.name
         and job.entry.is_protected == before.entry.is_protected
         and job.family.root == before.family.root
     }
   }
+}
 
+// Catches up with each job's processes, and forgets the jobs that have ended. It asks about their
+// checkpoints, but doesn't wait for the answers.
+pub fn Jobs.update(edit self) {
+  claim are_same_jobs(@running, old @running)
+
+  @collect_answers()
   @processes = ProcessTable.new(kernel.processes())
   taken = Set.of(@running.flat_map(job => job.family.ids()))
   for edit job in @running {
     job.family.update(@processes, taken)
-    job.progress.update(look_at(job.entry, job.family))
+    look = look_at(job.family)
+    if job.entry.checkpoint is none {
+      job.progress.update(look)
+    } else {
+      Checkpoints.ask(job.entry.name, look)
+    }
   }
 
   @running.retain(job => not job.family.living().is_empty())
+}
+
+// Catches up with the saves that the checkpoints have shown so far.
+pub fn Jobs.collect_answers(edit self) {
+  claim are_same_jobs(@running, old @running)
+
+  looks = Checkpoints.collect()
+  for edit job in @running {
+    look = looks.get(job.entry.name) else continue
+    if look.is_silent and not job.progress.is_silent() {
+      name = system.unquoted_line(job.entry.name)
+      Log.line("the checkpoint of {name} isn't answering, and counts as no save until it does")
+    }
+
+    job.progress.update(look)
+  }
 }
 
 spec fn resident_bytes(jobs: [Job], resident: Residency) -> Int {

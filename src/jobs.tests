@@ -5,7 +5,8 @@ import ./workstation { Task, put }
 
 with Fs, Disk, FileInfo, FileControl = workstation.new_disk(),
   Process, ProcessControl = FakeProcess.new(),
-  Log = FakeLog.new()
+  Log = FakeLog.new(),
+  Checkpoints = checkpoints.Inquiries.new()
 
 const mib = 1 << 20
 

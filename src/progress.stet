@@ -17,7 +17,8 @@ pub data Look {
   at: Moment,
   age: Duration,  // how long the job has existed
   processor_ms: Size,
-  checkpoint_modified: Moment?,  // none if there's no checkpoint
+  checkpoint_modified: Moment? = none,  // none if there's no checkpoint
+  is_silent: Bool = false,              // the checkpoint didn't answer in time
 }
 
 data Save { modified: Moment, saved_ms: Size, basis: Basis }
@@ -65,6 +66,8 @@ pub fn Progress.update(edit self, look: Look) {
   if edit @save is some(save) { save.saved_ms = min(save.saved_ms, look.processor_ms) }
   @latest = look
 }
+
+pub fn Progress.is_silent(self) -> Bool { @latest.is_silent }
 
 // Returns the processor time since the last save, and how that's known.
 pub fn Progress.unsaved(self) -> (Size, Basis) {

@@ -1,12 +1,14 @@
 import io
 import system { FakeLog }
 import unix { FakeProcess }
+import ./checkpoints { Checkpoints }
 import ./job_list { Entry }
 import ./workstation { Task, end, pause, put, signals_to }
 
 with Fs, Disk, FileInfo, FileControl = workstation.new_disk(),
   Process, ProcessControl = FakeProcess { live_pids: [10, 11, 12, 20] },
-  Log = FakeLog.new()
+  Log = FakeLog.new(),
+  Checkpoints = checkpoints.Inquiries.new()
 
 fn two_jobs() -> Jobs {
   for task in [Task { pid: 10 }, Task { pid: 11, parent_pid: 10 }, Task { pid: 20 }] { put(task) }

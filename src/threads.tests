@@ -2,6 +2,7 @@
 import io
 import system { FakeLog }
 import unix { FakeProcess }
+import ./checkpoints { Checkpoints }
 import ./job_list { Entry }
 import ./jobs { Jobs }
 import ./kernel
@@ -9,7 +10,8 @@ import ./workstation
 
 with Fs, Disk, FileInfo, FileControl = workstation.new_disk(),
   Process, ProcessControl = FakeProcess.new(),
-  Log = FakeLog.new()
+  Log = FakeLog.new(),
+  Checkpoints = checkpoints.Inquiries.new()
 
 table Thread | letter: Str | has_ended: Bool {
   running    | "R"         | false
