@@ -24,7 +24,11 @@ pub data Look {
 data Save { modified: Moment, saved_ms: Size, basis: Basis }
 
 // `save` outlasts a missing checkpoint, in case the same one comes back.
-pub type Progress { latest: Look, save: Save? }
+pub type Progress {
+  latest: Look,
+  save: Save?,
+  answered_ms: Size,  // the processor time at the last look that wasn't silent
+}
   // The harm: work that's yet to be done never counts as saved.
   claim if @save is some(save) { save.saved_ms <= @latest.processor_ms }
 
@@ -49,13 +53,17 @@ fn estimate_save(look: Look, modified: Moment) -> Save {
 }
 
 pub fn Progress.new(look: Look) -> Progress {
-  Progress { latest: look, save: look.checkpoint_modified.map(time => estimate_save(look, time)) }
+  save = look.checkpoint_modified.map(time => estimate_save(look, time))
+  Progress { latest: look, save, answered_ms: look.processor_ms }
 }
 
 pub fn Progress.update(edit self, look: Look) {
   if look.checkpoint_modified is some(modified) and @save?.modified != modified {
-    // The work since the previous look may have followed the save, so it counts as unsaved.
-    @save = if modified >= @latest.at - file_time_slack {
+    // The work since the previous look may have followed the save, so it counts as unsaved. A date
+    // in the future doesn't say when the save was, so then the same goes for a whole silence.
+    @save = if modified > look.at + file_time_slack {
+      Save { modified, saved_ms: @answered_ms, basis: :seen }
+    } else if modified >= @latest.at - file_time_slack {
       Save { modified, saved_ms: @latest.processor_ms, basis: :seen }
     } else {
       estimate_save(look, modified)
@@ -64,6 +72,7 @@ pub fn Progress.update(edit self, look: Look) {
 
   // The total dips if the previous pass over /proc found a child both running and reaped.
   if edit @save is some(save) { save.saved_ms = min(save.saved_ms, look.processor_ms) }
+  if not look.is_silent { @answered_ms = look.processor_ms }
   @latest = look
 }
 

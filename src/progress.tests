@@ -58,3 +58,27 @@ test "a child that was counted twice before a save doesn't hide the work after i
   _ = progress.see(102, 8000, 101)
   expect progress.see(110, 13_000, 101) == (5000, :seen)
 }
+
+fn silent_look(second: Int, processor_ms: Size) -> Look {
+  Look { ..look(second, processor_ms, none), is_silent: true }
+}
+
+test "a save that was seen is still a seen one after a silence" {
+  var progress = Progress.new(look(100, 8000, none))
+  expect progress.see(110, 9000, 105) == (1000, :seen)
+  progress.update(silent_look(120, 9500))
+  expect progress.unsaved() == (9500, :no_save)
+  expect progress.see(130, 9900, 105) == (1900, :seen)
+}
+
+test "a save during a silence is estimated, or dated before it if its date is in the future" {
+  (saved_at, unsaved) = each((150, (4000, Basis.estimated)), (9_000_000, (8000, Basis.seen)))
+  var progress = Progress.new(look(100, 8000, none))
+  progress.update(silent_look(199, 15_900))
+  expect progress.see(200, 16_000, saved_at) == unsaved
+}
+
+test "a date that changes to one in the future is a save" {
+  var progress = Progress.new(look(100, 8000, 75))
+  expect progress.see(110, 9000, 9_000_000) == (1000, :seen)
+}
