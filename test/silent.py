@@ -1,6 +1,7 @@
 #!/usr/bin/env python3
 # Checks that the guard keeps guarding while a file server doesn't answer. Each case runs in a
 # process and a folder of its own, and they all run at once.
+import json
 import os
 import subprocess
 import sys
@@ -113,6 +114,40 @@ def a_silence_during_the_grace_spares_no_victim():
     assert wait_for(lambda: events("records", "stopped"))[0]["killed"] == ["leak"]
 
 
+def printed_events():
+    return [json.loads(line)["event"] for line in logged('{"event"')]
+
+
+def a_silent_record_goes_to_standard_error():
+    leak = start_leak(mib=300)
+    write_list(leak=leak)
+    guard, server = watch()
+    server.fall_silent("records")
+    grow(leak)
+    leak.wait(7)
+    assert guard.wait(30) == 0
+    assert printed_events() == ["chosen", "stopped"]
+
+
+def the_record_is_used_again_once_it_answers():
+    first, second = start_leak(mib=300), start_leak(mib=300)
+    write_list(first=first, second=second)
+    guard, server = watch()
+    server.fall_silent("records")
+    silence_ends = time.monotonic() + 5
+    grow(first)
+    first.wait(7)
+    wait_for(lambda: len(printed_events()) == 2 and time.monotonic() > silence_ends)
+    server.answer_again()
+    time.sleep(5)
+    grow(second)
+    assert guard.wait(30) == 0
+
+    *lines, rest = open("records/decisions.jsonl").read().split("\n")
+    *_, chosen, stopped = [json.loads(line) for line in lines]
+    assert rest == "" and chosen["chosen"]["victims"] == stopped["victims"] == ["second"]
+
+
 def a_date_that_changes_to_the_future_is_a_save():
     leak = start_leak()
     watch_old_and(leak)
@@ -127,6 +162,8 @@ CASES = [
     a_seen_save_outlasts_a_silence,
     twenty_silent_checkpoints_hide_no_other_save,
     a_silence_during_the_grace_spares_no_victim,
+    a_silent_record_goes_to_standard_error,
+    the_record_is_used_again_once_it_answers,
     a_date_that_changes_to_the_future_is_a_save,
 ]
 
