@@ -74,14 +74,13 @@ fn run_rounds(edit watched: Jobs, policy: Policy, log: Record) {
   // A wait for victims that was cut short is never followed by another measurement.
   claim before Jobs.measure(_) { stopping.stop never failed }
 
-  // The harm: a file server that has stopped answering never holds up the rounds. So apart from the
-  // record, they only touch files through these functions, which read /proc.
+  // The harm: a file server that has stopped answering never holds up the rounds. So they only
+  // touch files through these functions, which read /proc.
   claim never uses files except [
     kernel.read_if_present,
     kernel.threads_of,
     kernel.processes,
     kernel.can_signal,
-    Record.append,
   ]
 
   var could_not_fit = false, warnings = Warnings.new()

@@ -54,6 +54,7 @@ type Spells = List<Ticks> where it.size <= 6
 
 data Trial {
   checkpoint_is_on_server: [Bool; 3],
+  record_is_on_server: Bool,
   spells: Spells,  // how long the server answers, then doesn't, then does, and so on
   growth: Ticks,   // when the leak outgrows the budget
 }
@@ -77,6 +78,10 @@ fn Trial.checkpoint(self, job: Int) -> Text {
   if @checkpoint_is_on_server[job] { "server/{job}" } else { "local/{job}" }
 }
 
+fn Trial.records(self) -> Text {
+  if @record_is_on_server { "server/records" } else { "records" }
+}
+
 fn put(pid: Int, mib: Int) {
   main_host().run_function(() => {
     workstation.put(Task { pid, mib, processor_seconds: 9 }) catch e { panic("{e}") }
@@ -93,7 +98,8 @@ fn start_guard(trial: Trial) -> scenarios.HostProcess {
 
   write_file("jobs.json", "\{\"jobs\": [{entries.join(",")}]}")
   write_file("server/other", "")
-  running = start_command("watch --jobs jobs.json --budget 100M --records records --grace 2s")
+  running =
+    start_command("watch --jobs jobs.json --budget 100M --records {trial.records()} --grace 2s")
   wait(1500ms)
   for job in 0..pids.size { write_file(trial.checkpoint(job), "") }
   wait(1s)
@@ -102,6 +108,7 @@ fn start_guard(trial: Trial) -> scenarios.HostProcess {
 
 // The leak ignores SIGTERM. Returns when it got that, and when it got SIGKILL.
 fn play(trial: Trial) -> (Int?, Int?) {
+  start = Clock.monotonic()
   var termed: Int? = none, killed: Int? = none
   for now in 0..=trial.growth + interval + grace + 2 * allowed_delay {
     if trial.is_silent(now) != trial.is_silent(now - 1) {
@@ -109,7 +116,7 @@ fn play(trial: Trial) -> (Int?, Int?) {
     }
 
     if now == trial.growth { put(leak, 200) }
-    wait(tick)
+    wait(start + tick * (now + 1) - Clock.monotonic())  // A change takes time too.
     if termed is none and signals_to(leak).has(:term) { termed = now }
     if killed is none and signals_to(leak).has(:kill) {
       killed = now
@@ -118,6 +125,21 @@ fn play(trial: Trial) -> (Int?, Int?) {
   }
 
   (termed, killed)
+}
+
+// Returns the line for an event. It has to be in the file if that answered throughout `silences`.
+fn line_on_record(trial: Trial, stderr: Str, event: Str, silences: [Bool]) -> Text {
+  start = "\{\"event\":\"{event}\""
+  file = read_file("{trial.records()}/decisions.jsonl") else ""
+  written = file.lines().filter(line => line.starts_with(start))
+  printed = stderr.lines().filter(line => line.starts_with(start))
+  expect written.size <= 1 and printed.size <= 1
+  if not trial.record_is_on_server or not silences.has(true) {
+    expect written.size == 1 and printed.is_empty()
+  }
+
+  if written.size == printed.size { expect written == printed }
+  copy (written.first() else printed.first() else panic("{event} isn't on record"))
 }
 
 fn bases_in(chosen: Str) -> List<Text> {
@@ -134,12 +156,14 @@ test "a job is stopped in time and on record, however a file server comes and go
     expect termed <= trial.growth + interval + allowed_delay
     expect termed + grace <= killed <= trial.growth + interval + grace + allowed_delay
 
-    lines = (read_file("records/decisions.jsonl") else "").lines().map(line => copy line)
-    expect lines.size == 3 and lines[2].contains(`"killed":["j2"]`)
+    silences = trial.silences(trial.growth - time_to_notice, termed)
+    chosen = line_on_record(trial, running.stderr(), "chosen", silences)
+    silences_at_exit = trial.silences(killed - time_to_notice, killed + time_to_notice)
+    stopped = line_on_record(trial, running.stderr(), "stopped", silences_at_exit)
+    expect stopped.contains(`"killed":["j2"]`)
 
     // Only a silent checkpoint loses its save, with one warning for each silence at most.
-    silences = trial.silences(trial.growth - time_to_notice, termed)
-    for job, basis in bases_in(lines[1]) catch e { panic("{e}") } {
+    for job, basis in bases_in(chosen) catch e { panic("{e}") } {
       warnings = running.stderr().count("the checkpoint of j{job} ")
       if not trial.checkpoint_is_on_server[job] {
         expect basis == "seen" and warnings == 0
