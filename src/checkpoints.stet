@@ -80,7 +80,7 @@ pub fn modified(entry: Entry) -> Moment? {
   stat?.modified.moment()
 }
 
-// Runs until it's canceled.
+// Runs until it's canceled, if there are any entries.
 pub fn answer_questions(entries: [Entry]) {
   _ = tasks.map(entries, entry => {
     while asked.derive_from_text(entry.name).wait_until(() => Checkpoints.is_open(entry.name)) {
@@ -88,6 +88,4 @@ pub fn answer_questions(entries: [Entry]) {
       Checkpoints.answer(entry.name, found)
     }
   })
-
-  _ = tasks.sleep(forever)
 }

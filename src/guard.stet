@@ -9,6 +9,7 @@ import ./kernel
 import ./outbox { Backlog, Diversion, Outbox }
 import ./record { Record }
 import ./report
+import ./scribe { Desk, Scribe }
 import ./search
 import ./stopping
 import ./warnings { Warnings }
@@ -100,10 +101,11 @@ fn run_diverted(edit watched: Jobs, policy: Policy, log: Record)
     uses Outbox, files, tasks, Clock, Timer, Random, Process, ProcessControl, programs,
       Log.implement, Stderr.implement {
   entries = watched.with_checkpoints()
-  with Log, Stderr = Diversion {}, Checkpoints = Inquiries.new() {
+  with Log, Stderr = Diversion {}, Checkpoints = Inquiries.new(), Scribe = Desk.new() {
     tasks.cancel_when(
       () => run_rounds(edit watched, policy, log),
-      () => checkpoints.answer_questions(entries),
+      () => _ =
+        tasks.all(() => checkpoints.answer_questions(entries), () => scribe.write_lines(log.file)),
     )
   }
 

@@ -16,7 +16,8 @@ pub type Backlog {
   changed: tasks.Notify,
 }
 
-pub shared port Outbox = Backlog { add, close, collect }
+// It's locked so that io.append_lines can log from inside cores.without_blocking.
+pub locked port Outbox = Backlog { add, close, collect }
 
 pub fn Backlog.new(changed: tasks.Notify) -> Backlog { Backlog { changed } }
 

@@ -4,10 +4,9 @@ import json { Json }
 import ./choice { Choice, Objection, Plan }
 import ./jobs { Measurement }
 import ./progress { Basis }
+import ./scribe
 import ./stopping { Outcome }
 import ./victims
-
-const lock_wait = 1s  // Someone who locks the file to read it mustn't hold up a stop.
 
 data JobLine {
   name: Text,
@@ -65,29 +64,31 @@ fn plan_line(plan: Plan, objection: Objection?) -> PlanLine {
   PlanLine { victims: plan.names(), freed_bytes, cost: plan.cost, objection }
 }
 
-pub type Record { file: Path, lock: io.Lock }
+pub type Record { pub readonly file: Path, lock: io.Lock }
 
 // Fails with `busy` if another guard is using the folder. Two guards would each choose victims for
 // the same shortage.
 pub fn Record.open(folder: Path, budget_bytes: Size) -> Record {
   io.make_folders(folder)
   record = Record { file: "{folder}/decisions.jsonl", lock: io.lock("{folder}/", 0s) }
-  record.append(:started(Started { time: Clock.now(), budget_bytes }))
+  started = Event.started(Started { time: Clock.now(), budget_bytes })
+  scribe.append(record.file, json.encode(started))
   record
 }
 
-fn Record.append(self, event: Event) {
-  io.append_lines(@file, "{json.encode(event)}\n", wait: lock_wait)
-}
-
-// A full disk mustn't leave the choice to the kernel, so the guard carries on without the file.
+// A full or silent disk mustn't leave the choice to the kernel, so the guard carries on without the
+// file.
 fn Record.append_or_print(self, event: Event) {
-  claim io.append_lines returned _ or io.print_error called
+  claim scribe.append_in_time returned :written or io.print_error called
 
-  @append(event) catch e {
-    Log.line("can't add to the record: {e}")
-    io.print_error(json.encode(event))
+  line = json.encode(event)
+  match scribe.append_in_time(line) {
+    :written => return
+    :failed(e) => Log.line("can't add to the record: {e}")
+    :overdue => Log.line("can't add to the record: {@file} isn't answering")
   }
+
+  io.print_error(line)
 }
 
 pub fn Record.add_cannot_fit(self, measured: [Measurement], budget_bytes: Size) {

@@ -1,12 +1,21 @@
 import sim
 import system { FakeDisk, FakeLog }
+import tasks
 import unix { FakeStderr }
+import ./scribe { Scribe }
 import ./victims { Reading }
 
-with Fs, Disk, FileInfo, FileControl = FakeDisk.new(), Log = FakeLog.new(), Stderr = FakeStderr {}
+with Fs, Disk, FileInfo, FileControl = FakeDisk.new(),
+  Log = FakeLog.new(),
+  Stderr = FakeStderr {},
+  Scribe = scribe.Desk.new()
 
 fn measurement(name: Str, unsaved_ms: Size) -> Measurement {
   Measurement { reading: Reading { name, memory_bytes: 8, unsaved_ms }, pid: 7, basis: :seen }
+}
+
+fn with_scribe(record: Record, add: fn()) {
+  tasks.cancel_when(add, () => scribe.write_lines(record.file))
 }
 
 fn recorded_lines() -> List<Text> {
@@ -18,8 +27,10 @@ test "a choice is recorded with its readings and its alternatives" {
   measured = [measurement("a", 1), measurement("b", 2)]
   :stop(made) = choice.decide(measured.map(job => job.reading), 9) else panic("it's over budget")
   record = Record.open("records", 9)
-  record.add_choice(measured, 9, made)
-  record.add_outcome(["a"], Outcome { killed: ["a"], survivors: [] })
+  with_scribe(record, () => {
+    record.add_choice(measured, 9, made)
+    record.add_outcome(["a"], Outcome { killed: ["a"], survivors: [] })
+  })
 
   rest = `"basis":"seen","importance":1,"protected":false,"can_signal":true}`
   expect recorded_lines() == [
@@ -47,7 +58,7 @@ test "one guard has the folder at a time, and the next adds to its record" {
 test "an event that can't be saved goes to standard error" {
   record = Record.open("records", 9)
   Fs.free_bytes = 0
-  record.add_cannot_fit([measurement("a", 1)], 9)
+  with_scribe(record, () => record.add_cannot_fit([measurement("a", 1)], 9))
   expect recorded_lines().size == 1
   expect Stderr.bytes.starts_with(`{"event":"cannot_fit"`)
 }
