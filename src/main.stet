@@ -93,6 +93,7 @@ fn watch(edit watched: Jobs, options: Watch) -> u8 {
 
   guard.watch(edit watched, Policy { budget_bytes: budget.bytes, interval, grace }, log)
   Log.line("every job has ended")
+  log.close()
   0
 }
 

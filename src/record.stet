@@ -1,6 +1,8 @@
 // Keeps a record of what the guard decides and does, as a line of JSON for each event.
+import cores
 import io
 import json { Json }
+import tasks
 import ./choice { Choice, Objection, Plan }
 import ./jobs { Measurement }
 import ./progress { Basis }
@@ -74,6 +76,28 @@ pub fn Record.open(folder: Path, budget_bytes: Size) -> Record {
   started = Event.started(Started { time: Clock.now(), budget_bytes })
   scribe.append(record.file, json.encode(started))
   record
+}
+
+// A task can't drop what it captures, so `close` hands the lock over through this port.
+type Holder { lock: io.Lock? }
+
+locked port Held = Holder { give_up }
+
+fn Holder.give_up(edit self) -> io.Lock? { @lock.take() }
+
+// Unlocking the folder is a call on it too. If that isn't answered, the guard's exit unlocks it.
+pub fn Record.close(take self) {
+  with Held = Holder { lock: take @lock } {
+    tasks.limit_waits(
+      scribe.write_limit,
+      () => cores.without_blocking(unlock),
+    ) catch cores.Interrupted(_) {}
+  }
+}
+
+fn unlock() {
+  lock = Held.give_up()
+  _ = take lock
 }
 
 // A full or silent disk mustn't leave the choice to the kernel, so the guard carries on without the

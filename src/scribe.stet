@@ -7,7 +7,7 @@ import cores
 import io
 import tasks
 
-const write_limit = 2s
+pub const write_limit = 2s
 const lock_wait = 1s  // Someone who locks the file to read it mustn't hold up a stop.
 
 const changed = tasks.Notify.new()
