@@ -104,6 +104,19 @@ def twenty_silent_checkpoints_hide_no_other_save():
     assert len(logged("the checkpoint of small")) == 20
 
 
+def a_save_by_a_new_link_is_seen_while_other_paths_are_silent():
+    old, leak, other = start_old(), start_leak(), start(["sleep", "300"])
+    far = {"protected": True, "checkpoint": "far/saved"}
+    write_list(old=(old, {"checkpoint": "latest"}), leak=leak, other=(other, far))
+    _, server = watch()
+    server.fall_silent("far")
+    open("epoch-1", "w").close()
+    os.symlink("epoch-1", "latest")
+    time.sleep(4)
+    grow(leak)
+    assert victims_and_basis_of_old() == (["old"], "seen") and not logged("the checkpoint of old ")
+
+
 def a_silence_during_the_grace_spares_no_victim():
     leak = start_leak(setup="signal.signal(signal.SIGTERM, signal.SIG_IGN)")
     _, server = watch_old_and(leak, grace="3s")
@@ -161,6 +174,7 @@ CASES = [
     a_silent_checkpoint_is_no_save,
     a_seen_save_outlasts_a_silence,
     twenty_silent_checkpoints_hide_no_other_save,
+    a_save_by_a_new_link_is_seen_while_other_paths_are_silent,
     a_silence_during_the_grace_spares_no_victim,
     a_silent_record_goes_to_standard_error,
     the_record_is_used_again_once_it_answers,
