@@ -2,6 +2,10 @@ stet 55 sha384:26ddffcae810c9e652173bd82c143449b901fbec22662ef3d37be99e9c436ea6b
 
 // All that this program may access. If its code needs more, stet check says what to add.
 limits src/main.stet
-  may read $--jobs, config, /proc
+  // It reads the list, the checkpoints, /proc and the record. They aren't named here because the
+  // runtime would look them all up again when one is a link that has changed, and so wait for any
+  // that's on a silent file server.
+  may read anything
   may edit $--records
+  only src/main, src/jobs, src/checkpoints, src/kernel, src/record, src/scribe may use files
   only src/jobs may use ProcessControl
