@@ -146,6 +146,25 @@ test "a job that has just saved is the cheapest to lose" {
   expect events() == ["started", "chose climate", "stopped"]
 }
 
+test "a save during another job's grace covers the work up to then" {
+  start_four_jobs()
+  io.save("jobs.json", io.read_text("jobs.json").replace(`10}`, `10, "checkpoint": "saved"}`))
+  watch_while("600M", () => {
+    pause(2s)
+    put(Task { pid: 10, mib: 400, processor_seconds: 600_500 })
+    pause(2s)
+    Fs.time = Clock.now().ms() * 1_000_000
+    io.save("saved", "")
+    pause(1s)
+    put(Task { pid: 10, mib: 460, processor_seconds: 600_503 })
+    end(20)
+    pause(3s)
+  })
+
+  expect events() == ["started", "chose build", "stopped", "chose climate", "stopped"]
+  expect io.read_text("records/decisions.jsonl").contains(`"unsaved_ms":3000,"basis":"seen"`)
+}
+
 test "nothing is stopped while the protected job is over budget by itself" {
   start_four_jobs()
   watch_while("99M", () => pause(10s))

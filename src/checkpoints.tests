@@ -1,0 +1,31 @@
+import sim
+
+fn look(processor_ms: Size) -> Look { Look { at: Moment.epoch(), age: 1h, processor_ms } }
+
+const date = Moment.from_seconds(5)
+
+test "an answer goes with the look that asked for it, and not with a later one" {
+  var inquiries = Inquiries.new()
+  inquiries.ask("a", look(1))
+  inquiries.ask("a", look(2))
+  expect inquiries.collect().is_empty() and not inquiries.is_settled()
+  inquiries.answer("a", date)
+  expect inquiries.collect().values() == [Look { ..look(1), checkpoint_modified: date }]
+}
+
+test "a checkpoint isn't asked again while it's overdue, and that answer doesn't count" {
+  sim.set_max_delay(0ms)
+  var inquiries = Inquiries.new()
+  inquiries.ask("a", look(1))
+  _ = tasks.sleep(999ms)
+  expect inquiries.collect().is_empty()
+  _ = tasks.sleep(1ms)
+  expect inquiries.collect().values() == [Look { ..look(1), is_silent: true }]
+
+  inquiries.ask("a", look(2))
+  expect inquiries.is_settled()
+  inquiries.answer("a", date)
+  expect inquiries.collect().values() == [Look { ..look(2), is_silent: true }]
+  inquiries.ask("a", look(3))
+  expect inquiries.is_open("a")
+}
