@@ -42,6 +42,10 @@ Build it with `stet build -o cheapest`.
 
 The list is read once. To change it, restart the guard. Keep it outside the `--records` folder, since the guard refuses a list that it could edit itself.
 
+**A process that's orphaned before the guard has seen it escapes both the budget and the stop,** because a job isn't a control group. That goes for a daemon, and even for a process that a victim forks at SIGTERM: the victim is recorded as stopped, and its fork keeps the memory. List a daemon by its own pid. Otherwise have each parent wait for its children, or start the job under a process that adopts orphans and outlasts them (`PR_SET_CHILD_SUBREAPER`), and list that one. It has to ignore SIGTERM, so that it's still there to adopt them.
+
+If the guard sees a checkpoint's date change to one in the future, that's a save, since a file server's clock may be ahead. So an old file with such a date makes its job look cheap to stop when it's moved into place. A date that's already in the future when the guard starts is no save, and `plan` always says so.
+
 ## What counts as memory
 
 A job's private memory is the anonymous memory in RAM that only its own processes hold. Mapped files, shared memory, reserved huge pages and swap don't count.
@@ -53,7 +57,7 @@ So if a launcher loads data and forks experiments, and you list the experiments,
 
 There are limits to what the guard can see:
 - If a job's forked processes share pages both inside and outside it, the guard can't tell which are which, even as root. It counts only the pages that each of them holds alone, so the reading may be far too low.
-- Processes are read one at a time. If a worker comes or goes meanwhile, the job still counts for all that any one of its processes holds, and what the others hold alone. That covers a pool's data. But that one reading can miss a new worker's own pages, and pages that only a few of the workers share. It can also miss part of the data, if the pool leaves Linux to reap its workers, or a whole process, if its main thread has ended and the others are being replaced.
+- Processes are read one at a time, and a job is never frozen for that. If a worker comes or goes meanwhile, the job still counts for all that any one of its processes holds, and what the others hold alone. That covers a pool's data. But that one reading can miss a new worker's own pages, and pages that only a few of the workers share. It can also miss part of the data, if the pool leaves Linux to reap its workers, or a whole process, if its main thread has ended and the others are being replaced.
 - Where Linux hides a process's sharing, as it does from other users and before version 5.3, all its anonymous pages count in full. Run the guard as root to see everyone's.
 - A hidden process outside the job can go unnoticed as a holder of its workers' pages, and then they count for the workers' part of them, or in full in a reading during which a worker comes, goes or spawns a program. So can a stranger whose pages KSM has merged with the job's, before Linux 6.6.
 - Linux doesn't mark a child that uses its parent's own memory, as `vfork`'s does, so the guard goes by their having the same figures. A real fork has those too if its parent is a fork, and is then told apart by whether the parent is waiting for it. A fork that's still mistaken, as when it and its parent have both called `mlockall`, loses its own pages from the reading. The other mistake takes a bare `clone(CLONE_VM)` in a forked process, whose share can then count twice.
@@ -73,6 +77,22 @@ A job's work is the processor time of its processes, and of the children that th
 - `chosen`, before any signal. It has every job's reading, the `chosen` set and the `rejected` ones, with costs in weighted milliseconds. The rejected sets are the best ways to spare each of the ten costliest victims.
 - `stopped`, once the victims have exited. It says which had to be `killed`, and lists as `survivors` any that Linux refused to signal.
 - `cannot_fit`, when the jobs that can't be stopped are over the budget by themselves. Nothing is stopped then.
+
+## When a file server stops answering
+
+Once `watch` has recorded `started`, a silent checkpoint or records folder doesn't keep it from stopping jobs. However many are silent, each SIGTERM and SIGKILL comes at most 5 seconds late.
+
+- A checkpoint that doesn't answer within a second counts as no save, and the guard warns once for each silence, naming the job. When it answers again it counts as before, and a save that was seen is still a seen one.
+- An event that isn't written within 2 seconds goes to standard error, and the stop goes ahead. That line may also reach the file later. Until its write has ended, later events go straight to standard error, and after that to the file again.
+- The guard leaves one call waiting on each silent path, and makes no other there until that one returns. So a silence costs a thread for each path, however long it lasts.
+
+`plan` waits for as long as the server does, and so does `watch` until `started` has been written and synced. After that, these can still hold the guard up if they're on such a server:
+- **Its standard error,** if that's sent to a file there, even one in the records folder. Send it to a local file, a pipe or a terminal.
+- **Its own program,** which Linux may have to read again when memory is short. Run a local copy.
+- **A victim's files.** If a victim is stuck on the server in a way that SIGKILL can't end, the guard waits for it to exit, and chooses no others meanwhile.
+- **A program or a mapped file that a process is waiting for.** Linux may make a read of that process's files in /proc wait too. While it's starting a program, that goes for any process on the machine.
+
+The guard's own exit can also wait, if Linux can't interrupt a call that it has left there.
 
 ## How sure it is
 
@@ -100,9 +120,11 @@ Beyond 15 jobs the search is usually exact too. But its work is bounded, so if m
 
 It's only tested that a list older than its processes is refused, that every job is brought up to date, that no process is in two jobs, and that each victim gets SIGTERM and then SIGKILL. That the job being signaled isn't protected is also checked on every call.
 
-**The record** is proved to be given each choice before any signal, with the victims, freed bytes and cost of the chosen and rejected sets, and then the outcome. It either adds a line or prints one. The text of that line is only tested.
+**The record** is proved to be given each choice before any signal, with the victims, freed bytes and cost of the chosen and rejected sets, and then the outcome. It prints each event unless the task that writes the file reports it written, which that task only does once it has added a line. Handing lines and reports between the two is only tested, and so is the text of a line.
 
 **A stalled reader** of standard error doesn't hold up the rounds. The compiler checks that all their messages go to a queue. That writing them out doesn't block is only tested, on a full pipe and a paused terminal.
+
+**A silent file server** doesn't hold up the rounds. The compiler checks that they touch files only through the functions that read /proc. The rest is only tested: the time limits, the warnings, and that the tasks which examine checkpoints and write the record don't block. Those tests draw silences on a simulated disk, and hold the built guard's system calls. None uses a real server.
 
 **Measuring** memory, processor time and saves is only tested, apart from a proof that no more work counts as saved than has been measured:
 - Memory is compared with a model of pages, over generated histories of forks, and with workers that come and go between any two of the guard's reads.
