@@ -4,11 +4,13 @@
 None.
 
 ## Rules that must always hold
-1. A protected job is never chosen or signaled.
-2. No job is stopped if the other victims already free enough, and none while the jobs fit.
+1. A job that the list in force protects, or no longer has, is never chosen or signaled.
+2. No job is stopped if the other victims already free enough, and none while the jobs fit. That's
+   judged at the choice: a later list only spares the victims that it protects or drops.
 3. The victims free enough, and waste the least work of any set that does. The exception is that
    beyond 15 jobs the search may settle for a dearer set, so long as it says so.
-4. No more victims are chosen until the last ones have exited and the jobs are measured again.
+4. No more victims are chosen until the last ones have exited and the jobs are measured again. The
+   exception is a spared victim, which is only waited for until the grace ends.
 5. Identical readings give the same choice.
 6. Only a victim's own processes are signaled, and never a stranger that has taken over a pid.
 7. Every stop is on record, in the file or else on standard error, with the alternatives that were
@@ -23,6 +25,10 @@ None.
    - A fork that looks just like its parent, as after `mlockall`, loses its own pages.
 10. Once the guard has started, no checkpoint or records folder that stops answering keeps it from
     stopping jobs that are over budget.
+11. Saving the list never makes an old entry, one whose name and pid both stay, stand for another
+    process.
+12. No bad or silent list stops the guarding, or takes effect in part.
+13. Each accepted change to the list is on record before any choice that's made under it.
 
 ## Other rules
 - If no set of jobs frees enough, the guard stops nothing, records that, and keeps watching.
@@ -37,10 +43,16 @@ None.
 - The guard refuses a list in which one job is part of another, the guard is part of a job, or a
   process started more than 2 seconds after the list was saved. A job that isn't running is skipped
   with a warning.
+- With `--follow`, entries are compared with the last good list alone. One that's dropped and put
+  back is new. Checkpoint paths are compared by their spelling, and not by where they lead.
+- A refusal is reported again once its reason has changed, or a good list has come between. A
+  silence doesn't end a reason. While /proc can't be read, only a list with a new entry is refused.
+- A victim stays spared for that stop, whatever later lists say. One that had already exited when
+  the list protected or dropped it isn't spared.
 - A job with a process that the guard may not signal counts against the budget, but isn't chosen.
 - A checkpoint counts as no save if it's missing, can't be examined, is older than its job, or is
-  found dated in the future when the guard starts. Its date may be 2 seconds out. A relative path
-  starts at the guard's working folder.
+  dated in the future when the guard first examines it. Its date may be 2 seconds out. A relative
+  path starts at the guard's working folder.
 - A checkpoint whose date the guard sees change to one in the future is a save, since a file
   server's clock may be ahead.
 - The work between a save and the measurement before it counts as unsaved.
