@@ -6,6 +6,7 @@ import tasks
 import ./choice { Choice, Objection, Plan }
 import ./jobs { Measurement }
 import ./progress { Basis }
+import ./receipt
 import ./scribe
 import ./stopping { Outcome }
 import ./victims
@@ -74,7 +75,7 @@ pub fn Record.open(folder: Path, budget_bytes: Size) -> Record {
   io.make_folders(folder)
   record = Record { file: "{folder}/decisions.jsonl", lock: io.lock("{folder}/", 0s) }
   started = Event.started(Started { time: Clock.now(), budget_bytes })
-  scribe.append(record.file, json.encode(started))
+  _ = receipt.append(record.file, json.encode(started))
   record
 }
 
@@ -100,14 +101,21 @@ fn unlock() {
   _ = take lock
 }
 
+spec fn has_receipt_for(line: Str) -> Bool {
+  any scribe.append_in_time(_) returned :written(written) { written.line == line }
+}
+
 // A full or silent disk mustn't leave the choice to the kernel, so the guard carries on without the
 // file.
 fn Record.append_or_print(self, event: Event) {
-  claim scribe.append_in_time returned :written or io.print_error called
+  // Each event is written or printed. This takes nothing on trust from the task that writes.
+  claim any json.encode<Event>(encoded) returned text {
+    encoded == event and (has_receipt_for(text) or io.print_error(text) called)
+  }
 
   line = json.encode(event)
   match scribe.append_in_time(line) {
-    :written => return
+    :written(written) => if written.line == line { return }
     :failed(e) => Log.line("can't add to the record: {e}")
     :overdue => Log.line("can't add to the record: {@file} isn't answering")
   }

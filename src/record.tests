@@ -62,3 +62,16 @@ test "an event that can't be saved goes to standard error" {
   expect recorded_lines().size == 1
   expect Stderr.bytes.starts_with(`{"event":"cannot_fit"`)
 }
+
+test "an event goes to standard error if the receipt that comes back is another line's" {
+  record = Record.open("records", 9)
+  _ = tasks.all(
+    () => record.add_cannot_fit([], 9),
+    () => {
+      _ = tasks.sleep(1s)
+      Scribe.finish(:written(receipt.append(record.file, "another line")))
+    },
+  )
+
+  expect Stderr.bytes.starts_with(`{"event":"cannot_fit"`)
+}

@@ -6,18 +6,18 @@
 import cores
 import io
 import tasks
+import ./receipt { Receipt }
 
 pub const write_limit = 2s
-const lock_wait = 1s  // Someone who locks the file to read it mustn't hold up a stop.
 
 const changed = tasks.Notify.new()
 
-pub type Ending = written | failed(io.Error) | overdue
+pub type Ending = written(Receipt) | failed(io.Error) | overdue
 
 // `ending` is that of the last line that was accepted, and is `overdue` until its write ends.
 pub type Desk { line: Text? = none, ending: Ending = :overdue }
 
-pub shared port Scribe = Desk { accept, current_line, finish, current_ending }
+pub shared port Scribe = Desk { accept, current_line, finish, take_ending }
 
 pub fn Desk.new() -> Desk { Desk {} }
 
@@ -35,35 +35,30 @@ fn Desk.finish(edit self, take ending: Ending) {
   changed.wake_all()
 }
 
-fn Desk.current_ending(self) -> Ending { @ending }
+fn Desk.take_ending(edit self) -> Ending { replace(edit @ending, :overdue) }
 
 // Doesn't wait while an earlier line is overdue, or a silence would delay each stop more than the
 // one before.
 pub fn append_in_time(line: Str) -> Ending {
   if not Scribe.accept(line) { return :overdue }
   _ = changed.wait_until(write_limit, () => Scribe.current_line() is none)
-  Scribe.current_ending()
+  Scribe.take_ending()
 }
 
-// This blocks for as long as the disk does.
-pub fn append(file: Path, line: Str) { io.append_lines(file, "{line}\n", wait: lock_wait) }
-
 fn attempt(file: Path, line: Str) -> Ending {
-  claim if result is :written { io.append_lines returned _ }
-
-  cores.without_blocking(() => append(file, line)) catch e {
+  written = cores.without_blocking(() => receipt.append(file, line)) catch e {
     return match e {
       io.Error(failure) => :failed(failure)
       cores.Interrupted(_) => :overdue
     }
   }
 
-  :written
+  :written(written)
 }
 
 // Runs until it's canceled.
 pub fn write_lines(file: Path) {
-  claim before Scribe.finish(ending) { last attempt(file, _) returned ending }
+  claim before receipt.append(path, _) { path == file }
 
   while changed.wait_for_item(() => Scribe.current_line()) is :ok(line) {
     Scribe.finish(attempt(file, line))
