@@ -6,47 +6,53 @@
 import cores
 import io
 import tasks
-import ./job_list { Entry }
+import ./proc { ProcessId }
 import ./progress { Look }
 
 const answer_limit = 1s
 
-const asked = tasks.Notify.new()  // Each job's task waits on a key that's derived from this.
+const asked = tasks.Notify.new()
 const settled = tasks.Notify.new()
 
-// A look keeps the processor time from before its checkpoint was examined. Otherwise work that
-// followed a save could count as saved.
-data Question { look: Look, deadline: MonotonicTime }
+// Each job's look, by its first process. A look keeps the processor time from before its checkpoint
+// was examined. Otherwise work that followed a save could count as saved.
+data Question { looks: Map<ProcessId, Look>, deadline: MonotonicTime }
 
-// Each of these is by the job's name.
+// Each of these is by the checkpoint's path, since a call on that can outlast the job that asked.
 pub type Inquiries {
   open: Map<Text, Question> = Map(),
+  unstarted: Map<Text, Path> = Map(),
   overdue: Set<Text> = Set(),
-  finished: Map<Text, Look> = Map(),
+  finished: Map<(Text, ProcessId), Look> = Map(),
 }
 
-pub shared port Checkpoints = Inquiries { ask, collect, is_open, is_settled, answer }
+pub shared port Checkpoints = Inquiries { ask, collect, start_next, is_settled, answer }
 
 pub fn Inquiries.new() -> Inquiries { Inquiries {} }
 
-// Asks for the checkpoint's date to be filled in. If an earlier look is still waiting for that,
-// this one is dropped.
-fn Inquiries.ask(edit self, name: Str, look: Look) {
-  if @overdue.has(name) {
-    @finished[name] = Look { ..look, is_silent: true }
-  } else if not @open.has(name) {
-    @open[name] = Question { look, deadline: Clock.monotonic() + answer_limit }
-    asked.derive_from_text(name).wake_all()
+// Asks for the checkpoint's date to be filled in. The look is dropped if the job has an earlier one
+// waiting, or the checkpoint is already being examined.
+fn Inquiries.ask(edit self, checkpoint: Path, job: ProcessId, look: Look) {
+  path = checkpoint.display()
+  if @overdue.has(path) {
+    @finished[(path, job)] = Look { ..look, is_silent: true }
+  } else if edit @open.get(path) is some(question) {
+    if @unstarted.has(path) and not question.looks.has(job) { question.looks[job] = look }
+  } else {
+    deadline = Clock.monotonic() + answer_limit
+    @open[path] = Question { looks: Map.of_pairs([(job, look)]), deadline }
+    @unstarted[path] = checkpoint
+    asked.wake_all()
   }
 }
 
 // Takes the looks that have had their answers, or have waited too long.
-fn Inquiries.collect(edit self) -> Map<Text, Look> {
+fn Inquiries.collect(edit self) -> Map<(Text, ProcessId), Look> {
   now = Clock.monotonic()
-  for name, question in @open {
+  for path, question in @open {
     if now >= question.deadline {
-      _ = @overdue.add(name)
-      @finished[name] = Look { ..question.look, is_silent: true }
+      _ = @overdue.add(path)
+      for job, look in question.looks { @finished[(path, job)] = Look { ..look, is_silent: true } }
     }
   }
 
@@ -54,15 +60,20 @@ fn Inquiries.collect(edit self) -> Map<Text, Look> {
   replace(edit @finished, Map())
 }
 
-fn Inquiries.is_open(self, name: Str) -> Bool { @open.has(name) }
+fn Inquiries.start_next(edit self) -> Path? {
+  for path, _ in @unstarted { return @unstarted.swap_remove(copy path) }
+  none
+}
 
 fn Inquiries.is_settled(self) -> Bool { @open.is_empty() }
 
 // An overdue answer is dropped, since there's no telling when it was true.
-fn Inquiries.answer(edit self, name: Str, modified: Moment?) {
-  _ = @overdue.swap_remove(name)
-  if @open.swap_remove(name) is some(question) {
-    @finished[name] = Look { ..question.look, checkpoint_modified: modified }
+fn Inquiries.answer(edit self, path: Str, modified: Moment?) {
+  _ = @overdue.swap_remove(path)
+  if @open.swap_remove(path) is some(question) {
+    for job, look in question.looks {
+      @finished[(copy path, job)] = Look { ..look, checkpoint_modified: modified }
+    }
   }
 
   if @open.is_empty() { settled.wake_all() }
@@ -75,17 +86,19 @@ pub fn wait_for_answers() -> Bool {
 
 // A checkpoint that can't be examined counts as no save, which errs toward keeping its job. This
 // blocks for as long as the disk does.
-pub fn modified(entry: Entry) -> Moment? {
-  stat = io.stat(try entry.checkpoint) catch _ { none }
+pub fn modified(checkpoint: Path) -> Moment? {
+  stat = io.stat(checkpoint) catch _ { none }
   stat?.modified.moment()
 }
 
-// Runs until it's canceled, if there are any entries.
-pub fn answer_questions(entries: [Entry]) {
-  _ = tasks.map(entries, entry => {
-    while asked.derive_from_text(entry.name).wait_until(() => Checkpoints.is_open(entry.name)) {
-      found = cores.without_blocking(() => modified(entry)) catch cores.Interrupted(_) { break }
-      Checkpoints.answer(entry.name, found)
-    }
-  })
+// Runs until it's canceled.
+pub fn answer_questions() {
+  tasks.workers(
+    max_tasks: tasks.unlimited,
+    () => asked.wait_for_item(() => Checkpoints.start_next()),
+    path => {
+      found = cores.without_blocking(() => modified(path)) catch cores.Interrupted(_) { return }
+      Checkpoints.answer(path.display(), found)
+    },
+  )
 }

@@ -100,12 +100,10 @@ fn run_rounds(edit watched: Jobs, policy: Policy, log: Record) {
 fn run_diverted(edit watched: Jobs, policy: Policy, log: Record)
     uses Outbox, files, tasks, Clock, Timer, Random, Process, ProcessControl, programs,
       Log.implement, Stderr.implement {
-  entries = watched.with_checkpoints()
   with Log, Stderr = Diversion {}, Checkpoints = Inquiries.new(), Scribe = Desk.new() {
     tasks.cancel_when(
       () => run_rounds(edit watched, policy, log),
-      () => _ =
-        tasks.all(() => checkpoints.answer_questions(entries), () => scribe.write_lines(log.file)),
+      () => _ = tasks.all(() => checkpoints.answer_questions(), () => scribe.write_lines(log.file)),
     )
   }
 

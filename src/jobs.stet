@@ -66,7 +66,7 @@ pub fn Jobs.find(entries: [Entry], written: Moment) -> Jobs {
       }
 
       members = Family.new(root.id, processes)
-      modified = checkpoints.modified(entry)
+      modified = if entry.checkpoint is some(path) { checkpoints.modified(path) } else { none }
       first_look = Look { ..look_at(members), checkpoint_modified: modified }
       running.push(Job { entry, family: members, progress: Progress.new(first_look) })
     } else {
@@ -92,10 +92,6 @@ fn check_apart(jobs: [Job]) {
 
 pub fn Jobs.is_empty(self) -> Bool { @running.is_empty() }
 
-pub fn Jobs.with_checkpoints(self) -> List<Entry> {
-  @running.map(job => job.entry).filter(entry => entry.checkpoint is not none)
-}
-
 // The harm: a job is never tied to another process than the one that had its pid at the start.
 spec fn are_same_jobs(jobs: [Job], earlier: [Job]) -> Bool {
   every job in jobs {
@@ -118,10 +114,10 @@ pub fn Jobs.update(edit self) {
   for edit job in @running {
     job.family.update(@processes, taken)
     look = look_at(job.family)
-    if job.entry.checkpoint is none {
-      job.progress.update(look)
+    if job.entry.checkpoint is some(path) {
+      Checkpoints.ask(path, job.family.root, look)
     } else {
-      Checkpoints.ask(job.entry.name, look)
+      job.progress.update(look)
     }
   }
 
@@ -134,7 +130,8 @@ pub fn Jobs.collect_answers(edit self) {
 
   looks = Checkpoints.collect()
   for edit job in @running {
-    look = looks.get(job.entry.name) else continue
+    path = job.entry.checkpoint else continue
+    look = looks.get((path.display(), job.family.root)) else continue
     if look.is_silent and not job.progress.is_silent() {
       name = system.unquoted_line(job.entry.name)
       Log.line("the checkpoint of {name} isn't answering, and counts as no save until it does")
