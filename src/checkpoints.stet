@@ -68,11 +68,11 @@ fn Inquiries.start_next(edit self) -> Path? {
 fn Inquiries.is_settled(self) -> Bool { @open.is_empty() }
 
 // An overdue answer is dropped, since there's no telling when it was true.
-fn Inquiries.answer(edit self, path: Str, modified: Moment?) {
+fn Inquiries.answer(edit self, path: Str, modified: Moment?, failure: io.Error? = none) {
   _ = @overdue.swap_remove(path)
   if @open.swap_remove(path) is some(question) {
     for job, look in question.looks {
-      @finished[(copy path, job)] = Look { ..look, checkpoint_modified: modified }
+      @finished[(copy path, job)] = Look { ..look, checkpoint_modified: modified, failure }
     }
   }
 
@@ -84,11 +84,11 @@ pub fn wait_for_answers() -> Bool {
   settled.wait_until(answer_limit, () => Checkpoints.is_settled())
 }
 
-// A checkpoint that can't be examined counts as no save, which errs toward keeping its job. This
-// blocks for as long as the disk does.
-pub fn modified(checkpoint: Path) -> Moment? {
-  stat = io.stat(checkpoint) catch _ { none }
-  stat?.modified.moment()
+// Returns the checkpoint's date, or why it can't be examined. That counts as no save, which errs
+// toward keeping its job. This blocks for as long as the disk does.
+pub fn examine(checkpoint: Path) -> (Moment?, io.Error?) {
+  stat = io.stat(checkpoint) catch e { return (none, e) }
+  (stat?.modified.moment(), none)
 }
 
 // Runs until it's canceled.
@@ -97,8 +97,11 @@ pub fn answer_questions() {
     max_tasks: tasks.unlimited,
     () => asked.wait_for_item(() => Checkpoints.start_next()),
     path => {
-      found = cores.without_blocking(() => modified(path)) catch cores.Interrupted(_) { return }
-      Checkpoints.answer(path.display(), found)
+      (modified, failure) = cores.without_blocking(() => examine(path)) catch cores.Interrupted(_) {
+        return
+      }
+
+      Checkpoints.answer(path.display(), modified, failure)
     },
   )
 }

@@ -1,4 +1,4 @@
-// The operator's list of jobs, as it's written in JSON.
+// The operator's list of jobs, as it's written in JSON, and how one list differs from another.
 import json { Json }
 import ./victims { Importance }
 
@@ -22,3 +22,52 @@ pub data JobList { jobs: List<Entry> }
   where Set.of(jobs.map(job => job.name)).size == jobs.size, "two jobs have the same name"
 
 pub JobList is Json
+
+pub fn Entry.has_same_checkpoint(self, other: Entry) -> Bool {
+  @checkpoint?.display() == other.checkpoint?.display()
+}
+
+// A list's entries, by name.
+pub type Roster { by_name: Map<Text, Entry> }
+  claim every name, entry in @by_name { entry.name == name }
+
+pub fn Roster.new(entries: [Entry]) -> Roster {
+  var by_name = Map<Text, Entry>()
+  for entry in entries { by_name[entry.name] = entry }
+  Roster { by_name }
+}
+
+pub fn Roster.entries(self) -> List<Entry> { @by_name.values() }
+
+// This list's entry for the same job as another list's entry.
+pub fn Roster.counterpart(self, other: Entry) -> Entry? {
+  entry = try @by_name.get(other.name)
+  if entry.pid == other.pid { entry } else { none }
+}
+
+// The entries that have no counterpart in `other`.
+pub fn Roster.without(self, other: Roster) -> List<Entry> {
+  @entries().filter(entry => other.counterpart(entry) is none)
+}
+
+// Each of these is sorted. A name with a new pid is both removed and added.
+pub data Change { added: List<Name> = [], removed: List<Name> = [], changed: List<Name> = [] }
+
+pub fn Change.is_empty(self) -> Bool { self == Change {} }
+
+fn sorted_names(entries: [Entry]) -> List<Name> { entries.map(entry => entry.name).sorted() }
+
+pub fn Roster.change_to(self, next: Roster) -> Change {
+  changed = @entries().filter(entry => {
+    later = next.counterpart(entry) else return false
+    later.importance != entry.importance
+      or later.is_protected != entry.is_protected
+      or not later.has_same_checkpoint(entry)
+  })
+
+  Change {
+    added: sorted_names(next.without(self)),
+    removed: sorted_names(@without(next)),
+    changed: sorted_names(changed),
+  }
+}

@@ -4,7 +4,7 @@ import system
 import unix
 import ./checkpoints { Checkpoints }
 import ./family { Family, ProcessTable }
-import ./job_list { Entry }
+import ./job_list { Change, Entry, Roster }
 import ./kernel { Residency }
 import ./memory
 import ./proc { ProcessId }
@@ -15,6 +15,7 @@ import ./victims { Reading }
 pub type UnsafeList =
   | newer_than_list(job: Text)
   | overlap(outer: Text, inner: Text)
+  | shared_process(job: Text, other: Text)
   | holds_guard(job: Text)
 
 UnsafeList is Shown {
@@ -23,6 +24,7 @@ UnsafeList is Shown {
       :newer_than_list(job) =>
         "the process for {job} started after the list was written, so its pid may have been reused"
       :overlap(outer, inner) => "{inner} is part of {outer}, so list only one of them"
+      :shared_process(job, other) => "{job} shares a process with {other}, so list only one of them"
       :holds_guard(job) => "the guard itself is part of {job}"
     }
   }
@@ -38,8 +40,9 @@ type Job {
 }
   claim @family.root.pid == @entry.pid
 
-// Holds only jobs that are still running. No process is in two of them.
+// No process is in two of the running jobs.
 pub type Jobs {
+  listed: Roster,  // the list in force, even the entries that have ended or were skipped
   running: List<Job>,
   processes: ProcessTable,  // the whole machine's, as of the last update
 }
@@ -51,31 +54,88 @@ fn look_at(processes: Family) -> Look {
   Look { at: Clock.now(), age, processor_ms }
 }
 
-// Ties each entry to the process that has its pid now. `written` is when the list was saved.
+// Ties the entry to the process that has its pid now, or returns none if it isn't running.
+fn Job.find(entry: Entry, written: Moment, processes: ProcessTable) -> Job? {
+  root = try processes.with_pid(entry.pid)
+  if root.state is :exited { return none }
+  if Clock.now() - kernel.age_of(root.id) > written + progress.file_time_slack {
+    fail UnsafeList.newer_than_list(entry.name)
+  }
+
+  members = Family.new(root.id, processes)
+  Job { entry, family: members, progress: Progress.unexamined(look_at(members)) }
+}
+
+fn warn_of_skip(entry: Entry) { Log.line("{entry.name} isn't running") }
+
+fn warn_of_checkpoint(entry: Entry, failure: io.Error?) {
+  if failure is some(e) { Log.line("can't see the checkpoint of {entry.name}: {e}") }
+}
+
+// Finds the jobs at the start, and waits for their checkpoints. `written` is when the list was
+// saved.
 pub fn Jobs.find(entries: [Entry], written: Moment) -> Jobs {
+  listed = Roster.new(entries)
   processes = ProcessTable.new(kernel.processes())
   var running = List<Job>()
-  for entry in entries {
-    if entry.checkpoint is some(path) {
-      _ = io.stat(path) catch e { Log.line("can't see the checkpoint of {entry.name}: {e}") }
+  for entry in listed.entries() {
+    (modified, failure) = entry.checkpoint.map(path => checkpoints.examine(path)) else (none, none)
+    warn_of_checkpoint(entry, failure)
+    var job = Job.find(entry, written, processes) else {
+      warn_of_skip(entry)
+      continue
     }
 
-    if processes.with_pid(entry.pid) is some(root) and root.state is not :exited {
-      if Clock.now() - kernel.age_of(root.id) > written + progress.file_time_slack {
-        fail UnsafeList.newer_than_list(entry.name)
-      }
-
-      members = Family.new(root.id, processes)
-      modified = if entry.checkpoint is some(path) { checkpoints.modified(path) } else { none }
-      first_look = Look { ..look_at(members), checkpoint_modified: modified }
-      running.push(Job { entry, family: members, progress: Progress.new(first_look) })
-    } else {
-      Log.line("{entry.name} isn't running")
-    }
+    job.progress.update(Look { ..look_at(job.family), checkpoint_modified: modified })
+    running.push(job)
   }
 
   check_apart(running)
-  Jobs { running, processes }
+  Jobs { listed, running, processes }
+}
+
+// Puts a later list in force, or else fails and takes up no part of it. It asks about the
+// checkpoints, but doesn't wait for the answers.
+pub fn Jobs.adopt(edit self, entries: [Entry], written: Moment) -> Change {
+  listed = Roster.new(entries)
+  change = @listed.change_to(listed)
+  if change.is_empty() { return change }
+
+  // A job that started just before the list was saved isn't in the last listing. If there's no new
+  // entry to check, a /proc that can't be read mustn't keep a job from being protected.
+  new_entries = listed.without(@listed)
+  @update_processes() catch e {
+    if not new_entries.is_empty() { fail e }
+  }
+
+  var kept = List<Job>(), found = List<Job>(), skipped = List<Entry>()
+  for job in @running {
+    if listed.counterpart(job.entry) is some(entry) { kept.push(job.with_entry(entry)) }
+  }
+
+  for entry in new_entries {
+    if Job.find(entry, written, @processes) is some(job) {
+      found.push(job)
+    } else {
+      skipped.push(entry)
+    }
+  }
+
+  check_apart(found)
+  check_apart_from(found, kept)
+
+  @listed = listed
+  @running = kept + found
+  @update_progress()
+  for entry in skipped { warn_of_skip(entry) }
+  change
+}
+
+fn Job.with_entry(self, entry: Entry) -> Job {
+  proved require entry.pid == @entry.pid
+
+  if entry.has_same_checkpoint(@entry) { return Job { ..self, entry } }
+  Job { ..self, entry, progress: Progress.unexamined(look_at(@family)) }
 }
 
 fn check_apart(jobs: [Job]) {
@@ -86,6 +146,16 @@ fn check_apart(jobs: [Job]) {
       if inner.entry.name != name and outer.family.has_pid(inner.entry.pid) {
         fail UnsafeList.overlap(name, inner.entry.name)
       }
+    }
+  }
+}
+
+// The older jobs may have orphans, so it isn't enough to look for each one's first process.
+fn check_apart_from(found: [Job], older: [Job]) {
+  owners = Map.of_pairs(older.flat_map(job => job.family.ids().map(id => (id, job.entry.name))))
+  for job in found {
+    if job.family.ids().filter_map(id => owners.get(id)).min() is some(owner) {
+      fail UnsafeList.shared_process(job.entry.name, owner)
     }
   }
 }
@@ -108,11 +178,20 @@ spec fn are_same_jobs(jobs: [Job], earlier: [Job]) -> Bool {
 pub fn Jobs.update(edit self) {
   claim are_same_jobs(@running, old @running)
 
+  @update_processes()
+  @update_progress()
+}
+
+fn Jobs.update_processes(edit self) {
   @collect_answers()
   @processes = ProcessTable.new(kernel.processes())
   taken = Set.of(@running.flat_map(job => job.family.ids()))
+  for edit job in @running { job.family.update(@processes, taken) }
+  @running.retain(job => not job.family.living().is_empty())
+}
+
+fn Jobs.update_progress(edit self) {
   for edit job in @running {
-    job.family.update(@processes, taken)
     look = look_at(job.family)
     if job.entry.checkpoint is some(path) {
       Checkpoints.ask(path, job.family.root, look)
@@ -120,8 +199,6 @@ pub fn Jobs.update(edit self) {
       job.progress.update(look)
     }
   }
-
-  @running.retain(job => not job.family.living().is_empty())
 }
 
 // Catches up with the saves that the checkpoints have shown so far.
@@ -137,6 +214,7 @@ pub fn Jobs.collect_answers(edit self) {
       Log.line("the checkpoint of {name} isn't answering, and counts as no save until it does")
     }
 
+    if not job.progress.is_examined { warn_of_checkpoint(job.entry, look.failure) }
     job.progress.update(look)
   }
 }

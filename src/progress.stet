@@ -2,6 +2,7 @@
 //
 // A checkpoint's time says when the job saved, but not how much it had done by then. That has to
 // come from the guard's own looks, or else be estimated.
+import io
 
 // A file's time may be this far from the clock's, since some disks round it.
 pub const file_time_slack = 2s
@@ -19,6 +20,7 @@ pub data Look {
   processor_ms: Size,
   checkpoint_modified: Moment? = none,  // none if there's no checkpoint
   is_silent: Bool = false,              // the checkpoint didn't answer in time
+  failure: io.Error? = none,            // why the checkpoint couldn't be examined
 }
 
 data Save { modified: Moment, saved_ms: Size, basis: Basis }
@@ -27,7 +29,8 @@ data Save { modified: Moment, saved_ms: Size, basis: Basis }
 pub type Progress {
   latest: Look,
   save: Save?,
-  answered_ms: Size,  // the processor time at the last look that wasn't silent
+  answered_ms: Size,                      // the processor time at the last look that wasn't silent
+  pub readonly is_examined: Bool = true,  // false until there's been such a look
 }
   // The harm: work that's yet to be done never counts as saved.
   claim if @save is some(save) { save.saved_ms <= @latest.processor_ms }
@@ -57,7 +60,17 @@ pub fn Progress.new(look: Look) -> Progress {
   Progress { latest: look, save, answered_ms: look.processor_ms }
 }
 
+// For a checkpoint that's yet to answer. What it first shows isn't a save that the guard saw.
+pub fn Progress.unexamined(look: Look) -> Progress {
+  Progress { latest: look, save: none, answered_ms: 0, is_examined: false }
+}
+
 pub fn Progress.update(edit self, look: Look) {
+  if not @is_examined and not look.is_silent {
+    self = Progress.new(look)
+    return
+  }
+
   if look.checkpoint_modified is some(modified) and @save?.modified != modified {
     // The work since the previous look may have followed the save, so it counts as unsaved. A date
     // in the future doesn't say when the save was, so then the same goes for a whole silence.
