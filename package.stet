@@ -7,5 +7,5 @@ limits src/main.stet
   // that's on a silent file server.
   may read anything
   may edit $--records
-  only src/main, src/checkpoints, src/kernel, src/record, src/receipt may use files
+  only src/main, src/checkpoints, src/kernel, src/list_file, src/record, src/receipt may use files
   only src/jobs may use ProcessControl

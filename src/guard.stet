@@ -1,11 +1,16 @@
 // The guard's loop: measure, choose, record, stop, and only then measure again.
+import cores
 import io
+import settings
 import tasks
 import unix
 import ./checkpoints { Checkpoints, Inquiries }
 import ./choice
+import ./follower { Follower }
+import ./job_list { JobList }
 import ./jobs { Jobs }
 import ./kernel
+import ./list_file { ListFile, Tray }
 import ./outbox { Backlog, Diversion, Outbox }
 import ./record { Record }
 import ./report
@@ -14,10 +19,16 @@ import ./search
 import ./stopping
 import ./warnings { Warnings }
 
-pub data Policy { budget_bytes: Size, interval: Duration, grace: Duration }
+pub data Policy { budget_bytes: Size, interval: Duration, grace: Duration, follows: Bool }
 
 // Returns whether the jobs can't fit. That's only reported when it begins, and not at every round.
-fn run_round(edit watched: Jobs, policy: Policy, log: Record, could_not_fit: Bool) -> Bool {
+fn run_round(
+  edit watched: Jobs,
+  edit list: Follower,
+  policy: Policy,
+  log: Record,
+  could_not_fit: Bool,
+) -> Bool {
   // Each round stops at most one set of victims, which it chose from its own measurement.
   claim stopping.stop.calls.size <= 1
   claim before Jobs.measure(_) { Jobs.update returned _ and not stopping.stop called }
@@ -43,6 +54,9 @@ fn run_round(edit watched: Jobs, policy: Policy, log: Record, could_not_fit: Boo
   }
 
   claim after stopping.stop(_, names, _) returned _ { Record.add_outcome(names: names) called }
+
+  list.catch_up(edit watched)
+  list.record(log)
 
   watched.update()
   if not checkpoints.wait_for_answers() { watched.update() }  // The listing is a second old by now.
@@ -84,21 +98,28 @@ fn run_rounds(edit watched: Jobs, policy: Policy, log: Record) {
     kernel.can_signal,
   ]
 
-  var could_not_fit = false, warnings = Warnings.new()
+  var could_not_fit = false, warnings = Warnings.new(), list = Follower.new(policy.follows)
   loop {
-    could_not_fit = run_round(edit watched, policy, log, could_not_fit) catch io.Error(e) {
+    could_not_fit = run_round(
+      edit watched,
+      edit list,
+      policy,
+      log,
+      could_not_fit,
+    ) catch io.Error(e) {
       warnings.give("can't measure the jobs, and will keep trying: {e}")
       could_not_fit
     }
 
-    if watched.is_empty() or tasks.sleep(policy.interval) is not :woke { return }
+    if watched.is_empty() and not policy.follows { return }
+    if tasks.sleep(policy.interval) is not :woke { return }
   }
 }
 
 // The harm: a reader that has stalled never holds up the rounds. So this list has none of Log,
 // Stderr, Stdout and Console, whose writes block.
-fn run_diverted(edit watched: Jobs, policy: Policy, log: Record)
-    uses Outbox, files, tasks, Clock, Timer, Random, Process, ProcessControl, programs,
+fn run_diverted(take watched: Jobs, policy: Policy, log: Record)
+    uses Outbox, ListFile, files, tasks, Clock, Timer, Random, Process, ProcessControl, programs,
       Log.implement, Stderr.implement {
   with Log, Stderr = Diversion {}, Checkpoints = Inquiries.new(), Scribe = Desk.new() {
     tasks.cancel_when(
@@ -110,10 +131,26 @@ fn run_diverted(edit watched: Jobs, policy: Policy, log: Record)
   Outbox.close()
 }
 
-// Returns when every job has ended, and all its messages are written.
-pub fn watch(edit watched: Jobs, policy: Policy, log: Record) {
+fn run_and_deliver(watched: Jobs, policy: Policy, log: Record, changed: tasks.Notify) {
+  _ = tasks.all(() => run_diverted(watched, policy, log), () => outbox.deliver(changed))
+}
+
+// Unless it follows the list, it returns when every job has ended, and all its messages are
+// written.
+pub fn watch(
+  watched: Jobs,
+  policy: Policy,
+  log: Record,
+  list_path: Path,
+  load_list: concurrent fn() -> JobList fails settings.Invalid,
+) {
   changed = tasks.Notify.new()
-  with Outbox = Backlog.new(changed) {
-    _ = tasks.all(() => run_diverted(edit watched, policy, log), () => outbox.deliver(changed))
+  with Outbox = Backlog.new(changed), ListFile = Tray.new() {
+    if not policy.follows { return run_and_deliver(watched, policy, log, changed) }
+
+    cores.each(2, core => {
+      if core == 0 { return run_and_deliver(watched, policy, log, changed) }
+      list_file.answer_questions(list_path, load_list)
+    })
   }
 }

@@ -1,5 +1,6 @@
 // cheapest plan --jobs FILE --budget SIZE
 // cheapest watch --jobs FILE --budget SIZE --records FOLDER [--interval TIME] [--grace TIME]
+//                [--follow]
 import cli
 import io
 import settings
@@ -36,6 +37,7 @@ data Watch {
   records: cli.File,        // where to keep decisions.jsonl
   interval: Interval = 1s,  // the pause between measurements
   grace: Grace = 10s,       // how long a victim has between SIGTERM and SIGKILL
+  follow: Bool,             // take up changes to the list, and keep running when it has no jobs
 }
 
 Watch is cli.Cli {
@@ -69,10 +71,16 @@ fn Command.list_path(self) -> Path {
   }
 }
 
+fn load_list() -> JobList {
+  settings.load(() => {
+    command = cli.given<Command>() catch _ { panic("main has read the same command line") }
+    settings.read_json<JobList>(command.list_path())
+  })
+}
+
 fn find_jobs(path: Path) -> Jobs {
   stat = io.stat(path) else fail io.error(path, :missing)
-  list = settings.load(() => settings.read_json<JobList>(cli.given<Command>().list_path()))
-  Jobs.find(list.jobs, stat.modified.moment())
+  Jobs.find(load_list().jobs, stat.modified.moment())
 }
 
 fn print_plan(watched: Jobs, budget_bytes: Size) {
@@ -81,8 +89,8 @@ fn print_plan(watched: Jobs, budget_bytes: Size) {
   io.write_stdout(report.describe(measured, budget_bytes, decision))
 }
 
-fn watch(edit watched: Jobs, options: Watch) -> u8 {
-  Watch { records, budget, interval, grace, .. } = options
+fn watch(watched: Jobs, options: Watch) -> u8 {
+  Watch { records, budget, interval, grace, follow, .. } = options
   log = Record.open(records.path(), budget.bytes) catch e {
     if e.reason is :busy {
       return io.report(2, "cheapest: another guard is using {records}")
@@ -91,7 +99,8 @@ fn watch(edit watched: Jobs, options: Watch) -> u8 {
     return io.report(2, "cheapest: {e}")
   }
 
-  guard.watch(edit watched, Policy { budget_bytes: budget.bytes, interval, grace }, log)
+  policy = Policy { budget_bytes: budget.bytes, interval, grace, follows: follow }
+  guard.watch(watched, policy, log, options.jobs.path(), load_list)
   Log.line("every job has ended")
   log.close()
   0
@@ -100,10 +109,10 @@ fn watch(edit watched: Jobs, options: Watch) -> u8 {
 fn run(command: Command) -> u8 {
   claim if command is :plan(_) { ProcessControl.signal_exact never called }
 
-  var watched = find_jobs(command.list_path()) catch e { return io.report(2, "cheapest: {e}") }
+  watched = find_jobs(command.list_path()) catch e { return io.report(2, "cheapest: {e}") }
   match command {
     :plan(options) => print_plan(watched, options.budget.bytes)
-    :watch(options) => return watch(edit watched, options)
+    :watch(options) => return watch(watched, options)
   }
 
   0

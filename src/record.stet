@@ -4,6 +4,7 @@ import io
 import json { Json }
 import tasks
 import ./choice { Choice, Objection, Plan }
+import ./job_list { Change, Name }
 import ./jobs { Measurement }
 import ./progress { Basis }
 import ./receipt
@@ -38,7 +39,16 @@ data Chosen {
 
 data Stopped { time: Moment, victims: List<Text>, killed: List<Text>, survivors: List<Text> }
 
-type Event = started(Started) | cannot_fit(CannotFit) | chosen(Chosen) | stopped(Stopped)
+data ListChanged { time: Moment, added: List<Name>, removed: List<Name>, changed: List<Name> }
+data ListRefused { time: Moment, reason: Text }
+
+type Event =
+  | started(Started)
+  | cannot_fit(CannotFit)
+  | chosen(Chosen)
+  | stopped(Stopped)
+  | list_changed(ListChanged)
+  | list_refused(ListRefused)
 
 Event is Json { tag = :member("event") }
 
@@ -159,4 +169,13 @@ pub fn Record.add_outcome(self, names: [Text], outcome: Outcome) {
 
   Outcome { killed, survivors } = outcome
   @append_or_print(:stopped(Stopped { time: Clock.now(), victims: names, killed, survivors }))
+}
+
+pub fn Record.add_change(self, time: Moment, change: Change) {
+  Change { added, removed, changed } = change
+  @append_or_print(:list_changed(ListChanged { time, added, removed, changed }))
+}
+
+pub fn Record.add_refusal(self, time: Moment, reason: Str) {
+  @append_or_print(:list_refused(ListRefused { time, reason }))
 }

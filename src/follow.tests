@@ -1,0 +1,148 @@
+// These tests run the real main with --follow, on a made-up /proc and in simulated time.
+import exec
+import io
+import json
+import system { FakeEnv, FakeLog, FakeStdout }
+import tasks
+import unix { FakeProcess, FakeStderr }
+import ./main as guard
+import ./workstation { Task, end, pause, put, signals_to }
+
+with Fs, Disk, FileInfo, FileControl = workstation.new_disk(),
+  Process, ProcessControl = FakeProcess { live_pids: [10, 20, 21, 30] },
+  Stderr = FakeStderr {},
+  Env = FakeEnv { vars: Map(), arguments: [] },
+  Stdout = FakeStdout {},
+  Log = FakeLog.new()
+
+// An entry's fields, without its braces.
+const week = `"name": "week", "pid": 10`
+const leak = `"name": "leak", "pid": 20`
+
+fn protected(entry: Str) -> Text { entry + `, "protected": true` }
+
+fn save_list(entries: [Str]) {
+  io.save("jobs.json", "\{\"jobs\": [{entries.map(entry => "\{{entry}}").join(",")}]}")
+}
+
+fn grow_leak() { put(Task { pid: 20, mib: 150, processor_seconds: 1 }) }
+
+// Runs the guard until `scene` ends. The jobs fit until the leak grows, and ignore SIGTERM.
+fn follow(entries: [Str], scene: concurrent fn() fails io.Error | json.Error) {
+  put(Task { pid: 10, mib: 100, processor_seconds: 600_000 })
+  put(Task { pid: 20, mib: 1, processor_seconds: 1 })
+  save_list(entries)
+  Exec.standard_stream.answer_next(:failed(:other))  // so that its messages go to the fake Stderr
+  command = "watch --follow --jobs jobs.json --budget 200M --records records --grace 6s"
+  Env.arguments = command.words().map(word => copy word)
+  tasks.cancel_when(
+    () => {
+      _ = guard.main()
+      expect tasks.is_canceled()
+    },
+    () => {
+      pause(500ms)
+      scene() catch e { panic("{e}") }
+    },
+  )
+}
+
+// The events after `started`, each with its lists of names that aren't empty.
+fn events() -> List<Text> {
+  io.read_text("records/decisions.jsonl").lines()[1..].map(line => {
+    event = json.parse(line)
+    var words: Text = event.at("event").text()
+    _ = event.at("time").decode<Moment>()
+    details = if words == "chosen" { event.at("chosen") } else { event.root() }
+    for field in ["added", "removed", "changed", "victims", "killed", "survivors", "spared"] {
+      if not details.at(field).has_value() { continue }
+      names = details.at(field).decode<List<Text>>()
+      if not names.is_empty() { words.add(" {field}={names.join("+")}") }
+    }
+
+    words
+  })
+}
+
+test "the guard takes up new jobs, and outlasts them all" {
+  follow([], () => {
+    save_list([week])
+    pause(3s)
+    grow_leak()
+    pause(3s)
+    save_list([week, leak])
+    pause(3s)
+    expect signals_to(20) == [:term, :cont] and signals_to(10) == []
+    for pid in [10, 20] { end(pid) }
+    pause(3s)
+    expect events() == [
+      "list_changed added=week",
+      "list_changed added=leak",
+      "chosen victims=leak",
+      "stopped victims=leak",
+    ]
+  })
+}
+
+test "a job that the list has come to protect isn't chosen" {
+  follow([week, leak], () => {
+    save_list([leak, week])
+    pause(3s)
+    save_list([protected(leak), week])
+    grow_leak()
+    pause(3s)
+    expect events() == ["list_changed changed=leak", "chosen victims=week"]
+  })
+}
+
+test "a job that the list has dropped doesn't count" {
+  follow([week, leak], () => {
+    save_list([week])
+    grow_leak()
+    pause(3s)
+    expect events() == ["list_changed removed=leak"]
+  })
+}
+
+test "a bad list is refused once for each reason, and the last good one stays in force" {
+  follow([week, leak], () => {
+    io.save("jobs.json", `{"jobs": [`)
+    pause(3s)
+    io.remove("jobs.json")
+    pause(3s)
+    save_list([week, protected(leak), `"name": "twin", "pid": 10`])
+    pause(3s)
+    grow_leak()
+    pause(3s)
+    expect events() == ["list_refused", "list_refused", "list_refused", "chosen victims=leak"]
+    for reason in ["ends too soon", "no such file", "shares a process"] {
+      expect io.read_text("records/decisions.jsonl").count(reason) == 1
+      expect Stderr.bytes.utf8_lossy().count(reason) == 1
+    }
+  })
+}
+
+test "a reason that comes back after a good list is reported again" {
+  follow([week], () => {
+    for _ in 0..2 {
+      io.remove("jobs.json")
+      pause(3s)
+      save_list([week])
+      pause(3s)
+    }
+
+    expect events() == ["list_refused", "list_refused"]
+  })
+}
+
+test "a refused list is tried again, though it hasn't been saved since" {
+  follow([leak], () => {
+    put(Task { pid: 21, parent_pid: 20 })
+    save_list([leak, `"name": "child", "pid": 21`])
+    pause(3s)
+    end(21)
+    pause(3s)
+    expect events() == ["list_refused", "list_changed added=child"]
+    expect Stderr.bytes.utf8_lossy().count("isn't running") == 1
+  })
+}

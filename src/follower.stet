@@ -1,0 +1,55 @@
+// Keeps the jobs in step with the list, for --follow, and reports each change and refusal.
+import system
+import ./job_list { Change }
+import ./jobs { Jobs }
+import ./list_file { SavedList }
+import ./record { Record }
+
+type News = changed(Moment, Change) | refused(Moment, reason: Text)
+
+pub type Follower {
+  pub readonly is_on: Bool,  // Without --follow, it does nothing.
+  is_silent: Bool = false,
+  refusal: Text? = none,  // why the list was refused, when it last answered
+  unrecorded: List<News> = [],
+}
+
+pub fn Follower.new(is_on: Bool) -> Follower { Follower { is_on } }
+
+// Puts the list in force as it is now, unless it's bad or silent.
+pub fn Follower.catch_up(edit self, edit watched: Jobs) {
+  if not @is_on { return }
+
+  answer = list_file.read_in_time()
+  match answer {
+    :read(list) => @adopt(edit watched, list)
+    :bad(reason) => @refuse(reason)
+    :silent => if not @is_silent {
+      Log.line("the list isn't answering, so the last good one stays in force until it does")
+    }
+  }
+
+  @is_silent = answer is :silent
+}
+
+fn Follower.adopt(edit self, edit watched: Jobs, list: SavedList) {
+  change = watched.adopt(list.entries, list.written) catch e { return @refuse("{e}") }
+  @refusal = none
+  if not change.is_empty() { @unrecorded.push(:changed(Clock.now(), change)) }
+}
+
+fn Follower.refuse(edit self, reason: Str) {
+  if @refusal == reason { return }
+  Log.line("refused the list, so the last good one stays in force: {system.unquoted_line(reason)}")
+  @refusal = reason
+  @unrecorded.push(:refused(Clock.now(), reason))
+}
+
+pub fn Follower.record(edit self, log: Record) {
+  for news in replace(edit @unrecorded, []) {
+    match news {
+      :changed(time, change) => log.add_change(time, change)
+      :refused(time, reason) => log.add_refusal(time, reason)
+    }
+  }
+}

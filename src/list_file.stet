@@ -1,0 +1,75 @@
+// Reads the list again whenever it's asked to, from a thread of its own, so that a file server that
+// has stopped answering holds up nothing else. A task wouldn't do: settings.load looks the path up
+// on its caller's thread, even inside cores.without_blocking.
+//
+// A read that's overdue is left to finish, and no other begins meanwhile.
+import io
+import settings
+import tasks
+import ./job_list { Entry, JobList }
+
+pub const answer_limit = 1s
+
+const asked = tasks.Notify.new()
+const answered = tasks.Notify.new()
+
+pub data SavedList { entries: List<Entry>, written: Moment }
+
+pub type Answer = read(SavedList) | bad(reason: Text) | silent
+
+pub type Tray { is_asked: Bool = false, is_overdue: Bool = false, answer: Answer? = none }
+
+pub locked port ListFile = Tray { ask, start, finish, has_answer, take_answer }
+
+pub fn Tray.new() -> Tray { Tray {} }
+
+fn Tray.ask(edit self) {
+  if @is_overdue {
+    @answer = :silent
+  } else {
+    self = Tray { is_asked: true }
+    asked.wake_all()
+  }
+}
+
+fn Tray.start(edit self) -> Bool { replace(edit @is_asked, false) }
+
+// An answer to an earlier question is dropped, since the list may have been saved after it.
+fn Tray.finish(edit self, take answer: Answer) {
+  if not @is_overdue and not @is_asked { @answer = answer }
+  @is_overdue = false
+  answered.wake_all()
+}
+
+fn Tray.has_answer(self) -> Bool { @answer is not none }
+
+// If there's none yet, the read is overdue from now on.
+fn Tray.take_answer(edit self) -> Answer {
+  if @answer is none { @is_overdue = true }
+  @answer.take() else :silent
+}
+
+// Returns what the list holds now. Only the first question of a silence waits.
+pub fn read_in_time() -> Answer {
+  ListFile.ask()
+  _ = answered.wait_until(answer_limit, () => ListFile.has_answer())
+  ListFile.take_answer()
+}
+
+// The entries have to go with their own date, which says whether a pid may have been reused. So
+// they're read again if the list was saved meanwhile.
+fn read(path: Path, load: fn() -> JobList fails settings.Invalid) -> Answer {
+  loop {
+    stat = io.stat(path) else fail io.error(path, :missing)
+    written = stat.modified.moment()
+    answer = Answer.read(SavedList { entries: load().jobs, written }) catch e { :bad("{e}") }
+    if io.stat(path) == stat { return answer }
+  }
+}
+
+// Runs until it's canceled, and blocks its thread for as long as the disk does.
+pub fn answer_questions(path: Path, load: fn() -> JobList fails settings.Invalid) {
+  while asked.wait_until(() => ListFile.start()) {
+    ListFile.finish(read(path, load) catch e { :bad("{e}") })
+  }
+}
