@@ -18,6 +18,7 @@ with Fs, Disk, FileInfo, FileControl = workstation.new_disk(),
 // An entry's fields, without its braces.
 const week = `"name": "week", "pid": 10`
 const leak = `"name": "leak", "pid": 20`
+const other = `"name": "other", "pid": 30`
 
 fn protected(entry: Str) -> Text { entry + `, "protected": true` }
 
@@ -144,5 +145,97 @@ test "a refused list is tried again, though it hasn't been saved since" {
     pause(3s)
     expect events() == ["list_refused", "list_changed added=child"]
     expect Stderr.bytes.utf8_lossy().count("isn't running") == 1
+  })
+}
+
+// Returns half a second into the grace of 6 seconds.
+fn have_leak_chosen() {
+  grow_leak()
+  while signals_to(20).is_empty() { pause(10ms) }
+  pause(500ms)
+}
+
+test "a victim that the list protects is waited for until the grace ends, and not killed" {
+  follow([week, leak], () => {
+    have_leak_chosen()
+    save_list([week, protected(leak)])
+    pause(5s)
+    expect events() == ["chosen victims=leak", "list_changed changed=leak"]
+    pause(3s)
+    expect events()[2..] == ["stopped victims=leak spared=leak", "chosen victims=week"]
+    expect signals_to(20) == [:term, :cont]
+  })
+}
+
+test "a victim stays spared, whatever later lists say, and its exit ends the stop" {
+  rescue = each(protected(leak), `"name": "renamed", "pid": 20`, `"name": "leak", "pid": 30`)
+  follow([week, leak], () => {
+    put(Task { pid: 30 })
+    have_leak_chosen()
+    save_list([week, rescue])
+    pause(1s)
+    save_list([week, leak])
+    pause(1s)
+    expect events().size == 3
+    end(20)
+    pause(500ms)
+    expect events()[3..] == ["stopped victims=leak spared=leak"]
+  })
+}
+
+// Adds the other job. Then both that and the leak have to go, to make room for the protected job.
+fn have_two_chosen() {
+  put(Task { pid: 30, mib: 1 })
+  save_list([protected(week), leak, other])
+  pause(2s)
+  put(Task { pid: 10, mib: 200 })
+  while signals_to(20).is_empty() { pause(10ms) }
+  pause(500ms)
+}
+
+test "a victim that's dropped late in the grace is spared, and the other is killed" {
+  follow([protected(week), leak], () => {
+    have_two_chosen()
+    put(Task { pid: 21, parent_pid: 20 })
+    pause(4s)
+    put(Task { pid: 21, parent_pid: 30 })  // The other victim adopts its orphan.
+    save_list([protected(week), other])
+    pause(2s)
+    expect events()[1..] == ["chosen victims=leak+other", "list_changed removed=leak"]
+    end(30)
+    pause(500ms)
+    expect events()[3..] == ["stopped victims=leak+other killed=other spared=leak"]
+    expect signals_to(20) == [:term, :cont] and signals_to(21) == []
+  })
+}
+
+test "a new job isn't taken for the victim whose name it has, even if that one has exited" {
+  has_exited = each(false, true)
+  follow([protected(week), leak], () => {
+    have_two_chosen()
+    if has_exited { end(20) }
+    put(Task { pid: 21 })
+    save_list([protected(week), other, `"name": "leak", "pid": 21`])
+    pause(7s)
+    end(30)
+    pause(500ms)
+    spared = if has_exited { "" } else { " spared=leak" }
+    expect events()[2..]
+      == ["list_changed added=leak removed=leak", "stopped victims=leak+other killed=other{spared}"]
+    expect signals_to(21) == []
+  })
+}
+
+test "from the first SIGKILL, a change waits until the stop is over" {
+  follow([week, leak], () => {
+    have_leak_chosen()
+    pause(6s)
+    save_list([week, protected(leak)])
+    pause(3s)
+    expect events() == ["chosen victims=leak"]
+    end(20)
+    pause(2s)
+    expect events()[1..] == ["stopped victims=leak killed=leak", "list_changed changed=leak"]
+    expect io.read_text("records/decisions.jsonl").contains(`"survivors":[],"spared":[]}`)
   })
 }

@@ -9,6 +9,8 @@ type News = changed(Moment, Change) | refused(Moment, reason: Text)
 
 pub type Follower {
   pub readonly is_on: Bool,  // Without --follow, it does nothing.
+  // when it asked, the last time that the list answered or was silent
+  asked_at: MonotonicTime? = none,
   is_silent: Bool = false,
   refusal: Text? = none,  // why the list was refused, when it last answered
   unrecorded: List<News> = [],
@@ -16,11 +18,13 @@ pub type Follower {
 
 pub fn Follower.new(is_on: Bool) -> Follower { Follower { is_on } }
 
-// Puts the list in force as it is now, unless it's bad or silent.
-pub fn Follower.catch_up(edit self, edit watched: Jobs) {
+// Puts the list in force as it is now, unless it's bad or silent, or takes longer than `patience`.
+pub fn Follower.catch_up(edit self, edit watched: Jobs, patience: Duration = forever) {
   if not @is_on { return }
 
-  answer = list_file.read_in_time()
+  now = Clock.monotonic()
+  answer = list_file.read_in_time(patience) else return
+  @asked_at = now
   match answer {
     :read(list) => @adopt(edit watched, list)
     :bad(reason) => @refuse(reason)
@@ -30,6 +34,10 @@ pub fn Follower.catch_up(edit self, edit watched: Jobs) {
   }
 
   @is_silent = answer is :silent
+}
+
+pub fn Follower.has_caught_up_since(self, time: MonotonicTime) -> Bool {
+  not @is_on or (@asked_at is some(asked_at) and asked_at >= time)
 }
 
 fn Follower.adopt(edit self, edit watched: Jobs, list: SavedList) {

@@ -47,13 +47,13 @@ fn run_round(
   claim after choice.decide(_, _, _) returned :stop(_) { stopping.stop called }
 
   // Only the chosen jobs are stopped, and the choice goes on record first.
-  claim before stopping.stop(_, names, _) {
+  claim before stopping.stop(names: names) {
     any choice.decide(_, _, _) returned :stop(made) {
       names == made.chosen.names() and Record.add_choice(choice: made) returned _
     }
   }
 
-  claim after stopping.stop(_, names, _) returned _ { Record.add_outcome(names: names) called }
+  claim after stopping.stop(names: names) returned _ { Record.add_outcome(names: names) called }
 
   list.catch_up(edit watched)
   list.record(log)
@@ -76,7 +76,7 @@ fn run_round(
       io.print_error(report.describe(measured, policy.budget_bytes, decision))
 
       names = made.chosen.names()
-      outcome = stopping.stop(edit watched, names, policy.grace)
+      outcome = stopping.stop(edit watched, names, policy.grace, edit list, log)
       log.add_outcome(names, outcome)
       for name in outcome.survivors { Log.line("Linux wouldn't let the guard stop all of {name}") }
     }

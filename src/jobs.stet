@@ -37,6 +37,7 @@ type Job {
   family: Family,
   progress: Progress,
   out_of_reach: Set<ProcessId> = Set(),  // the processes that Linux has refused to signal
+  is_victim: Bool = false,               // It's being stopped, and hasn't been spared.
 }
   claim @family.root.pid == @entry.pid
 
@@ -44,6 +45,7 @@ type Job {
 pub type Jobs {
   listed: Roster,  // the list in force, even the entries that have ended or were skipped
   running: List<Job>,
+  spared: List<Job> = [],   // copies of this stop's spared victims, which are only waited for
   processes: ProcessTable,  // the whole machine's, as of the last update
 }
 
@@ -94,8 +96,8 @@ pub fn Jobs.find(entries: [Entry], written: Moment) -> Jobs {
   Jobs { listed, running, processes }
 }
 
-// Puts a later list in force, or else fails and takes up no part of it. It asks about the
-// checkpoints, but doesn't wait for the answers.
+// Puts a later list in force, or else fails and takes up no part of it. A victim that it protects
+// or drops is spared. It asks about the checkpoints, but doesn't wait for the answers.
 pub fn Jobs.adopt(edit self, entries: [Entry], written: Moment) -> Change {
   listed = Roster.new(entries)
   change = @listed.change_to(listed)
@@ -108,11 +110,14 @@ pub fn Jobs.adopt(edit self, entries: [Entry], written: Moment) -> Change {
     if not new_entries.is_empty() { fail e }
   }
 
-  var kept = List<Job>(), found = List<Job>(), skipped = List<Entry>()
+  var kept = List<Job>(), spared = List<Job>()
   for job in @running {
-    if listed.counterpart(job.entry) is some(entry) { kept.push(job.with_entry(entry)) }
+    later = listed.counterpart(job.entry)
+    if later is some(entry) { kept.push(job.with_entry(entry)) }
+    if job.is_victim and later?.is_protected != false { spared.push(job) }
   }
 
+  var found = List<Job>(), skipped = List<Entry>()
   for entry in new_entries {
     if Job.find(entry, written, @processes) is some(job) {
       found.push(job)
@@ -126,6 +131,7 @@ pub fn Jobs.adopt(edit self, entries: [Entry], written: Moment) -> Change {
 
   @listed = listed
   @running = kept + found
+  @spared.append(spared)
   @update_progress()
   for entry in skipped { warn_of_skip(entry) }
   change
@@ -134,8 +140,9 @@ pub fn Jobs.adopt(edit self, entries: [Entry], written: Moment) -> Change {
 fn Job.with_entry(self, entry: Entry) -> Job {
   proved require entry.pid == @entry.pid
 
-  if entry.has_same_checkpoint(@entry) { return Job { ..self, entry } }
-  Job { ..self, entry, progress: Progress.unexamined(look_at(@family)) }
+  var job = Job { ..self, entry, is_victim: @is_victim and not entry.is_protected }
+  if not entry.has_same_checkpoint(@entry) { job.progress = Progress.unexamined(look_at(@family)) }
+  job
 }
 
 fn check_apart(jobs: [Job]) {
@@ -168,6 +175,7 @@ spec fn are_same_jobs(jobs: [Job], earlier: [Job]) -> Bool {
     any before in earlier {
       job.entry.name == before.entry.name
         and job.entry.is_protected == before.entry.is_protected
+        and job.is_victim == before.is_victim
         and job.family.root == before.family.root
     }
   }
@@ -185,8 +193,10 @@ pub fn Jobs.update(edit self) {
 fn Jobs.update_processes(edit self) {
   @collect_answers()
   @processes = ProcessTable.new(kernel.processes())
-  taken = Set.of(@running.flat_map(job => job.family.ids()))
+  var taken = Set.of(@running.flat_map(job => job.family.ids()))
+  for job in @spared { taken.extend(job.family.ids()) }  // or they could join another victim
   for edit job in @running { job.family.update(@processes, taken) }
+  for edit job in @spared { job.family.update(@processes, taken) }
   @running.retain(job => not job.family.living().is_empty())
 }
 
@@ -315,33 +325,48 @@ fn Job.signal(edit self, kind: unix.SignalKind) -> system.FsError? {
   failure
 }
 
-// Signals each process of the named jobs, even if that fails for some.
-pub fn Jobs.signal(edit self, names: [Text], kind: unix.SignalKind) -> system.FsError? {
-  claim before Job.signal(job, _) { names.has(job.entry.name) }
+// Marks the named jobs as victims. From then on a name won't do, since a later list may give it to
+// another process.
+pub fn Jobs.begin_stop(edit self, names: [Text]) {
+  claim every job in @running { job.is_victim == names.has(job.entry.name) }
+
+  for edit job in @running { job.is_victim = names.has(job.entry.name) }
+}
+
+pub fn Jobs.end_stop(edit self) {
+  for edit job in @running { job.is_victim = false }
+  @spared.clear()
+}
+
+// Signals each process of the victims, even if that fails for some.
+pub fn Jobs.signal(edit self, kind: unix.SignalKind) -> system.FsError? {
+  claim before Job.signal(job, _) { job.is_victim }
 
   var failure: system.FsError? = none
   for edit job in @running {
-    if names.has(job.entry.name) { failure = job.signal(kind) else failure }
+    if job.is_victim { failure = job.signal(kind) else failure }
   }
 
   failure
 }
 
-// Those of the named jobs that haven't ended.
-pub fn Jobs.survivors(self, names: [Text]) -> List<Text> {
-  names.filter(name => @running.any(job => job.entry.name == name))
+// The victims that haven't ended.
+pub fn Jobs.survivors(self) -> List<Text> {
+  @running.filter(job => job.is_victim).map(job => job.entry.name).sorted()
 }
 
-// Those of the named jobs that have a process left which signals can reach.
-pub fn Jobs.stoppable(self, names: [Text]) -> List<Text> {
+fn Job.is_within_reach(self) -> Bool { @family.living().any(it => not @out_of_reach.has(it.id)) }
+
+// The victims that have a process left which signals can reach.
+pub fn Jobs.stoppable(self) -> List<Text> {
   claim result.is_empty() == every job in @running {
-    not names.has(job.entry.name)
-      or every process in job.family.living() { job.out_of_reach.has(process.id) }
+    not job.is_victim or every process in job.family.living() { job.out_of_reach.has(process.id) }
   }
 
-  left = @running.filter(
-    job => names.has(job.entry.name)
-      and job.family.living().any(it => not job.out_of_reach.has(it.id))
-  )
+  left = @running.filter(job => job.is_victim and job.is_within_reach())
   left.map(job => job.entry.name)
 }
+
+pub fn Jobs.spared_names(self) -> List<Text> { @spared.map(job => job.entry.name).sorted() }
+
+pub fn Jobs.has_spared_left(self) -> Bool { @spared.any(job => job.is_within_reach()) }

@@ -85,7 +85,8 @@ test "an orphan that another job adopts is only in its own job" {
   put(Task { pid: 21, parent_pid: 10, mib: 5 })
   put(Task { pid: 22, parent_pid: 21, mib: 2 })
   jobs.update()
-  _ = jobs.signal(["box"], :term)
+  jobs.begin_stop(["box"])
+  _ = jobs.signal(:term)
   expect ProcessControl.signal_exact.calls.map(call => call.args.pid) == [10]
   expect jobs.measure().map(job => Int(job.reading.memory_bytes)) == [0, 7 * mib]
 }
@@ -138,7 +139,8 @@ test "a signal reaches all of a job's processes and no others, as pids are reuse
   }
 
   jobs.update()
-  _ = jobs.signal(["j10"], :term)
+  jobs.begin_stop(["j10"])
+  _ = jobs.signal(:term)
   signaled = ProcessControl.signal_exact.calls.map(call => (call.args.pid, call.args.start_time))
   owned = model.filter(it => it.job == "j10").map(it => (it.task.pid, it.task.start_ticks))
   expect signaled.sorted() == owned.sorted()

@@ -8,7 +8,7 @@ import settings
 import tasks
 import ./job_list { Entry, JobList }
 
-pub const answer_limit = 1s
+const answer_limit = 1s
 
 const asked = tasks.Notify.new()
 const answered = tasks.Notify.new()
@@ -43,17 +43,19 @@ fn Tray.finish(edit self, take answer: Answer) {
 
 fn Tray.has_answer(self) -> Bool { @answer is not none }
 
-// If there's none yet, the read is overdue from now on.
-fn Tray.take_answer(edit self) -> Answer {
-  if @answer is none { @is_overdue = true }
-  @answer.take() else :silent
+fn Tray.take_answer(edit self, is_due: Bool) -> Answer? {
+  if @answer is not none or not is_due { return @answer.take() }
+  @is_overdue = true
+  :silent
 }
 
-// Returns what the list holds now. Only the first question of a silence waits.
-pub fn read_in_time() -> Answer {
+// Returns what the list holds now, or none if `patience` runs out before the answer is due. Only
+// the first question of a silence waits.
+pub fn read_in_time(patience: Duration = forever) -> Answer? {
+  if patience <= 0s { return none }
   ListFile.ask()
-  _ = answered.wait_until(answer_limit, () => ListFile.has_answer())
-  ListFile.take_answer()
+  _ = answered.wait_until(min(patience, answer_limit), () => ListFile.has_answer())
+  ListFile.take_answer(patience >= answer_limit)
 }
 
 // The entries have to go with their own date, which says whether a pid may have been reused. So

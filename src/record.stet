@@ -37,7 +37,13 @@ data Chosen {
   is_exact: Bool,
 }
 
-data Stopped { time: Moment, victims: List<Text>, killed: List<Text>, survivors: List<Text> }
+data Stopped {
+  time: Moment,
+  victims: List<Text>,
+  killed: List<Text>,
+  survivors: List<Text>,
+  spared: List<Text>? = none,
+}
 
 data ListChanged { time: Moment, added: List<Name>, removed: List<Name>, changed: List<Name> }
 data ListRefused { time: Moment, reason: Text }
@@ -165,10 +171,17 @@ pub fn Record.add_outcome(self, names: [Text], outcome: Outcome) {
       and event.victims == names
       and event.killed == outcome.killed
       and event.survivors == outcome.survivors
+      and event.spared == outcome.spared
   }
 
-  Outcome { killed, survivors } = outcome
-  @append_or_print(:stopped(Stopped { time: Clock.now(), victims: names, killed, survivors }))
+  Outcome { killed, survivors, spared } = outcome
+  @append_or_print(:stopped(Stopped {
+    time: Clock.now(),
+    victims: names,
+    killed,
+    survivors,
+    spared,
+  }))
 }
 
 pub fn Record.add_change(self, time: Moment, change: Change) {

@@ -1,15 +1,20 @@
 // Stops the victims, and waits until they've exited.
 import tasks
 import unix
+import ./follower { Follower }
 import ./jobs { Jobs }
+import ./record { Record }
+import ./scribe
 import ./warnings { Warnings }
 
 const poll_interval = 100ms
+const rescue_notice = 2s  // A list that's saved this long before the grace ends is always in time.
 const usual_exit_time = 10s  // A large process takes a while to give its memory back.
 
 pub data Outcome {
-  killed: List<Text>,     // the victims that outlasted the grace period
-  survivors: List<Text>,  // those that have a process which Linux refused to signal
+  killed: List<Text>,          // the victims that outlasted the grace period
+  survivors: List<Text>,       // those that have a process which Linux refused to signal
+  spared: List<Text>? = none,  // those that the list protected or dropped, if it's followed
 }
 
 pub type Canceled {}
@@ -18,7 +23,7 @@ Canceled is Shown {
   fn text(self) -> LogLine { "the wait for the victims was canceled" }
 }
 
-type Stopping { names: List<Text>, warnings: Warnings }
+type Stopping { warnings: Warnings }
 
 // If /proc can't be read, the victims are still taken to be running.
 fn Stopping.look(edit self, edit watched: Jobs) {
@@ -28,7 +33,7 @@ fn Stopping.look(edit self, edit watched: Jobs) {
 }
 
 fn Stopping.send(edit self, edit watched: Jobs, kind: unix.SignalKind) {
-  if watched.signal(@names, kind) is some(reason) { @warnings.give("a signal failed: {reason}") }
+  if watched.signal(kind) is some(reason) { @warnings.give("a signal failed: {reason}") }
 }
 
 // Asks with SIGTERM, and insists with SIGKILL after `grace`. There's no limit on the wait, since
@@ -36,33 +41,74 @@ fn Stopping.send(edit self, edit watched: Jobs, kind: unix.SignalKind) {
 //
 // The victims aren't frozen with SIGSTOP first. If that left a stopped process in an orphaned
 // group, Linux would hang up the whole group, which may hold a protected job.
-pub fn stop(edit watched: Jobs, names: [Text], grace: Duration) -> Outcome {
-  claim before Jobs.signal(_, signaled, _) { signaled == names }
-  claim if succeeds { watched.stoppable(names).is_empty() }
+pub fn stop(
+  edit watched: Jobs,
+  names: [Text],
+  grace: Duration,
+  edit list: Follower,
+  log: Record,
+) -> Outcome {
+  claim before Jobs.begin_stop(_, marked) { marked == names }
+  claim before Jobs.signal(_, _) { Jobs.begin_stop called }
+  claim before Jobs.end_stop(ending) { Jobs.begin_stop called and ending.stoppable().is_empty() }
+  claim if succeeds { Jobs.end_stop called }
 
-  var stopping = Stopping { names, warnings: Warnings.new() }, killed = List<Text>()
+  var stopping = Stopping { warnings: Warnings.new() }, killed = List<Text>()
+  watched.begin_stop(names)
   stopping.look(edit watched)
   stopping.send(edit watched, :term)
   stopping.send(edit watched, :cont)  // A suspended job can't act on SIGTERM.
 
   deadline = Clock.monotonic() + grace
+  stopping.wait_through_grace(edit watched, deadline, edit list, log)
   loop {
-    left = watched.stoppable(names)
-    if left.is_empty() {
-      return Outcome { killed, survivors: watched.survivors(names) }
-    }
+    left = watched.stoppable()
+    if left.is_empty() { break }
 
     // SIGKILL is repeated, to reach the children that were forked since the last one.
-    if Clock.monotonic() >= deadline {
-      stopping.send(edit watched, :kill)
-      for name in left { killed.push_unique(name) }
-    }
+    stopping.send(edit watched, :kill)
+    for name in left { killed.push_unique(name) }
+    list.record(log)
 
     if Clock.monotonic() >= deadline + usual_exit_time {
       stopping.warnings.give("still waiting for {left.join(", ")} to exit")
     }
 
-    if tasks.sleep(poll_interval) is not :woke { fail Canceled {} }
+    wait_to_poll()
     stopping.look(edit watched)
+  }
+
+  list.record(log)
+  spared = if list.is_on { some(watched.spared_names()) } else { none }
+  outcome = Outcome { killed, survivors: watched.survivors(), spared }
+  watched.end_stop()
+  outcome
+}
+
+fn wait_to_poll() {
+  if tasks.sleep(poll_interval) is not :woke { fail Canceled {} }
+}
+
+// Follows the list until the grace ends, or until even the spared victims have exited.
+fn Stopping.wait_through_grace(
+  edit self,
+  edit watched: Jobs,
+  deadline: MonotonicTime,
+  edit list: Follower,
+  log: Record,
+) {
+  while not watched.stoppable().is_empty() or watched.has_spared_left() {
+    time_left = deadline - Clock.monotonic()
+    has_seen_rescues = list.has_caught_up_since(deadline - rescue_notice)
+    if time_left <= 0s and has_seen_rescues { return }
+
+    // Neither the record nor the list may put off SIGKILL, unless a rescue could be missed.
+    if time_left >= scribe.write_limit { list.record(log) }
+    wait_to_poll()
+    list.catch_up(
+      edit watched,
+      if has_seen_rescues { deadline - Clock.monotonic() } else { forever },
+    )
+    @look(edit watched)
   }
 }

@@ -3,12 +3,14 @@ import system { FakeLog }
 import unix { FakeProcess }
 import ./checkpoints { Checkpoints }
 import ./job_list { Entry }
+import ./scribe { Scribe }
 import ./workstation { Task, end, pause, put, signals_to }
 
 with Fs, Disk, FileInfo, FileControl = workstation.new_disk(),
   Process, ProcessControl = FakeProcess { live_pids: [10, 11, 12, 20] },
   Log = FakeLog.new(),
-  Checkpoints = checkpoints.Inquiries.new()
+  Checkpoints = checkpoints.Inquiries.new(),
+  Scribe = scribe.Desk.new()
 
 fn two_jobs() -> Jobs {
   for task in [Task { pid: 10 }, Task { pid: 11, parent_pid: 10 }, Task { pid: 20 }] { put(task) }
@@ -17,9 +19,11 @@ fn two_jobs() -> Jobs {
 
 // Stops the job "a" while `meanwhile` plays its processes. Also returns the seconds that it took.
 fn stop_a(edit watched: Jobs, meanwhile: concurrent fn() fails io.Error) -> (Outcome, Int) {
+  var list = Follower.new(false)
+  log = Record.open("records", 0)
   start = Clock.monotonic()
   (result, _) = tasks.all(
-    () => (stop(edit watched, ["a"], 5s), (Clock.monotonic() - start).seconds()),
+    () => (stop(edit watched, ["a"], 5s, edit list, log), (Clock.monotonic() - start).seconds()),
     meanwhile,
   )
   result

@@ -65,5 +65,6 @@ test "a job has all its memory until its last thread ends, and then it's gone" (
   expected: List<Int> = if threads.all(it => it.has_ended) { [] } else { [8192] }
   expect jobs.measure().map(job => Int(job.reading.memory_bytes)) == expected
   expect jobs.memory_ceiling() == expected.sum()
-  expect jobs.stoppable(["a"]).size == expected.size
+  jobs.begin_stop(["a"])
+  expect jobs.stoppable().size == expected.size
 }
