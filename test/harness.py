@@ -36,14 +36,23 @@ def start_job(code):
     return job
 
 
-def write_list(**jobs):
+def list_text(**jobs):
     """Each job is a process, or a process and more fields for its entry."""
     entries = []
     for name, job in jobs.items():
         process, fields = job if isinstance(job, tuple) else (job, {})
         entries.append({"name": name, "pid": process.pid, **fields})
-    with open("jobs.json", "w") as file:
-        json.dump({"jobs": entries}, file)
+    return json.dumps({"jobs": entries})
+
+
+def put_file(path, text):
+    with open(f"{path}.new", "w") as file:
+        file.write(text)
+    os.rename(f"{path}.new", path)
+
+
+def write_list(**jobs):
+    put_file("jobs.json", list_text(**jobs))
 
 
 def plan(budget):
@@ -57,12 +66,12 @@ def watch(budget, records, grace="1s"):
         return start(command + ["--interval", "50ms", "--grace", grace], stderr=log)
 
 
-def events(records, kind):
+def events(records, kind=None):
     try:
         lines = open(f"{records}/decisions.jsonl").read().split("\n")[:-1]
     except FileNotFoundError:
         return []
-    return [event for event in map(json.loads, lines) if event["event"] == kind]
+    return [event for event in map(json.loads, lines) if kind in (None, event["event"])]
 
 
 def wait_for(condition):

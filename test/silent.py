@@ -1,63 +1,20 @@
 #!/usr/bin/env python3
-# Checks that the guard keeps guarding while a file server doesn't answer. Each case runs in a
-# process and a folder of its own, and they all run at once.
+# Checks that the guard keeps guarding while a file server doesn't answer.
 import json
 import os
-import subprocess
-import sys
 import time
 
-from file_server import IS_SUPPORTED, FileServer
-from harness import PROGRAM, events, plan, start, start_job, wait_for, write_list
+from cases import grow, logged, printed_events, run_cases, save, start_leak, start_old
+from cases import victims_and_basis_of_old, watch
+from harness import events, plan, start, wait_for, write_list
 
 YEAR = 365 * 24 * 3600
-
-
-def start_old():
-    return start_job("data = hold(100); work(2); ready(); rest()")
-
-
-def start_leak(mib=150, setup=""):
-    return start_job(f"{setup}\nwork(0.5); ready(); os.read(0, 1); data = hold({mib}); rest()")
-
-
-def grow(job):
-    job.stdin.write(b".")
-    job.stdin.flush()
-
-
-def save(date=None):
-    open("saving", "w").close()
-    os.utime("saving", date and (date, date))
-    os.rename("saving", "old.saved")
-    time.sleep(3)  # so that the guard sees it
-
-
-def watch(budget="200M", grace="10s"):
-    server = FileServer()
-    options = ["--jobs", "jobs.json", "--budget", budget, "--records", "records", "--grace", grace]
-    with open("log", "w") as log:
-        command = [*server.launcher, PROGRAM, "watch", *options]
-        guard = start(command, stderr=log, pass_fds=[server.other_end.fileno()])
-    wait_for(lambda: events("records", "started"))
-    time.sleep(2)  # The line has yet to be synced.
-    return guard, server
 
 
 def watch_old_and(leak, grace="10s"):
     old = start_old()
     write_list(old=(old, {"checkpoint": "old.saved"}), leak=leak)
     return old, watch(grace=grace)[1]
-
-
-def logged(prefix):
-    return [line for line in open("log").read().splitlines() if line.startswith(prefix)]
-
-
-def victims_and_basis_of_old():
-    wait_for(lambda: events("records", "stopped"))
-    [choice] = events("records", "chosen")
-    return choice["chosen"]["victims"], choice["jobs"][0]["basis"]
 
 
 def a_silent_checkpoint_is_no_save():
@@ -127,10 +84,6 @@ def a_silence_during_the_grace_spares_no_victim():
     assert wait_for(lambda: events("records", "stopped"))[0]["killed"] == ["leak"]
 
 
-def printed_events():
-    return [json.loads(line)["event"] for line in logged('{"event"')]
-
-
 def a_silent_record_goes_to_standard_error():
     leak = start_leak(mib=300)
     write_list(leak=leak)
@@ -181,13 +134,4 @@ CASES = [
     a_date_that_changes_to_the_future_is_a_save,
 ]
 
-if not IS_SUPPORTED:
-    open(os.environ["SKIP_FILE"], "w").write("file_server.py only knows x86-64's system calls")
-elif sys.argv[1:]:
-    os.mkdir(sys.argv[1])
-    os.chdir(sys.argv[1])
-    globals()[sys.argv[1]]()
-else:
-    runs = {it.__name__: subprocess.Popen([sys.executable, __file__, it.__name__]) for it in CASES}
-    failed = [name for name, run in runs.items() if run.wait() != 0]
-    assert not failed, failed
+run_cases(CASES)
