@@ -47,6 +47,8 @@ None.
   back is new. Checkpoint paths are compared by their spelling, and not by where they lead.
 - A refusal is reported again once its reason has changed, or a good list has come between. A
   silence doesn't end a reason. While /proc can't be read, only a list with a new entry is refused.
+- A list that's read again is unreadable if it's a device or over 64 MiB, since reading it could run
+  the guard out of memory. A pipe with no writer is silent.
 - A victim stays spared for that stop, whatever later lists say. One that had already exited when
   the list protected or dropped it isn't spared.
 - A job with a process that the guard may not signal counts against the budget, but isn't chosen.

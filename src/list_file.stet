@@ -10,6 +10,9 @@ import ./job_list { Entry, JobList }
 
 const answer_limit = 1s
 
+// No real list this long could be read in time, and trying could run the guard out of memory.
+const max_bytes = 64 << 20
+
 const asked = tasks.Notify.new()
 const answered = tasks.Notify.new()
 
@@ -63,6 +66,9 @@ pub fn read_in_time(patience: Duration = forever) -> Answer? {
 fn read(path: Path, load: fn() -> JobList fails settings.Invalid) -> Answer {
   loop {
     stat = io.stat(path) else fail io.error(path, :missing)
+    if stat.kind is :char_device | :block_device { fail io.error(path, :not_file) }
+    if stat.size > max_bytes { fail io.error(path, :too_large) }
+
     written = stat.modified.moment()
     answer = Answer.read(SavedList { entries: load().jobs, written }) catch e { :bad("{e}") }
     if io.stat(path) == stat { return answer }
@@ -72,6 +78,8 @@ fn read(path: Path, load: fn() -> JobList fails settings.Invalid) -> Answer {
 // Runs until it's canceled, and blocks its thread for as long as the disk does.
 pub fn answer_questions(path: Path, load: fn() -> JobList fails settings.Invalid) {
   while asked.wait_until(() => ListFile.start()) {
-    ListFile.finish(read(path, load) catch e { :bad("{e}") })
+    // This only cuts short a wait for a pipe, which would outlast the pipe's replacement.
+    answer = tasks.limit_waits(answer_limit * 2, () => read(path, load)) catch e { :bad("{e}") }
+    ListFile.finish(answer)
   }
 }

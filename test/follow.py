@@ -200,6 +200,20 @@ def relink(target):
     os.rename("link", "jobs.json")
 
 
+def an_endless_list_is_refused_and_a_pipe_is_silent():
+    old, _, _, _ = follow_old_and_leak()
+    with open("huge", "w") as file:
+        file.truncate(1 << 30)
+    os.mkfifo("pipe")
+    for target in ["huge", "/dev/zero", "pipe"]:
+        relink(target)
+        settle()
+    write_list(old=old)
+    time.sleep(5)
+    assert kinds() == ["started", "list_refused", "list_refused", "list_changed"]
+    assert len(logged("the list ")) == 1
+
+
 def a_victim_is_rescued_while_the_record_is_silent():
     old, leak, _, server = follow_old_and_leak("6s", IGNORE_SIGTERM)
     grow(leak)
@@ -235,6 +249,7 @@ run_cases([
     a_job_keeps_its_orphan,
     the_list_falls_silent,
     the_list_is_rewritten_in_place_and_relinked,
+    an_endless_list_is_refused_and_a_pipe_is_silent,
     a_victim_is_rescued_while_the_record_is_silent,
     a_silent_checkpoint_costs_one_thread_however_the_list_changes,
 ])
