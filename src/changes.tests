@@ -147,3 +147,60 @@ test "a new checkpoint that can't be examined gets one warning" {
   for _ in 0..3 { expect basis_after_a_look(edit watched) == :no_save }
   expect Log.lines.size == 1 and Log.lines[0].starts_with("can't see the checkpoint")
 }
+
+// Names and pids come from a small range, so that lists soon reuse them.
+type Slot = Int where 0 <= it <= 2
+data Line { slot: Slot, is_protected: Bool }
+type Step = replace_process(Slot) | exit(Slot) | save([Line?; 3])
+type Steps = List<Step> where it.size <= 20
+
+// An entry in force, and the start of the process that it stands for, unless it was skipped.
+data Tie { entry: Entry, start_ticks: Int? }
+
+test "the jobs match a plain model, as lists are saved and pids are reused" (steps: Steps) {
+  var watched = Jobs.find([], Clock.now()), starts = Map<Int, Int>(), ties = List<Tie>()
+  for number, step in steps {
+    match step {
+      :replace_process(slot) => {
+        put(Task { pid: 10 + slot, start_ticks: number, mib: number })
+        starts[10 + slot] = number
+      }
+      :exit(slot) => {
+        end(10 + slot)
+        _ = starts.swap_remove(10 + slot)
+      }
+      :save(lines) => {
+        var next = List<Tie>()
+        for name, drawn in lines {
+          line = drawn else continue
+          entry = Entry { name: "j{name}", pid: 10 + line.slot, is_protected: line.is_protected }
+          before = ties.first_where(it => it.entry.name == entry.name and it.entry.pid == entry.pid)
+          next.push(Tie {
+            entry,
+            start_ticks: if before is some(tie) { tie.start_ticks } else { starts.get(entry.pid) },
+          })
+        }
+
+        living = next.filter_map(it => it.start_ticks).filter(it => starts.values().has(it))
+        entries = next.map(it => it.entry)
+        if Set.of(living).size < living.size {
+          expect watched.adopt(entries, Clock.now()) fails UnsafeList(_)
+        } else {
+          _ = watched.adopt(entries, Clock.now())
+          ties = next
+        }
+      }
+    }
+  }
+
+  watched.update()
+  readings = watched.measure().map(job => job.reading).sorted()
+  running =
+    ties.filter(it => it.start_ticks is not none and starts.get(it.entry.pid) == it.start_ticks)
+  expect readings.size == running.size
+  for at, tie in running {
+    expect readings[at].name == tie.entry.name
+      and readings[at].is_protected == tie.entry.is_protected
+    expect tie.start_ticks == (readings[at].memory_bytes >> 20)
+  }
+}

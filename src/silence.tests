@@ -52,7 +52,11 @@ const time_to_notice = 10  // an interval, a second's wait for the answer, and s
 type Ticks = Int where 0 <= it <= 40
 type Spells = List<Ticks> where it.size <= 6
 
+type ListUse = read_once | followed | followed_on_server
+
 data Trial {
+  list_use: ListUse,
+  edits: Spells,  // when the list is saved with another importance for the first job
   checkpoint_is_on_server: [Bool; 3],
   record_is_on_server: Bool,
   spells: Spells,  // how long the server answers, then doesn't, then does, and so on
@@ -82,24 +86,34 @@ fn Trial.records(self) -> Text {
   if @record_is_on_server { "server/records" } else { "records" }
 }
 
+fn Trial.list(self) -> Text {
+  if @list_use is :followed_on_server { "server/jobs.json" } else { "jobs.json" }
+}
+
+fn Trial.save_list(self, importance: Int, job_count: Int = pids.size) {
+  entries = List.filled_by(job_count, job => {
+    rest =
+      "\"importance\":{if job == 0 { importance } else { 1 }},\"checkpoint\":\"{@checkpoint(job)}\""
+    "\{\"name\":\"j{job}\",\"pid\":{pids[job]},{rest}}"
+  })
+
+  write_file(@list(), "\{\"jobs\": [{entries.join(",")}]}")
+}
+
 fn put(pid: Int, mib: Int) {
   main_host().run_function(() => {
     workstation.put(Task { pid, mib, processor_seconds: 9 }) catch e { panic("{e}") }
   })
 }
 
-fn start_guard(trial: Trial) -> scenarios.HostProcess {
+fn start_guard(trial: Trial, grace_ticks: Int = grace) -> scenarios.HostProcess {
   put(workstation.own_pid, 1)
-  var entries = List<Text>()
-  for job, pid in pids {
-    put(pid, 1)
-    entries.push("\{\"name\":\"j{job}\",\"pid\":{pid},\"checkpoint\":\"{trial.checkpoint(job)}\"}")
-  }
-
-  write_file("jobs.json", "\{\"jobs\": [{entries.join(",")}]}")
+  for pid in pids { put(pid, 1) }
+  trial.save_list(1)
   write_file("server/other", "")
-  running =
-    start_command("watch --jobs jobs.json --budget 100M --records {trial.records()} --grace 2s")
+  follow = if trial.list_use is :read_once { "" } else { " --follow" }
+  places = "--jobs {trial.list()} --records {trial.records()}"
+  running = start_command("watch {places} --budget 100M --grace {tick * grace_ticks}{follow}")
   wait(1500ms)
   for job in 0..pids.size { write_file(trial.checkpoint(job), "") }
   wait(1s)
@@ -115,6 +129,7 @@ fn play(trial: Trial) -> (Int?, Int?) {
       set_disk_fault(if trial.is_silent(now) { :stalled("server") } else { :ok }, optional: true)
     }
 
+    if trial.edits.any(it => it == now) { trial.save_list(now + 2) }
     if now == trial.growth { put(leak, 200) }
     wait(start + tick * (now + 1) - Clock.monotonic())  // A change takes time too.
     if termed is none and signals_to(leak).has(:term) { termed = now }
@@ -174,6 +189,39 @@ test "a job is stopped in time and on record, however a file server comes and go
       }
     }
 
+    list_silences = if trial.list_use is :followed_on_server {
+      trial.spells.size.ceil_div(2)
+    } else {
+      0
+    }
+
+    expect running.stderr().count("the list ") <= list_silences
+    expect not running.stderr().contains("refused")
+    running.signal(:kill)
+  })
+}
+
+// The round has read the list, and waits 3 seconds for the checkpoints and the record.
+test "a list that's saved 2 seconds before the grace ends is in time, even if that's before SIGTERM"
+    with scenarios {
+  trial = Trial {
+    list_use: :followed,
+    edits: [],
+    checkpoint_is_on_server: [true; 3],
+    record_is_on_server: true,
+    spells: [],
+    growth: 0,
+  }
+
+  scenarios.run(main, autostart: false, () => {
+    sim.set_max_delay(0ms)
+    running = start_guard(trial, grace_ticks: 0)
+    set_disk_fault(:stalled("server"))
+    put(leak, 200)
+    wait(1400ms)
+    trial.save_list(1, job_count: 2)
+    wait(5s)
+    expect signals_to(leak) == [:term, :cont] and running.stderr().contains(`"spared":["j2"]`)
     running.signal(:kill)
   })
 }
