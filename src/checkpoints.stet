@@ -87,6 +87,9 @@ pub fn wait_for_answers() -> Bool {
 // Returns the checkpoint's date, or why it can't be examined. That counts as no save, which errs
 // toward keeping its job. This blocks for as long as the disk does.
 pub fn examine(checkpoint: Path) -> (Moment?, io.Error?) {
+  claim never uses files except [io.stat]
+  claim before io.stat(path) { path == checkpoint }
+
   stat = io.stat(checkpoint) catch e { return (none, e) }
   (stat?.modified.moment(), none)
 }

@@ -92,10 +92,10 @@ fn run_rounds(edit watched: Jobs, policy: Policy, log: Record) {
   // The harm: a file server that has stopped answering never holds up the rounds. So they only
   // touch files through these functions, which read /proc.
   claim never uses files except [
-    kernel.read_if_present,
-    kernel.threads_of,
-    kernel.processes,
-    kernel.can_signal,
+    kernel.read,
+    kernel.list_names,
+    FileInfo.forget_causes,
+    FileInfo.take_cause,
   ]
 
   var could_not_fit = false, warnings = Warnings.new(), list = Follower.new(policy.follows)

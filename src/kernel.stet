@@ -6,32 +6,54 @@ import ./proc { Activity, Mapping, ProcessId, ProcessStat }
 
 const longest_vfork_delay = 2s  // from the child's start until its parent has begun to wait
 
+const proc_folder: Path = "/proc"
+
+// The paths in this module start at /proc, and can't leave it by `..` or by a link.
+fn in_proc(path: Str) -> Path { proc_folder.inside(path) else panic("a path leaves /proc") }
+
+fn read(path: Str) -> List<u8> {
+  claim never uses files except [io.read]
+  claim before io.read(opened, _) { opened == proc_folder.inside(path) }
+
+  io.read(in_proc(path))
+}
+
+// With no path, it lists /proc itself.
+fn list_names(path: Str? = none) -> List<Text> {
+  claim never uses files except [io.list_names]
+  claim before io.list_names(opened) {
+    if path is some(below) { opened == proc_folder.inside(below) } else { opened == proc_folder }
+  }
+
+  io.list_names(if path is some(below) { in_proc(below) } else { proc_folder })
+}
+
 // Returns none if the process is gone.
-fn read_if_present(path: Path) -> List<u8>? {
+fn read_if_present(path: Str) -> List<u8>? {
   FileInfo.forget_causes()
-  io.read(path) catch e {
+  read(path) catch e {
     if e.reason is :missing or FileInfo.take_cause(e.reason)?.name() == "ESRCH" { return none }
     fail e
   }
 }
 
 // Also returns none if Linux hides the file from this user.
-fn read_if_visible(path: Path) -> List<u8>? {
+fn read_if_visible(path: Str) -> List<u8>? {
   read_if_present(path) catch io.Error { reason: :denied, .. } { none }
 }
 
 fn threads_of(pid: Int) -> List<Text> {
-  io.list_names("/proc/{pid}/task") catch io.Error { reason: :missing, .. } { [] }
+  list_names("{pid}/task") catch io.Error { reason: :missing, .. } { [] }
 }
 
 // Returns none if the thread is gone.
 fn activity_of(pid: Int, thread: Str) -> Activity? {
-  proc.parse_activity(try read_if_visible("/proc/{pid}/task/{thread}/stat"))
+  proc.parse_activity(try read_if_visible("{pid}/task/{thread}/stat"))
 }
 
 // Oldest first. Returns none if the thread is gone, or this kernel was built without that file.
 fn children_of(pid: Int, thread: Str) -> List<Int>? {
-  contents = try read_if_visible("/proc/{pid}/task/{thread}/children")
+  contents = try read_if_visible("{pid}/task/{thread}/children")
   contents.words().filter_map(word => word.to_int())
 }
 
@@ -39,7 +61,7 @@ fn children_of(pid: Int, thread: Str) -> List<Int>? {
 fn read_from_living_thread(pid: Int, name: Str) -> List<u8>? {
   for thread in threads_of(pid) {
     if thread == "{pid}" or activity_of(pid, thread) is some(:ended) { continue }
-    if read_if_present("/proc/{pid}/task/{thread}/{name}") is some(contents) { return contents }
+    if read_if_present("{pid}/task/{thread}/{name}") is some(contents) { return contents }
   }
 
   none
@@ -48,7 +70,7 @@ fn read_from_living_thread(pid: Int, name: Str) -> List<u8>? {
 fn read_memory_file(process: ProcessStat, name: Str) -> List<u8>? {
   pid = process.id.pid
   if process.state is :main_thread_ended { return read_from_living_thread(pid, name) }
-  read_if_present("/proc/{pid}/{name}")
+  read_if_present("{pid}/{name}")
 }
 
 // A debugger can keep ended threads as zombies for as long as it likes. While they're being read, a
@@ -62,8 +84,8 @@ fn have_all_threads_ended(pid: Int) -> Bool {
 
 // With the mount option hidepid, other users' processes are listed but can't be read.
 fn read_stat(pid: Int) -> ProcessStat? {
-  path: Path = "/proc/{pid}/stat"
-  process = proc.parse_stat(try read_if_visible(path)) else fail io.error(path, :invalid)
+  path = "{pid}/stat"
+  process = proc.parse_stat(try read_if_visible(path)) else fail io.error(in_proc(path), :invalid)
   process
 }
 
@@ -79,7 +101,7 @@ fn process_with(pid: Int) -> ProcessStat? {
 }
 
 pub fn processes() -> List<ProcessStat> {
-  io.list_names("/proc").filter_map(name => process_with(try name.to_int()))
+  list_names().filter_map(name => process_with(try name.to_int()))
 }
 
 pub fn age_of(id: ProcessId) -> Duration {
@@ -95,7 +117,7 @@ pub fn memory_ceiling(process: ProcessStat) -> Size {
 
 // If the parent's main thread has ended, this is another thread's, which still shows its memory.
 fn parent_status(process: ProcessStat) -> List<u8>? {
-  status = try read_if_visible("/proc/{process.parent_pid}/status")
+  status = try read_if_visible("{process.parent_pid}/status")
   if proc.parse_bytes(status, "RssAnon:") is not none { return status }
   read_from_living_thread(process.parent_pid, "status")
 }
@@ -104,7 +126,7 @@ fn parent_status(process: ProcessStat) -> List<u8>? {
 // threads may be changing it, so the parent's figures only have to lie between two of the child's.
 fn mirrors_parent(process: ProcessStat) -> Bool {
   if process.has_execed { return false }
-  path: Path = "/proc/{process.id.pid}/status"
+  path = "{process.id.pid}/status"
   earlier = read_if_present(path) else return false
   parent = parent_status(process) else return false
   later = read_if_present(path) else return false
@@ -116,7 +138,7 @@ fn mirrors_parent(process: ProcessStat) -> Bool {
 }
 
 fn parent_is_fork(process: ProcessStat) -> Bool {
-  stat = read_if_visible("/proc/{process.parent_pid}/stat") else return false
+  stat = read_if_visible("{process.parent_pid}/stat") else return false
   proc.parse_stat(stat)?.has_execed == false
 }
 
@@ -218,14 +240,14 @@ pub fn children(process: ProcessStat) -> List<Int> {
 // Whether it has begun to exit, called exec or reaped a child since it was listed.
 pub fn has_moved_on(process: ProcessStat) -> Bool {
   if memory_ceiling(process) == 0 { return true }
-  contents = read_if_visible("/proc/{process.id.pid}/stat") else return true
+  contents = read_if_visible("{process.id.pid}/stat") else return true
   now = proc.parse_stat(contents) else return true
   now.has_execed != process.has_execed or now.reaped_faults != process.reaped_faults
 }
 
 pub fn can_signal(process: ProcessStat) -> Bool {
-  path: Path = "/proc/{process.id.pid}/status"
+  path = "{process.id.pid}/status"
   target = read_if_present(path) else return true
-  sender = io.read("/proc/{Process.pid()}/status")
-  proc.can_signal(sender, target) else fail io.error(path, :invalid)
+  sender = read("{Process.pid()}/status")
+  proc.can_signal(sender, target) else fail io.error(in_proc(path), :invalid)
 }

@@ -61,17 +61,24 @@ pub fn read_in_time(patience: Duration = forever) -> Answer? {
   ListFile.take_answer(patience >= answer_limit)
 }
 
+pub fn stat_of(list: Path) -> io.Stat {
+  claim never uses files except [io.stat]
+  claim before io.stat(path) { path == list }
+
+  io.stat(list) else fail io.error(list, :missing)
+}
+
 // The entries have to go with their own date, which says whether a pid may have been reused. So
 // they're read again if the list was saved meanwhile.
 fn read(path: Path, load: fn() -> JobList fails settings.Invalid) -> Answer {
   loop {
-    stat = io.stat(path) else fail io.error(path, :missing)
+    stat = stat_of(path)
     if stat.kind is :char_device | :block_device { fail io.error(path, :not_file) }
     if stat.size > max_bytes { fail io.error(path, :too_large) }
 
     written = stat.modified.moment()
     answer = Answer.read(SavedList { entries: load().jobs, written }) catch e { :bad("{e}") }
-    if io.stat(path) == stat { return answer }
+    if stat_of(path) == stat { return answer }
   }
 }
 

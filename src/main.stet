@@ -4,10 +4,14 @@
 import cli
 import io
 import settings
+import ./checkpoints
 import ./choice
 import ./guard { Policy }
 import ./job_list { JobList }
 import ./jobs { Jobs }
+import ./kernel
+import ./list_file
+import ./receipt
 import ./record { Record }
 import ./report
 import ./stopping
@@ -16,6 +20,20 @@ import ./stopping
 claim never uses ProcessControl except [jobs.Job.signal]
 claim never uses jobs.Job.signal except [stopping.stop]
 claim never uses stopping.stop except [guard.run_round]
+
+// The limit on what the guard may read. It touches files only through these, and their own claims
+// say what each may do.
+claim never uses files except [
+  kernel.read,
+  kernel.list_names,
+  load_list,
+  list_file.stat_of,
+  checkpoints.examine,
+  record.Record.open,
+  receipt.append,
+  FileInfo.forget_causes,  // These two only say why a call failed.
+  FileInfo.take_cause,
+]
 
 // Keeps a list of jobs within a memory budget, by stopping those with the least work to lose.
 type Command =
@@ -72,6 +90,11 @@ fn Command.list_path(self) -> Path {
 }
 
 fn load_list() -> JobList {
+  claim never uses files except [settings.read_json]
+  claim before settings.read_json<JobList>(path, _) {
+    any cli.given<Command>() returned command { path == command.list_path() }
+  }
+
   settings.load(() => {
     command = cli.given<Command>() catch _ { panic("main has read the same command line") }
     settings.read_json<JobList>(command.list_path())
@@ -79,7 +102,7 @@ fn load_list() -> JobList {
 }
 
 fn find_jobs(path: Path) -> Jobs {
-  stat = io.stat(path) else fail io.error(path, :missing)
+  stat = list_file.stat_of(path)
   Jobs.find(load_list().jobs, stat.modified.moment())
 }
 

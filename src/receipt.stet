@@ -8,6 +8,7 @@ pub unique type Receipt { pub readonly line: Text }
 
 // This blocks for as long as the disk does.
 pub fn append(file: Path, line: Str) -> Receipt {
+  claim never uses files except [io.append_lines]
   claim if succeeds {
     any io.append_lines(path, lines, _, _) returned _ {
       path == file and lines == "{result.line}\n".bytes

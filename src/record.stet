@@ -88,6 +88,8 @@ pub type Record { pub readonly file: Path, lock: io.Lock }
 // Fails with `busy` if another guard is using the folder. Two guards would each choose victims for
 // the same shortage.
 pub fn Record.open(folder: Path, budget_bytes: Size) -> Record {
+  claim never uses files except [io.make_folders, io.lock, receipt.append]
+
   io.make_folders(folder)
   record = Record { file: "{folder}/decisions.jsonl", lock: io.lock("{folder}/", 0s) }
   started = Event.started(Started { time: Clock.now(), budget_bytes })
