@@ -45,6 +45,7 @@ None.
   with a warning.
 - With `--follow`, entries are compared with the last good list alone. One that's dropped and put
   back is new. Checkpoint paths are compared by their spelling, and not by where they lead.
+- A dropped job's processes don't join a job that has adopted them. Only a new entry takes them in.
 - A refusal is reported again once its reason has changed, or a good list has come between. A
   silence doesn't end a reason. While /proc can't be read, only a list with a new entry is refused.
 - A list that's read again is unreadable if it's a device or over 64 MiB, since reading it could run

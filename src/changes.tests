@@ -53,6 +53,15 @@ test "a job keeps its orphan while its entry stays, and gives it up when that go
   expect sizes(watched) == [("orphan", 5)]
 }
 
+test "a dropped job's orphan doesn't join the job that has adopted it" {
+  var watched = job_with_orphan(1)
+  _ = watched.adopt([a, b], Clock.now())
+  put(Task { pid: 11, parent_pid: 20, mib: 5 })
+  _ = watched.adopt([b], Clock.now())
+  watched.update()
+  expect sizes(watched) == [("b", 0)]
+}
+
 test "new entries get the start's checks" {
   var watched = Jobs.find([], Clock.now())
   written = Clock.now()

@@ -45,7 +45,8 @@ type Job {
 pub type Jobs {
   listed: Roster,  // the list in force, even the entries that have ended or were skipped
   running: List<Job>,
-  spared: List<Job> = [],   // copies of this stop's spared victims, which are only waited for
+  spared: List<Job> = [],  // copies of this stop's spared victims, which are only waited for
+  dropped: Set<ProcessId> = Set(),  // what's left of the jobs whose entries have gone
   processes: ProcessTable,  // the whole machine's, as of the last update
 }
 
@@ -110,10 +111,15 @@ pub fn Jobs.adopt(edit self, entries: [Entry], written: Moment) -> Change {
     if not new_entries.is_empty() { fail e }
   }
 
-  var kept = List<Job>(), spared = List<Job>()
+  var kept = List<Job>(), spared = List<Job>(), dropped = List<ProcessId>()
   for job in @running {
     later = listed.counterpart(job.entry)
-    if later is some(entry) { kept.push(job.with_entry(entry)) }
+    if later is some(entry) {
+      kept.push(job.with_entry(entry))
+    } else {
+      dropped.append(job.family.ids())
+    }
+
     if job.is_victim and later?.is_protected != false { spared.push(job) }
   }
 
@@ -132,6 +138,7 @@ pub fn Jobs.adopt(edit self, entries: [Entry], written: Moment) -> Change {
   @listed = listed
   @running = kept + found
   @spared.append(spared)
+  @dropped.extend(dropped)
   @update_progress()
   for entry in skipped { warn_of_skip(entry) }
   change
@@ -193,8 +200,13 @@ pub fn Jobs.update(edit self) {
 fn Jobs.update_processes(edit self) {
   @collect_answers()
   @processes = ProcessTable.new(kernel.processes())
+  @dropped.retain(id => @processes.with_pid(id.pid)?.id == id)
+
+  // A job that adopts the orphan of a dropped or spared one mustn't get it signaled.
   var taken = Set.of(@running.flat_map(job => job.family.ids()))
-  for job in @spared { taken.extend(job.family.ids()) }  // or they could join another victim
+  taken.add_all(@dropped)
+  for job in @spared { taken.extend(job.family.ids()) }
+
   for edit job in @running { job.family.update(@processes, taken) }
   for edit job in @spared { job.family.update(@processes, taken) }
   @running.retain(job => not job.family.living().is_empty())
