@@ -53,7 +53,14 @@ fn Follower.refuse(edit self, reason: Str) {
   @unrecorded.push(:refused(Clock.now(), reason))
 }
 
+pub spec fn Follower.has_recorded_all(self) -> Bool { @unrecorded.is_empty() }
+
 pub fn Follower.record(edit self, log: Record) {
+  claim @has_recorded_all()
+  claim every news in old @unrecorded {
+    if news is :changed(_, change) { Record.add_change(change: change) returned _ }
+  }
+
   for news in replace(edit @unrecorded, []) {
     match news {
       :changed(time, change) => log.add_change(time, change)

@@ -46,6 +46,13 @@ fn run_round(
 
   claim after choice.decide(_, _, _) returned :stop(_) { stopping.stop called }
 
+  // Each change to the list goes on record before a choice is made under it.
+  claim before choice.decide(_, _, _) {
+    every Jobs.adopt(_, _, _) returned change {
+      change.is_empty() or Record.add_change(change: change) returned _
+    }
+  }
+
   // Only the chosen jobs are stopped, and the choice goes on record first.
   claim before stopping.stop(names: names) {
     any choice.decide(_, _, _) returned :stop(made) {

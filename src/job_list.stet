@@ -28,25 +28,39 @@ pub fn Entry.has_same_checkpoint(self, other: Entry) -> Bool {
 }
 
 // A list's entries, by name.
-pub type Roster { by_name: Map<Text, Entry> }
+pub type Roster { pub readonly by_name: Map<Text, Entry> }
   claim every name, entry in @by_name { entry.name == name }
 
 pub fn Roster.new(entries: [Entry]) -> Roster {
+  claim every _, entry in result.by_name { entries.has(entry) }
+  claim every entry in entries { result.by_name.has(entry.name) }
+
   var by_name = Map<Text, Entry>()
   for entry in entries { by_name[entry.name] = entry }
   Roster { by_name }
 }
 
+pub spec fn Roster.has(self, entry: Entry) -> Bool { @by_name.get(entry.name) == entry }
+
 pub fn Roster.entries(self) -> List<Entry> { @by_name.values() }
 
 // This list's entry for the same job as another list's entry.
 pub fn Roster.counterpart(self, other: Entry) -> Entry? {
+  claim (result is not none) == (@by_name.get(other.name)?.pid == other.pid)
+  claim if result is some(entry) {
+    @has(entry) and entry.name == other.name and entry.pid == other.pid
+  }
+
   entry = try @by_name.get(other.name)
   if entry.pid == other.pid { entry } else { none }
 }
 
 // The entries that have no counterpart in `other`.
 pub fn Roster.without(self, other: Roster) -> List<Entry> {
+  claim every entry in result {
+    @has(entry) and other.by_name.get(entry.name)?.pid != entry.pid
+  }
+
   @entries().filter(entry => other.counterpart(entry) is none)
 }
 

@@ -49,6 +49,9 @@ pub type Jobs {
   dropped: Set<ProcessId> = Set(),  // what's left of the jobs whose entries have gone
   processes: ProcessTable,  // the whole machine's, as of the last update
 }
+  // So a job that the list doesn't have is never measured or signaled, and each of the others has
+  // the list's importance and protection.
+  claim every job in @running { @listed.has(job.entry) }
 
 // Leaves out the checkpoint.
 fn look_at(processes: Family) -> Look {
@@ -97,9 +100,32 @@ pub fn Jobs.find(entries: [Entry], written: Moment) -> Jobs {
   Jobs { listed, running, processes }
 }
 
+spec fn Job.follows(self, before: Job) -> Bool {
+  @entry.name == before.entry.name
+    and @family.root == before.family.root
+    and (before.is_victim or not @is_victim)
+}
+
 // Puts a later list in force, or else fails and takes up no part of it. A victim that it protects
 // or drops is spared. It asks about the checkpoints, but doesn't wait for the answers.
 pub fn Jobs.adopt(edit self, entries: [Entry], written: Moment) -> Change {
+  claim if fails {
+    identical(@listed, old @listed) and are_same_jobs(@running, old @running)
+  }
+
+  claim if succeeds and not result.is_empty() { identical(@listed, Roster.new(entries)) }
+
+  // The harm: an old entry never comes to stand for another process, and no job becomes a victim.
+  claim every job in @running {
+    if job.is_victim or (old @listed).by_name.get(job.entry.name)?.pid == job.entry.pid {
+      any before in old @running { job.follows(before) }
+    }
+  }
+
+  claim if succeeds and not result.is_empty() {
+    every job in @running { not (job.is_victim and job.entry.is_protected) }
+  }
+
   listed = Roster.new(entries)
   change = @listed.change_to(listed)
   if change.is_empty() { return change }
@@ -111,37 +137,70 @@ pub fn Jobs.adopt(edit self, entries: [Entry], written: Moment) -> Change {
     if not new_entries.is_empty() { fail e }
   }
 
-  var kept = List<Job>(), spared = List<Job>(), dropped = List<ProcessId>()
+  kept = jobs_kept_by(listed, @running)
+  (found, skipped) = find_new_jobs(new_entries, written, @processes)
+  check_apart(found)
+  check_apart_from(found, kept)
+
   for job in @running {
     later = listed.counterpart(job.entry)
-    if later is some(entry) {
-      kept.push(job.with_entry(entry))
-    } else {
-      dropped.append(job.family.ids())
-    }
+    if later is none { @dropped.extend(job.family.ids()) }
+    if job.is_victim and later?.is_protected != false { @spared.push(job) }
+  }
 
-    if job.is_victim and later?.is_protected != false { spared.push(job) }
+  @listed = listed
+  @running = kept + found
+  @update_progress()
+  for entry in skipped { warn_of_skip(entry) }
+  change
+}
+
+fn jobs_kept_by(listed: Roster, jobs: [Job]) -> List<Job> {
+  claim every job in result {
+    listed.has(job.entry)
+      and not (job.is_victim and job.entry.is_protected)
+      and any before in jobs { job.follows(before) }
+  }
+
+  // No job that stays is lost, and a victim stays one unless it's protected.
+  claim every before in jobs {
+    if listed.counterpart(before.entry) is some(entry) {
+      any job in result {
+        job.entry == entry
+          and identical(job.family, before.family)
+          and job.is_victim == (before.is_victim and not entry.is_protected)
+      }
+    }
+  }
+
+  var kept = List<Job>()
+  for job in jobs {
+    if listed.counterpart(job.entry) is some(entry) { kept.push(job.with_entry(entry)) }
+  }
+
+  kept
+}
+
+// Also returns the entries that aren't running.
+fn find_new_jobs(
+  entries: [Entry],
+  written: Moment,
+  processes: ProcessTable,
+) -> (List<Job>, List<Entry>) {
+  claim if succeeds {
+    every job in result.0 { entries.has(job.entry) and not job.is_victim }
   }
 
   var found = List<Job>(), skipped = List<Entry>()
-  for entry in new_entries {
-    if Job.find(entry, written, @processes) is some(job) {
+  for entry in entries {
+    if Job.find(entry, written, processes) is some(job) {
       found.push(job)
     } else {
       skipped.push(entry)
     }
   }
 
-  check_apart(found)
-  check_apart_from(found, kept)
-
-  @listed = listed
-  @running = kept + found
-  @spared.append(spared)
-  @dropped.extend(dropped)
-  @update_progress()
-  for entry in skipped { warn_of_skip(entry) }
-  change
+  (found, skipped)
 }
 
 fn Job.with_entry(self, entry: Entry) -> Job {
@@ -176,7 +235,8 @@ fn check_apart_from(found: [Job], older: [Job]) {
 
 pub fn Jobs.is_empty(self) -> Bool { @running.is_empty() }
 
-// The harm: a job is never tied to another process than the one that had its pid at the start.
+// The harm: a job is never tied to another process than the one that had its pid when it was
+// listed.
 spec fn are_same_jobs(jobs: [Job], earlier: [Job]) -> Bool {
   every job in jobs {
     any before in earlier {
@@ -198,6 +258,8 @@ pub fn Jobs.update(edit self) {
 }
 
 fn Jobs.update_processes(edit self) {
+  claim are_same_jobs(@running, old @running)
+
   @collect_answers()
   @processes = ProcessTable.new(kernel.processes())
   @dropped.retain(id => @processes.with_pid(id.pid)?.id == id)
@@ -213,6 +275,8 @@ fn Jobs.update_processes(edit self) {
 }
 
 fn Jobs.update_progress(edit self) {
+  claim are_same_jobs(@running, old @running)
+
   for edit job in @running {
     look = look_at(job.family)
     if job.entry.checkpoint is some(path) {

@@ -187,6 +187,13 @@ pub fn Record.add_outcome(self, names: [Text], outcome: Outcome) {
 }
 
 pub fn Record.add_change(self, time: Moment, change: Change) {
+  claim any Record.append_or_print(_, given) returned _ {
+    given is :list_changed(event)
+      and event.added == change.added
+      and event.removed == change.removed
+      and event.changed == change.changed
+  }
+
   Change { added, removed, changed } = change
   @append_or_print(:list_changed(ListChanged { time, added, removed, changed }))
 }

@@ -51,7 +51,11 @@ pub fn stop(
   claim before Jobs.begin_stop(_, marked) { marked == names }
   claim before Jobs.signal(_, _) { Jobs.begin_stop called }
   claim before Jobs.end_stop(ending) { Jobs.begin_stop called and ending.stoppable().is_empty() }
-  claim if succeeds { Jobs.end_stop called }
+  claim if succeeds { Jobs.end_stop called and list.has_recorded_all() }
+
+  // A spared victim isn't marked again, and from the first SIGKILL no list is taken up.
+  claim Jobs.begin_stop.calls.size <= 1
+  claim before Jobs.adopt(_, _, _) { not Jobs.signal(kind: :kill) called }
 
   var stopping = Stopping { warnings: Warnings.new() }, killed = List<Text>()
   watched.begin_stop(names)
