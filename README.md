@@ -28,7 +28,7 @@ Build it with `stet build -o cheapest`.
     Stop:     render (frees 207.4 MiB, costs 0.14s)
     Rejected: climate (frees 307.4 MiB, costs 4.95s): it wastes more work
 
-`watch` measures every second (`--interval`) until all the jobs have ended. Victims get SIGTERM, and SIGKILL 10 seconds later (`--grace`). Both commands exit with 2 if they can't start, and with 1 if they fail later.
+`watch` measures every second (`--interval`) until all the jobs have ended, or with `--follow` until it gets a signal. Victims get SIGTERM, and SIGKILL 10 seconds later (`--grace`). Both commands exit with 2 if they can't start, and with 1 if they fail later.
 
 ## The list
 
@@ -40,11 +40,46 @@ Build it with `stet build -o cheapest`.
 | `checkpoint` | Optional. A file whose modification time marks the last save. Touch it, or rename it into place, once a save is complete, since that's when the job becomes cheap to lose |
 | `protected` | If `true`, the job counts against the budget but is never stopped |
 
-The list is read once. To change it, restart the guard. Keep it outside the `--records` folder, since the guard refuses a list that it could edit itself.
+The list is read once, unless `watch` has `--follow`. Keep it outside the `--records` folder, since the guard refuses a list that it could edit itself.
 
 **A process that's orphaned before the guard has seen it escapes both the budget and the stop,** because a job isn't a control group. That goes for a daemon, and even for a process that a victim forks at SIGTERM: the victim is recorded as stopped, and its fork keeps the memory. List a daemon by its own pid. Otherwise have each parent wait for its children, or start the job under a process that adopts orphans and outlasts them (`PR_SET_CHILD_SUBREAPER`), and list that one. It has to ignore SIGTERM, so that it's still there to adopt them.
 
 If the guard sees a checkpoint's date change to one in the future, that's a save, since a file server's clock may be ahead. So an old file with such a date makes its job look cheap to stop when it's moved into place. A date that's already in the future when the guard starts is no save, and `plan` always says so.
+
+## Following the list
+
+`watch --follow` reads the list again before each round, whether it was rewritten, renamed into place or relinked. It needs a good list to start, but `{"jobs": []}` will do.
+
+- **An entry whose name and pid both stay is the same job.** It takes its new importance and protection, and keeps its processes, orphans, work and saves. A changed checkpoint path is judged as at the start. If the job has ended or was skipped, it stays so, whoever has its pid now.
+- **Any other entry is new,** and is checked as at the start. If it isn't running, it's skipped with a warning. So renaming a job forgets its orphans and seen saves.
+- **A job whose entry is gone** no longer counts.
+- **A bad list is refused whole,** and the last good one stays in force. That's one that's missing, unreadable or invalid, a device or a file over 64 MiB. It's also one with a new entry that shares a process with another of its jobs, includes the guard, or started more than 2 seconds after the list was saved. The guard tries again every round, and reports a reason once while it lasts.
+
+**To rescue a victim,** protect or drop it at least 2 seconds before its grace ends. It has had SIGTERM, but gets no more signals in that stop. The guard waits for it until the grace ends, stops the other victims as usual, and then measures again, so another job may go in its place. From the first SIGKILL, changes wait until the stop is over.
+
+### Adding a job safely
+
+Start the job first, and add it at once, under a name that the list doesn't have. Rename the new list into place, so that the guard never reads half of it, and take a lock if others edit it too:
+
+    ./simulate & pid=$!
+    flock jobs.lock python3 - simulate-7 $pid <<'END'
+    import json, os, sys
+    listed = json.load(open("jobs.json"))
+    listed["jobs"].append({"name": sys.argv[1], "pid": int(sys.argv[2])})
+    with open("jobs.new", "w") as file: json.dump(listed, file)
+    os.rename("jobs.new", "jobs.json")
+    END
+
+Then look for its `list_changed` in the record, and remove its entry when it ends.
+
+### When a reused pid could be taken for a job
+
+An entry is tied to a process when the guard first accepts it, and never again. So a stranger is only taken for a job if it has the pid by then, and started no more than 2 seconds after the list's modification time. That can happen if:
+- The job had ended before it was listed, or its pid was reused within 2 seconds of the save.
+- The entry had yet to be accepted when its job ended, and the list was then saved again. An entry waits while the list is refused or silent, and from a stop's first SIGKILL.
+- An ended job's entry is renamed, or is dropped and later put back.
+- The guard is restarted on a list that still has an ended job, and was saved after its pid was reused.
+- The list's date is ahead of the guard's clock, as a file server's may be.
 
 ## What counts as memory
 
@@ -75,16 +110,21 @@ A job's work is the processor time of its processes, and of the children that th
 
 - `started`
 - `chosen`, before any signal. It has every job's reading, the `chosen` set and the `rejected` ones, with costs in weighted milliseconds. The rejected sets are the best ways to spare each of the ten costliest victims.
-- `stopped`, once the victims have exited. It says which had to be `killed`, and lists as `survivors` any that Linux refused to signal.
+- `stopped`, once the victims have exited. It says which had to be `killed`, and lists as `survivors` any that Linux refused to signal. With `--follow` it also has the `spared` victims, which are in neither of those.
 - `cannot_fit`, when the jobs that can't be stopped are over the budget by themselves. Nothing is stopped then.
+- `list_changed`, before any choice under the new list. It has the sorted names of the entries, running or not, that were `added`, `removed`, or `changed` in importance, protection or checkpoint path. A name with a new pid is both removed and added.
+- `list_refused`, with the `reason`.
+
+Each has a `time`. An event about the list in the last 2 seconds of a grace is written once that's over, so that it can't put off SIGKILL.
 
 ## When a file server stops answering
 
-Once `watch` has recorded `started`, a silent checkpoint or records folder doesn't keep it from stopping jobs. However many are silent, each SIGTERM and SIGKILL comes at most 5 seconds late.
+Once `watch` has recorded `started`, a silent checkpoint, list or records folder doesn't keep it from stopping jobs. However many are silent, each SIGTERM and SIGKILL comes at most 5 seconds late.
 
 - A checkpoint that doesn't answer within a second counts as no save, and the guard warns once for each silence, naming the job. When it answers again it counts as before, and a save that was seen is still a seen one.
+- A followed list that isn't read within a second leaves the last good one in force, with one warning for each silence and no event. A list of 10,000 entries takes about a quarter of that.
 - An event that isn't written within 2 seconds goes to standard error, and the stop goes ahead. That line may also reach the file later. Until its write has ended, later events go straight to standard error, and after that to the file again.
-- The guard leaves one call waiting on each silent path, and makes no other there until that one returns. So a silence costs a thread for each path, however long it lasts.
+- The guard leaves one call waiting on each silent path, and makes no other there until that one returns. So a silence costs a thread for each path, however long it lasts. Pointing a link elsewhere doesn't end the silence.
 
 `plan` waits for as long as the server does, and so does `watch` until `started` has been written and synced. After that, these can still hold the guard up if they're on such a server:
 - **Its standard error,** if that's sent to a file there, even one in the records folder. Send it to a local file, a pipe or a terminal.
@@ -111,20 +151,31 @@ Beyond 15 jobs the search is usually exact too. But its work is bounded, so if m
 - It skips measuring only when a quick ceiling on the jobs' memory fits the budget, or /proc can't be read. Otherwise each job gets one reading, with its own name, importance and protection.
 - That ceiling is never below the total of the readings, provided that no figure read for a process's share is above the `RssAnon` read for it. That proviso is only tested. A job that grows just after its ceiling is read is noticed a round later.
 - It stops at most one set, which was chosen from that round's own measurement.
-- It doesn't measure again until it has found no living process in its victims, other than any that Linux refused to signal. Telling an exit from /proc is only tested.
+- It doesn't measure again until it has found no living process in the victims that weren't spared, other than any that Linux refused to signal. Telling an exit from /proc is only tested.
 
 **Signals** are proved:
 - `plan` sends none.
 - One only goes to the pid and start time of a victim's listed process, or of a descendant of that, going by the listings of /proc that the guard has seen. Once a job has been found, it's never tied to a later owner of its pid.
-- When a job is brought up to date with a listing, each child of a member joins, unless it's already taken by a job. A signal for the job is tried on every living member.
+- When a job is brought up to date with a listing, each child of a member joins, unless it's already taken by a job, even a dropped one. A signal for the job is tried on every living member.
 
 It's only tested that a list older than its processes is refused, that every job is brought up to date, that no process is in two jobs, and that each victim gets SIGTERM and then SIGKILL. That the job being signaled isn't protected is also checked on every call.
 
-**The record** is proved to be given each choice before any signal, with the victims, freed bytes and cost of the chosen and rejected sets, and then the outcome. It prints each event unless the task that writes the file reports it written, which that task only does once it has added a line. Handing lines and reports between the two is only tested, and so is the text of a line.
+**Taking up a later list** is proved:
+- Every job that's measured or signaled has an entry in the list in force, and goes by that entry's importance and protection.
+- A list that's refused changes nothing in the list in force, and adds no job. One that's accepted as a change replaces it whole.
+- An entry whose name and pid stay never comes to stand for another process.
+- A change makes no job a victim, and leaves none that it protects or drops as one. No list is taken up during a stop after its first SIGKILL.
+- A change at the start of a round is given to the record before that round's choice.
+
+It's only tested that each save is noticed, that the change is worked out rightly, which lists are refused, that a rescue is in time, and that refusals and changes during a stop are recorded.
+
+**What the guard reads** is limited when it's built, and not as it runs. package.stet says `may read anything`, because the runtime's check against a list of places waits for any of them that's silent. In its place, the compiler checks that the whole program reaches files only through the seven functions that src/main.stet names, which calls each of them makes, and that no opt-out lets data choose a path. Two of them are for the record, and the runtime still keeps writes inside `--records`. The others are proved to read only inside /proc and the `--jobs` file, or else only to ask for the details of a file that they're given, such as its date. That those are the list and its checkpoints is only tested.
+
+**The record** is proved to be given each choice before any signal, with the victims, freed bytes and cost of the chosen and rejected sets, and then the outcome. Each event after `started` is proved to be printed, unless the guard holds a receipt for that very line. The compiler checks that a receipt can't be copied, or made outside src/receipt.stet, whose one function is proved to make it only once the line has been added to the file. So that doesn't depend on how the tasks hand lines over. The JSON's layout is only tested.
 
 **A stalled reader** of standard error doesn't hold up the rounds. The compiler checks that all their messages go to a queue. That writing them out doesn't block is only tested, on a full pipe and a paused terminal.
 
-**A silent file server** doesn't hold up the rounds. The compiler checks that they touch files only through the functions that read /proc. The rest is only tested: the time limits, the warnings, and that the tasks which examine checkpoints and write the record don't block. Those tests draw silences on a simulated disk, and hold the built guard's system calls. None uses a real server.
+**A silent file server** doesn't hold up the rounds. The compiler checks that they touch files only through the functions that read /proc. The rest is only tested: the time limits, the warnings, and that reading the list, examining checkpoints and writing the record don't block them. Those tests draw silences on a simulated disk, and hold the built guard's system calls. None uses a real server.
 
 **Measuring** memory, processor time and saves is only tested, apart from a proof that no more work counts as saved than has been measured:
 - Memory is compared with a model of pages, over generated histories of forks, and with workers that come and go between any two of the guard's reads.
