@@ -409,6 +409,21 @@ pub fn Jobs.begin_stop(edit self, names: [Text]) {
   for edit job in @running { job.is_victim = names.has(job.entry.name) }
 }
 
+pub spec fn Jobs.has_victims_only_in(self, names: [Text]) -> Bool {
+  every job in @running { not job.is_victim or names.has(job.entry.name) }
+}
+
+pub spec fn Jobs.has_as_victims(self, names: [Text]) -> Bool {
+  every job in @running { job.is_victim or not names.has(job.entry.name) }
+}
+
+pub spec fn Jobs.has_stopped(self, names: [Text]) -> Bool {
+  every job in @running {
+    not names.has(job.entry.name)
+      or every process in job.family.living() { job.out_of_reach.has(process.id) }
+  }
+}
+
 pub fn Jobs.end_stop(edit self) {
   for edit job in @running { job.is_victim = false }
   @spared.clear()
@@ -417,6 +432,7 @@ pub fn Jobs.end_stop(edit self) {
 // Signals each process of the victims, even if that fails for some.
 pub fn Jobs.signal(edit self, kind: unix.SignalKind) -> system.FsError? {
   claim before Job.signal(job, _) { job.is_victim }
+  claim are_same_jobs(@running, old @running)
 
   var failure: system.FsError? = none
   for edit job in @running {

@@ -49,9 +49,10 @@ pub fn stop(
   log: Record,
 ) -> Outcome {
   claim before Jobs.begin_stop(_, marked) { marked == names }
-  claim before Jobs.signal(_, _) { Jobs.begin_stop called }
+  claim before Jobs.signal(signaled, _) { signaled.has_victims_only_in(names) }
   claim before Jobs.end_stop(ending) { Jobs.begin_stop called and ending.stoppable().is_empty() }
   claim if succeeds { Jobs.end_stop called and list.has_recorded_all() }
+  claim before Jobs.end_stop(ending) { (old list).is_on or ending.has_stopped(names) }
 
   // A spared victim isn't marked again, and from the first SIGKILL no list is taken up.
   claim Jobs.begin_stop.calls.size <= 1
@@ -66,6 +67,8 @@ pub fn stop(
   deadline = Clock.monotonic() + grace
   stopping.wait_through_grace(edit watched, deadline, edit list, log)
   loop {
+    invariant (old list).is_on or watched.has_as_victims(names)
+
     left = watched.stoppable()
     if left.is_empty() { break }
 
@@ -101,6 +104,13 @@ fn Stopping.wait_through_grace(
   edit list: Follower,
   log: Record,
 ) {
+  // Only a list can spare a victim.
+  claim every names: List<Text> {
+    if not (old list).is_on and (old watched).has_as_victims(names) {
+      watched.has_as_victims(names)
+    }
+  }
+
   while not watched.stoppable().is_empty() or watched.has_spared_left() {
     time_left = deadline - Clock.monotonic()
     has_seen_rescues = list.has_caught_up_since(deadline - rescue_notice)
