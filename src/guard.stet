@@ -1,4 +1,5 @@
 // The guard's loop: measure, choose, record, stop, and only then measure again.
+import cli
 import cores
 import io
 import settings
@@ -149,7 +150,7 @@ pub fn watch(
   policy: Policy,
   log: Record,
   list_path: Path,
-  load_list: concurrent fn() -> JobList fails settings.Invalid,
+  load_list: concurrent fn() -> JobList fails settings.Invalid | cli.Error,
 ) {
   changed = tasks.Notify.new()
   with Outbox = Backlog.new(changed), ListFile = Tray.new() {

@@ -3,6 +3,7 @@
 // on its caller's thread, even inside cores.without_blocking.
 //
 // A read that's overdue is left to finish, and no other begins meanwhile.
+import cli
 import io
 import settings
 import tasks
@@ -70,7 +71,7 @@ pub fn stat_of(list: Path) -> io.Stat {
 
 // The entries have to go with their own date, which says whether a pid may have been reused. So
 // they're read again if the list was saved meanwhile.
-fn read(path: Path, load: fn() -> JobList fails settings.Invalid) -> Answer {
+fn read(path: Path, load: fn() -> JobList fails settings.Invalid | cli.Error) -> Answer {
   loop {
     stat = stat_of(path)
     if stat.kind is :char_device | :block_device { fail io.error(path, :not_file) }
@@ -83,7 +84,7 @@ fn read(path: Path, load: fn() -> JobList fails settings.Invalid) -> Answer {
 }
 
 // Runs until it's canceled, and blocks its thread for as long as the disk does.
-pub fn answer_questions(path: Path, load: fn() -> JobList fails settings.Invalid) {
+pub fn answer_questions(path: Path, load: fn() -> JobList fails settings.Invalid | cli.Error) {
   while asked.wait_until(() => ListFile.start()) {
     // This only cuts short a wait for a pipe, which would outlast the pipe's replacement.
     answer = tasks.limit_waits(answer_limit * 2, () => read(path, load)) catch e { :bad("{e}") }

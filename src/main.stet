@@ -95,10 +95,7 @@ fn load_list() -> JobList {
     any cli.given<Command>() returned command { path == command.list_path() }
   }
 
-  settings.load(() => {
-    command = cli.given<Command>() catch _ { panic("main has read the same command line") }
-    settings.read_json<JobList>(command.list_path())
-  })
+  settings.load(() => settings.read_json<JobList>(cli.given<Command>().list_path()))
 }
 
 fn find_jobs(path: Path) -> Jobs {

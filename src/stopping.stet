@@ -67,6 +67,7 @@ pub fn stop(
   deadline = Clock.monotonic() + grace
   stopping.wait_through_grace(edit watched, deadline, edit list, log)
   loop {
+    invariant watched.has_victims_only_in(names)
     invariant (old list).is_on or watched.has_as_victims(names)
 
     left = watched.stoppable()
@@ -104,6 +105,10 @@ fn Stopping.wait_through_grace(
   edit list: Follower,
   log: Record,
 ) {
+  claim every names: List<Text> {
+    if (old watched).has_victims_only_in(names) { watched.has_victims_only_in(names) }
+  }
+
   // Only a list can spare a victim.
   claim every names: List<Text> {
     if not (old list).is_on and (old watched).has_as_victims(names) {
