@@ -77,8 +77,15 @@ fn read(path: Path, load: fn() -> JobList fails settings.Invalid | cli.Error) ->
     if stat.kind is :char_device | :block_device { fail io.error(path, :not_file) }
     if stat.size > max_bytes { fail io.error(path, :too_large) }
 
-    written = stat.modified.moment()
-    answer = Answer.read(SavedList { entries: load().jobs, written }) catch e { :bad("{e}") }
+    // A wait for a pipe would outlast the pipe's replacement, and costs no thread to give up.
+    wait_limit = if stat.kind is :pipe { answer_limit * 2 } else { forever }
+    answer = {
+      list = tasks.limit_waits(wait_limit, load)
+      Answer.read(SavedList { entries: list.jobs, written: stat.modified.moment() })
+    } catch e {
+      :bad("{e}")
+    }
+
     if stat_of(path) == stat { return answer }
   }
 }
@@ -86,8 +93,6 @@ fn read(path: Path, load: fn() -> JobList fails settings.Invalid | cli.Error) ->
 // Runs until it's canceled, and blocks its thread for as long as the disk does.
 pub fn answer_questions(path: Path, load: fn() -> JobList fails settings.Invalid | cli.Error) {
   while asked.wait_until(() => ListFile.start()) {
-    // This only cuts short a wait for a pipe, which would outlast the pipe's replacement.
-    answer = tasks.limit_waits(answer_limit * 2, () => read(path, load)) catch e { :bad("{e}") }
-    ListFile.finish(answer)
+    ListFile.finish(read(path, load) catch e { :bad("{e}") })
   }
 }

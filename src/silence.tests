@@ -1,4 +1,5 @@
 // Runs the real main in simulated time, while a file server stops answering and comes back.
+import io
 import json
 import sim
 import system
@@ -110,7 +111,7 @@ fn start_guard(trial: Trial, grace_ticks: Int = grace) -> scenarios.HostProcess 
   put(workstation.own_pid, 1)
   for pid in pids { put(pid, 1) }
   trial.save_list(1)
-  write_file("server/other", "")
+  for folder in ["server", "local"] { write_file("{folder}/other", "") }
   follow = if trial.list_use is :read_once { "" } else { " --follow" }
   places = "--jobs {trial.list()} --records {trial.records()}"
   running = start_command("watch {places} --budget 100M --grace {tick * grace_ticks}{follow}")
@@ -120,13 +121,20 @@ fn start_guard(trial: Trial, grace_ticks: Int = grace) -> scenarios.HostProcess 
   running
 }
 
+// If a scene's last work on files was io.append_lines on the server, it stalls the next call too,
+// even one on a local file. A local read in between keeps it from that.
+fn stall_server() {
+  main_host().run_function(() => _ = io.read("local/other") catch e { panic("{e}") })
+  set_disk_fault(:stalled("server"), optional: true)
+}
+
 // The leak ignores SIGTERM. Returns when it got that, and when it got SIGKILL.
 fn play(trial: Trial) -> (Int?, Int?) {
   start = Clock.monotonic()
   var termed: Int? = none, killed: Int? = none
   for now in 0..=trial.growth + interval + grace + 2 * allowed_delay {
     if trial.is_silent(now) != trial.is_silent(now - 1) {
-      set_disk_fault(if trial.is_silent(now) { :stalled("server") } else { :ok }, optional: true)
+      if trial.is_silent(now) { stall_server() } else { set_disk_fault(:ok, optional: true) }
     }
 
     if trial.edits.any(it => it == now) { trial.save_list(now + 2) }
@@ -216,7 +224,7 @@ test "a list that's saved 2 seconds before the grace ends is in time, even if th
   scenarios.run(main, autostart: false, () => {
     sim.set_max_delay(0ms)
     running = start_guard(trial, grace_ticks: 0)
-    set_disk_fault(:stalled("server"))
+    stall_server()
     put(leak, 200)
     wait(1400ms)
     trial.save_list(1, job_count: 2)

@@ -175,6 +175,19 @@ def the_list_falls_silent():
     assert len(logged("the list ")) == 1 and "list_refused" not in kinds()
 
 
+def a_silent_list_and_record_hide_no_save():
+    old, leak, other = start_old(), start_leak(), start_leak(mib=300)
+    write_list(old=(old, {"checkpoint": "old.saved"}), leak=leak, other=other)
+    _, server = follow()
+    server.fall_silent("jobs.json", "records")
+    grow(other)
+    wait_for(lambda: len(printed_events()) == 2)  # A call is waiting on each of them by now.
+    save()
+    grow(leak)
+    old.wait(7)
+    assert leak.poll() is None and not logged("the checkpoint of")
+
+
 def the_list_is_rewritten_in_place_and_relinked():
     old, leak, _, server = follow_old_and_leak()
     before = os.stat("jobs.json")
@@ -248,6 +261,7 @@ run_cases([
     a_stranger_takes_a_pid,
     a_job_keeps_its_orphan,
     the_list_falls_silent,
+    a_silent_list_and_record_hide_no_save,
     the_list_is_rewritten_in_place_and_relinked,
     an_endless_list_is_refused_and_a_pipe_is_silent,
     a_victim_is_rescued_while_the_record_is_silent,
