@@ -183,4 +183,4 @@ It's only tested that each save is noticed, that the change is worked out rightl
 - For real victims, the recorded `freed_bytes` is within 64 KiB of what their exits give back. It may be lower where two victims share pages with each other, or a job shares both inside and outside itself.
 - Real chains of forks, and real pools that keep replacing their workers, read at least the data that they hold, and don't count it twice.
 
-The scripts in test/ use real processes, up to a thousand jobs. Other users' processes and KSM are only tested on a made-up /proc.
+The scripts in test/ use real processes, up to a thousand jobs. The case of a stranger that takes a job's pid is skipped unless Linux lets the test choose a pid, as it does for root. Other users' processes and KSM are only tested on a made-up /proc.

@@ -67,6 +67,7 @@ pub fn stop(
   deadline = Clock.monotonic() + grace
   stopping.wait_through_grace(edit watched, deadline, edit list, log)
   loop {
+    // The victims are the named jobs, less any that a list has spared.
     invariant watched.has_victims_only_in(names)
     invariant (old list).is_on or watched.has_as_victims(names)
 
