@@ -1,7 +1,9 @@
 # Notes
 
 ## Open questions about the spec
-None.
+- Should a victim that can't be asked to save get SIGTERM at once? That's one whose listed process
+  has exited and left workers, or whose signal failed. The ticket makes no exception, so its SIGTERM
+  still waits for a save. It's never in `saved`.
 
 ## Rules that must always hold
 1. A job that the list in force protects, or no longer has, is never chosen or signaled.
@@ -29,6 +31,9 @@ None.
     process.
 12. No bad or silent list stops the guarding, or takes effect in part.
 13. Each accepted change to the list is on record before any choice that's made under it.
+14. Waiting for a save never puts off a SIGKILL, or another victim's SIGTERM.
+15. A job is asked to save at most once in a stop, and never if its entry named no signal at the
+    choice. Only its listed process is asked.
 
 ## Other rules
 - If no set of jobs frees enough, the guard stops nothing, records that, and keeps watching.
@@ -61,6 +66,15 @@ None.
 - The work between a save and the measurement before it counts as unsaved.
 - A save that's made while its checkpoint is silent is one that the guard didn't see. But if its date
   is in the future, it's a seen one, and all the work since the last answer counts as unsaved.
+- A victim's checkpoint is examined once more before it's asked to save, for at most 100 ms of the
+  grace. A new save is a change from that date, to one that's at most 2 seconds before the request.
+  If the checkpoint gave no answer then, the new date may be only 10 ms before the request.
+- If a list changes a victim's checkpoint path, its save is awaited there. If it takes the path
+  away, the last one still counts for that stop. What a path first shows is never a new save.
+- A victim that's asked to save gets SIGCONT after the request, and again after its SIGTERM.
+- A victim can be in `saved` as well as in `killed` or `spared`. Before `stopped`, each checkpoint
+  that has shown no new save gets a last look, and counts as no save if it's silent.
+- A `save_signal` of `null` is the same as none.
 - The guard waits as long as it takes for a victim to exit, but not for a process that Linux refuses
   to signal. A process has exited once all its threads have, even if a debugger keeps them as zombies.
 - If the record can't be written after the start, the event goes to standard error and the stop goes
