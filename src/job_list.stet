@@ -1,5 +1,6 @@
 // The operator's list of jobs, as it's written in JSON, and how one list differs from another.
 import json { Json }
+import unix
 import ./victims { Importance }
 
 pub type Name = Text
@@ -8,13 +9,24 @@ pub type Name = Text
 
 pub type Pid = Int where it > 1
 
+pub table SaveSignal | kind: unix.SignalKind {
+  usr1               | :usr1
+  usr2               | :usr2
+}
+
+pub SaveSignal is Json {
+  usr1 as "USR1"
+  usr2 as "USR2"
+}
+
 pub data Entry {
   name: Name,
   pid: Pid,
   importance: Importance = 1,
   is_protected: Bool = false,
   checkpoint: Path? = none,
-}
+  save_signal: SaveSignal? = none,
+} where save_signal is none or checkpoint is not none, "a save_signal needs a checkpoint"
 
 pub Entry is Json { is_protected as "protected" }
 
@@ -76,6 +88,7 @@ pub fn Roster.change_to(self, next: Roster) -> Change {
     later = next.counterpart(entry) else return false
     later.importance != entry.importance
       or later.is_protected != entry.is_protected
+      or later.save_signal != entry.save_signal
       or not later.has_same_checkpoint(entry)
   })
 

@@ -15,6 +15,7 @@ test "a change names the entries that differ, in order" {
     Entry { ..a, is_protected: true },
     Entry { ..a, checkpoint: "other" },
     Entry { ..a, checkpoint: none },
+    Entry { ..a, save_signal: :usr1 },
   )
   expect change([a, b], [b, edited]) == Change { changed: ["a"] }
 }

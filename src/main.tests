@@ -54,6 +54,16 @@ test "plan shows the readings, the choice and the alternatives, and signals noth
   expect ProcessControl.signal_exact never called
 }
 
+test "a save_signal makes no difference to plan" {
+  start_four_jobs()
+  expect run_command("plan --jobs jobs.json --budget 500M") == 0
+  plain = Stdout.out.utf8_lossy()
+  fields = `20, "checkpoint": "saved", "save_signal": ` + each(`"USR1"`, `"USR2"`, "null")
+  io.save("jobs.json", io.read_text("jobs.json").replace("20", fields))
+  expect run_command("plan --jobs jobs.json --budget 500M") == 0
+  expect Stdout.out.utf8_lossy() == plain.repeat(2) and ProcessControl.signal_exact never called
+}
+
 test "a budget needs a unit" {
   start_four_jobs()
   expect run_command("plan --jobs jobs.json --budget {each("48", "G", "-1G", "1.5X")}") == 2
@@ -70,6 +80,10 @@ test "a list with a mistake is refused" {
     (`{"name": "a", "pid": 1}`, "pid"),
     (`{"name": "a", "pid": 10, "importance": 0}`, "importance"),
     (`{"name": "a\n", "pid": 10}`, "must be printable"),
+    (`{"name": "a", "pid": 10, "checkpoint": "c", "save_signal": "KILL"}`, "save_signal"),
+    (`{"name": "a", "pid": 10, "checkpoint": "c", "save_signal": "usr1"}`, "save_signal"),
+    (`{"name": "a", "pid": 10, "checkpoint": "c", "save_signal": 10}`, "save_signal"),
+    (`{"name": "a", "pid": 10, "save_signal": "USR1"}`, "needs a checkpoint"),
   )
   io.save("jobs.json", "\{\"jobs\": [{entries}]}")
   expect run_command("plan --jobs jobs.json --budget 1G") == 2
