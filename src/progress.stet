@@ -91,6 +91,8 @@ pub fn Progress.update(edit self, look: Look) {
 
 pub fn Progress.is_silent(self) -> Bool { @latest.is_silent }
 
+pub fn Progress.last_date(self) -> Moment? { @save?.modified }
+
 // Returns the processor time since the last save, and how that's known.
 pub fn Progress.unsaved(self) -> (Size, Basis) {
   if @latest.checkpoint_modified is not none and @save is some(save) {

@@ -1,0 +1,43 @@
+// Tells when a victim has saved, once it has been asked to.
+//
+// A save that came just before the request mustn't be taken for the answer, or SIGTERM would cut
+// the real one short. Dates are too rough to tell those apart, so the checkpoint has to change too.
+import ./progress { Look, Progress, file_time_slack }
+
+const clock_tick = 10ms  // Linux dates files by a clock that may be this far behind.
+
+pub type SaveRequest {
+  pub readonly checkpoint: Path,
+  chosen_at: Moment,
+  is_examined: Bool,              // The checkpoint has answered at some time.
+  last_date: Moment?,             // the last that it showed, even if it's missing now
+  is_current: Bool = false,       // It has answered since the choice.
+  earliest_date: Moment? = none,  // of a new save, once the wait for one has begun
+  pub readonly has_saved: Bool = false,
+}
+
+pub fn SaveRequest.new(checkpoint: Path, seen: Progress, now: Moment) -> SaveRequest {
+  SaveRequest {
+    checkpoint,
+    chosen_at: now,
+    is_examined: seen.is_examined,
+    last_date: seen.last_date(),
+  }
+}
+
+// Without a current answer, only its date can show that a save followed the request.
+pub fn SaveRequest.begin_wait(edit self, now: Moment) {
+  @earliest_date = now - if @is_current { file_time_slack } else { clock_tick }
+}
+
+pub fn SaveRequest.update(edit self, look: Look) {
+  if look.is_silent or look.failure is not none { return }
+
+  if look.checkpoint_modified is some(date) and @last_date != date {
+    if @is_examined and @earliest_date is some(earliest) and date >= earliest { @has_saved = true }
+    @last_date = date
+  }
+
+  @is_examined = true
+  @is_current = look.at >= @chosen_at
+}
