@@ -107,7 +107,7 @@ fn save(path: Path, ahead: Duration = 0s) {
 
 fn basis_after_a_look(edit watched: Jobs) -> Basis {
   watched.update()
-  expect tasks.cancel_when(checkpoints.wait_for_answers, checkpoints.answer_questions)
+  expect tasks.cancel_when(() => checkpoints.wait_for_answers(), checkpoints.answer_questions)
   watched.collect_answers()
   watched.measure()[0].basis
 }

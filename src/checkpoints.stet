@@ -80,8 +80,8 @@ fn Inquiries.answer(edit self, path: Str, modified: Moment?, failure: io.Error? 
 }
 
 // Returns whether every open question was answered in time. It doesn't wait for an overdue one.
-pub fn wait_for_answers() -> Bool {
-  settled.wait_until(answer_limit, () => Checkpoints.is_settled())
+pub fn wait_for_answers(patience: Duration = answer_limit) -> Bool {
+  settled.wait_until(patience, () => Checkpoints.is_settled())
 }
 
 // Returns the checkpoint's date, or why it can't be examined. That counts as no save, which errs

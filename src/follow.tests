@@ -184,9 +184,9 @@ test "a victim stays spared, whatever later lists say, and its exit ends the sto
 }
 
 // Adds the other job. Then both that and the leak have to go, to make room for the protected job.
-fn have_two_chosen() {
+fn have_two_chosen(first: Str = leak) {
   put(Task { pid: 30, mib: 1 })
-  save_list([protected(week), leak, other])
+  save_list([protected(week), first, other])
   pause(2s)
   put(Task { pid: 10, mib: 200 })
   while signals_to(20).is_empty() { pause(10ms) }
@@ -237,5 +237,59 @@ test "from the first SIGKILL, a change waits until the stop is over" {
     pause(2s)
     expect events()[1..] == ["stopped victims=leak killed=leak", "list_changed changed=leak"]
     expect io.read_text("records/decisions.jsonl").contains(`"survivors":[],"spared":[]}`)
+  })
+}
+
+fn saving(entry: Str, signal: Str = "USR1", checkpoint: Str = "saved") -> Text {
+  "{entry}, \"checkpoint\": \"{checkpoint}\", \"save_signal\": \"{signal}\""
+}
+
+fn save(checkpoint: Path = "saved") {
+  Fs.time = Clock.now().ms() * 1_000_000
+  io.save(checkpoint, "")
+}
+
+test "only the listed process is asked to save, and all of them get SIGTERM once it has" {
+  (signal, kind) = each(("USR1", unix.SignalKind.usr1), ("USR2", unix.SignalKind.usr2))
+  follow([week, saving(leak, signal)], () => {
+    put(Task { pid: 21, parent_pid: 20 })
+    have_leak_chosen()
+    pause(2s)
+    expect signals_to(20) == [kind, :cont] and signals_to(21) == [:cont]
+    if each(false, true) { io.save("/proc/10/stat", "") }  // Then /proc can't be read.
+    for _ in 0..2 {
+      save()
+      pause(500ms)
+      expect signals_to(20) == [kind, :cont, :term, :cont]
+      expect signals_to(21) == [:cont, :term, :cont]
+    }
+  })
+}
+
+test "a victim that doesn't save gets no SIGTERM, and puts off no other signal" {
+  follow([protected(week), leak], () => {
+    save()
+    have_two_chosen(saving(leak))
+    pause(5s)
+    expect signals_to(20) == [:usr1, :cont] and signals_to(30) == [:term, :cont]
+    pause(1s)
+    expect signals_to(20).has(:kill) and signals_to(30).has(:kill)
+    save()
+    pause(1s)
+    expect signals_to(20)[2..].all(it => it is :kill)
+  })
+}
+
+test "nobody is asked to save in place of a listed process that has exited" {
+  follow([week, saving(leak)], () => {
+    put(Task { pid: 21, parent_pid: 20 })
+    pause(2s)
+    put(Task { pid: 20, start_ticks: 5 })
+    put(Task { pid: 21, mib: 150 })
+    pause(2s)
+    expect signals_to(21) == [:cont]
+    save()
+    pause(500ms)
+    expect signals_to(20) == [] and signals_to(21) == [:cont, :term, :cont]
   })
 }

@@ -9,6 +9,7 @@ import ./kernel { Residency }
 import ./memory
 import ./proc { ProcessId }
 import ./progress { Basis, Look, Progress }
+import ./saving { SaveRequest }
 import ./victims { Reading }
 
 // A list that can't be followed without the risk of stopping the wrong process.
@@ -38,6 +39,8 @@ type Job {
   progress: Progress,
   out_of_reach: Set<ProcessId> = Set(),  // the processes that Linux has refused to signal
   is_victim: Bool = false,               // It's being stopped, and hasn't been spared.
+  has_had_term: Bool = false,            // in this stop
+  request: SaveRequest? = none,          // for a victim whose entry had a save_signal at the choice
 }
   claim @family.root.pid == @entry.pid
 
@@ -293,6 +296,7 @@ pub fn Jobs.collect_answers(edit self) {
 
   looks = Checkpoints.collect()
   for edit job in @running {
+    job.update_request(looks)
     path = job.entry.checkpoint else continue
     look = looks.get((path.display(), job.family.root)) else continue
     if look.is_silent and not job.progress.is_silent() {
@@ -302,6 +306,24 @@ pub fn Jobs.collect_answers(edit self) {
 
     if not job.progress.is_examined { warn_of_checkpoint(job.entry, look.failure) }
     job.progress.update(look)
+  }
+}
+
+fn Job.update_request(edit self, looks: Map<(Text, ProcessId), Look>) {
+  edit request = @request else return
+  request.update(looks.get((request.checkpoint.display(), @family.root)) else return)
+}
+
+fn Job.awaits_save(self) -> Bool { @request?.has_saved == false }
+
+pub fn Jobs.awaits_save(self) -> Bool { @running.any(job => job.awaits_save()) }
+
+// Asks about the checkpoints that have yet to show a new save, but doesn't wait for the answers.
+pub fn Jobs.look_for_saves(self) {
+  for job in @running {
+    if job.request is some(request) and job.awaits_save() {
+      Checkpoints.ask(request.checkpoint, job.family.root, look_at(job.family))
+    }
   }
 }
 
@@ -401,12 +423,40 @@ fn Job.signal(edit self, kind: unix.SignalKind) -> system.FsError? {
   failure
 }
 
+// Only the listed process gets the signal, since its workers would die of it.
+fn Job.ask_to_save(edit self) -> system.FsError? {
+  require not @entry.is_protected
+
+  signal = try @entry.save_signal
+  edit request = @request else return none
+  request.begin_wait(Clock.now())
+  root = @family.root
+  if not @family.living().any(it => it.id == root) { return none }
+
+  match ProcessControl.signal_exact(root.pid, root.start_ticks, signal.kind) {
+    :done | :failed(:missing) => {}
+    :failed(:denied) => _ = @out_of_reach.add(root)
+    :failed(reason) => return reason
+  }
+
+  none
+}
+
 // Marks the named jobs as victims. From then on a name won't do, since a later list may give it to
 // another process.
 pub fn Jobs.begin_stop(edit self, names: [Text]) {
   claim every job in @running { job.is_victim == names.has(job.entry.name) }
 
-  for edit job in @running { job.is_victim = names.has(job.entry.name) }
+  for edit job in @running {
+    job.is_victim = names.has(job.entry.name)
+    job.has_had_term = false
+    job.request = if job.is_victim { job.new_request() } else { none }
+  }
+}
+
+fn Job.new_request(self) -> SaveRequest? {
+  if @entry.save_signal is none { return none }
+  SaveRequest.new(try @entry.checkpoint, @progress, Clock.now())
 }
 
 pub spec fn Jobs.has_victims_only_in(self, names: [Text]) -> Bool {
@@ -425,7 +475,11 @@ pub spec fn Jobs.has_stopped(self, names: [Text]) -> Bool {
 }
 
 pub fn Jobs.end_stop(edit self) {
-  for edit job in @running { job.is_victim = false }
+  for edit job in @running {
+    job.is_victim = false
+    job.request = none
+  }
+
   @spared.clear()
 }
 
@@ -437,6 +491,31 @@ pub fn Jobs.signal(edit self, kind: unix.SignalKind) -> system.FsError? {
   var failure: system.FsError? = none
   for edit job in @running {
     if job.is_victim { failure = job.signal(kind) else failure }
+  }
+
+  failure
+}
+
+// Sends SIGTERM to each victim that has yet to get it, unless it's waiting for that one to save.
+pub fn Jobs.terminate(edit self) -> system.FsError? {
+  var failure: system.FsError? = none
+  for edit job in @running {
+    if not job.is_victim or job.has_had_term or job.awaits_save() { continue }
+    failure = job.signal(:term) else failure
+    failure = job.signal(:cont) else failure  // A suspended job can't act on a signal.
+    job.has_had_term = true
+  }
+
+  failure
+}
+
+// Sends each victim its entry's save_signal, if that has one, and wakes it.
+pub fn Jobs.ask_to_save(edit self) -> system.FsError? {
+  var failure: system.FsError? = none
+  for edit job in @running {
+    if not job.is_victim or not job.awaits_save() { continue }
+    failure = job.ask_to_save() else failure
+    failure = job.signal(:cont) else failure
   }
 
   failure

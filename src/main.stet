@@ -17,8 +17,9 @@ import ./report
 import ./stopping
 
 // Signals are only sent to stop the victims that a round of the guard has chosen.
-claim never uses ProcessControl except [jobs.Job.signal]
+claim never uses ProcessControl except [jobs.Job.signal, jobs.Job.ask_to_save]
 claim never uses jobs.Job.signal except [stopping.stop]
+claim never uses jobs.Job.ask_to_save except [stopping.stop]
 claim never uses stopping.stop except [guard.run_round]
 
 // The limit on what the guard may read. It touches files only through these, and their own claims
@@ -54,7 +55,7 @@ data Watch {
   budget: Budget,           // how much memory they may hold in all, such as 48G
   records: cli.File,        // where to keep decisions.jsonl
   interval: Interval = 1s,  // the pause between measurements
-  grace: Grace = 10s,       // how long a victim has between SIGTERM and SIGKILL
+  grace: Grace = 10s,       // how long a victim has to save and exit before SIGKILL
   follow: Bool,             // take up changes to the list, and keep running when it has no jobs
 }
 

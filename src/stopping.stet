@@ -1,6 +1,7 @@
 // Stops the victims, and waits until they've exited.
+import system
 import tasks
-import unix
+import ./checkpoints
 import ./follower { Follower }
 import ./jobs { Jobs }
 import ./record { Record }
@@ -30,14 +31,18 @@ fn Stopping.look(edit self, edit watched: Jobs) {
   watched.update() catch e {
     @warnings.give("can't see whether the victims have exited: {e}")
   }
+
+  watched.look_for_saves()
 }
 
-fn Stopping.send(edit self, edit watched: Jobs, kind: unix.SignalKind) {
-  if watched.signal(kind) is some(reason) { @warnings.give("a signal failed: {reason}") }
+fn Stopping.warn_of(edit self, failure: system.FsError?) {
+  if failure is some(reason) { @warnings.give("a signal failed: {reason}") }
 }
 
 // Asks with SIGTERM, and insists with SIGKILL after `grace`. There's no limit on the wait, since
 // choosing again while a victim still held its memory would cost more jobs for nothing.
+//
+// A victim with a save_signal gets that first, and SIGTERM only once it has saved.
 //
 // The victims aren't frozen with SIGSTOP first. If that left a stopped process in an orphaned
 // group, Linux would hang up the whole group, which may hold a protected job.
@@ -61,10 +66,16 @@ pub fn stop(
   var stopping = Stopping { warnings: Warnings.new() }, killed = List<Text>()
   watched.begin_stop(names)
   stopping.look(edit watched)
-  stopping.send(edit watched, :term)
-  stopping.send(edit watched, :cont)  // A suspended job can't act on SIGTERM.
+  stopping.warn_of(watched.terminate())
 
   deadline = Clock.monotonic() + grace
+  if watched.awaits_save() {
+    // The choice may be seconds old, and a save since then is no answer to the request.
+    _ = checkpoints.wait_for_answers(min(poll_interval, grace))
+    watched.collect_answers()
+    stopping.warn_of(watched.ask_to_save())
+  }
+
   stopping.wait_through_grace(edit watched, deadline, edit list, log)
   loop {
     // The victims are the named jobs, less any that a list has spared.
@@ -75,7 +86,7 @@ pub fn stop(
     if left.is_empty() { break }
 
     // SIGKILL is repeated, to reach the children that were forked since the last one.
-    stopping.send(edit watched, :kill)
+    stopping.warn_of(watched.signal(:kill))
     for name in left { killed.push_unique(name) }
     list.record(log)
 
@@ -130,5 +141,6 @@ fn Stopping.wait_through_grace(
       if has_seen_rescues { deadline - Clock.monotonic() } else { forever },
     )
     @look(edit watched)
+    @warn_of(watched.terminate())
   }
 }
