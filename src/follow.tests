@@ -48,6 +48,10 @@ fn follow(entries: [Str], scene: concurrent fn() fails io.Error | json.Error) {
   )
 }
 
+const name_fields = [
+  "added", "removed", "changed", "victims", "killed", "survivors", "spared", "saved",
+]
+
 // The events after `started`, each with its lists of names that aren't empty.
 fn events() -> List<Text> {
   io.read_text("records/decisions.jsonl").lines()[1..].map(line => {
@@ -55,7 +59,7 @@ fn events() -> List<Text> {
     var words: Text = event.at("event").text()
     _ = event.at("time").decode<Moment>()
     details = if words == "chosen" { event.at("chosen") } else { event.root() }
-    for field in ["added", "removed", "changed", "victims", "killed", "survivors", "spared"] {
+    for field in name_fields {
       if not details.at(field).has_value() { continue }
       names = details.at(field).decode<List<Text>>()
       if not names.is_empty() { words.add(" {field}={names.join("+")}") }
@@ -291,5 +295,65 @@ test "nobody is asked to save in place of a listed process that has exited" {
     save()
     pause(500ms)
     expect signals_to(20) == [] and signals_to(21) == [:cont, :term, :cont]
+    end(21)
+    pause(500ms)
+    expect io.read_text("records/decisions.jsonl").contains(`"saved":[]`)
+  })
+}
+
+test "a victim that saves and exits at once is on record as saved, even after SIGKILL" {
+  (delay, killed) = each((1s, ""), (6s, " killed=leak"))
+  follow([week, saving(leak)], () => {
+    have_leak_chosen()
+    pause(delay)
+    save()
+    end(20)
+    pause(500ms)
+    expect events() == ["chosen victims=leak", "stopped victims=leak{killed} saved=leak"]
+
+    put(Task { pid: 10, mib: 300 })
+    pause(2s)
+    end(10)
+    pause(500ms)
+    expect events().size == 4 and io.read_text("records/decisions.jsonl").count(`"saved"`) == 1
+  })
+}
+
+test "a checkpoint that's touched well after its victim's exit isn't that victim's save" {
+  follow([protected(week), leak], () => {
+    have_two_chosen(saving(leak))
+    end(20)
+    pause(1s)
+    save()
+    end(30)
+    pause(500ms)
+    expect events()[2..] == ["stopped victims=leak+other"]
+  })
+}
+
+test "a spared victim that saves gets no SIGTERM, and is on record as saved" {
+  rescue = each(protected(saving(leak)), saving(`"name": "renamed", "pid": 20`), other)
+  follow([week, saving(leak)], () => {
+    have_leak_chosen()
+    save_list([week, rescue])
+    pause(1s)
+    save()
+    pause(1s)
+    end(20)
+    pause(500ms)
+    expect events()[2..] == ["stopped victims=leak spared=leak saved=leak"]
+    expect signals_to(20) == [:usr1, :cont]
+  })
+}
+
+test "a request that fails isn't repeated" {
+  follow([week, saving(leak)], () => {
+    ProcessControl.signal_exact.answer_next(:failed(:other))
+    have_leak_chosen()
+    save()
+    pause(500ms)
+    end(20)
+    pause(500ms)
+    expect signals_to(20) == [:usr1, :cont, :term, :cont] and events()[1] == "stopped victims=leak"
   })
 }

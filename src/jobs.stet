@@ -49,6 +49,7 @@ pub type Jobs {
   listed: Roster,  // the list in force, even the entries that have ended or were skipped
   running: List<Job>,
   spared: List<Job> = [],  // copies of this stop's spared victims, which are only waited for
+  ended: List<Job> = [],  // this stop's victims that had a request, and have exited
   dropped: Set<ProcessId> = Set(),  // what's left of the jobs whose entries have gone
   processes: ProcessTable,  // the whole machine's, as of the last update
 }
@@ -210,6 +211,7 @@ fn Job.with_entry(self, entry: Entry) -> Job {
   proved require entry.pid == @entry.pid
 
   var job = Job { ..self, entry, is_victim: @is_victim and not entry.is_protected }
+  if not job.is_victim { job.request = none }  // A spared victim's copy keeps it.
   if not entry.has_same_checkpoint(@entry) { job.progress = Progress.unexamined(look_at(@family)) }
   job
 }
@@ -272,9 +274,17 @@ fn Jobs.update_processes(edit self) {
   taken.add_all(@dropped)
   for job in @spared { taken.extend(job.family.ids()) }
 
-  for edit job in @running { job.family.update(@processes, taken) }
-  for edit job in @spared { job.family.update(@processes, taken) }
-  @running.retain(job => not job.family.living().is_empty())
+  for edit job in @running { job.update_processes(@processes, taken) }
+  for edit job in @spared { job.update_processes(@processes, taken) }
+  @ended.append(@running.filter(job => job.request is not none and job.has_ended()))
+  @running.retain(job => not job.has_ended())
+}
+
+fn Job.has_ended(self) -> Bool { @family.living().is_empty() }
+
+fn Job.update_processes(edit self, processes: ProcessTable, taken: Set<ProcessId>) {
+  @family.update(processes, taken)
+  if @has_ended() and edit @request is some(request) { request.note_exit(Clock.now()) }
 }
 
 fn Jobs.update_progress(edit self) {
@@ -295,6 +305,8 @@ pub fn Jobs.collect_answers(edit self) {
   claim are_same_jobs(@running, old @running)
 
   looks = Checkpoints.collect()
+  for edit job in @spared { job.update_request(looks) }
+  for edit job in @ended { job.update_request(looks) }
   for edit job in @running {
     job.update_request(looks)
     path = job.entry.checkpoint else continue
@@ -320,11 +332,34 @@ pub fn Jobs.awaits_save(self) -> Bool { @running.any(job => job.awaits_save()) }
 
 // Asks about the checkpoints that have yet to show a new save, but doesn't wait for the answers.
 pub fn Jobs.look_for_saves(self) {
-  for job in @running {
-    if job.request is some(request) and job.awaits_save() {
-      Checkpoints.ask(request.checkpoint, job.family.root, look_at(job.family))
-    }
+  for job in @running { job.look_for_save() }
+  for job in @spared { job.look_for_save() }
+  for job in @ended { job.look_for_save() }
+}
+
+fn Job.look_for_save(self) {
+  if @request is some(request) and request.is_open() {
+    Checkpoints.ask(request.checkpoint, @family.root, look_at(@family))
   }
+}
+
+// This stop's requests, each with its victim's name.
+fn Jobs.requests(self) -> List<(Text, SaveRequest)> {
+  requests_of(@running) + requests_of(@spared) + requests_of(@ended)
+}
+
+fn requests_of(jobs: [Job]) -> List<(Text, SaveRequest)> {
+  jobs.filter_map(job => (job.entry.name, try job.request))
+}
+
+pub fn Jobs.has_open_request(self) -> Bool { @requests().any(((_, request)) => request.is_open()) }
+
+// The victims that were asked and then saved, or none if no victim had a save_signal.
+pub fn Jobs.saved_names(self) -> List<Text>? {
+  requests = @requests()
+  if requests.is_empty() { return none }
+  answered = requests.filter(((_, request)) => request.was_sent and request.has_saved)
+  answered.map(((name, _)) => name).sorted()
 }
 
 spec fn resident_bytes(jobs: [Job], resident: Residency) -> Int {
@@ -434,7 +469,8 @@ fn Job.ask_to_save(edit self) -> system.FsError? {
   if not @family.living().any(it => it.id == root) { return none }
 
   match ProcessControl.signal_exact(root.pid, root.start_ticks, signal.kind) {
-    :done | :failed(:missing) => {}
+    :done => request.was_sent = true
+    :failed(:missing) => {}
     :failed(:denied) => _ = @out_of_reach.add(root)
     :failed(reason) => return reason
   }
@@ -481,6 +517,7 @@ pub fn Jobs.end_stop(edit self) {
   }
 
   @spared.clear()
+  @ended.clear()
 }
 
 // Signals each process of the victims, even if that fails for some.

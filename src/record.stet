@@ -43,6 +43,7 @@ data Stopped {
   killed: List<Text>,
   survivors: List<Text>,
   spared: List<Text>? = none,
+  saved: List<Text>? = none,
 }
 
 data ListChanged { time: Moment, added: List<Name>, removed: List<Name>, changed: List<Name> }
@@ -174,15 +175,17 @@ pub fn Record.add_outcome(self, names: [Text], outcome: Outcome) {
       and event.killed == outcome.killed
       and event.survivors == outcome.survivors
       and event.spared == outcome.spared
+      and event.saved == outcome.saved
   }
 
-  Outcome { killed, survivors, spared } = outcome
+  Outcome { killed, survivors, spared, saved } = outcome
   @append_or_print(:stopped(Stopped {
     time: Clock.now(),
     victims: names,
     killed,
     survivors,
     spared,
+    saved,
   }))
 }
 

@@ -13,6 +13,9 @@ pub type SaveRequest {
   last_date: Moment?,             // the last that it showed, even if it's missing now
   is_current: Bool = false,       // It has answered since the choice.
   earliest_date: Moment? = none,  // of a new save, once the wait for one has begun
+  exited_at: Moment? = none,      // when the job was found to have ended
+  is_missed: Bool = false,        // The checkpoint showed no new save after that.
+  pub was_sent: Bool = false,
   pub readonly has_saved: Bool = false,
 }
 
@@ -30,8 +33,13 @@ pub fn SaveRequest.begin_wait(edit self, now: Moment) {
   @earliest_date = now - if @is_current { file_time_slack } else { clock_tick }
 }
 
+pub fn SaveRequest.note_exit(edit self, now: Moment) { @exited_at = @exited_at else now }
+
+// Whether its checkpoint is still worth examining.
+pub fn SaveRequest.is_open(self) -> Bool { not @has_saved and not @is_missed }
+
 pub fn SaveRequest.update(edit self, look: Look) {
-  if look.is_silent or look.failure is not none { return }
+  if not @is_open() or look.is_silent or look.failure is not none { return }
 
   if look.checkpoint_modified is some(date) and @last_date != date {
     if @is_examined and @earliest_date is some(earliest) and date >= earliest { @has_saved = true }
@@ -40,4 +48,5 @@ pub fn SaveRequest.update(edit self, look: Look) {
 
   @is_examined = true
   @is_current = look.at >= @chosen_at
+  @is_missed = not @has_saved and @exited_at is some(exited_at) and look.at >= exited_at
 }

@@ -16,6 +16,7 @@ pub data Outcome {
   killed: List<Text>,          // the victims that outlasted the grace period
   survivors: List<Text>,       // those that have a process which Linux refused to signal
   spared: List<Text>? = none,  // those that the list protected or dropped, if it's followed
+  saved: List<Text>? = none,   // those that were asked and then saved, if any had a save_signal
 }
 
 pub type Canceled {}
@@ -98,11 +99,23 @@ pub fn stop(
     stopping.look(edit watched)
   }
 
+  take_last_look(edit watched)
   list.record(log)
   spared = if list.is_on { some(watched.spared_names()) } else { none }
-  outcome = Outcome { killed, survivors: watched.survivors(), spared }
+  outcome = Outcome { killed, survivors: watched.survivors(), spared, saved: watched.saved_names() }
   watched.end_stop()
   outcome
+}
+
+// A victim may have saved just before it exited. A call on its checkpoint that was already under
+// way can't show that, so there may have to be another.
+fn take_last_look(edit watched: Jobs) {
+  for _ in 0..2 {
+    if not watched.has_open_request() { return }
+    watched.look_for_saves()
+    _ = checkpoints.wait_for_answers()
+    watched.collect_answers()
+  }
 }
 
 fn wait_to_poll() {
