@@ -357,3 +357,45 @@ test "a request that fails isn't repeated" {
     expect signals_to(20) == [:usr1, :cont, :term, :cont] and events()[1] == "stopped victims=leak"
   })
 }
+
+test "a save_signal that's added during a stop counts from the next choice" {
+  follow([week, leak], () => {
+    have_leak_chosen()
+    save_list([saving(week), saving(leak)])
+    pause(1s)
+    put(Task { pid: 10, mib: 300 })
+    end(20)
+    pause(2s)
+    expect signals_to(20) == [:term, :cont] and signals_to(10) == [:usr1, :cont]
+    expect not io.read_text("records/decisions.jsonl").contains(`"saved"`)
+  })
+}
+
+test "a victim's save is still awaited if its save_signal is changed or taken away" {
+  later = each(saving(leak, "USR2"), leak + `, "checkpoint": "saved"`, leak)
+  follow([week, saving(leak)], () => {
+    have_leak_chosen()
+    save_list([week, later])
+    pause(1s)
+    expect signals_to(20) == [:usr1, :cont]
+    save()
+    pause(500ms)
+    end(20)
+    pause(500ms)
+    expect signals_to(20) == [:usr1, :cont, :term, :cont]
+    expect events()[1..] == ["list_changed changed=leak", "stopped victims=leak saved=leak"]
+  })
+}
+
+test "a victim's new checkpoint path isn't a save, but its save is awaited there" {
+  follow([week, saving(leak)], () => {
+    have_leak_chosen()
+    save("moved")
+    save_list([week, saving(leak, checkpoint: "moved")])
+    pause(1s)
+    expect signals_to(20) == [:usr1, :cont]
+    save("moved")
+    pause(500ms)
+    expect signals_to(20) == [:usr1, :cont, :term, :cont]
+  })
+}

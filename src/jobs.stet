@@ -212,6 +212,7 @@ fn Job.with_entry(self, entry: Entry) -> Job {
 
   var job = Job { ..self, entry, is_victim: @is_victim and not entry.is_protected }
   if not job.is_victim { job.request = none }  // A spared victim's copy keeps it.
+  if edit job.request is some(request) and entry.checkpoint is some(path) { request.move_to(path) }
   if not entry.has_same_checkpoint(@entry) { job.progress = Progress.unexamined(look_at(@family)) }
   job
 }

@@ -33,6 +33,11 @@ pub fn SaveRequest.begin_wait(edit self, now: Moment) {
   @earliest_date = now - if @is_current { file_time_slack } else { clock_tick }
 }
 
+pub fn SaveRequest.move_to(edit self, checkpoint: Path) {
+  if checkpoint.display() == @checkpoint.display() { return }
+  self = SaveRequest { ..self, checkpoint, is_examined: false, last_date: none }
+}
+
 pub fn SaveRequest.note_exit(edit self, now: Moment) { @exited_at = @exited_at else now }
 
 // Whether its checkpoint is still worth examining.
