@@ -2,7 +2,7 @@
 import system
 import ./job_list { Change }
 import ./jobs { Jobs }
-import ./list_file { SavedList }
+import ./list_file { Answer, SavedList }
 import ./record { Record }
 
 type News = changed(Moment, Change) | refused(Moment, reason: Text)
@@ -18,13 +18,16 @@ pub type Follower {
 
 pub fn Follower.new(is_on: Bool) -> Follower { Follower { is_on } }
 
-// Puts the list in force as it is now, unless it's bad or silent, or takes longer than `patience`.
-pub fn Follower.catch_up(edit self, edit watched: Jobs, patience: Duration = forever) {
+// Puts the list in force as it is now, unless it's bad or silent.
+pub fn Follower.catch_up(edit self, edit watched: Jobs) {
   if not @is_on { return }
 
   now = Clock.monotonic()
-  answer = list_file.read_in_time(patience) else return
-  @asked_at = now
+  if list_file.read_in_time() is some(answer) { @take_up(edit watched, answer, now) }
+}
+
+pub fn Follower.take_up(edit self, edit watched: Jobs, answer: Answer, asked_at: MonotonicTime) {
+  @asked_at = asked_at
   match answer {
     :read(list) => @adopt(edit watched, list)
     :bad(reason) => @refuse(reason)

@@ -91,11 +91,11 @@ fn Trial.list(self) -> Text {
   if @list_use is :followed_on_server { "server/jobs.json" } else { "jobs.json" }
 }
 
-fn Trial.save_list(self, importance: Int, job_count: Int = pids.size) {
+fn Trial.save_list(self, importance: Int, job_count: Int = pids.size, fields: Str = "") {
   entries = List.filled_by(job_count, job => {
     rest =
       "\"importance\":{if job == 0 { importance } else { 1 }},\"checkpoint\":\"{@checkpoint(job)}\""
-    "\{\"name\":\"j{job}\",\"pid\":{pids[job]},{rest}}"
+    "\{\"name\":\"j{job}\",\"pid\":{pids[job]},{rest}{fields}}"
   })
 
   write_file(@list(), "\{\"jobs\": [{entries.join(",")}]}")
@@ -107,10 +107,10 @@ fn put(pid: Int, mib: Int) {
   })
 }
 
-fn start_guard(trial: Trial, grace_ticks: Int = grace) -> scenarios.HostProcess {
+fn start_guard(trial: Trial, grace_ticks: Int = grace, fields: Str = "") -> scenarios.HostProcess {
   put(workstation.own_pid, 1)
   for pid in pids { put(pid, 1) }
-  trial.save_list(1)
+  trial.save_list(1, fields: fields)
   for folder in ["server", "local"] { write_file("{folder}/other", "") }
   follow = if trial.list_use is :read_once { "" } else { " --follow" }
   places = "--jobs {trial.list()} --records {trial.records()}"
@@ -128,15 +128,17 @@ fn stall_server() {
   set_disk_fault(:stalled("server"), optional: true)
 }
 
+fn play_server(trial: Trial, now: Int) {
+  if trial.is_silent(now) == trial.is_silent(now - 1) { return }
+  if trial.is_silent(now) { stall_server() } else { set_disk_fault(:ok, optional: true) }
+}
+
 // The leak ignores SIGTERM. Returns when it got that, and when it got SIGKILL.
 fn play(trial: Trial) -> (Int?, Int?) {
   start = Clock.monotonic()
   var termed: Int? = none, killed: Int? = none
   for now in 0..=trial.growth + interval + grace + 2 * allowed_delay {
-    if trial.is_silent(now) != trial.is_silent(now - 1) {
-      if trial.is_silent(now) { stall_server() } else { set_disk_fault(:ok, optional: true) }
-    }
-
+    play_server(trial, now)
     if trial.edits.any(it => it == now) { trial.save_list(now + 2) }
     if now == trial.growth { put(leak, 200) }
     wait(start + tick * (now + 1) - Clock.monotonic())  // A change takes time too.
@@ -230,6 +232,102 @@ test "a list that's saved 2 seconds before the grace ends is in time, even if th
     trial.save_list(1, job_count: 2)
     wait(5s)
     expect signals_to(leak) == [:term, :cont] and running.stderr().contains(`"spared":["j2"]`)
+    running.signal(:kill)
+  })
+}
+
+const save_signal = `,"save_signal":"USR1"`
+const long_grace = 24
+const second = 4
+
+// Here the ticks are counted from the request to save. The leak ignores SIGTERM.
+fn check_save(trial: Trial, saves_at: Int) {
+  sim.set_max_delay(0ms)
+  running = start_guard(trial, long_grace, save_signal)
+  put(leak, 200)
+  while signals_to(leak).is_empty() { wait(50ms) }
+
+  start = Clock.monotonic()
+  for now in 0..=long_grace {
+    play_server(trial, now)
+    if trial.edits.any(it => it == now) { trial.save_list(now + 2, fields: save_signal) }
+    if now == saves_at { write_file(trial.checkpoint(2), "new") }
+    wait(start + tick * (now + 1) - Clock.monotonic())
+
+    signals = signals_to(leak)
+    if now < saves_at { expect not signals.has(:term) }
+    if now < long_grace - 1 { expect not signals.has(:kill) }
+    if saves_at + second <= now + 1 < long_grace {
+      was_silent =
+        trial.checkpoint_is_on_server[2] and trial.silences(now + 1 - second, now).has(true)
+      expect was_silent or signals.has(:term)
+    }
+  }
+
+  expect signals_to(leak).has(:kill)
+  main_host().run_function(() => workstation.end(leak) catch e { panic("{e}") })
+  wait(4s)
+  signals = signals_to(leak)
+  expect signals.count(it => it is :usr1) == 1 and signals.count(it => it is :term) <= 1
+
+  stopped = line_on_record(trial, running.stderr(), "stopped", trial.silences(0, long_grace))
+  is_shown = not trial.checkpoint_is_on_server[2] or not trial.is_silent(long_grace)
+  if saves_at > long_grace {
+    expect stopped.contains(`"saved":[]`)
+  } else if is_shown or signals.has(:term) {
+    expect stopped.contains(`"saved":["j2"]`)
+  }
+
+  running.signal(:kill)
+}
+
+test "SIGTERM follows a save and SIGKILL is on time, however a file server comes and goes" (
+  trial: Trial,
+  saves_at: Ticks,
+) with scenarios {
+  scenarios.run(main, autostart: false, () => check_save(trial, saves_at))
+}
+
+const local_checkpoints = Trial {
+  list_use: :followed,
+  edits: [0],
+  checkpoint_is_on_server: [false; 3],
+  record_is_on_server: true,
+  spells: [0],
+  growth: 0,
+}
+
+test "a silent record or list doesn't put off the SIGTERM that follows a save" with scenarios {
+  trial = Trial { ..local_checkpoints, list_use: each(:followed, :followed_on_server) }
+  scenarios.run(main, autostart: false, () => check_save(trial, 1))
+}
+
+test "a save between the choice and the request isn't taken for the answer" with scenarios {
+  scenarios.run(main, autostart: false, () => {
+    sim.set_max_delay(0ms)
+    running = start_guard(local_checkpoints, long_grace, save_signal)
+    stall_server()
+    put(leak, 200)
+    wait(2s)
+    expect signals_to(leak) == []  // The guard is waiting to record its choice.
+    write_file(local_checkpoints.checkpoint(2), "early")
+    wait(3s)
+    expect signals_to(leak) == [:usr1, :cont]
+    running.signal(:kill)
+  })
+}
+
+test "a victim whose checkpoint is silent is still asked, and killed on time" with scenarios {
+  trial = Trial { ..local_checkpoints, checkpoint_is_on_server: [true; 3] }
+  grace_ticks = each(0, grace)
+  scenarios.run(main, autostart: false, () => {
+    sim.set_max_delay(0ms)
+    running = start_guard(trial, grace_ticks, save_signal)
+    stall_server()
+    put(leak, 200)
+    while signals_to(leak).is_empty() { wait(50ms) }
+    wait(tick * (grace_ticks + 1))
+    expect signals_to(leak).first_items(3) == [:usr1, :cont, :kill]
     running.signal(:kill)
   })
 }

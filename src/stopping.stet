@@ -4,6 +4,7 @@ import tasks
 import ./checkpoints
 import ./follower { Follower }
 import ./jobs { Jobs }
+import ./list_file
 import ./record { Record }
 import ./scribe
 import ./warnings { Warnings }
@@ -30,7 +31,9 @@ type Stopping { warnings: Warnings }
 // If /proc can't be read, the victims are still taken to be running.
 fn Stopping.look(edit self, edit watched: Jobs) {
   watched.update() catch e {
-    @warnings.give("can't see whether the victims have exited: {e}")
+    if not tasks.is_canceled() {
+      @warnings.give("can't see whether the victims have exited: {e}")
+    }
   }
 
   watched.look_for_saves()
@@ -147,13 +150,41 @@ fn Stopping.wait_through_grace(
     if time_left <= 0s and has_seen_rescues { return }
 
     // Neither the record nor the list may put off SIGKILL, unless a rescue could be missed.
-    if time_left >= scribe.write_limit { list.record(log) }
+    if time_left >= scribe.write_limit {
+      list = @poll_during(edit watched, () => recorded(list, log))
+    }
+
     wait_to_poll()
-    list.catch_up(
-      edit watched,
-      if has_seen_rescues { deadline - Clock.monotonic() } else { forever },
-    )
-    @look(edit watched)
-    @warn_of(watched.terminate())
+    if list.is_on {
+      now = Clock.monotonic()
+      patience = if has_seen_rescues { deadline - now } else { forever }
+      answer = @poll_during(edit watched, () => list_file.read_in_time(patience))
+      if answer is some(found) { list.take_up(edit watched, found, now) }
+    }
+
+    @poll(edit watched)
   }
+}
+
+// A task can't edit what it captures, so it records from a copy.
+fn recorded(take list: Follower, log: Record) -> Follower {
+  list.record(log)
+  list
+}
+
+fn Stopping.poll(edit self, edit watched: Jobs) {
+  @look(edit watched)
+  @warn_of(watched.terminate())
+}
+
+// Keeps a slow list or record from putting off the SIGTERM that follows a save.
+fn Stopping.poll_during<T>(edit self, edit watched: Jobs, wait: concurrent fn() -> T) -> T {
+  (_, result) = tasks.race(
+    () => while tasks.sleep(poll_interval) is :woke {
+      if watched.awaits_save() { @poll(edit watched) }
+    },
+    wait,
+  )
+
+  result
 }
