@@ -1,0 +1,147 @@
+#!/usr/bin/env python3
+# Checks that a victim with a save_signal is asked to save before it's stopped.
+import os
+import signal
+import subprocess
+import time
+from datetime import datetime
+
+from cases import run_cases, start_old, watch
+from harness import PROGRAM, events, start_job, wait_for, write_list
+
+# Each process notes what happens to it in one file, so that they're in order.
+NOTING = """
+def note(what):
+    with open("notes", "a") as file: file.write(f"{name} {what}\\n")
+def save():
+    time.sleep(1); note("saves"); open("train.saved", "w").close()
+def on_signal(number, _):
+    kind = signal.Signals(number).name[3:]
+    note(kind)
+    if kind == "TERM": os._exit(0)
+    if name == "train": when_asked()
+for kind in signal.SIGUSR1, signal.SIGUSR2, signal.SIGTERM: signal.signal(kind, on_signal)
+"""
+
+
+def start_train(when_asked="save()", setup=""):
+    return start_job(f"""{NOTING}
+name, worker = "train", 0
+def when_asked(): {when_asked}
+{setup}
+data = hold(150); work(0.5); ready(worker); rest()""")
+
+
+def saving(job, kind="USR1"):
+    return job, {"checkpoint": "train.saved", "save_signal": kind}
+
+
+def notes():
+    return open("notes").read().splitlines() if os.path.exists("notes") else []
+
+
+def wait_for_stop():
+    """Also returns the seconds since the choice."""
+    [stopped] = wait_for(lambda: events("records", "stopped"))
+    [chosen] = events("records", "chosen")
+    began, ended = (datetime.fromisoformat(it["time"].rstrip("Z")) for it in (chosen, stopped))
+    return stopped, (ended - began).total_seconds()
+
+
+def expect_save_and_stop(kind="USR1"):
+    stopped, seconds = wait_for_stop()
+    assert (stopped["victims"], stopped["saved"], stopped["killed"]) == (["train"], ["train"], [])
+    assert notes() == [f"train {kind}", "train saves", "train TERM"] and seconds < 4
+
+
+def a_victim_saves(kind="USR1"):
+    write_list(train=saving(start_train(), kind), old=start_old())
+    watch(grace="6s")
+    expect_save_and_stop(kind)
+
+
+def a_victim_saves_on_usr2():
+    a_victim_saves("USR2")
+
+
+def a_victim_does_not_save():
+    train, old = start_train("pass"), start_old()
+    open("train.saved", "w").close()
+    write_list(train=saving(train), old=old)
+    watch(grace="6s")
+    stopped, seconds = wait_for_stop()
+    assert (stopped["saved"], stopped["killed"]) == ([], ["train"]) and 6 <= seconds < 9
+    assert notes() == ["train USR1"] and train.wait() == -signal.SIGKILL
+
+
+def a_suspended_victim_has_a_worker():
+    train = start_train(setup='if (worker := os.fork()) == 0: name = "worker"; rest()')
+    write_list(train=saving(train), old=start_old())
+    for pid in train.pid, int(train.said):
+        os.kill(pid, signal.SIGSTOP)
+    watch(grace="6s")
+    assert wait_for_stop()[0]["saved"] == ["train"]
+    assert notes()[:2] == ["train USR1", "train saves"]
+    assert sorted(notes()[2:]) == ["train TERM", "worker TERM"]
+
+
+def another_victim_does_not_wait():
+    old = start_job(f"{NOTING}\nname = 'old'; data = hold(100); work(2); ready(); rest()")
+    write_list(train=saving(start_train()), old=old)
+    watch("50M", "6s")
+    stopped, _ = wait_for_stop()
+    assert (stopped["victims"], stopped["saved"]) == (["old", "train"], ["train"])
+    assert sorted(notes()[:2]) == ["old TERM", "train USR1"]
+    assert notes()[2:] == ["train saves", "train TERM"]
+
+
+def a_victim_exits_as_it_saves():
+    write_list(train=saving(start_train("save(); os._exit(0)")), old=start_old())
+    watch(grace="6s")
+    stopped, _ = wait_for_stop()
+    assert (stopped["saved"], stopped["killed"]) == (["train"], [])
+
+
+def a_victim_has_no_save_signal():
+    write_list(train=(start_train(), {"checkpoint": "train.saved"}), old=start_old())
+    watch(grace="6s")
+    assert "saved" not in wait_for_stop()[0] and notes() == ["train TERM"]
+
+
+def bad_save_signals_are_refused():
+    train, old = start_train(), start_old()
+    entries = [saving(train, kind) for kind in ("KILL", "usr1", 10, {"USR1": None})]
+    for entry in [*entries, (train, {"save_signal": "USR1"})]:
+        write_list(train=entry, old=old)
+        for command in ["plan"], ["watch", "--records", "records"]:
+            options = ["--jobs", "jobs.json", "--budget", "200M"]
+            run = subprocess.run([PROGRAM, *command, *options], capture_output=True, timeout=30)
+            assert run.returncode == 2, entry
+    assert notes() == []
+
+
+def a_save_signal_is_added():
+    train, old = start_train(), start_old()
+    write_list(train=(train, {"checkpoint": "train.saved"}))
+    watch(grace="6s", flags=["--follow"])
+    write_list(train=saving(train, "KILL"))
+    wait_for(lambda: events("records", "list_refused"))
+    write_list(train=saving(train))
+    [change] = wait_for(lambda: events("records", "list_changed"))
+    time.sleep(2)
+    assert change["changed"] == ["train"] and notes() == []
+    write_list(train=saving(train), old=old)
+    expect_save_and_stop()
+
+
+run_cases([
+    a_victim_saves,
+    a_victim_saves_on_usr2,
+    a_victim_does_not_save,
+    a_suspended_victim_has_a_worker,
+    another_victim_does_not_wait,
+    a_victim_exits_as_it_saves,
+    a_victim_has_no_save_signal,
+    bad_save_signals_are_refused,
+    a_save_signal_is_added,
+])
