@@ -27,6 +27,10 @@ pub fn Follower.catch_up(edit self, edit watched: Jobs) {
 }
 
 pub fn Follower.take_up(edit self, edit watched: Jobs, answer: Answer, asked_at: MonotonicTime) {
+  claim every names: List<Text> {
+    if (old watched).has_victims_only_in(names) { watched.has_victims_only_in(names) }
+  }
+
   @asked_at = asked_at
   match answer {
     :read(list) => @adopt(edit watched, list)

@@ -463,6 +463,10 @@ fn Job.signal(edit self, kind: unix.SignalKind) -> system.FsError? {
 fn Job.ask_to_save(edit self) -> system.FsError? {
   require not @entry.is_protected
 
+  claim before ProcessControl.signal_exact(pid, start_ticks, _) {
+    not (old @entry).is_protected and (ProcessId { pid, start_ticks }) == (old @family).root
+  }
+
   signal = try @entry.save_signal
   edit request = @request else return none
   request.begin_wait(Clock.now())
@@ -511,6 +515,11 @@ pub spec fn Jobs.has_stopped(self, names: [Text]) -> Bool {
   }
 }
 
+// No job has become a victim since `earlier`, and none has stopped being one.
+pub spec fn Jobs.has_same_victims(self, earlier: Jobs) -> Bool {
+  are_same_jobs(@running, earlier.running)
+}
+
 pub fn Jobs.end_stop(edit self) {
   for edit job in @running {
     job.is_victim = false
@@ -536,6 +545,9 @@ pub fn Jobs.signal(edit self, kind: unix.SignalKind) -> system.FsError? {
 
 // Sends SIGTERM to each victim that has yet to get it, unless it's waiting for that one to save.
 pub fn Jobs.terminate(edit self) -> system.FsError? {
+  claim before Job.signal(job, _) { job.is_victim }
+  claim are_same_jobs(@running, old @running)
+
   var failure: system.FsError? = none
   for edit job in @running {
     if not job.is_victim or job.has_had_term or job.awaits_save() { continue }
@@ -549,6 +561,10 @@ pub fn Jobs.terminate(edit self) -> system.FsError? {
 
 // Sends each victim its entry's save_signal, if that has one, and wakes it.
 pub fn Jobs.ask_to_save(edit self) -> system.FsError? {
+  claim before Job.signal(job, _) { job.is_victim }
+  claim before Job.ask_to_save(job) { job.is_victim }
+  claim are_same_jobs(@running, old @running)
+
   var failure: system.FsError? = none
   for edit job in @running {
     if not job.is_victim or not job.awaits_save() { continue }

@@ -20,6 +20,8 @@ import ./stopping
 claim never uses ProcessControl except [jobs.Job.signal, jobs.Job.ask_to_save]
 claim never uses jobs.Job.signal except [stopping.stop]
 claim never uses jobs.Job.ask_to_save except [stopping.stop]
+claim never uses jobs.Job.signal except [Jobs.signal, Jobs.terminate, Jobs.ask_to_save]
+claim never uses jobs.Job.ask_to_save except [Jobs.ask_to_save]
 claim never uses stopping.stop except [guard.run_round]
 
 // The limit on what the guard may read. It touches files only through these, and their own claims

@@ -59,6 +59,8 @@ pub fn stop(
 ) -> Outcome {
   claim before Jobs.begin_stop(_, marked) { marked == names }
   claim before Jobs.signal(signaled, _) { signaled.has_victims_only_in(names) }
+  claim before Jobs.terminate(signaled) { signaled.has_victims_only_in(names) }
+  claim before Jobs.ask_to_save(signaled) { signaled.has_victims_only_in(names) }
   claim before Jobs.end_stop(ending) { Jobs.begin_stop called and ending.stoppable().is_empty() }
   claim if succeeds { Jobs.end_stop called and list.has_recorded_all() }
   claim before Jobs.end_stop(ending) { (old list).is_on or ending.has_stopped(names) }
@@ -145,6 +147,8 @@ fn Stopping.wait_through_grace(
   }
 
   while not watched.stoppable().is_empty() or watched.has_spared_left() {
+    invariant list.is_on == (old list).is_on
+
     time_left = deadline - Clock.monotonic()
     has_seen_rescues = list.has_caught_up_since(deadline - rescue_notice)
     if time_left <= 0s and has_seen_rescues { return }
@@ -168,17 +172,23 @@ fn Stopping.wait_through_grace(
 
 // A task can't edit what it captures, so it records from a copy.
 fn recorded(take list: Follower, log: Record) -> Follower {
+  claim result.is_on == (old list).is_on
+
   list.record(log)
   list
 }
 
 fn Stopping.poll(edit self, edit watched: Jobs) {
+  claim watched.has_same_victims(old watched)
+
   @look(edit watched)
   @warn_of(watched.terminate())
 }
 
 // Keeps a slow list or record from putting off the SIGTERM that follows a save.
 fn Stopping.poll_during<T>(edit self, edit watched: Jobs, wait: concurrent fn() -> T) -> T {
+  claim watched.has_same_victims(old watched)
+
   (_, result) = tasks.race(
     () => while tasks.sleep(poll_interval) is :woke {
       if watched.awaits_save() { @poll(edit watched) }
