@@ -54,6 +54,11 @@ fn run_round(
     }
   }
 
+  // A stop begins under the list that its choice was made under.
+  claim before stopping.stop(_) {
+    after Jobs.measure(_) returned _ { not Jobs.adopt called }
+  }
+
   // Only the chosen jobs are stopped, and the choice goes on record first.
   claim before stopping.stop(names: names) {
     any choice.decide(_, _, _) returned :stop(made) {

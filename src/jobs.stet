@@ -467,6 +467,10 @@ fn Job.ask_to_save(edit self) -> system.FsError? {
     not (old @entry).is_protected and (ProcessId { pid, start_ticks }) == (old @family).root
   }
 
+  // The harm: a job never gets a signal that its entry doesn't name, since it might die of it.
+  claim before ProcessControl.signal_exact(_, _, kind) { (old @entry).save_signal?.kind == kind }
+  claim ProcessControl.signal_exact.calls.size <= 1
+
   signal = try @entry.save_signal
   edit request = @request else return none
   request.begin_wait(Clock.now())
@@ -487,6 +491,13 @@ fn Job.ask_to_save(edit self) -> system.FsError? {
 // another process.
 pub fn Jobs.begin_stop(edit self, names: [Text]) {
   claim every job in @running { job.is_victim == names.has(job.entry.name) }
+
+  // Each victim is owed a SIGTERM, and waits for a save exactly if its entry names a signal.
+  claim every job in @running {
+    if job.is_victim {
+      not job.has_had_term and job.awaits_save() == (job.entry.save_signal is not none)
+    }
+  }
 
   for edit job in @running {
     job.is_victim = names.has(job.entry.name)
@@ -548,6 +559,20 @@ pub fn Jobs.terminate(edit self) -> system.FsError? {
   claim before Job.signal(job, _) { job.is_victim }
   claim are_same_jobs(@running, old @running)
 
+  // The harm: SIGTERM never cuts short a save that the guard is waiting for.
+  claim before Job.signal(job, _) {
+    if job.request is some(request) { request.has_saved }
+  }
+
+  // A victim that's yet to save holds up no other.
+  claim every job in old @running {
+    if job.is_victim and not job.has_had_term and job.request?.has_saved != false {
+      every process in job.family.living() {
+        ProcessControl.signal_exact(process.id.pid, process.id.start_ticks, :term) called
+      }
+    }
+  }
+
   var failure: system.FsError? = none
   for edit job in @running {
     if not job.is_victim or job.has_had_term or job.awaits_save() { continue }
@@ -561,9 +586,18 @@ pub fn Jobs.terminate(edit self) -> system.FsError? {
 
 // Sends each victim its entry's save_signal, if that has one, and wakes it.
 pub fn Jobs.ask_to_save(edit self) -> system.FsError? {
-  claim before Job.signal(job, _) { job.is_victim }
+  claim before Job.signal(job, kind) { job.is_victim and kind is :cont }
   claim before Job.ask_to_save(job) { job.is_victim }
   claim are_same_jobs(@running, old @running)
+
+  // No victim that's to save is passed over, so long as its listed process is alive.
+  claim every job in old @running {
+    root = job.family.root
+    if job.is_victim and job.awaits_save() and job.entry.save_signal is some(signal) {
+      not job.family.living().any(it => it.id == root)
+        or ProcessControl.signal_exact(root.pid, root.start_ticks, signal.kind) called
+    }
+  }
 
   var failure: system.FsError? = none
   for edit job in @running {

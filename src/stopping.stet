@@ -69,6 +69,15 @@ pub fn stop(
   claim Jobs.begin_stop.calls.size <= 1
   claim before Jobs.adopt(_, _, _) { not Jobs.signal(kind: :kill) called }
 
+  // The victims are asked to save once, going by the entries that they had at the choice.
+  claim Jobs.ask_to_save.calls.size <= 1
+  claim before Jobs.ask_to_save(_) { not Jobs.adopt called }
+  claim before jobs.Job.signal(_, kind) { kind is :term | :cont | :kill }
+
+  // SIGTERM only goes by way of Jobs.terminate, whose first call doesn't wait for any checkpoint.
+  claim before Jobs.signal(_, kind) { kind is :kill }
+  claim before checkpoints.wait_for_answers(_) { Jobs.terminate returned _ }
+
   var stopping = Stopping { warnings: Warnings.new() }, killed = List<Text>()
   watched.begin_stop(names)
   stopping.look(edit watched)
