@@ -38,6 +38,7 @@ Build it with `stet build -o cheapest`.
 | `pid` | The job is this process and its descendants |
 | `importance` | From 1, the default, to 1000. A job's cost is this times its processor time since its last save |
 | `checkpoint` | Optional. A file whose modification time marks the last save. Touch it, or rename it into place, once a save is complete, since that's when the job becomes cheap to lose |
+| `save_signal` | Optional. `"USR1"` or `"USR2"`, which asks the job to save before it's stopped. It needs a `checkpoint`, and doesn't affect the choice |
 | `protected` | If `true`, the job counts against the budget but is never stopped |
 
 The list is read once, unless `watch` has `--follow`. Keep it outside the `--records` folder, since the guard refuses a list that it could edit itself.
@@ -46,16 +47,30 @@ The list is read once, unless `watch` has `--follow`. Keep it outside the `--rec
 
 If the guard sees a checkpoint's date change to one in the future, that's a save, since a file server's clock may be ahead. So an old file with such a date makes its job look cheap to stop when it's moved into place. A date that's already in the future when the guard starts is no save, and `plan` always says so.
 
+## Asking a victim to save
+
+Some programs save when they get a signal, but die at once on SIGTERM. Name that signal in the entry:
+
+    {"name": "train", "pid": 5700, "checkpoint": "train.saved", "save_signal": "USR1"}
+
+When the job is chosen, the process in its entry gets that signal once, and its workers don't. If it's suspended, it's woken. Within a second of the guard's seeing a new save, all its processes get SIGTERM. Other victims don't wait for it.
+
+- **The grace must be long enough for a save,** and for the exit after it. It runs from the start of the stop. If it ends with no save, the job gets SIGKILL without a SIGTERM, even in the middle of saving.
+- **A checkpoint that's written in place looks saved too soon.** Its date changes at the first write, so SIGTERM cuts the save short, and may leave neither the old one nor the new. Write it under another name and rename it into place, or list a marker file that's touched afterward.
+- **The listed process has to handle the signal.** One that doesn't, such as a wrapper script, dies of it, and its workers then get SIGKILL when the grace ends.
+
+A new save is a change in the checkpoint's date, to one that's no more than 2 seconds before the request. So a save goes unnoticed if a file server's clock is further behind than that. And the guard can't tell who saved, so give each job a checkpoint of its own.
+
 ## Following the list
 
 `watch --follow` reads the list again before each round, whether it was rewritten, renamed into place or relinked. It needs a good list to start, but `{"jobs": []}` will do.
 
-- **An entry whose name and pid both stay is the same job.** It takes its new importance and protection, and keeps its processes, orphans, work and saves. A changed checkpoint path is judged as at the start. If the job has ended or was skipped, it stays so, whoever has its pid now.
+- **An entry whose name and pid both stay is the same job.** It takes its new importance and protection, and keeps its processes, orphans, work and saves. A new `save_signal` counts from the next choice. A changed checkpoint path is judged as at the start. If the job has ended or was skipped, it stays so, whoever has its pid now.
 - **Any other entry is new,** and is checked as at the start. If it isn't running, it's skipped with a warning. So renaming a job forgets its orphans and seen saves.
 - **A job whose entry is gone** no longer counts.
 - **A bad list is refused whole,** and the last good one stays in force. That's one that's missing, unreadable or invalid, a device or a file over 64 MiB. It's also one with a new entry that shares a process with another of its jobs, includes the guard, or started more than 2 seconds after the list was saved. The guard tries again every round, and reports a reason once while it lasts.
 
-**To rescue a victim,** protect or drop it at least 2 seconds before its grace ends. It has had SIGTERM, but gets no more signals in that stop. The guard waits for it until the grace ends, stops the other victims as usual, and then measures again, so another job may go in its place. From the first SIGKILL, changes wait until the stop is over.
+**To rescue a victim,** protect or drop it at least 2 seconds before its grace ends. It has had SIGTERM or its `save_signal`, but gets no more signals in that stop. The guard waits for it until the grace ends, stops the other victims as usual, and then measures again, so another job may go in its place. From the first SIGKILL, changes wait until the stop is over.
 
 ### Adding a job safely
 
@@ -110,9 +125,9 @@ A job's work is the processor time of its processes, and of the children that th
 
 - `started`
 - `chosen`, before any signal. It has every job's reading, the `chosen` set and the `rejected` ones, with costs in weighted milliseconds. The rejected sets are the best ways to spare each of the ten costliest victims.
-- `stopped`, once the victims have exited. It says which had to be `killed`, and lists as `survivors` any that Linux refused to signal. With `--follow` it also has the `spared` victims, which are in neither of those.
+- `stopped`, once the victims have exited. It says which had to be `killed`, and lists as `survivors` any that Linux refused to signal. With `--follow` it also has the `spared` victims, which are in neither of those. If any victim had a `save_signal` when it was chosen, it also has `saved`: the sorted names of those that were asked and then saved during the stop, even if they exited straight afterward.
 - `cannot_fit`, when the jobs that can't be stopped are over the budget by themselves. Nothing is stopped then.
-- `list_changed`, before any choice under the new list. It has the sorted names of the entries, running or not, that were `added`, `removed`, or `changed` in importance, protection or checkpoint path. A name with a new pid is both removed and added.
+- `list_changed`, before any choice under the new list. It has the sorted names of the entries, running or not, that were `added`, `removed`, or `changed` in importance, protection, checkpoint path or `save_signal`. A name with a new pid is both removed and added.
 - `list_refused`, with the `reason`.
 
 Each has a `time`. An event about the list in the last 2 seconds of a grace is written once that's over, so that it can't put off SIGKILL.
@@ -122,6 +137,7 @@ Each has a `time`. An event about the list in the last 2 seconds of a grace is w
 Once `watch` has recorded `started`, a silent checkpoint, list or records folder doesn't keep it from stopping jobs. However many are silent, each SIGTERM and SIGKILL comes at most 5 seconds late.
 
 - A checkpoint that doesn't answer within a second counts as no save, and the guard warns once for each silence, naming the job. When it answers again it counts as before, and a save that was seen is still a seen one.
+- A victim that's asked to save gets no SIGTERM while its checkpoint is silent, but SIGKILL comes as usual.
 - A followed list that isn't read within a second leaves the last good one in force, with one warning for each silence and no event. A list of 10,000 entries takes about a quarter of that.
 - An event that isn't written within 2 seconds goes to standard error, and the stop goes ahead. That line may also reach the file later. Until its write has ended, later events go straight to standard error, and after that to the file again.
 - The guard leaves one call waiting on each silent path, and makes no other there until that one returns. So a silence costs a thread for each path, however long it lasts. Pointing a link elsewhere doesn't end the silence.
@@ -158,7 +174,15 @@ Beyond 15 jobs the search is usually exact too. But its work is bounded, so if m
 - One only goes to the pid and start time of a victim's listed process, or of a descendant of that, going by the listings of /proc that the guard has seen. Once a job has been found, it's never tied to a later owner of its pid.
 - When a job is brought up to date with a listing, each child of a member joins, unless it's already taken by a job, even a dropped one. A signal for the job is tried on every living member.
 
-It's only tested that a list older than its processes is refused, that every job is brought up to date, that no process is in two jobs, and that each victim gets SIGTERM and then SIGKILL. That the job being signaled isn't protected is also checked on every call.
+It's only tested that a list older than its processes is refused, that every job is brought up to date, that no process is in two jobs, and that each victim gets SIGTERM and then SIGKILL as described above. That the job being signaled isn't protected is also checked on every call.
+
+**Asking to save** is proved:
+- A request only goes to a victim's listed process, and only as the signal that its entry named at the choice. Every other signal is SIGTERM, SIGCONT or SIGKILL.
+- A stop makes at most one pass of requests. That's tried on every victim whose save is awaited, if its listed process is alive.
+- When a stop begins, a victim's save is awaited exactly if its entry has a `save_signal`. No victim gets SIGTERM while its save is awaited.
+- A pass of SIGTERMs misses no victim that's due one, whoever else is still to save. The first comes before the stop waits for any checkpoint.
+
+It's only tested that the pass asks each victim just once, that a save is awaited until a new one is seen, that SIGTERM follows within a second, that SIGKILL is on time, and that `saved` has the right names.
 
 **Taking up a later list** is proved:
 - Every job that's measured or signaled has an entry in the list in force, and goes by that entry's importance and protection.
