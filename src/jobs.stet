@@ -442,6 +442,8 @@ fn Job.signal(edit self, kind: unix.SignalKind) -> system.FsError? {
     (old @family).descends_from_root(ProcessId { pid, start_ticks })
   }
 
+  claim before ProcessControl.signal_exact(_, _, sent) { sent == kind }
+
   // No living member is passed over.
   claim every process in (old @family).living() {
     ProcessControl.signal_exact(process.id.pid, process.id.start_ticks, kind) called
@@ -531,6 +533,8 @@ pub spec fn Jobs.has_same_victims(self, earlier: Jobs) -> Bool {
   are_same_jobs(@running, earlier.running)
 }
 
+pub spec fn Jobs.has_same_list(self, earlier: Jobs) -> Bool { identical(@listed, earlier.listed) }
+
 pub fn Jobs.end_stop(edit self) {
   for edit job in @running {
     job.is_victim = false
@@ -543,7 +547,7 @@ pub fn Jobs.end_stop(edit self) {
 
 // Signals each process of the victims, even if that fails for some.
 pub fn Jobs.signal(edit self, kind: unix.SignalKind) -> system.FsError? {
-  claim before Job.signal(job, _) { job.is_victim }
+  claim before Job.signal(job, sent) { job.is_victim and sent == kind }
   claim are_same_jobs(@running, old @running)
 
   var failure: system.FsError? = none

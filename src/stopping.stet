@@ -71,7 +71,10 @@ pub fn stop(
 
   // The victims are asked to save once, going by the entries that they had at the choice.
   claim Jobs.ask_to_save.calls.size <= 1
-  claim before Jobs.ask_to_save(_) { not Jobs.adopt called }
+  claim before Jobs.ask_to_save(asked) {
+    not Jobs.adopt called and asked.has_same_list(old watched)
+  }
+
   claim before jobs.Job.signal(_, kind) { kind is :term | :cont | :kill }
 
   // SIGTERM only goes by way of Jobs.terminate, whose first call doesn't wait for any checkpoint.
