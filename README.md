@@ -152,7 +152,7 @@ The guard's own exit can also wait, if Linux can't interrupt a call that it has 
 
 ## How sure it is
 
-The proofs begin once /proc has been read and parsed, and end at the calls that send a signal or write a line. They don't rule out a panic, or a wait that never ends.
+The proofs begin once /proc has been read and parsed, and end at the calls that send a signal or write a line. They don't rule out a panic, or a wait that never ends. And they only cover the jobs that the guard is keeping track of: it's only tested that it keeps track of every listed job, and keeps it up to date, until the job ends.
 
 **The choice** is proved, for any readings:
 - A protected job is never chosen.
@@ -167,22 +167,24 @@ Beyond 15 jobs the search is usually exact too. But its work is bounded, so if m
 - It skips measuring only when a quick ceiling on the jobs' memory fits the budget, or /proc can't be read. Otherwise each job gets one reading, with its own name, importance and protection.
 - That ceiling is never below the total of the readings, provided that no figure read for a process's share is above the `RssAnon` read for it. That proviso is only tested. A job that grows just after its ceiling is read is noticed a round later.
 - It stops at most one set, which was chosen from that round's own measurement.
-- It doesn't measure again until it has found no living process in the victims that weren't spared, other than any that Linux refused to signal. Telling an exit from /proc is only tested.
+- It doesn't measure again while it knows of a living process in a victim, unless it has spared that victim or given up on that process.
+
+It's only tested that the guard tells an exit from /proc rightly, that it only spares a victim which the list protects or drops, and that it only gives up on a process which Linux refuses to signal.
 
 **Signals** are proved:
 - `plan` sends none.
 - One only goes to the pid and start time of a victim's listed process, or of a descendant of that, going by the listings of /proc that the guard has seen. Once a job has been found, it's never tied to a later owner of its pid.
-- When a job is brought up to date with a listing, each child of a member joins, unless it's already taken by a job, even a dropped one. A signal for the job is tried on every living member.
+- When a job is brought up to date with a listing, each child of a member joins, unless it's already taken by a job, even a dropped one. Each signal, other than a request to save, is tried on every living member.
 
-It's only tested that a list older than its processes is refused, that every job is brought up to date, that no process is in two jobs, and that each victim gets SIGTERM and then SIGKILL as described above. That the job being signaled isn't protected is also checked on every call.
+It's only tested that a list older than its processes is refused, that no process is in two jobs, and that each victim gets SIGTERM and then SIGKILL as described above. That the job being signaled isn't protected is also checked on every call.
 
 **Asking to save** is proved:
 - A request only goes to a victim's listed process, and only as the signal that its entry named at the choice. Every other signal is SIGTERM, SIGCONT or SIGKILL.
-- A stop makes at most one pass of requests. That's tried on every victim whose save is awaited, if its listed process is alive.
-- When a stop begins, a victim's save is awaited exactly if its entry has a `save_signal`. No victim gets SIGTERM while its save is awaited.
-- A pass of SIGTERMs misses no victim that's due one, whoever else is still to save. The first comes before the stop waits for any checkpoint.
+- A stop begins by waiting for a save from each victim that has a `save_signal`, and from no other. No victim gets SIGTERM while the guard is waiting for its save.
+- The guard sends out requests at most once in a stop. If it does, it tries every victim whose save it's waiting for, so long as the listed process is alive.
+- When it sends out SIGTERMs, it misses no victim that's due one, whoever else is still to save. It first does so before the stop waits for any checkpoint.
 
-It's only tested that the pass asks each victim just once, that a save is awaited until a new one is seen, that SIGTERM follows within a second, that SIGKILL is on time, and that `saved` has the right names.
+It's only tested that the requests are sent at all, that each victim gets just one, that the wait lasts until a new save is seen, that SIGTERM follows within a second, that SIGKILL is on time, and that `saved` has the right names.
 
 **Taking up a later list** is proved:
 - Every job that's measured or signaled has an entry in the list in force, and goes by that entry's importance and protection.
@@ -191,11 +193,17 @@ It's only tested that the pass asks each victim just once, that a save is awaite
 - A change makes no job a victim, and leaves none that it protects or drops as one. No list is taken up during a stop after its first SIGKILL.
 - A change at the start of a round is given to the record before that round's choice.
 
-It's only tested that each save is noticed, that the change is worked out rightly, which lists are refused, that a rescue is in time, and that refusals and changes during a stop are recorded.
+It's only tested that each edit of the list is noticed, that the change is worked out rightly, which lists are refused, that a rescue is in time, and that refusals and changes during a stop are recorded.
 
 **What the guard reads** is limited when it's built, and not as it runs. package.stet says `may read anything`, because the runtime's check against a list of places waits for any of them that's silent. In its place, the compiler checks that the whole program reaches files only through the seven functions that src/main.stet names, which calls each of them makes, and that no opt-out lets data choose a path. Two of them are for the record, and the runtime still keeps writes inside `--records`. The others are proved to read only inside /proc and the `--jobs` file, or else only to ask for the details of a file that they're given, such as its date. That those are the list and its checkpoints is only tested.
 
-**The record** is proved to be given each choice before any signal, with the victims, freed bytes and cost of the chosen and rejected sets, and then the outcome. Each event after `started` is proved to be printed, unless the guard holds a receipt for that very line. The compiler checks that a receipt can't be copied, or made outside src/receipt.stet, whose one function is proved to make it only once the line has been added to the file. So that doesn't depend on how the tasks hand lines over. The JSON's layout is only tested.
+**The record** is proved:
+- It's given each choice before any signal, with the victims, freed bytes and cost of the chosen and rejected sets. It's given the outcome once the stop is over.
+- Each event that it's given after `started` is added to the file, or else queued for standard error. While nobody reads that, the queue keeps about 1 MiB and drops the rest, so an event can still be lost.
+
+The guard only counts a line as added if it holds a receipt for that very line. The compiler checks that a receipt can't be copied, or made outside src/receipt.stet, whose one function is proved to make it only after the write.
+
+It's only tested that `cannot_fit` is recorded, that the recorded readings are the measured ones, that `killed`, `survivors` and `spared` have the right names, and how the JSON is laid out.
 
 **A stalled reader** of standard error doesn't hold up the rounds. The compiler checks that all their messages go to a queue. That writing them out doesn't block is only tested, on a full pipe and a paused terminal.
 
