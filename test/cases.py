@@ -29,8 +29,8 @@ def save(date=None):
     time.sleep(3)  # so that the guard sees it
 
 
-def watch(budget="200M", grace="10s", flags=()):
-    server = FileServer()
+def watch(budget="200M", grace="10s", flags=(), slow_opens={}):
+    server = FileServer(slow_opens)
     options = ["--jobs", "jobs.json", "--budget", budget, "--records", "records", "--grace", grace]
     with open("log", "w") as log:
         command = [*server.launcher, PROGRAM, "watch", *options, *flags]

@@ -9,6 +9,7 @@ import socket
 import struct
 import sys
 import threading
+import time
 
 IS_SUPPORTED = platform.machine() == "x86_64"
 
@@ -16,6 +17,7 @@ IS_SUPPORTED = platform.machine() == "x86_64"
 BY_PATH = [2, 4, 6, 21, 89, 137]
 BY_FOLDER_AND_PATH = [257, 258, 262, 267, 269, 332, 437, 439]
 BY_FILE = [1, 3, 5, 18, 20, 73, 74, 75, 77, 138, 190, 193, 328]
+OPENS = [2, 257, 437]
 
 RECEIVE, SEND = 0xC0502100, 0xC0182101  # SECCOMP_IOCTL_NOTIF_RECV and _SEND
 AT_FDCWD = -100
@@ -49,7 +51,9 @@ def path_of(thread, call, first, second):
 
 
 class FileServer:
-    def __init__(self):
+    def __init__(self, slow_opens={}):
+        """`slow_opens` has the seconds that it takes to open each of some paths."""
+        self.slow_opens = slow_opens
         self.silent = []
         self.channel, self.other_end = socket.socketpair()
         self.launcher = [sys.executable, __file__, str(self.other_end.fileno())]
@@ -61,6 +65,11 @@ class FileServer:
     def answer_again(self):
         self.silent = []
 
+    def holds(self, path, call, since):
+        if call in OPENS and time.monotonic() - since < self.slow_opens.get(path, 0):
+            return True
+        return f"{path}/".startswith(tuple(self.silent))
+
     def serve(self):
         [listener] = socket.recv_fds(self.channel, 1, 1)[1]
         poll = select.poll()
@@ -69,8 +78,8 @@ class FileServer:
         while not (events := poll.poll(20)) or events[0][1] & select.POLLIN:
             if events:
                 held.update(self.receive(listener))
-            for number, path in list(held.items()):
-                if not f"{path}/".startswith(tuple(self.silent)):
+            for number, details in list(held.items()):
+                if not self.holds(*details):
                     del held[number]
                     try:
                         fcntl.ioctl(listener, SEND, struct.pack("QqiI", number, 0, 0, 1))
@@ -85,9 +94,10 @@ class FileServer:
             return {}
         number, thread, _, call, _, _, first, second = struct.unpack_from("QIIiIQQQ", notice)
         try:
-            return {number: path_of(thread, call, first, second)}
+            path = path_of(thread, call, first, second)
         except OSError:
-            return {number: ""}  # It names no file, and Linux will tell it so.
+            path = ""  # It names no file, and Linux will tell it so.
+        return {number: (path, call, time.monotonic())}
 
 
 if __name__ == "__main__":
