@@ -1,0 +1,221 @@
+// Runs the real main in simulated time, while the jobs change during a slow measurement.
+import exec
+import io
+import json
+import sim
+import system { At, FakeEnv, FakeLog, FakeStdout }
+import tasks
+import unix { FakeProcess, FakeStderr }
+import ./main as guard
+import ./workstation { Task, end, pause, put }
+
+with Fs, Disk, FileInfo, FileControl = workstation.new_disk(),
+  Process, ProcessControl = FakeProcess.new(),
+  Stderr = FakeStderr {},
+  Env = FakeEnv { vars: Map(), arguments: [] },
+  Stdout = FakeStdout {},
+  Log = FakeLog.new()
+
+const budget_mib = 200
+const pool_pid = 20
+const notice = 2s  // A choice has to allow for whatever happened this long before it.
+
+// A /proc that takes a while over the pool's figures, which a measurement reads twice.
+data SlowProc { delay: Duration }
+
+SlowProc is Fs {
+  fn read(self, at: At, max_bytes: Int) -> Fs.read {
+    if at is :path(path) and path.display().ends_with("/{pool_pid}/smaps_rollup") { pause(@delay) }
+    Fs.read(at, max_bytes)
+  }
+
+  forward begin,
+    write,
+    list,
+    list_with_stat,
+    stat_path,
+    prefetch,
+    mkdir,
+    mkdir_above,
+    rename,
+    remove
+}
+
+fn run(command: Str, measuring_time: Duration) -> u8 {
+  sim.set_max_delay(0ms)
+  arguments = "{command} --jobs jobs.json --budget {budget_mib}M"
+  Env.arguments = arguments.words().map(word => copy word)
+  with Fs = SlowProc { delay: measuring_time / 2 } { guard.main() }
+}
+
+// Runs the guard until `scene` ends.
+fn watch<T>(
+  follows: Bool,
+  measuring_time: Duration,
+  scene: concurrent fn() -> T fails io.Error,
+) -> T {
+  Exec.standard_stream.answer_next(:failed(:other))  // so that its messages go to the fake Stderr
+  command = "watch --records records" + if follows { " --follow" } else { "" }
+  (_, result) = tasks.race(
+    () => {
+      _ = run(command, measuring_time)
+      expect tasks.is_canceled()
+    },
+    () => {
+      pause(100ms)
+      scene() catch e { panic("{e}") }
+    },
+  )
+
+  result
+}
+
+data Job { pid: Int, mib: Int, is_running: Bool = true, is_protected: Bool = false }
+
+fn Job.put(self) {
+  if @is_running { put(Task { pid: @pid, mib: @mib }) } else { end(@pid) }
+}
+
+fn save_list(jobs: [Job]) {
+  entries =
+    jobs.map(it => "\{\"name\":\"j{it.pid}\",\"pid\":{it.pid},\"protected\":{it.is_protected}}")
+  io.save("jobs.json", "\{\"jobs\": [{entries.join(",")}]}")
+}
+
+// One job is measured before the pool, and two after it. Any two of 50 MiB fit beside it.
+fn start_jobs(sizes: [Mib; 3]) -> List<Job> {
+  jobs: List<Job> = [
+    Job { pid: 10, mib: sizes[0].mib },
+    Job { pid: pool_pid, mib: 100, is_protected: true },
+    Job { pid: 30, mib: sizes[1].mib },
+    Job { pid: 40, mib: sizes[2].mib },
+  ]
+
+  for job in jobs { job.put() }
+  save_list(jobs)
+
+  // A pool's ceiling counts its data for each worker, so every round measures.
+  status: Path = "/proc/{pool_pid}/status"
+  io.save(status, io.read_text(status).replace("102400 kB", "999999 kB"))
+  jobs
+}
+
+table Mib | mib: Int {
+  medium  | 50
+  large   | 80
+  empty   | 0
+}
+
+table Slot | at: Int {
+  first    | 0
+  second   | 2
+  third    | 3
+}
+
+const tick = 250ms
+
+type Ticks = Int where 0 <= it <= 12
+type Seconds = Int where 0 <= it <= 8
+type Change = exit | resize(Mib)
+data Step { ticks_before: Ticks, slot: Slot, change: Change }
+type Steps = List<Step> where it.size <= 6
+
+fn apply(edit jobs: List<Job>, step: Step) {
+  edit job = jobs[step.slot.at]
+  match step.change {
+    :exit => job.is_running = false
+    :resize(size) => job.mib = size.mib
+  }
+
+  job.put()
+}
+
+// How the jobs were until some time.
+data Spell { jobs: List<Job>, until: Moment }
+
+// Takes the steps, and then leaves the jobs as they are for long enough to be measured again.
+fn play(take jobs: List<Job>, steps: [Step], measuring_time: Duration) -> List<Spell> {
+  var history = List<Spell>()
+  for step in steps {
+    pause(tick * step.ticks_before)
+    history.push(Spell { jobs, until: Clock.now() })
+    apply(edit jobs, step)
+  }
+
+  pause(measuring_time * 2 + 2s)
+  history + [Spell { jobs, until: Clock.now() }]
+}
+
+data Line { pid: Int, memory_bytes: Int }
+
+// The time of the first choice, and the readings that it went by.
+fn first_choice() -> (Moment, List<Line>)? {
+  record = io.read_text("records/decisions.jsonl")
+  event = json.parse(try record.lines().first_where(it => it.starts_with(`{"event":"chosen"`)))
+  count = event.at("jobs").decode<List<json.Tree>>().size
+  var lines = List<Line>()
+  for at in 0..count {
+    job = event.at("jobs").item(at)
+    lines.push(Line {
+      pid: job.at("pid").decode<Int>(),
+      memory_bytes: job.at("memory_bytes").decode<Int>(),
+    })
+  }
+
+  (event.at("time").decode<Moment>(), lines)
+}
+
+// Each state that the job was in from 2 seconds before the choice.
+fn recent_states(history: [Spell], pid: Int, chosen_at: Moment) -> List<Job> {
+  recent = history.filter(it => it.until > chosen_at - notice)
+  count = recent.count(it => it.until < chosen_at) + 1
+  recent.first_items(count).flat_map(it => it.jobs.filter(job => job.pid == pid))
+}
+
+fn must_be_acted_on(jobs: [Job]) -> Bool {
+  running = jobs.filter(it => it.is_running)
+  running.filter(it => it.is_protected).sum(it => it.mib) <= budget_mib < running.sum(it => it.mib)
+}
+
+test "a choice goes by the last 2 seconds, and a shortage that lasts gets one" (
+  sizes: [Mib; 3],
+  steps: Steps,
+  seconds: Seconds,
+  follows: Bool,
+) {
+  jobs = start_jobs(sizes)
+  history = watch(follows, 1s * seconds, () => play(jobs, steps, 1s * seconds))
+
+  (chosen_at, lines) = first_choice() else {
+    expect not must_be_acted_on(history[history.size - 1].jobs)
+    return
+  }
+
+  for line in lines {
+    states = recent_states(history, line.pid, chosen_at)
+    expect states.any(it => it.is_running and line.memory_bytes <= it.mib << 20)
+  }
+}
+
+test "a plan goes by the last 2 seconds" (sizes: [Mib; 3], steps: Steps, seconds: Seconds) {
+  jobs = start_jobs(sizes)
+  ((exit_code, chosen_at), history) = tasks.all(
+    () => (run("plan", 1s * seconds), Clock.now()),
+    () => {
+      pause(100ms)
+      play(jobs, steps, 1s * seconds)
+    },
+  )
+
+  expect exit_code == 0
+  for job in jobs {
+    states = recent_states(history, job.pid, chosen_at)
+    output = Stdout.out.utf8_lossy()
+    if output.lines().first_where(it => it.starts_with("j{job.pid} ")) is some(row) {
+      mib = row.words().get(2)?.to_float() else panic("{row} has no size")
+      expect states.any(it => it.is_running and mib <= F64(it.mib))
+    } else {
+      expect states.any(it => not it.is_running)
+    }
+  }
+}
