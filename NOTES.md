@@ -34,12 +34,16 @@
 14. Waiting for a save never puts off a SIGKILL, or another victim's SIGTERM.
 15. A job is asked to save at most once in a stop, and never if its entry named no signal at the
     choice. Only its listed process is asked.
+16. No job is stopped on account of a job that had ended 2 seconds before the choice. One that had
+    given memory back by then counts for no more than its processes' anonymous memory in RAM.
+17. A shortage that lasts is acted on, even while jobs keep coming and going.
 
 ## Other rules
 - If no set of jobs frees enough, the guard stops nothing, records that, and keeps watching.
 - Work since a save that the guard didn't see is estimated as if the job worked at an even pace, and
   is marked as estimated.
 - Of sets that waste the same work, the one with fewest victims is chosen.
+- A job that ends while the jobs are being measured is left out of the plan and the record.
 - A budget needs a unit. K, M and G are powers of 1,024, and jobs that exactly fill it fit.
 - A job isn't a control group. A process stays in its job after its parent exits, but one that's
   orphaned before the guard has seen it escapes both the budget and the stop. If another job adopts

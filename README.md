@@ -105,7 +105,10 @@ A job's private memory is the anonymous memory in RAM that only its own processe
 
 So if a launcher loads data and forks experiments, and you list the experiments, that data is under no budget. **To put it under the budget, list the launcher as one job,** which then includes its experiments.
 
+Measuring a large pool can take many seconds, so the guard takes a quick last look before it chooses, in `plan` too. A job that exited 2 seconds or more before the choice counts for nothing. One that had given memory back by then counts for no more than the anonymous memory that its processes still have in RAM, added up.
+
 There are limits to what the guard can see:
+- **A pool that gives memory back during a measurement can still count for too much,** up to all that it held before, and a job may be stopped for that. The last look counts a shared page once for each process that holds it. So a pool of 8 GiB with 64 workers only reads lower there once it's down to about 126 MiB. The next measurement is right.
 - If a job's forked processes share pages both inside and outside it, the guard can't tell which are which, even as root. It counts only the pages that each of them holds alone, so the reading may be far too low.
 - Processes are read one at a time, and a job is never frozen for that. If a worker comes or goes meanwhile, the job still counts for all that any one of its processes holds, and what the others hold alone. That covers a pool's data. But that one reading can miss a new worker's own pages, and pages that only a few of the workers share. It can also miss part of the data, if the pool leaves Linux to reap its workers, or a whole process, if its main thread has ended and the others are being replaced.
 - Where Linux hides a process's sharing, as it does from other users and before version 5.3, all its anonymous pages count in full. Run the guard as root to see everyone's.

@@ -36,8 +36,11 @@ fn run_round(
   claim before choice.decide(readings, budget_bytes, effort) {
     budget_bytes == policy.budget_bytes
       and effort == search.usual_effort
-      and any Jobs.measure(_) returned measured { readings == measured.map(job => job.reading) }
+      and last Jobs.recheck returned measured
+      and readings == measured.map(job => job.reading)
   }
+
+  claim before Jobs.recheck(_, given) { Jobs.measure returned given }
 
   // A shortage is never passed over. The round only skips measuring if the ceiling fits.
   claim if succeeds {
@@ -76,7 +79,7 @@ fn run_round(
   watched.collect_answers()
   if watched.memory_ceiling() <= policy.budget_bytes { return false }
 
-  measured = watched.measure()
+  measured = watched.recheck(watched.measure())
   decision = choice.decide(measured.map(job => job.reading), policy.budget_bytes)
   match decision {
     :fits => {}

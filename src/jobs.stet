@@ -137,6 +137,7 @@ pub fn Jobs.adopt(edit self, entries: [Entry], written: Moment) -> Change {
   // A job that started just before the list was saved isn't in the last listing. If there's no new
   // entry to check, a /proc that can't be read mustn't keep a job from being protected.
   new_entries = listed.without(@listed)
+  @collect_answers()
   @update_processes() catch e {
     if not new_entries.is_empty() { fail e }
   }
@@ -259,6 +260,7 @@ spec fn are_same_jobs(jobs: [Job], earlier: [Job]) -> Bool {
 pub fn Jobs.update(edit self) {
   claim are_same_jobs(@running, old @running)
 
+  @collect_answers()
   @update_processes()
   @update_progress()
 }
@@ -266,7 +268,6 @@ pub fn Jobs.update(edit self) {
 fn Jobs.update_processes(edit self) {
   claim are_same_jobs(@running, old @running)
 
-  @collect_answers()
   @processes = ProcessTable.new(kernel.processes())
   @dropped.retain(id => @processes.with_pid(id.pid)?.id == id)
 
@@ -395,14 +396,20 @@ fn Job.measure(self, processes: ProcessTable) -> Measurement {
   }
 
   living = @family.living()
+  memory_bytes = memory.private_bytes(living, processes)
+  can_signal = living.all(it => not @out_of_reach.has(it.id) and kernel.can_signal(it))
+  @measurement(memory_bytes, can_signal)
+}
+
+fn Job.measurement(self, memory_bytes: Size, can_signal: Bool) -> Measurement {
   (unsaved_ms, basis) = @progress.unsaved()
   reading = Reading {
     name: @entry.name,
-    memory_bytes: memory.private_bytes(living, processes),
+    memory_bytes,
     unsaved_ms,
     importance: @entry.importance,
     is_protected: @entry.is_protected,
-    can_signal: living.all(it => not @out_of_reach.has(it.id) and kernel.can_signal(it)),
+    can_signal,
   }
 
   Measurement { reading, pid: @entry.pid, basis }
@@ -424,6 +431,27 @@ pub fn Jobs.measure(self) -> List<Measurement> {
   for job in @running { measured.push(job.measure(@processes)) }
 
   measured
+}
+
+fn by_name_and_pid(measured: [Measurement]) -> Map<(Text, Int), Reading> {
+  Map.of(measured, it => ((it.reading.name, it.pid), it.reading))
+}
+
+// Measuring a large pool takes seconds, so its readings may be out of date by the end, and another
+// try would be no better. This is quick. It leaves out the jobs that have ended, and holds each of
+// the others to its ceiling.
+pub fn Jobs.recheck(edit self, measured: [Measurement]) -> List<Measurement> {
+  @update_processes()  // The ceiling has to cover a worker that has replaced a measured one.
+
+  readings = by_name_and_pid(measured)
+  var current = List<Measurement>()
+  for job in @running {
+    earlier = readings.get((job.entry.name, job.entry.pid)) else continue
+    memory_bytes = min(earlier.memory_bytes, memory.ceiling_bytes(job.family.living()))
+    current.push(job.measurement(Size(memory_bytes), earlier.can_signal))
+  }
+
+  current
 }
 
 // The oldest process goes first, so that it can't replace the workers that it sees exit.

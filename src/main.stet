@@ -106,8 +106,8 @@ fn find_jobs(path: Path) -> Jobs {
   Jobs.find(load_list().jobs, stat.modified.moment())
 }
 
-fn print_plan(watched: Jobs, budget_bytes: Size) {
-  measured = watched.measure()
+fn print_plan(take watched: Jobs, budget_bytes: Size) {
+  measured = watched.recheck(watched.measure())
   decision = choice.decide(measured.map(job => job.reading), budget_bytes)
   io.write_stdout(report.describe(measured, budget_bytes, decision))
 }

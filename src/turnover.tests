@@ -78,7 +78,8 @@ fn measure(machine: Machine, job: Int, events: [Event]) -> (Int, List<Machine>) 
   var live = LiveProc { job, moments: [machine], events }, bytes = 0
   with Fs = edit live {
     entry = Entry { name: "a", pid: job_list.Pid(job) }
-    bytes = Jobs.find([entry], Clock.now()).measure()[0].reading.memory_bytes
+    var jobs = Jobs.find([entry], Clock.now())
+    bytes = jobs.recheck(jobs.measure())[0].reading.memory_bytes
   }
 
   (bytes.ceil_div(page_kib * 1024), live.moments)
