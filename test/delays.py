@@ -1,15 +1,16 @@
 #!/usr/bin/env python3
-# Checks that a choice goes by the jobs as they are, even if they changed during a slow measurement.
+# Checks that a choice allows for what became of the jobs and the list during a slow measurement.
 #
 # A small pool's figures are held back, so that a measurement takes 6 seconds. With FULL_SIZE set,
 # the pool is large enough to take that long by itself.
+import json
 import os
 import subprocess
 import time
 
-from cases import grow, run_cases, watch
+from cases import grow, logged, printed_events, run_cases, watch
 from file_server import FileServer
-from harness import PROGRAM, events, start, start_job, write_list
+from harness import PROGRAM, events, start, start_job, wait_for, write_list
 
 IS_FULL_SIZE = "FULL_SIZE" in os.environ
 POOL_MIB, WORKERS, MIB, BUDGET = (8000, 64, 500, "8800M") if IS_FULL_SIZE else (100, 1, 50, "200M")
@@ -33,8 +34,8 @@ def slow_opens(pool):
     return {} if IS_FULL_SIZE else {f"/proc/{pool.pid}/smaps_rollup": 3}
 
 
-def watch_slowly(pool):
-    return watch(BUDGET, slow_opens=slow_opens(pool))[0]
+def watch_slowly(pool, *flags):
+    return watch(BUDGET, flags=flags, slow_opens=slow_opens(pool))
 
 
 def expect_no_choice(guard):
@@ -44,14 +45,14 @@ def expect_no_choice(guard):
 
 def a_job_exits():
     a, pool, _ = start_jobs()
-    guard = watch_slowly(pool)
+    guard, _ = watch_slowly(pool)
     a.kill()
     expect_no_choice(guard)
 
 
 def a_job_frees_its_memory():
     a, pool, _ = start_jobs()
-    guard = watch_slowly(pool)
+    guard, _ = watch_slowly(pool)
     grow(a)
     expect_no_choice(guard)
     assert a.poll() is None
@@ -59,7 +60,7 @@ def a_job_frees_its_memory():
 
 def a_job_loads_after_another_has_exited():
     a, pool, b = start_jobs(b_waits=True)
-    guard = watch_slowly(pool)
+    guard, _ = watch_slowly(pool)
     a.kill()
     a.wait()
     grow(b)
@@ -77,9 +78,56 @@ def a_job_exits_during_a_plan():
     assert plan.wait() == 0 and "Nothing has to stop." in output and "\na " not in output, output
 
 
+def kinds():
+    return [event["event"] for event in events("records")]
+
+
+def a_job_is_protected():
+    a, pool, b = start_jobs()
+    watch_slowly(pool, "--follow")
+    write_list(a=a, pool=(pool, PROTECTED), b=(b, PROTECTED))
+    [stopped] = wait_for(lambda: events("records", "stopped"))
+    assert stopped["victims"] == ["a"] and b.poll() is None
+    assert kinds() == ["started", "list_changed", "chosen", "stopped"]
+
+
+def a_job_is_dropped():
+    a, pool, _ = start_jobs()
+    guard, _ = watch_slowly(pool, "--follow")
+    write_list(a=a, pool=(pool, PROTECTED))
+    expect_no_choice(guard)
+
+
+def the_list_keeps_changing():
+    a, pool, b = start_jobs()
+    watch_slowly(pool, "--follow")
+    deadline = time.monotonic() + 28  # The guard started 2 seconds ago.
+    while not (chosen := events("records", "chosen")):
+        assert time.monotonic() < deadline
+        write_list(a=a, pool=(pool, PROTECTED), b=b, brief=start(["sleep", "1.5"]))
+        time.sleep(1)
+    assert [it["chosen"]["victims"] for it in chosen] == [["b"]]
+
+
+def a_job_is_protected_while_an_earlier_change_waits_for_the_record():
+    a, pool, b = start_jobs()
+    _, server = watch_slowly(pool, "--follow")
+    server.fall_silent("records")
+    write_list(a=(a, {"importance": 2}), pool=(pool, PROTECTED), b=b)
+    wait_for(lambda: server.is_waited_for)
+    write_list(a=(a, {"importance": 2}), pool=(pool, PROTECTED), b=(b, PROTECTED))
+    wait_for(lambda: "stopped" in printed_events())
+    assert printed_events() == ["list_changed", "list_changed", "chosen", "stopped"]
+    assert json.loads(logged('{"event":"stopped"')[0])["victims"] == ["a"] and b.poll() is None
+
+
 run_cases([
     a_job_exits,
     a_job_frees_its_memory,
     a_job_loads_after_another_has_exited,
     a_job_exits_during_a_plan,
+    a_job_is_protected,
+    a_job_is_dropped,
+    the_list_keeps_changing,
+    a_job_is_protected_while_an_earlier_change_waits_for_the_record,
 ])

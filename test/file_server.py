@@ -55,6 +55,7 @@ class FileServer:
         """`slow_opens` has the seconds that it takes to open each of some paths."""
         self.slow_opens = slow_opens
         self.silent = []
+        self.is_waited_for = False  # A call has met a silence.
         self.channel, self.other_end = socket.socketpair()
         self.launcher = [sys.executable, __file__, str(self.other_end.fileno())]
         threading.Thread(target=self.serve, daemon=True).start()
@@ -68,7 +69,9 @@ class FileServer:
     def holds(self, path, call, since):
         if call in OPENS and time.monotonic() - since < self.slow_opens.get(path, 0):
             return True
-        return f"{path}/".startswith(tuple(self.silent))
+        is_silent = f"{path}/".startswith(tuple(self.silent))
+        self.is_waited_for |= is_silent
+        return is_silent
 
     def serve(self):
         [listener] = socket.recv_fds(self.channel, 1, 1)[1]
