@@ -1,4 +1,5 @@
-// Runs the real main in simulated time, while the jobs change during a slow measurement.
+// Runs the real main in simulated time, while the jobs and the list change during a slow
+// measurement.
 import exec
 import io
 import json
@@ -70,15 +71,22 @@ fn watch<T>(
   result
 }
 
-data Job { pid: Int, mib: Int, is_running: Bool = true, is_protected: Bool = false }
+data Job {
+  pid: Int,
+  mib: Int,
+  is_running: Bool = true,
+  is_listed: Bool = true,
+  is_protected: Bool = false,
+}
 
 fn Job.put(self) {
   if @is_running { put(Task { pid: @pid, mib: @mib }) } else { end(@pid) }
 }
 
 fn save_list(jobs: [Job]) {
-  entries =
-    jobs.map(it => "\{\"name\":\"j{it.pid}\",\"pid\":{it.pid},\"protected\":{it.is_protected}}")
+  entries = jobs
+    .filter(it => it.is_listed)
+    .map(it => "\{\"name\":\"j{it.pid}\",\"pid\":{it.pid},\"protected\":{it.is_protected}}")
   io.save("jobs.json", "\{\"jobs\": [{entries.join(",")}]}")
 }
 
@@ -116,7 +124,8 @@ const tick = 250ms
 
 type Ticks = Int where 0 <= it <= 12
 type Seconds = Int where 0 <= it <= 8
-type Change = exit | resize(Mib)
+type Change = exit | resize(Mib) | edit_list(Edit)
+type Edit = protect_or_expose | drop_or_put_back | start_another(Mib)
 data Step { ticks_before: Ticks, slot: Slot, change: Change }
 type Steps = List<Step> where it.size <= 6
 
@@ -125,10 +134,19 @@ fn apply(edit jobs: List<Job>, step: Step) {
   match step.change {
     :exit => job.is_running = false
     :resize(size) => job.mib = size.mib
+    :edit_list(:protect_or_expose) => job.is_protected = not job.is_protected
+    :edit_list(:drop_or_put_back) => job.is_listed = not job.is_listed
+    :edit_list(:start_another(size)) => {
+      end(job.pid)
+      job = Job { pid: job.pid + 100, mib: size.mib }
+    }
   }
 
   job.put()
+  if step.change is :edit_list(_) { save_list(jobs) }
 }
+
+fn without_edits(steps: [Step]) -> List<Step> { steps.filter(it => it.change is not :edit_list(_)) }
 
 // How the jobs were until some time.
 data Spell { jobs: List<Job>, until: Moment }
@@ -146,7 +164,7 @@ fn play(take jobs: List<Job>, steps: [Step], measuring_time: Duration) -> List<S
   history + [Spell { jobs, until: Clock.now() }]
 }
 
-data Line { pid: Int, memory_bytes: Int }
+data Line { pid: Int, memory_bytes: Int, is_protected: Bool }
 
 // The time of the first choice, and the readings that it went by.
 fn first_choice() -> (Moment, List<Line>)? {
@@ -159,6 +177,7 @@ fn first_choice() -> (Moment, List<Line>)? {
     lines.push(Line {
       pid: job.at("pid").decode<Int>(),
       memory_bytes: job.at("memory_bytes").decode<Int>(),
+      is_protected: job.at("protected").decode<Bool>(),
     })
   }
 
@@ -173,7 +192,7 @@ fn recent_states(history: [Spell], pid: Int, chosen_at: Moment) -> List<Job> {
 }
 
 fn must_be_acted_on(jobs: [Job]) -> Bool {
-  running = jobs.filter(it => it.is_running)
+  running = jobs.filter(it => it.is_running and it.is_listed)
   running.filter(it => it.is_protected).sum(it => it.mib) <= budget_mib < running.sum(it => it.mib)
 }
 
@@ -184,7 +203,8 @@ test "a choice goes by the last 2 seconds, and a shortage that lasts gets one" (
   follows: Bool,
 ) {
   jobs = start_jobs(sizes)
-  history = watch(follows, 1s * seconds, () => play(jobs, steps, 1s * seconds))
+  taken = if follows { steps } else { without_edits(steps) }
+  history = watch(follows, 1s * seconds, () => play(jobs, taken, 1s * seconds))
 
   (chosen_at, lines) = first_choice() else {
     expect not must_be_acted_on(history[history.size - 1].jobs)
@@ -194,7 +214,35 @@ test "a choice goes by the last 2 seconds, and a shortage that lasts gets one" (
   for line in lines {
     states = recent_states(history, line.pid, chosen_at)
     expect states.any(it => it.is_running and line.memory_bytes <= it.mib << 20)
+    expect states.any(it => it.is_listed and it.is_protected == line.is_protected)
   }
+}
+
+// What makes the jobs outgrow the budget, while one of them keeps being replaced.
+type Shortage = lasting_jobs | lasting_jobs_with_slow_record | brief_jobs
+
+test "a shortage is acted on, even while jobs keep coming and going" (
+  shortage: Shortage,
+  slot: Slot,
+  lifetime: Ticks,
+  seconds: Seconds,
+) {
+  jobs = start_jobs([if shortage is :brief_jobs { Mib.medium } else { Mib.large }; 3])
+  size = if shortage is :brief_jobs { Mib.medium } else { Mib.empty }
+  step = Step { ticks_before: 0, slot, change: :edit_list(:start_another(size)) }
+  watch(true, 1s * seconds, () => {
+    // Each write waits a second for this lock.
+    is_slow = shortage is :lasting_jobs_with_slow_record
+    _lock = if is_slow { some(io.lock("records/decisions.jsonl")) } else { none }
+
+    var current = copy jobs
+    deadline = Clock.monotonic() + 30s
+    while ProcessControl.signal_exact.calls.is_empty() {
+      expect Clock.monotonic() < deadline
+      apply(edit current, step)
+      pause(tick * (lifetime + 1))
+    }
+  })
 }
 
 test "a plan goes by the last 2 seconds" (sizes: [Mib; 3], steps: Steps, seconds: Seconds) {
@@ -203,7 +251,7 @@ test "a plan goes by the last 2 seconds" (sizes: [Mib; 3], steps: Steps, seconds
     () => (run("plan", 1s * seconds), Clock.now()),
     () => {
       pause(100ms)
-      play(jobs, steps, 1s * seconds)
+      play(jobs, without_edits(steps), 1s * seconds)
     },
   )
 
