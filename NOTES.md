@@ -4,6 +4,9 @@
 - Should a victim that can't be asked to save get SIGTERM at once? That's one whose listed process
   has exited and left workers, or whose signal failed. The ticket makes no exception, so its SIGTERM
   still waits for a save. It's never in `saved`.
+- Should a change be allowed on record after the choice that it applies to? If the record takes
+  nearly 2 seconds over every write, and the list changes during each, rules 13, 16 and 17 can't all
+  hold. Rules 13 and 17 are kept, so the list may then be up to 3 seconds old at the choice.
 
 ## Rules that must always hold
 1. A job that the list in force protects, or no longer has, is never chosen or signaled.
@@ -34,16 +37,21 @@
 14. Waiting for a save never puts off a SIGKILL, or another victim's SIGTERM.
 15. A job is asked to save at most once in a stop, and never if its entry named no signal at the
     choice. Only its listed process is asked.
-16. No job is stopped on account of a job that had ended 2 seconds before the choice. One that had
-    given memory back by then counts for no more than its processes' anonymous memory in RAM.
-17. A shortage that lasts is acted on, even while jobs keep coming and going.
+16. No job is stopped on account of a job that had ended, or a list that had been replaced, 2 seconds
+    before the choice, unless the new list is bad or silent. A job that had given memory back by
+    then counts for no more than its processes' anonymous memory in RAM.
+17. A shortage that lasts is acted on, even while jobs keep coming and going and the list keeps
+    changing.
 
 ## Other rules
 - If no set of jobs frees enough, the guard stops nothing, records that, and keeps watching.
 - Work since a save that the guard didn't see is estimated as if the job worked at an even pace, and
   is marked as estimated.
 - Of sets that waste the same work, the one with fewest victims is chosen.
-- A job that ends while the jobs are being measured is left out of the plan and the record.
+- A job that ends or is dropped while the jobs are being measured is left out of the plan and the
+  record. One that's added or renamed meanwhile is measured next, and counts in that round.
+- If that takes a second or more, the list is read yet again. A job that it then adds waits for the
+  next round, and a checkpoint path that it changes counts as no save until then.
 - A budget needs a unit. K, M and G are powers of 1,024, and jobs that exactly fill it fit.
 - A job isn't a control group. A process stays in its job after its parent exits, but one that's
   orphaned before the guard has seen it escapes both the budget and the stop. If another job adopts

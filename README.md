@@ -63,7 +63,9 @@ A new save is a change in the checkpoint's date, to one that's no more than 2 se
 
 ## Following the list
 
-`watch --follow` reads the list again before each round, whether it was rewritten, renamed into place or relinked. It needs a good list to start, but `{"jobs": []}` will do.
+`watch --follow` reads the list again before each round and before each choice, whether it was rewritten, renamed into place or relinked. It needs a good list to start, but `{"jobs": []}` will do.
+
+However long measuring takes, a good list that's saved 2 seconds or more before a choice is in force for that choice, unless it's silent. A job that it adds may not count until the next round. Each change is recorded before the choice, so allow 3 seconds if every write to the record takes nearly 2, and the list never stops changing.
 
 - **An entry whose name and pid both stay is the same job.** It takes its new importance and protection, and keeps its processes, orphans, work and saves. A new `save_signal` counts from the next choice. A changed checkpoint path is judged as at the start. If the job has ended or was skipped, it stays so, whoever has its pid now.
 - **Any other entry is new,** and is checked as at the start. If it isn't running, it's skipped with a warning. So renaming a job forgets its orphans and seen saves.
@@ -168,11 +170,12 @@ Beyond 15 jobs the search is usually exact too. But its work is bounded, so if m
 
 **A round of `watch`** is proved:
 - It skips measuring only when a quick ceiling on the jobs' memory fits the budget, or /proc can't be read. Otherwise each job gets one reading, with its own name, importance and protection.
+- After measuring, it asks for the list again if that's followed, and then lists the processes again. The choice has a reading for each measured job that's left, and for no other. That's the lower of the one before and a ceiling that's read after the listing, and goes by the list in force.
 - That ceiling is never below the total of the readings, provided that no figure read for a process's share is above the `RssAnon` read for it. That proviso is only tested. A job that grows just after its ceiling is read is noticed a round later.
 - It stops at most one set, which was chosen from that round's own measurement.
 - It doesn't measure again while it knows of a living process in a victim, unless it has spared that victim or given up on that process.
 
-It's only tested that the guard tells an exit from /proc rightly, that it only spares a victim which the list protects or drops, and that it only gives up on a process which Linux refuses to signal.
+It's only tested that all this is less than 2 seconds old at the choice, that a shortage is acted on while the list keeps changing, that the guard tells an exit from /proc rightly, that it only spares a victim which the list protects or drops, and that it only gives up on a process which Linux refuses to signal.
 
 **Signals** are proved:
 - `plan` sends none.
@@ -194,7 +197,7 @@ It's only tested that the requests are sent at all, that each victim gets just o
 - A list that's refused changes nothing in the list in force, and adds no job. One that's accepted as a change replaces it whole.
 - An entry whose name and pid stay never comes to stand for another process.
 - A change makes no job a victim, and leaves none that it protects or drops as one. No list is taken up during a stop after its first SIGKILL.
-- A change at the start of a round is given to the record before that round's choice.
+- A change that a round takes up before its choice is given to the record before that choice.
 
 It's only tested that each edit of the list is noticed, that the change is worked out rightly, which lists are refused, that a rescue is in time, and that refusals and changes during a stop are recorded.
 

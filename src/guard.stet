@@ -9,7 +9,7 @@ import ./checkpoints { Checkpoints, Inquiries }
 import ./choice
 import ./follower { Follower }
 import ./job_list { JobList }
-import ./jobs { Jobs }
+import ./jobs { Jobs, Measurement }
 import ./kernel
 import ./list_file { ListFile, Tray }
 import ./outbox { Backlog, Diversion, Outbox }
@@ -21,6 +21,45 @@ import ./stopping
 import ./warnings { Warnings }
 
 pub data Policy { budget_bytes: Size, interval: Duration, grace: Duration, follows: Bool }
+
+// A choice has to allow for whatever happened 2 seconds before it. That leaves the search a second.
+const last_look_limit = 1s
+
+// Measures the jobs, and then catches up with what has become of them and the list meanwhile.
+fn take_readings(edit watched: Jobs, edit list: Follower, log: Record) -> List<Measurement> {
+  // The readings are this call's own, and none is lost on the way from one check to the next.
+  claim if succeeds { last Jobs.recheck returned result }
+  claim before Jobs.recheck(_, given) {
+    last Jobs.recheck returned given
+      or any Jobs.measure(_) returned first {
+        any Jobs.measure_added(_, known) returned added {
+          known == first and given == first + added
+        }
+      }
+  }
+
+  first = watched.measure()
+  var look_began = Clock.monotonic()
+  list.catch_up(edit watched)
+  list.record(log)
+
+  // If new jobs waited for the next round, those that end sooner would never count.
+  _ = checkpoints.wait_for_answers()
+  watched.collect_answers()
+  var measured = watched.recheck(first + watched.measure_added(first))
+
+  // That look may have been slow for a new job, and the next may be for a silent record. But to
+  // wait for a quick one could put off a stop for as long as the list keeps changing.
+  for _ in 0..2 {
+    if Clock.monotonic() - look_began < last_look_limit { break }
+    look_began = Clock.monotonic()
+    list.catch_up(edit watched)
+    list.record(log)
+    measured = watched.recheck(measured)
+  }
+
+  measured
+}
 
 // Returns whether the jobs can't fit. That's only reported when it begins, and not at every round.
 fn run_round(
@@ -36,11 +75,9 @@ fn run_round(
   claim before choice.decide(readings, budget_bytes, effort) {
     budget_bytes == policy.budget_bytes
       and effort == search.usual_effort
-      and last Jobs.recheck returned measured
+      and last take_readings returned measured
       and readings == measured.map(job => job.reading)
   }
-
-  claim before Jobs.recheck(_, given) { Jobs.measure returned given }
 
   // A shortage is never passed over. The round only skips measuring if the ceiling fits.
   claim if succeeds {
@@ -57,9 +94,16 @@ fn run_round(
     }
   }
 
+  // The list is asked for again after the measurement, and the readings go by the last one taken
+  // up.
+  claim before choice.decide(_, _, _) {
+    (after Jobs.measure(_) returned _ { Follower.catch_up called })
+      and after Jobs.adopt(_, _, _) returned _ { Jobs.recheck returned _ }
+  }
+
   // A stop begins under the list that its choice was made under.
   claim before stopping.stop(_) {
-    after Jobs.measure(_) returned _ { not Jobs.adopt called }
+    after choice.decide(_, _, _) returned _ { not Jobs.adopt called }
   }
 
   // Only the chosen jobs are stopped, and the choice goes on record first.
@@ -74,12 +118,14 @@ fn run_round(
   list.catch_up(edit watched)
   list.record(log)
 
+  // If a checkpoint is silent, the listing is a second old. The others aren't asked again, since
+  // they'd get no turn to answer during the measurement.
   watched.update()
-  if not checkpoints.wait_for_answers() { watched.update() }  // The listing is a second old by now.
+  if not checkpoints.wait_for_answers() { watched.update_processes() }
   watched.collect_answers()
   if watched.memory_ceiling() <= policy.budget_bytes { return false }
 
-  measured = watched.recheck(watched.measure())
+  measured = take_readings(edit watched, edit list, log)
   decision = choice.decide(measured.map(job => job.reading), policy.budget_bytes)
   match decision {
     :fits => {}

@@ -212,7 +212,7 @@ test "a job is stopped in time and on record, however a file server comes and go
 }
 
 // The round has read the list, and waits 3 seconds for the checkpoints and the record.
-test "a list that's saved 2 seconds before the grace ends is in time, even if that's before SIGTERM"
+test "a list that's saved while the round waits for a checkpoint is in time for its choice"
     with scenarios {
   trial = Trial {
     list_use: :followed,
@@ -231,7 +231,7 @@ test "a list that's saved 2 seconds before the grace ends is in time, even if th
     wait(1400ms)
     trial.save_list(1, job_count: 2)
     wait(5s)
-    expect signals_to(leak) == [:term, :cont] and running.stderr().contains(`"spared":["j2"]`)
+    expect signals_to(leak) == [] and running.stderr().contains(`"removed":["j2"]`)
     running.signal(:kill)
   })
 }

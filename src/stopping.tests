@@ -1,8 +1,10 @@
 import io
 import system { FakeLog }
+import tasks
 import unix { FakeProcess }
 import ./checkpoints { Checkpoints }
-import ./job_list { Entry }
+import ./job_list { Entry, JobList }
+import ./list_file { ListFile }
 import ./scribe { Scribe }
 import ./workstation { Task, end, pause, put, signals_to }
 
@@ -10,6 +12,7 @@ with Fs, Disk, FileInfo, FileControl = workstation.new_disk(),
   Process, ProcessControl = FakeProcess { live_pids: [10, 11, 12, 20] },
   Log = FakeLog.new(),
   Checkpoints = checkpoints.Inquiries.new(),
+  ListFile = list_file.Tray.new(),
   Scribe = scribe.Desk.new()
 
 fn two_jobs() -> Jobs {
@@ -102,4 +105,20 @@ test "a signal that fails for another reason doesn't get a victim off" {
   })
 
   expect result == (Outcome { killed: ["a"], survivors: [] }, 6) and Log.lines.size == 1
+}
+
+test "a list that's saved 2 seconds before the grace ends is in time, even if that's before SIGTERM" {
+  var watched = two_jobs(), list = Follower.new(true)
+  log = Record.open("records", 0)
+  list.take_up(edit watched, :silent, Clock.monotonic())
+  pause(100ms)
+  io.save("jobs.json", "")
+  pause(2s)
+
+  outcome = tasks.cancel_when(
+    () => stop(edit watched, ["a"], 0s, edit list, log),
+    () => list_file.answer_questions("jobs.json", () => JobList { jobs: [] }),
+  )
+  expect outcome == Outcome { killed: [], survivors: [], spared: ["a"] }
+  expect signals_to(10) == [:term, :cont]
 }
