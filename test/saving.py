@@ -6,7 +6,7 @@ import subprocess
 import time
 from datetime import datetime
 
-from cases import run_cases, start_old, watch
+from cases import grow, run_cases, start_leak, start_old, watch
 from harness import PROGRAM, events, start_job, wait_for, write_list
 
 # Each process notes what happens to it in one file, so that they're in order.
@@ -108,6 +108,35 @@ def a_victim_has_no_save_signal():
     assert "saved" not in wait_for_stop()[0] and notes() == ["train TERM"]
 
 
+def watch_script():
+    """The script passes SIGUSR1 on to its worker and exits. The jobs fit until the other one grows."""
+    script = start_job(f"""{NOTING}
+def when_asked(): save()
+if (worker := os.fork()) == 0:
+    name = "train"; data = hold(150); ready(); rest()
+signal.signal(signal.SIGUSR1, lambda *_: (os.kill(worker, signal.SIGUSR1), os._exit(0)))
+rest()""")
+    other = start_leak(mib=100)
+    write_list(train=saving(script), other=(other, {"protected": True}))
+    watch(grace="6s")
+    return script, other
+
+
+def a_script_has_exited_before_the_request():
+    script, other = watch_script()
+    script.kill()
+    grow(other)
+    stopped, seconds = wait_for_stop()
+    assert notes() == ["train TERM"] and seconds < 2
+    assert (stopped["victims"], stopped["saved"], stopped["killed"]) == (["train"], [], [])
+
+
+def a_script_passes_the_request_on_and_exits():
+    _, other = watch_script()
+    grow(other)
+    expect_save_and_stop()
+
+
 def bad_save_signals_are_refused():
     train, old = start_train(), start_old()
     entries = [saving(train, kind) for kind in ("KILL", "usr1", 10, {"USR1": None})]
@@ -142,6 +171,8 @@ run_cases([
     another_victim_does_not_wait,
     a_victim_exits_as_it_saves,
     a_victim_has_no_save_signal,
+    a_script_has_exited_before_the_request,
+    a_script_passes_the_request_on_and_exits,
     bad_save_signals_are_refused,
     a_save_signal_is_added,
 ])
