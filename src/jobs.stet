@@ -696,6 +696,15 @@ pub fn Jobs.ask_to_save(edit self) -> system.FsError? {
     }
   }
 
+  // The harm: from now on, SIGTERM only waits for a save that its victim has really been asked for.
+  claim every job in @running {
+    root = job.family.root
+    if job.is_victim and job.awaits_save() {
+      job.entry.save_signal is some(signal)
+        and ProcessControl.signal_exact(root.pid, root.start_ticks, signal.kind) returned :done
+    }
+  }
+
   var failure: system.FsError? = none
   for edit job in @running {
     if not job.is_victim or not job.awaits_save() { continue }

@@ -81,6 +81,11 @@ pub fn stop(
   claim before Jobs.signal(_, kind) { kind is :kill }
   claim before checkpoints.wait_for_answers(_) { Jobs.terminate returned _ }
 
+  // A victim that couldn't be asked has its SIGTERM before the stop waits any longer.
+  claim before Stopping.wait_through_grace(_) {
+    after Jobs.ask_to_save(_) returned _ { Jobs.terminate returned _ }
+  }
+
   var stopping = Stopping { warnings: Warnings.new() }, killed = List<Text>()
   watched.begin_stop(names)
   stopping.look(edit watched)
