@@ -1,9 +1,6 @@
 # Notes
 
 ## Open questions about the spec
-- Should a victim that can't be asked to save get SIGTERM at once? That's one whose listed process
-  has exited and left workers, or whose signal failed. The ticket makes no exception, so its SIGTERM
-  still waits for a save. It's never in `saved`.
 - Should a change be allowed on record after the choice that it applies to? If the record takes
   nearly 2 seconds over every write, and the list changes during each, rules 13, 16 and 17 can't all
   hold. Rules 13 and 17 are kept, so the list may then be up to 3 seconds old at the choice.

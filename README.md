@@ -55,6 +55,8 @@ Some programs save when they get a signal, but die at once on SIGTERM. Name that
 
 When the job is chosen, the process in its entry gets that signal once, and its workers don't. If it's suspended, it's woken. Within a second of the guard's seeing a new save, all its processes get SIGTERM. Other victims don't wait for it.
 
+If the listed process has exited before the request, or the signal fails, the job can't be asked. Its processes then get SIGTERM within a second, and SIGKILL as usual, and it's never in `saved`. If the listed process exits after the request, the guard still waits for a save, since the request may have been passed on.
+
 - **The grace must be long enough for a save,** and for the exit after it. It runs from the start of the stop. If it ends with no save, the job gets SIGKILL without a SIGTERM, even in the middle of saving.
 - **A checkpoint that's written in place looks saved too soon.** Its date changes at the first write, so SIGTERM cuts the save short, and may leave neither the old one nor the new. Write it under another name and rename it into place, or list a marker file that's touched afterward.
 - **The listed process has to handle the signal.** One that doesn't, such as a wrapper script, dies of it, and its workers then get SIGKILL when the grace ends.
@@ -187,7 +189,7 @@ It's only tested that a list older than its processes is refused, that no proces
 **Asking to save** is proved:
 - A request only goes to a victim's listed process, and only as the signal that its entry named at the choice. Every other signal is SIGTERM, SIGCONT or SIGKILL.
 - A stop begins by waiting for a save from each victim that has a `save_signal`, and from no other. No victim gets SIGTERM while the guard is waiting for its save.
-- The guard sends out requests at most once in a stop. If it does, it tries every victim whose save it's waiting for, so long as the listed process is alive.
+- The guard sends out requests at most once in a stop. If it does, it tries every victim whose save it's waiting for, so long as the listed process is alive. It goes on waiting for just those that the request reached, and sends out SIGTERMs straight afterward.
 - When it sends out SIGTERMs, it misses no victim that's due one, whoever else is still to save. It first does so before the stop waits for any checkpoint.
 
 It's only tested that the requests are sent at all, that each victim gets just one, that the wait lasts until a new save is seen, that SIGTERM follows within a second, that SIGKILL is on time, and that `saved` has the right names.

@@ -291,13 +291,29 @@ test "nobody is asked to save in place of a listed process that has exited" {
     put(Task { pid: 20, start_ticks: 5 })
     put(Task { pid: 21, mib: 150 })
     pause(2s)
-    expect signals_to(21) == [:cont]
+    expect signals_to(21) == [:cont, :term, :cont]
     save()
     pause(500ms)
     expect signals_to(20) == [] and signals_to(21) == [:cont, :term, :cont]
     end(21)
     pause(500ms)
     expect io.read_text("records/decisions.jsonl").contains(`"saved":[]`)
+  })
+}
+
+test "a save is still awaited if the listed process exits after the request" {
+  follow([week, saving(leak)], () => {
+    put(Task { pid: 21, parent_pid: 20 })
+    have_leak_chosen()
+    end(20)
+    pause(2s)
+    expect signals_to(21) == [:cont]
+    save()
+    pause(500ms)
+    end(21)
+    pause(500ms)
+    expect signals_to(21) == [:cont, :term, :cont]
+    expect events()[1] == "stopped victims=leak saved=leak"
   })
 }
 
@@ -346,15 +362,21 @@ test "a spared victim that saves gets no SIGTERM, and is on record as saved" {
   })
 }
 
-test "a request that fails isn't repeated" {
+test "a request that fails isn't repeated, and is followed by SIGTERM and SIGKILL as usual" {
+  reason = each(system.FsError.other, :missing, :denied)
   follow([week, saving(leak)], () => {
-    ProcessControl.signal_exact.answer_next(:failed(:other))
+    put(Task { pid: 21, parent_pid: 20 })
+    ProcessControl.signal_exact.answer_next(:failed(reason))
     have_leak_chosen()
+    expect signals_to(21) == [:cont, :term, :cont]
     save()
+    pause(5s)
+    expect signals_to(20) == [:usr1, :cont, :term, :cont]
+    pause(1s)
+    for pid in [20, 21] { end(pid) }
     pause(500ms)
-    end(20)
-    pause(500ms)
-    expect signals_to(20) == [:usr1, :cont, :term, :cont] and events()[1] == "stopped victims=leak"
+    expect events()[1] == "stopped victims=leak killed=leak"
+    expect io.read_text("records/decisions.jsonl").contains(`"saved":[]`)
   })
 }
 

@@ -331,7 +331,7 @@ fn Job.update_request(edit self, looks: Map<(Text, ProcessId), Look>) {
   request.update(looks.get((request.checkpoint.display(), @family.root)) else return)
 }
 
-fn Job.awaits_save(self) -> Bool { @request?.has_saved == false }
+fn Job.awaits_save(self) -> Bool { @request is some(request) and request.is_awaited() }
 
 pub fn Jobs.awaits_save(self) -> Bool { @running.any(job => job.awaits_save()) }
 
@@ -363,7 +363,7 @@ pub fn Jobs.has_open_request(self) -> Bool { @requests().any(((_, request)) => r
 pub fn Jobs.saved_names(self) -> List<Text>? {
   requests = @requests()
   if requests.is_empty() { return none }
-  answered = requests.filter(((_, request)) => request.was_sent and request.has_saved)
+  answered = requests.filter(((_, request)) => request.delivery is :sent and request.has_saved)
   answered.map(((name, _)) => name).sorted()
 }
 
@@ -566,14 +566,20 @@ fn Job.ask_to_save(edit self) -> system.FsError? {
   claim before ProcessControl.signal_exact(_, _, kind) { (old @entry).save_signal?.kind == kind }
   claim ProcessControl.signal_exact.calls.size <= 1
 
-  signal = try @entry.save_signal
+  // The wait for a save goes on exactly if the signal was delivered.
+  claim if (old self).awaits_save() {
+    @awaits_save() == (ProcessControl.signal_exact returned :done)
+  }
+
   edit request = @request else return none
+  request.delivery = :failed
+  signal = try @entry.save_signal
   request.begin_wait(Clock.now())
   root = @family.root
   if not @family.living().any(it => it.id == root) { return none }
 
   match ProcessControl.signal_exact(root.pid, root.start_ticks, signal.kind) {
-    :done => request.was_sent = true
+    :done => request.delivery = :sent
     :failed(:missing) => {}
     :failed(:denied) => _ = @out_of_reach.add(root)
     :failed(reason) => return reason
@@ -658,12 +664,12 @@ pub fn Jobs.terminate(edit self) -> system.FsError? {
 
   // The harm: SIGTERM never cuts short a save that the guard is waiting for.
   claim before Job.signal(job, _) {
-    if job.request is some(request) { request.has_saved }
+    if job.request is some(request) { request.has_saved or request.delivery is :failed }
   }
 
   // A victim that's yet to save holds up no other.
   claim every job in old @running {
-    if job.is_victim and not job.has_had_term and job.request?.has_saved != false {
+    if job.is_victim and not job.has_had_term and not job.awaits_save() {
       every process in job.family.living() {
         ProcessControl.signal_exact(process.id.pid, process.id.start_ticks, :term) called
       }

@@ -6,6 +6,8 @@ import ./progress { Look, Progress, file_time_slack }
 
 const clock_tick = 10ms  // Linux dates files by a clock that may be this far behind.
 
+pub type Delivery = pending | sent | failed
+
 pub type SaveRequest {
   pub readonly checkpoint: Path,
   chosen_at: Moment,
@@ -15,7 +17,7 @@ pub type SaveRequest {
   earliest_date: Moment? = none,  // of a new save, once the wait for one has begun
   exited_at: Moment? = none,      // when the job was found to have ended
   is_missed: Bool = false,        // The checkpoint showed no new save after that.
-  pub was_sent: Bool = false,
+  pub delivery: Delivery = :pending,
   pub readonly has_saved: Bool = false,
 }
 
@@ -40,8 +42,11 @@ pub fn SaveRequest.move_to(edit self, checkpoint: Path) {
 
 pub fn SaveRequest.note_exit(edit self, now: Moment) { @exited_at = @exited_at else now }
 
+// Whether its victim's SIGTERM has to wait.
+pub fn SaveRequest.is_awaited(self) -> Bool { not @has_saved and @delivery is not :failed }
+
 // Whether its checkpoint is still worth examining.
-pub fn SaveRequest.is_open(self) -> Bool { not @has_saved and not @is_missed }
+pub fn SaveRequest.is_open(self) -> Bool { @is_awaited() and not @is_missed }
 
 pub fn SaveRequest.update(edit self, look: Look) {
   if not @is_open() or look.is_silent or look.failure is not none { return }

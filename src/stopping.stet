@@ -46,7 +46,8 @@ fn Stopping.warn_of(edit self, failure: system.FsError?) {
 // Asks with SIGTERM, and insists with SIGKILL after `grace`. There's no limit on the wait, since
 // choosing again while a victim still held its memory would cost more jobs for nothing.
 //
-// A victim with a save_signal gets that first, and SIGTERM only once it has saved.
+// A victim with a save_signal gets that first, and SIGTERM only once it has saved. If it can't be
+// asked, it gets SIGTERM at once.
 //
 // The victims aren't frozen with SIGSTOP first. If that left a stopped process in an orphaned
 // group, Linux would hang up the whole group, which may hold a protected job.
@@ -97,6 +98,7 @@ pub fn stop(
     _ = checkpoints.wait_for_answers(min(poll_interval, grace))
     watched.collect_answers()
     stopping.warn_of(watched.ask_to_save())
+    stopping.warn_of(watched.terminate())
   }
 
   stopping.wait_through_grace(edit watched, deadline, edit list, log)
