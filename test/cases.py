@@ -29,11 +29,13 @@ def save(date=None):
     time.sleep(3)  # so that the guard sees it
 
 
-def watch(budget="200M", grace="10s", flags=(), slow_opens={}):
+def watch(budget="200M", grace="10s", flags=(), slow_opens={}, max_files=None):
     server = FileServer(slow_opens)
     options = ["--jobs", "jobs.json", "--budget", budget, "--records", "records", "--grace", grace]
     with open("log", "w") as log:
         command = [*server.launcher, PROGRAM, "watch", *options, *flags]
+        if max_files:
+            command = ["sh", "-c", f'ulimit -n {max_files} && exec "$@"', "sh", *command]
         guard = start(command, stderr=log, pass_fds=[server.other_end.fileno()])
     wait_for(lambda: events("records", "started"))
     time.sleep(2)  # The line has yet to be synced.

@@ -55,12 +55,14 @@ class FileServer:
         """`slow_opens` has the seconds that it takes to open each of some paths."""
         self.slow_opens = slow_opens
         self.silent = []
+        self.can_open = False
         self.is_waited_for = False  # A call has met a silence.
         self.channel, self.other_end = socket.socketpair()
         self.launcher = [sys.executable, __file__, str(self.other_end.fileno())]
         threading.Thread(target=self.serve, daemon=True).start()
 
-    def fall_silent(self, *paths):
+    def fall_silent(self, *paths, can_open=False):
+        self.can_open = can_open
         self.silent = [os.path.abspath(path) + "/" for path in paths]
 
     def answer_again(self):
@@ -69,6 +71,8 @@ class FileServer:
     def holds(self, path, call, since):
         if call in OPENS and time.monotonic() - since < self.slow_opens.get(path, 0):
             return True
+        if call in OPENS and self.can_open:
+            return False
         is_silent = f"{path}/".startswith(tuple(self.silent))
         self.is_waited_for |= is_silent
         return is_silent

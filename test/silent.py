@@ -2,6 +2,7 @@
 # Checks that the guard keeps guarding while a file server doesn't answer.
 import json
 import os
+import signal
 import time
 
 from cases import grow, logged, printed_events, run_cases, save, start_leak, start_old
@@ -59,6 +60,25 @@ def twenty_silent_checkpoints_hide_no_other_save():
     old.wait(7)
     assert victims_and_basis_of_old() == (["old"], "seen") and leak.poll() is None
     assert len(logged("the checkpoint of small")) == 20
+
+
+def more_checkpoints_are_silent_than_files_may_be_open():
+    leak = start_leak(mib=600)
+    os.mkdir("far")
+    small = {}
+    for it in range(100):
+        open(f"far/{it}", "w").close()
+        small[f"small{it}"] = start(["sleep", "300"]), {"protected": True, "checkpoint": f"far/{it}"}
+    write_list(leak=leak, **small)
+    _, server = watch("400M", max_files=64)
+    assert not logged("the checkpoint of ")
+    server.fall_silent("far", can_open=True)
+    time.sleep(5)
+    grow(leak)
+    assert leak.wait(7) == -signal.SIGTERM
+    wait_for(lambda: events("records", "stopped"))
+    assert events("records", "chosen")[0]["chosen"]["victims"] == ["leak"]
+    assert len(logged("the checkpoint of small")) == 100 and not logged("can't ")
 
 
 def a_save_by_a_new_link_is_seen_while_other_paths_are_silent():
@@ -127,6 +147,7 @@ CASES = [
     a_silent_checkpoint_is_no_save,
     a_seen_save_outlasts_a_silence,
     twenty_silent_checkpoints_hide_no_other_save,
+    more_checkpoints_are_silent_than_files_may_be_open,
     a_save_by_a_new_link_is_seen_while_other_paths_are_silent,
     a_silence_during_the_grace_spares_no_victim,
     a_silent_record_goes_to_standard_error,
