@@ -11,14 +11,25 @@ import ./workstation { Task, signals_to }
 const pids = [10, 20, 30]
 const leak = 30
 
-with Process, ProcessControl = FakeProcess { live_pids: [10, 20, 30] }
+with Process, ProcessControl = FakeProcess { live_pids: [10, 20, 30] }, HeldFiles = Tally {}
+
+// The files that are open while their details are awaited.
+type Tally { count: Int = 0 }
+
+locked port HeldFiles = Tally { add, count }
+
+fn Tally.add(edit self, change: Int) { @count += change }
+
+fn Tally.count(self) -> Int { @count }
 
 // A scene's stalled disk holds Fs.stat_path, but not the FileInfo.stat that io.stat calls.
 data StallingInfo {}
 
 StallingInfo is FileInfo {
   fn stat(self, at: system.At, follow: Bool) -> FileInfo.stat {
+    HeldFiles.add(1)
     _ = Fs.stat_path(at)
+    HeldFiles.add(-1)
     FileInfo.stat(at, follow)
   }
 
@@ -328,6 +339,60 @@ test "a victim whose checkpoint is silent is still asked, and killed on time" wi
     while signals_to(leak).is_empty() { wait(50ms) }
     wait(tick * (grace_ticks + 1))
     expect signals_to(leak).first_items(3) == [:usr1, :cont, :kill]
+    running.signal(:kill)
+  })
+}
+
+// The built guard opens this many, if it follows, records and signals at once.
+const own_files = 15
+const reserved_files = 24  // README.md promises the checkpoints all but these.
+
+type Count = Int where 0 <= it <= 24
+
+// Starts a guard that has `inherited` files open, on the leak and `silent` jobs on the server.
+fn start_crowded_guard(limit: Int, inherited: Int, silent: Int) -> scenarios.HostProcess {
+  Process.limits[:files] = (limit, limit)
+  put(workstation.own_pid, 1)
+  for number in 0..inherited { write_file("/proc/{workstation.own_pid}/fd/{number}", "") }
+
+  var entries: List<Text> = [`{"name":"leak","pid":30,"checkpoint":"local/leak"}`]
+  put(leak, 0)
+  for pid in 100..100 + silent {
+    put(pid, 0)
+    entries.push("\{\"name\":\"far{pid}\",\"pid\":{pid},\"checkpoint\":\"server/{pid}\"}")
+  }
+
+  write_file("jobs.json", "\{\"jobs\": [{entries.join(",")}]}")
+  for folder in ["server", "local"] { write_file("{folder}/other", "") }
+  start_command("watch --jobs jobs.json --records records --budget 100M")
+}
+
+test "silent checkpoints leave the guard its own files, and crowd out others only if they must" (
+  room: Count,
+  inherited: Count,
+  silent: Count,
+) with scenarios {
+  scenarios.run(main, autostart: false, () => {
+    sim.set_max_delay(0ms)
+    limit = 3 + inherited + reserved_files + room
+    running = start_crowded_guard(limit, 3 + inherited, silent)
+    wait(1500ms)
+    stall_server()
+    wait(4s)
+    expect 3 + inherited + HeldFiles.count() + own_files <= limit
+    expect running.stderr().count("the checkpoint of far") == silent
+    if silent < room {
+      expect not running.stderr().contains("the checkpoint of leak")
+    }
+
+    // Once the server answers, the checkpoints that were crowded out are examined again.
+    set_disk_fault(:ok, optional: true)
+    write_file("local/leak", "")
+    wait(2s)
+    put(leak, 200)
+    wait(2s)
+    expect signals_to(leak) == [:term, :cont]
+    expect (read_file("records/decisions.jsonl") else "").contains(`"basis":"seen"`)
     running.signal(:kill)
   })
 }
