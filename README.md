@@ -147,7 +147,8 @@ Once `watch` has recorded `started`, a silent checkpoint, list or records folder
 - A victim that's asked to save gets no SIGTERM while its checkpoint is silent, but SIGKILL comes as usual.
 - A followed list that isn't read within a second leaves the last good one in force, with one warning for each silence and no event. A list of 10,000 entries takes about a quarter of that.
 - An event that isn't written within 2 seconds goes to standard error, and the stop goes ahead. That line may also reach the file later. Until its write has ended, later events go straight to standard error, and after that to the file again.
-- The guard leaves one call waiting on each silent path, and makes no other there until that one returns. So a silence costs a thread for each path, however long it lasts. Pointing a link elsewhere doesn't end the silence.
+- The guard leaves one call waiting on each silent path, and makes no other there until that one returns. So a silence costs a thread and an open file for each path, however long it lasts. Pointing a link elsewhere doesn't end the silence.
+- **Enough silent checkpoints make the others count as silent too.** The guard examines only as many at once as its hard limit on open files (`ulimit -Hn`) leaves room for, after the files that are open at its start and 24 more for its own work, and always at least one. Under a limit of 1,024 that's about 990. While calls hold all those places, no other checkpoint is examined, even a local one. Any that isn't reached within a second counts as silent, with the usual warning, until it has had its turn. To avoid that, keep the limit some 50 above the number of checkpoints.
 
 `plan` waits for as long as the server does, and so does `watch` until `started` has been written and synced. After that, these can still hold the guard up if they're on such a server:
 - **Its standard error,** if that's sent to a file there, even one in the records folder. Send it to a local file, a pipe or a terminal.

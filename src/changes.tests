@@ -105,9 +105,11 @@ fn save(path: Path, ahead: Duration = 0s) {
   Fs.time -= ahead.ms() * 1_000_000
 }
 
+fn answer_questions() { checkpoints.answer_questions(1024) }
+
 fn basis_after_a_look(edit watched: Jobs) -> Basis {
   watched.update()
-  expect tasks.cancel_when(() => checkpoints.wait_for_answers(), checkpoints.answer_questions)
+  expect tasks.cancel_when(() => checkpoints.wait_for_answers(), answer_questions)
   watched.collect_answers()
   watched.measure()[0].basis
 }
@@ -128,7 +130,7 @@ test "a job keeps a seen save, but a changed checkpoint is judged as at the star
     pause(1s)
     watched.update()
     expect watched.measure()[0].basis == :no_save
-    tasks.cancel_when(() => pause(100ms), checkpoints.answer_questions)
+    tasks.cancel_when(() => pause(100ms), answer_questions)
   }
 
   expect basis_after_a_look(edit watched) == basis

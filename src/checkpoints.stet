@@ -11,6 +11,9 @@ import ./progress { Look }
 
 const answer_limit = 1s
 
+// The guard needs some 15 for /proc, signals, the list, the record and its runtime.
+const reserved_files = 24
+
 const asked = tasks.Notify.new()
 const settled = tasks.Notify.new()
 
@@ -94,10 +97,11 @@ pub fn examine(checkpoint: Path) -> (Moment?, io.Error?) {
   (stat?.modified.moment(), none)
 }
 
-// Runs until it's canceled.
-pub fn answer_questions() {
+// Runs until it's canceled. Each call holds a file for as long as it waits, so only so many are
+// made at once. A question that gets no turn in time is overdue like any other.
+pub fn answer_questions(spare_files: Int) {
   tasks.workers(
-    max_tasks: tasks.unlimited,
+    max_tasks: max(spare_files - reserved_files, 1),
     () => asked.wait_for_item(() => Checkpoints.start_next()),
     path => {
       (modified, failure) = cores.without_blocking(() => examine(path)) catch cores.Interrupted(_) {

@@ -20,7 +20,13 @@ import ./search
 import ./stopping
 import ./warnings { Warnings }
 
-pub data Policy { budget_bytes: Size, interval: Duration, grace: Duration, follows: Bool }
+pub data Policy {
+  budget_bytes: Size,
+  interval: Duration,
+  grace: Duration,
+  follows: Bool,
+  spare_files: Int,  // how many more the guard could open when it started
+}
 
 // A choice has to allow for whatever happened 2 seconds before it. That leaves the search a second.
 const last_look_limit = 1s
@@ -186,7 +192,10 @@ fn run_diverted(take watched: Jobs, policy: Policy, log: Record)
   with Log, Stderr = Diversion {}, Checkpoints = Inquiries.new(), Scribe = Desk.new() {
     tasks.cancel_when(
       () => run_rounds(edit watched, policy, log),
-      () => _ = tasks.all(() => checkpoints.answer_questions(), () => scribe.write_lines(log.file)),
+      () => _ = tasks.all(
+        () => checkpoints.answer_questions(policy.spare_files),
+        () => scribe.write_lines(log.file),
+      ),
     )
   }
 

@@ -251,3 +251,13 @@ pub fn can_signal(process: ProcessStat) -> Bool {
   sender = read("{Process.pid()}/status")
   proc.can_signal(sender, target) else fail io.error(in_proc(path), :invalid)
 }
+
+// How many more files the guard may open.
+pub fn spare_files() -> Int {
+  limit = match Process.resource_limit(:files) {
+    :ok(soft, _) => soft
+    :failed(reason) => fail io.error(in_proc("{Process.pid()}/limits"), reason)
+  }
+
+  limit - list_names("{Process.pid()}/fd").size
+}

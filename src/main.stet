@@ -114,6 +114,7 @@ fn print_plan(take watched: Jobs, budget_bytes: Size) {
 
 fn watch(watched: Jobs, options: Watch) -> u8 {
   Watch { records, budget, interval, grace, follow, .. } = options
+  spare_files = kernel.spare_files() catch e { return io.report(2, "cheapest: {e}") }
   log = Record.open(records.path(), budget.bytes) catch e {
     if e.reason is :busy {
       return io.report(2, "cheapest: another guard is using {records}")
@@ -122,7 +123,7 @@ fn watch(watched: Jobs, options: Watch) -> u8 {
     return io.report(2, "cheapest: {e}")
   }
 
-  policy = Policy { budget_bytes: budget.bytes, interval, grace, follows: follow }
+  policy = Policy { budget_bytes: budget.bytes, interval, grace, follows: follow, spare_files }
   guard.watch(watched, policy, log, options.jobs.path(), load_list)
   Log.line("every job has ended")
   log.close()

@@ -120,6 +120,7 @@ fn put(pid: Int, mib: Int) {
 
 fn start_guard(trial: Trial, grace_ticks: Int = grace, fields: Str = "") -> scenarios.HostProcess {
   put(workstation.own_pid, 1)
+  write_file("/proc/{workstation.own_pid}/fd/0", "")
   for pid in pids { put(pid, 1) }
   trial.save_list(1, fields: fields)
   for folder in ["server", "local"] { write_file("{folder}/other", "") }

@@ -22,6 +22,7 @@ fn status(user: Int, mib: Int) -> Text {
 pub fn new_disk() -> FakeDisk {
   var disk = FakeDisk.new()
   disk.files["/proc/{own_pid}/status"] = copy status(1000, 1).bytes
+  disk.files["/proc/{own_pid}/fd/0"] = []
   disk
 }
 
