@@ -32,6 +32,13 @@ test "a process that exits during the listing is left out" {
   expect processes().map(it => it.id.pid) == [10, 11]
 }
 
+test "a process that exits as its threads are being listed is no error" {
+  Fs.list.answer_next(:ok(["10", "11"]))
+  Fs.list.answer_next(:failed(:other))
+  FileInfo.take_cause.answer_next(unix.SystemError { number: 3 })  // ESRCH
+  expect processes()[0].id.pid == 10
+}
+
 test "a line that can't be parsed isn't taken for an exit" {
   Fs.files["/proc/12/stat"] = []
   expect processes() fails io.Error { reason: :invalid, .. }
