@@ -87,7 +87,8 @@
 - The guard waits as long as it takes for a victim to exit, but not for a process that Linux refuses
   to signal. A process has exited once all its threads have, even if a debugger keeps them as zombies.
 - If the record can't be written after the start, the event goes to standard error and the stop goes
-  ahead. If /proc can't be read, the guard warns and keeps trying.
+  ahead. If /proc can't be read, the guard warns and keeps trying. A process or thread that exits is
+  never an error, whether or not it's in a job.
 - While nobody reads standard error, the guard carries on. It keeps about 1 MiB of messages, drops
   and counts the rest, and doesn't exit until they're written. A warning at the start can still
   block, and so can any message if standard error can't be opened as a stream.

@@ -28,23 +28,24 @@ fn list_names(path: Str? = none) -> List<Text> {
   io.list_names(if path is some(below) { in_proc(below) } else { proc_folder })
 }
 
-// Returns none if the process is gone.
-fn read_if_present(path: Str) -> List<u8>? {
+// Makes a call on a process's or a thread's files, and returns none if that's gone. Linux says
+// ESRCH if it went during the call.
+fn if_present<T>(call: fn() -> T fails io.Error) -> T? {
   FileInfo.forget_causes()
-  read(path) catch e {
+  call() catch e {
     if e.reason is :missing or FileInfo.take_cause(e.reason)?.name() == "ESRCH" { return none }
     fail e
   }
 }
+
+fn read_if_present(path: Str) -> List<u8>? { if_present(() => read(path)) }
 
 // Also returns none if Linux hides the file from this user.
 fn read_if_visible(path: Str) -> List<u8>? {
   read_if_present(path) catch io.Error { reason: :denied, .. } { none }
 }
 
-fn threads_of(pid: Int) -> List<Text> {
-  list_names("{pid}/task") catch io.Error { reason: :missing, .. } { [] }
-}
+fn threads_of(pid: Int) -> List<Text> { if_present(() => list_names("{pid}/task")) else [] }
 
 // Returns none if the thread is gone.
 fn activity_of(pid: Int, thread: Str) -> Activity? {
