@@ -4,6 +4,8 @@
 - Should a change be allowed on record after the choice that it applies to? If the record takes
   nearly 2 seconds over every write, and the list changes during each, rules 13, 16 and 17 can't all
   hold. Rules 13 and 17 are kept, so the list may then be up to 3 seconds old at the choice.
+- Should a renamed job keep its reading? It's a new job, so it's measured afresh. A large pool that's
+  renamed more often than it can be measured never counts, despite rule 17.
 
 ## Rules that must always hold
 1. A job that the list in force protects, or no longer has, is never chosen or signaled.

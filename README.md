@@ -109,7 +109,7 @@ A job's private memory is the anonymous memory in RAM that only its own processe
 
 So if a launcher loads data and forks experiments, and you list the experiments, that data is under no budget. **To put it under the budget, list the launcher as one job,** which then includes its experiments.
 
-Measuring a large pool can take many seconds, so the guard takes a quick last look before it chooses, in `plan` too. A job that exited 2 seconds or more before the choice counts for nothing. One that had given memory back by then counts for no more than the anonymous memory that its processes still have in RAM, added up.
+Measuring a large pool can take many seconds, so the guard takes a last look before it chooses, in `plan` too. That's quick, unless Linux holds up even the listing of processes (see "When a file server stops answering"). A job that exited 2 seconds or more before the choice counts for nothing. One that had given memory back by then counts for no more than the anonymous memory that its processes still have in RAM, added up.
 
 There are limits to what the guard can see:
 - **A pool that gives memory back during a measurement can still count for too much,** up to all that it held before, and a job may be stopped for that. The last look counts a shared page once for each process that holds it. So a pool of 8 GiB with 64 workers only reads lower there once it's down to about 126 MiB. The next measurement is right.
@@ -173,12 +173,12 @@ Beyond 15 jobs the search is usually exact too. But its work is bounded, so if m
 
 **A round of `watch`** is proved:
 - It skips measuring only when a quick ceiling on the jobs' memory fits the budget, or /proc can't be read. Otherwise each job gets one reading, with its own name, importance and protection.
-- After measuring, it asks for the list again if that's followed, and then lists the processes again. The choice has a reading for each measured job that's left, and for no other. That's the lower of the one before and a ceiling that's read after the listing, and goes by the list in force.
+- After measuring, it lists the processes again. The choice has a reading for each measured job that's left, and for no other. That's the lower of the one before and a ceiling that's read after the listing, and it goes by the list in force.
 - That ceiling is never below the total of the readings, provided that no figure read for a process's share is above the `RssAnon` read for it. That proviso is only tested. A job that grows just after its ceiling is read is noticed a round later.
 - It stops at most one set, which was chosen from that round's own measurement.
 - It doesn't measure again while it knows of a living process in a victim, unless it has spared that victim or given up on that process.
 
-It's only tested that all this is less than 2 seconds old at the choice, that a shortage is acted on while the list keeps changing, that the guard tells an exit from /proc rightly, that it only spares a victim which the list protects or drops, and that it only gives up on a process which Linux refuses to signal.
+It's only tested that the list, the listing and the ceilings are less than 2 seconds old at the choice, that `plan` takes the same last look, and that a shortage is acted on while the list keeps changing. It's also only tested that the guard tells an exit from /proc rightly and never takes one for an error, that it only spares a victim which the list protects or drops, and that it only gives up on a process which Linux refuses to signal.
 
 **Signals** are proved:
 - `plan` sends none.
@@ -190,7 +190,7 @@ It's only tested that a list older than its processes is refused, that no proces
 **Asking to save** is proved:
 - A request only goes to a victim's listed process, and only as the signal that its entry named at the choice. Every other signal is SIGTERM, SIGCONT or SIGKILL.
 - A stop begins by waiting for a save from each victim that has a `save_signal`, and from no other. No victim gets SIGTERM while the guard is waiting for its save.
-- The guard sends out requests at most once in a stop. If it does, it tries every victim whose save it's waiting for, so long as the listed process is alive. It goes on waiting for just those that the request reached, and sends out SIGTERMs straight afterward.
+- The guard sends out requests at most once in a stop. If it does, it tries every victim whose save it's waiting for, so long as the listed process is alive. It only goes on waiting for those that the request reached, and sends out SIGTERMs straight afterward.
 - When it sends out SIGTERMs, it misses no victim that's due one, whoever else is still to save. It first does so before the stop waits for any checkpoint.
 
 It's only tested that the requests are sent at all, that each victim gets just one, that the wait lasts until a new save is seen, that SIGTERM follows within a second, that SIGKILL is on time, and that `saved` has the right names.
@@ -216,7 +216,7 @@ It's only tested that `cannot_fit` is recorded, that the recorded readings are t
 
 **A stalled reader** of standard error doesn't hold up the rounds. The compiler checks that all their messages go to a queue. That writing them out doesn't block is only tested, on a full pipe and a paused terminal.
 
-**A silent file server** doesn't hold up the rounds. The compiler checks that they touch files only through the functions that read /proc. The rest is only tested: the time limits, the warnings, and that reading the list, examining checkpoints and writing the record don't block them. Those tests draw silences on a simulated disk, and hold the built guard's system calls. None uses a real server.
+**A silent file server** doesn't hold up the rounds. The compiler checks that they touch files only through the functions that read /proc. The rest is only tested: the time limits, the warnings, and that reading the list, examining checkpoints and writing the record don't block them or use up their files. Those tests draw silences on a simulated disk, and hold the built guard's system calls. None uses a real server.
 
 **Measuring** memory, processor time and saves is only tested, apart from a proof that no more work counts as saved than has been measured:
 - Memory is compared with a model of pages, over generated histories of forks, and with workers that come and go between any two of the guard's reads.
@@ -225,3 +225,5 @@ It's only tested that `cannot_fit` is recorded, that the recorded readings are t
 - Real chains of forks, and real pools that keep replacing their workers, read at least the data that they hold, and don't count it twice.
 
 The scripts in test/ use real processes, up to a thousand jobs. The case of a stranger that takes a job's pid is skipped unless Linux lets the test choose a pid, as it does for root. Other users' processes and KSM are only tested on a made-up /proc.
+
+The two scripts in slow/ take about five minutes each, and are run by hand. One changes the jobs and the list while a real pool of 8,000 MiB is measured. The other makes 40,000 plans while processes with several threads keep exiting.
