@@ -6,7 +6,7 @@ import sys
 import time
 
 from file_server import IS_SUPPORTED, FileServer
-from harness import PROGRAM, events, start, start_job, wait_for
+from harness import PROGRAM, events, start, start_job, take_turn, wait_for
 
 
 def start_old():
@@ -66,6 +66,7 @@ def run_cases(cases):
         os.chdir(sys.argv[1])
         by_name[sys.argv[1]]()
     else:
+        take_turn()
         runs = {name: subprocess.Popen([sys.executable, sys.argv[0], name]) for name in by_name}
         failed = [name for name, run in runs.items() if run.wait() != 0]
         assert not failed, failed

@@ -1,5 +1,6 @@
 # Starts real jobs for the scripts beside this file, and makes sure that none outlives them.
 import atexit
+import fcntl
 import json
 import os
 import subprocess
@@ -22,6 +23,14 @@ def rest():
     os.read(0, 1)
     os._exit(0)
 """
+
+
+def take_turn():
+    """Waits until no other script that has called this is running.
+
+    The stand-in file server slows each of the guard's reads of /proc, so its cases miss their time
+    limits if another script fills the machine with processes."""
+    fcntl.flock(os.open(__file__, os.O_RDONLY), fcntl.LOCK_EX)
 
 
 def start(command, **options):

@@ -4,8 +4,9 @@ import re
 import subprocess
 import time
 
-from harness import events, plan, start, wait_for, watch, write_list
+from harness import events, plan, start, take_turn, wait_for, watch, write_list
 
+take_turn()
 jobs = {f"job{number}": start(["sleep", "300"], stdin=subprocess.DEVNULL) for number in range(1000)}
 write_list(**jobs)
 time.sleep(1)

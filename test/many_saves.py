@@ -2,7 +2,9 @@
 # Has the built guard ask a thousand real jobs to save, all in one stop.
 from types import SimpleNamespace
 
-from harness import events, start_job, wait_for, watch, write_list
+from harness import events, start_job, take_turn, wait_for, watch, write_list
+
+take_turn()
 
 # The launcher isn't listed. Each job notes its signals and their times in a file of its own.
 launcher = start_job("""
