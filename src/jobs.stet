@@ -687,32 +687,37 @@ pub fn Jobs.terminate(edit self) -> system.FsError? {
   failure
 }
 
+// No victim that's to save is passed over, so long as its listed process is alive.
+spec fn Job.was_tried(self) -> Bool {
+  root = @family.root
+  if @is_victim and @awaits_save() and @entry.save_signal is some(signal) {
+    not @family.living().any(it => it.id == root)
+      or ProcessControl.signal_exact(root.pid, root.start_ticks, signal.kind) called
+  }
+}
+
+// The harm: SIGTERM only waits for a save that its victim has really been asked for.
+spec fn Job.only_awaits_if_asked(self) -> Bool {
+  root = @family.root
+  if @is_victim and @awaits_save() {
+    @entry.save_signal is some(signal)
+      and ProcessControl.signal_exact(root.pid, root.start_ticks, signal.kind) returned :done
+  }
+}
+
 // Sends each victim its entry's save_signal, if that has one, and wakes it.
 pub fn Jobs.ask_to_save(edit self) -> system.FsError? {
   claim before Job.signal(job, kind) { job.is_victim and kind is :cont }
   claim before Job.ask_to_save(job) { job.is_victim }
   claim are_same_jobs(@running, old @running)
-
-  // No victim that's to save is passed over, so long as its listed process is alive.
-  claim every job in old @running {
-    root = job.family.root
-    if job.is_victim and job.awaits_save() and job.entry.save_signal is some(signal) {
-      not job.family.living().any(it => it.id == root)
-        or ProcessControl.signal_exact(root.pid, root.start_ticks, signal.kind) called
-    }
-  }
-
-  // The harm: from now on, SIGTERM only waits for a save that its victim has really been asked for.
-  claim every job in @running {
-    root = job.family.root
-    if job.is_victim and job.awaits_save() {
-      job.entry.save_signal is some(signal)
-        and ProcessControl.signal_exact(root.pid, root.start_ticks, signal.kind) returned :done
-    }
-  }
+  claim every job in old @running { job.was_tried() }
+  claim every job in @running { job.only_awaits_if_asked() }
 
   var failure: system.FsError? = none
-  for edit job in @running {
+  for at, edit job in @running {
+    invariant every done in (old @running)[..at] { done.was_tried() }
+    invariant every done in @running[..at] { done.only_awaits_if_asked() }
+
     if not job.is_victim or not job.awaits_save() { continue }
     failure = job.ask_to_save() else failure
     failure = job.signal(:cont) else failure
