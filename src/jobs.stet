@@ -460,11 +460,7 @@ pub fn Jobs.measure_added(self, measured: [Measurement]) -> List<Measurement> {
 
   readings = by_name_and_pid(measured)
   var added = List<Measurement>()
-  for at, job in @running {
-    invariant every done in @running[..at] {
-      has_reading_for(measured, done.entry) or has_reading_for(added, done.entry)
-    }
-
+  for job in @running {
     if not readings.has((job.entry.name, job.entry.pid)) { added.push(job.measure(@processes)) }
   }
 
@@ -507,10 +503,6 @@ pub fn Jobs.recheck(edit self, measured: [Measurement]) -> List<Measurement> {
   readings = by_name_and_pid(measured)
   var current = List<Measurement>()
   for job in @running {
-    invariant every it in current {
-      any done in @running { it.is_of(done.entry) and is_lowered(it, done, measured) }
-    }
-
     earlier = readings.get((job.entry.name, job.entry.pid)) else continue
     memory_bytes = min(earlier.memory_bytes, memory.ceiling_bytes(job.family.living()))
     current.push(job.measurement(Size(memory_bytes), earlier.can_signal))
@@ -715,7 +707,10 @@ pub fn Jobs.ask_to_save(edit self) -> system.FsError? {
 
   var failure: system.FsError? = none
   for at, edit job in @running {
+    // The proof runs out of time without these. This is about each job as it was before its turn.
     invariant every done in (old @running)[..at] { done.was_tried() }
+
+    // And this is about each as its turn left it.
     invariant every done in @running[..at] { done.only_awaits_if_asked() }
 
     if not job.is_victim or not job.awaits_save() { continue }
