@@ -67,7 +67,7 @@ A new save is a change in the checkpoint's date, to one that's no more than 2 se
 
 `watch --follow` reads the list again before each round and before each choice, whether it was rewritten, renamed into place or relinked. It needs a good list to start, but `{"jobs": []}` will do.
 
-However long measuring takes, a good list that's saved 2 seconds or more before a choice is in force for that choice, unless it's silent. A job that it adds may not count until the next round. Each change is recorded before the choice, so allow 3 seconds if every write to the record takes nearly 2, and the list never stops changing.
+However long measuring takes, a good list that's saved 2 seconds or more before a choice is in force for that choice, unless it's silent, or a bad one has replaced it before it was read. A job that it adds may not count until the next round. Each change is recorded before the choice, so allow 3 seconds if every write to the record takes nearly 2, and the list never stops changing.
 
 - **An entry whose name and pid both stay is the same job.** It takes its new importance and protection, and keeps its processes, orphans, work and saves. A new `save_signal` counts from the next choice. A changed checkpoint path is judged as at the start. If the job has ended or was skipped, it stays so, whoever has its pid now.
 - **Any other entry is new,** and is checked as at the start. If it isn't running, it's skipped with a warning. So renaming a job forgets its orphans and seen saves.

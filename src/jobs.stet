@@ -661,7 +661,8 @@ pub fn Jobs.terminate(edit self) -> system.FsError? {
 
   // A victim that's yet to save holds up no other.
   claim every job in old @running {
-    if job.is_victim and not job.has_had_term and not job.awaits_save() {
+    is_due = job.request?.has_saved != false or job.request?.delivery == :failed
+    if job.is_victim and not job.has_had_term and is_due {
       every process in job.family.living() {
         ProcessControl.signal_exact(process.id.pid, process.id.start_ticks, :term) called
       }
