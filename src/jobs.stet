@@ -709,7 +709,7 @@ pub fn Jobs.ask_to_save(edit self) -> system.FsError? {
   var failure: system.FsError? = none
   for at, edit job in @running {
     // The proof runs out of time without these. This is about each job as it was before its turn.
-    invariant every done in (old @running)[..at] { done.was_tried() }
+    invariant every done in 0..at { (old @running)[done].was_tried() }
 
     // And this is about each as its turn left it.
     invariant every done in @running[..at] { done.only_awaits_if_asked() }
