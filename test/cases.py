@@ -8,6 +8,10 @@ import time
 from file_server import IS_SUPPORTED, FileServer
 from harness import PROGRAM, events, start, start_job, take_turn, wait_for
 
+# For an idle job that has to outlast a growing one. If that's caught just over the budget, stopping
+# either frees enough.
+DEAR = {"importance": 100}
+
 
 def start_old():
     return start_job("data = hold(100); work(2); ready(); rest()")

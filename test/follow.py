@@ -3,7 +3,7 @@
 import os
 import time
 
-from cases import grow, logged, printed_events, run_cases, save, start_leak, start_old
+from cases import DEAR, grow, logged, printed_events, run_cases, save, start_leak, start_old
 from cases import victims_and_basis_of_old, watch
 from harness import events, is_running, list_text, put_file, start_job, wait_for, write_list
 
@@ -177,7 +177,7 @@ def the_list_falls_silent():
 
 def a_silent_list_and_record_hide_no_save():
     old, leak, other = start_old(), start_leak(), start_leak(mib=300)
-    write_list(old=(old, {"checkpoint": "old.saved"}), leak=leak, other=other)
+    write_list(old=(old, {"checkpoint": "old.saved"}), leak=(leak, DEAR), other=other)
     _, server = follow()
     server.fall_silent("jobs.json", "records")
     grow(other)

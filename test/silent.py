@@ -5,7 +5,7 @@ import os
 import signal
 import time
 
-from cases import grow, logged, printed_events, run_cases, save, start_leak, start_old
+from cases import DEAR, grow, logged, printed_events, run_cases, save, start_leak, start_old
 from cases import victims_and_basis_of_old, watch
 from harness import events, plan, start, wait_for, write_list
 
@@ -117,7 +117,7 @@ def a_silent_record_goes_to_standard_error():
 
 def the_record_is_used_again_once_it_answers():
     first, second = start_leak(mib=300), start_leak(mib=300)
-    write_list(first=first, second=second)
+    write_list(first=first, second=(second, DEAR))
     guard, server = watch()
     server.fall_silent("records")
     silence_ends = time.monotonic() + 5
