@@ -708,7 +708,11 @@ pub fn Jobs.ask_to_save(edit self) -> system.FsError? {
 
   var failure: system.FsError? = none
   for at, edit job in @running {
-    // The proof runs out of time without these. This is about each job as it was before its turn.
+    // The jobs whose turn is yet to come haven't changed. Without this, the proof is slow.
+    invariant @running.size == (old @running).size
+      and every later in at..@running.size { identical(@running[later], (old @running)[later]) }
+
+    // This is about each of the others as it was before its turn.
     invariant every done in 0..at { (old @running)[done].was_tried() }
 
     // And this is about each as its turn left it.
