@@ -1,12 +1,5 @@
 # Notes
 
-## Open questions about the spec
-- Should a change be allowed on record after the choice that it applies to? If the record takes
-  nearly 2 seconds over every write, and the list changes during each, rules 13, 16 and 17 can't all
-  hold. Rules 13 and 17 are kept, so the list may then be up to 3 seconds old at the choice.
-- Should a renamed job keep its reading? It's a new job, so it's measured afresh. A large pool that's
-  renamed more often than it can be measured never counts, despite rule 17.
-
 ## Rules that must always hold
 1. A job that the list in force protects, or no longer has, is never chosen or signaled.
 2. No job is stopped if the other victims already free enough, and none while the jobs fit. That's
@@ -18,7 +11,8 @@
 5. Identical readings give the same choice.
 6. Only a victim's own processes are signaled, and never a stranger that has taken over a pid.
 7. Every stop is on record, in the file or else on standard error, with the alternatives that were
-   rejected.
+   rejected. The exception is that while nobody reads standard error, messages beyond about 1 MiB
+   are dropped, and only counted.
 8. Where Linux shows the guard a job's sharing, its reading is never more than its exit would give
    back. The exception is a bare `clone(CLONE_VM)` in a forked process, whose share can count twice.
 9. Memory that a job shares only with its own workers counts, once. The exceptions are:
@@ -27,6 +21,7 @@
    - One reading may be low while workers come and go, within README.md's limit. Jobs are never
      frozen to be read.
    - A fork that looks just like its parent, as after `mlockall`, loses its own pages.
+   - Where addresses aren't randomized, another run's orphans can hide nearly all of a pool's memory.
 10. Once the guard has started, no checkpoint or records folder that stops answering keeps it from
     stopping jobs that are over budget.
 11. Saving the list never makes an old entry, one whose name and pid both stay, stand for another
@@ -38,9 +33,11 @@
     choice. Only its listed process is asked.
 16. No job is stopped on account of a job that had ended, or a list that had been replaced, 2 seconds
     before the choice, unless the new list is bad or silent. A job that had given memory back by
-    then counts for no more than its processes' anonymous memory in RAM.
+    then counts for no more than its processes' anonymous memory in RAM. The exception is that rule 13
+    comes first, so if the record is slow and the list keeps changing, the list may be 3 seconds old.
 17. A shortage that lasts is acted on, even while jobs keep coming and going and the list keeps
-    changing.
+    changing. The exception is that a renamed job is measured afresh, so a large pool that's renamed
+    more often than it can be measured never counts.
 
 ## Other rules
 - If no set of jobs frees enough, the guard stops nothing, records that, and keeps watching.
