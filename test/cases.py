@@ -1,12 +1,16 @@
 # Helpers for the cases that take seconds, and run the guard behind a stand-in for a file server.
 import json
 import os
-import subprocess
 import sys
 import time
 
 from file_server import IS_SUPPORTED, FileServer
-from harness import PROGRAM, events, start, start_job, take_turn, wait_for
+from harness import events, log_of, start, start_job, wait_for, watch
+
+if not IS_SUPPORTED:
+    with open(os.environ["SKIP_FILE"], "w") as file:
+        file.write("file_server.py only knows x86-64's system calls")
+    sys.exit()
 
 # For an idle job that has to outlast a growing one. If that's caught just over the budget, stopping
 # either frees enough.
@@ -18,12 +22,8 @@ def start_old():
 
 
 def start_leak(mib=150, setup=""):
-    return start_job(f"{setup}\nwork(0.5); ready(); os.read(0, 1); data = hold({mib}); rest()")
-
-
-def grow(job):
-    job.stdin.write(b".")
-    job.stdin.flush()
+    """It grows at its cue."""
+    return start_job(f"{setup}\nwork(0.5); ready(); wait_for_cue(); data = hold({mib}); rest()")
 
 
 def save(date=None):
@@ -33,21 +33,26 @@ def save(date=None):
     time.sleep(3)  # so that the guard sees it
 
 
-def watch(budget="200M", grace="10s", flags=(), slow_opens={}, max_files=None):
+def start_behind(server, command, **options):
+    return start([*server.launcher, *command], pass_fds=[server.other_end.fileno()], **options)
+
+
+def watch_behind_server(budget="200M", grace="10s", flags=(), slow_opens={}, max_files=None):
+    """Returns the guard and its server, once the guard has started."""
     server = FileServer(slow_opens)
-    options = ["--jobs", "jobs.json", "--budget", budget, "--records", "records", "--grace", grace]
-    with open("log", "w") as log:
-        command = [*server.launcher, PROGRAM, "watch", *options, *flags]
-        if max_files:
-            command = ["sh", "-c", f'ulimit -n {max_files} && exec "$@"', "sh", *command]
-        guard = start(command, stderr=log, pass_fds=[server.other_end.fileno()])
+    limit = ["/bin/sh", "-c", f'ulimit -n {max_files} && exec "$@"', "sh"] if max_files else []
+
+    def launch(command, **options):
+        return start_behind(server, limit + command, **options)
+
+    guard = watch(budget, grace=grace, interval=None, flags=flags, launch=launch)
     wait_for(lambda: events("records", "started"))
     time.sleep(2)  # The line has yet to be synced.
     return guard, server
 
 
 def logged(prefix):
-    return [line for line in open("log").read().splitlines() if line.startswith(prefix)]
+    return [line for line in log_of().splitlines() if line.startswith(prefix)]
 
 
 def victims_and_basis_of_old():
@@ -58,19 +63,3 @@ def victims_and_basis_of_old():
 
 def printed_events():
     return [json.loads(line)["event"] for line in logged('{"event"')]
-
-
-def run_cases(cases):
-    """Each case runs in a process and a folder of its own, and they all run at once."""
-    by_name = {case.__name__: case for case in cases}
-    if not IS_SUPPORTED:
-        open(os.environ["SKIP_FILE"], "w").write("file_server.py only knows x86-64's system calls")
-    elif sys.argv[1:]:
-        os.mkdir(sys.argv[1])
-        os.chdir(sys.argv[1])
-        by_name[sys.argv[1]]()
-    else:
-        take_turn()
-        runs = {name: subprocess.Popen([sys.executable, sys.argv[0], name]) for name in by_name}
-        failed = [name for name, run in runs.items() if run.wait() != 0]
-        assert not failed, failed

@@ -8,24 +8,24 @@ import os
 import subprocess
 import time
 
-from cases import grow, logged, printed_events, run_cases, watch
+from cases import logged, printed_events, start_behind, watch_behind_server
 from file_server import FileServer
-from harness import PROGRAM, events, start, start_job, wait_for, write_list
+from harness import PROTECTED, cue, events, guard_command, kinds, log_of, run_cases, start, start_job
+from harness import wait_for, write_list
 
 IS_FULL_SIZE = "FULL_SIZE" in os.environ
 POOL_MIB, WORKERS, MIB, BUDGET = (8000, 64, 500, "8800M") if IS_FULL_SIZE else (100, 1, 50, "200M")
-PROTECTED = {"protected": True}
 
 
 def start_jobs(b_waits=False):
-    """The three are over the budget, and any two fit. A byte of input makes `a` free its memory."""
+    """The three are over the budget, and any two fit. At their cues, `a` frees and `b` may load."""
     pool = start_job(f"""
 data = hold({POOL_MIB})
 for _ in range({WORKERS}): os.fork() or rest()
 ready(); rest()""")
-    a = start_job(f"data = hold({MIB}); work(2); ready(); os.read(0, 1); del data; rest()")
+    a = start_job(f"data = hold({MIB}); work(2); ready(); wait_for_cue(); del data; rest()")
     load = f"data = hold({MIB})"
-    b = start_job(f"ready(); os.read(0, 1); {load}; rest()" if b_waits else f"{load}; ready(); rest()")
+    b = start_job(f"ready(); wait_for_cue(); {load}; rest()" if b_waits else f"{load}; ready(); rest()")
     write_list(a=a, pool=(pool, PROTECTED), b=b)
     return a, pool, b
 
@@ -35,12 +35,12 @@ def slow_opens(pool):
 
 
 def watch_slowly(pool, *flags):
-    return watch(BUDGET, flags=flags, slow_opens=slow_opens(pool))
+    return watch_behind_server(BUDGET, flags=flags, slow_opens=slow_opens(pool))
 
 
 def expect_no_choice(guard):
     time.sleep(20)
-    assert events("records", "chosen") == [] and guard.poll() is None, open("log").read()
+    assert events("records", "chosen") == [] and guard.poll() is None, log_of()
 
 
 def a_job_exits():
@@ -53,7 +53,7 @@ def a_job_exits():
 def a_job_frees_its_memory():
     a, pool, _ = start_jobs()
     guard, _ = watch_slowly(pool)
-    grow(a)
+    cue(a)
     expect_no_choice(guard)
     assert a.poll() is None
 
@@ -63,23 +63,18 @@ def a_job_loads_after_another_has_exited():
     guard, _ = watch_slowly(pool)
     a.kill()
     a.wait()
-    grow(b)
+    cue(b)
     expect_no_choice(guard)
 
 
 def a_job_exits_during_a_plan():
     a, pool, _ = start_jobs()
     server = FileServer(slow_opens(pool))
-    command = [*server.launcher, PROGRAM, "plan", "--jobs", "jobs.json", "--budget", BUDGET]
-    plan = start(command, stdout=subprocess.PIPE, text=True, pass_fds=[server.other_end.fileno()])
+    plan = start_behind(server, guard_command("plan", BUDGET), stdout=subprocess.PIPE, text=True)
     time.sleep(2)
     a.kill()
     output = plan.stdout.read()
     assert plan.wait() == 0 and "Nothing has to stop." in output and "\na " not in output, output
-
-
-def kinds():
-    return [event["event"] for event in events("records")]
 
 
 def a_job_is_protected():
@@ -121,7 +116,7 @@ def a_job_is_protected_while_an_earlier_change_waits_for_the_record():
     assert json.loads(logged('{"event":"stopped"')[0])["victims"] == ["a"] and b.poll() is None
 
 
-run_cases([
+CASES = [
     a_job_exits,
     a_job_frees_its_memory,
     a_job_loads_after_another_has_exited,
@@ -130,4 +125,7 @@ run_cases([
     a_job_is_dropped,
     the_list_keeps_changing,
     a_job_is_protected_while_an_earlier_change_waits_for_the_record,
-])
+]
+
+if __name__ == "__main__":
+    run_cases(CASES)

@@ -3,16 +3,14 @@
 import os
 import time
 
-from cases import DEAR, grow, logged, printed_events, run_cases, save, start_leak, start_old
-from cases import victims_and_basis_of_old, watch
-from harness import events, is_running, list_text, put_file, start_job, wait_for, write_list
-
-PROTECTED = {"protected": True}
-IGNORE_SIGTERM = "signal.signal(signal.SIGTERM, signal.SIG_IGN)"
+from cases import DEAR, logged, printed_events, save, start_leak, start_old
+from cases import victims_and_basis_of_old, watch_behind_server
+from harness import IGNORE_SIGTERM, PROTECTED, cue, events, is_running, kinds, list_text, put_file
+from harness import run_cases, start_job, wait_for, write_list
 
 
 def follow(grace="10s"):
-    return watch(grace=grace, flags=["--follow"])
+    return watch_behind_server(grace=grace, flags=["--follow"])
 
 
 def follow_old_and_leak(grace="10s", setup=""):
@@ -23,10 +21,6 @@ def follow_old_and_leak(grace="10s", setup=""):
 
 def settle():
     time.sleep(3)
-
-
-def kinds():
-    return [event["event"] for event in events("records")]
 
 
 def changes():
@@ -44,7 +38,7 @@ def an_empty_list_fills_up():
     guard, _ = follow()
     old, leak = start_old(), start_leak()
     write_list(old=old)
-    grow(leak)
+    cue(leak)
     settle()
     write_list(old=old, leak=leak)
     assert stopped_victims() == [["leak"]] and old.poll() is None
@@ -57,8 +51,8 @@ def an_empty_list_fills_up():
 def without_the_flag_the_list_is_read_once():
     old, leak = start_old(), start_leak()
     write_list(old=old)
-    guard, _ = watch()
-    grow(leak)
+    guard, _ = watch_behind_server()
+    cue(leak)
     write_list(old=old, leak=leak)
     settle()
     old.kill()
@@ -74,7 +68,7 @@ def a_job_keeps_its_save():
     write_list(leak=leak, old=(old, saving))
     settle()
     write_list(old=(old, {**saving, "importance": 2}), leak=leak)
-    grow(leak)
+    cue(leak)
     assert victims_and_basis_of_old() == (["old"], "seen") and leak.poll() is None
     assert events("records", "chosen")[0]["jobs"][0]["importance"] == 2
     assert changes() == [([], [], ["old"])]
@@ -84,7 +78,7 @@ def a_job_is_protected():
     old, leak, _, _ = follow_old_and_leak()
     write_list(old=old, leak=(leak, PROTECTED))
     settle()
-    grow(leak)
+    cue(leak)
     assert stopped_victims() == [["old"]] and leak.poll() is None
 
 
@@ -92,7 +86,7 @@ def a_job_is_dropped():
     old, leak, _, _ = follow_old_and_leak()
     write_list(old=old)
     settle()
-    grow(leak)
+    cue(leak)
     settle()
     assert kinds() == ["started", "list_changed"] and changes() == [([], ["leak"], [])]
 
@@ -105,14 +99,14 @@ def bad_lists_are_refused():
     settle()
     write_list(old=old, leak=(leak, PROTECTED), twin=old)
     settle()
-    grow(leak)
+    cue(leak)
     assert stopped_victims() == [["leak"]] and old.poll() is None
     assert kinds() == ["started", *["list_refused"] * 3, "chosen", "stopped"]
 
 
 def a_victim_is_rescued():
     old, leak, _, _ = follow_old_and_leak("6s", IGNORE_SIGTERM)
-    grow(leak)
+    cue(leak)
     wait_for(lambda: events("records", "chosen"))
     time.sleep(1)
     write_list(old=old, leak=(leak, PROTECTED))
@@ -166,7 +160,7 @@ def the_list_falls_silent():
     old, leak, _, server = follow_old_and_leak()
     server.fall_silent("jobs.json")
     settle()
-    grow(leak)
+    cue(leak)
     leak.wait(7)
     assert stopped_victims() == [["leak"]]
     server.answer_again()
@@ -180,10 +174,10 @@ def a_silent_list_and_record_hide_no_save():
     write_list(old=(old, {"checkpoint": "old.saved"}), leak=(leak, DEAR), other=other)
     _, server = follow()
     server.fall_silent("jobs.json", "records")
-    grow(other)
+    cue(other)
     wait_for(lambda: len(printed_events()) == 2)  # A call is waiting on each of them by now.
     save()
-    grow(leak)
+    cue(leak)
     old.wait(7)
     assert leak.poll() is None and not logged("the checkpoint of")
 
@@ -229,7 +223,7 @@ def an_endless_list_is_refused_and_a_pipe_is_silent():
 
 def a_victim_is_rescued_while_the_record_is_silent():
     old, leak, _, server = follow_old_and_leak("6s", IGNORE_SIGTERM)
-    grow(leak)
+    cue(leak)
     wait_for(lambda: logged("Stop:"))
     server.fall_silent("records")
     os.remove("jobs.json")

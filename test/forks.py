@@ -7,7 +7,7 @@ import signal
 import time
 from types import SimpleNamespace
 
-from harness import events, is_running, plan, start_job, wait_for, watch, write_list
+from harness import events, is_running, log_of, plan, run_cases, start_job, wait_for, watch, write_list
 
 CAP_SYS_PTRACE, CAP_SYS_ADMIN, PR_CAPBSET_DROP = 19, 21, 24
 
@@ -52,10 +52,10 @@ def expect_victims(victims, budget, **jobs):
     guard = watch(budget, records)
     wait_for(lambda: events(records, "stopped" if victims else "started"))
     time.sleep(1)
-    assert guard.poll() is None, open(f"{records}.log").read()
+    assert guard.poll() is None, log_of(records)
     guard.kill()
     chosen = [choice["chosen"]["victims"] for choice in events(records, "chosen")]
-    assert chosen == ([victims] if victims else []), open(f"{records}.log").read()
+    assert chosen == ([victims] if victims else []), log_of(records)
     assert [name for name, job in jobs.items() if not is_running(job.pid)] == victims
 
 
@@ -153,19 +153,19 @@ def sharers_come_and_go():
     end(launcher)
 
 
-def run_cases():
-    launchers_data_counts_for_its_only_holder()
-    overwritten_data_counts()
-    daemons_workers_count_once()
-    sharing_inside_and_outside()
-    files_and_shared_memory_dont_count()
-    orphans_pages_dont_count()
-    launcher_is_hard_to_see()
-    sharers_come_and_go()
+CASES = [
+    launchers_data_counts_for_its_only_holder,
+    overwritten_data_counts,
+    daemons_workers_count_once,
+    sharing_inside_and_outside,
+    files_and_shared_memory_dont_count,
+    orphans_pages_dont_count,
+    launcher_is_hard_to_see,
+    sharers_come_and_go,
+]
 
-
-run_cases()
+run_cases(CASES, at_once=False)
 
 # Linux shows root more than other users. Programs that start from here on see what a user would.
 if all(ctypes.CDLL(None).prctl(PR_CAPBSET_DROP, it) == 0 for it in [CAP_SYS_PTRACE, CAP_SYS_ADMIN]):
-    run_cases()
+    run_cases(CASES, at_once=False)

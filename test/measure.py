@@ -5,7 +5,7 @@ import os
 import re
 import time
 
-from harness import events, plan, start_job, wait_for, watch, write_list
+from harness import PROTECTED, events, log_of, plan, start_job, wait_for, watch, write_list
 
 # The child of posix_spawn borrows its parent's memory until it execs. Opening this holds it there.
 os.mkfifo("gate")
@@ -79,7 +79,7 @@ assert all(0.48 <= seconds[name] < 1.5 for name in ["plain", "reaper"])
 # The quick figure that lets `watch` skip measuring hides no shortage, even a small one. `plan`
 # rounds to a tenth of a MiB.
 for name, job in jobs.items():
-    write_list(**{name: (job, {"protected": True})})
+    write_list(**{name: (job, PROTECTED)})
     guard = watch(f"{int((mib[name] - 0.1) * 1024)}K", f"over-{name}")
     wait_for(lambda: events(f"over-{name}", "cannot_fit"))
     guard.kill()
@@ -92,7 +92,7 @@ def expect_never_over(budget, name, code):
     wait_for(lambda: events(name, "started"))
     time.sleep(4)
     assert guard.poll() is None
-    assert open(f"{name}.log").read() == "", open(f"{name}.log").read()
+    assert log_of(name) == "", log_of(name)
     job.kill()
 
 

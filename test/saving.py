@@ -6,8 +6,8 @@ import subprocess
 import time
 from datetime import datetime
 
-from cases import grow, run_cases, start_leak, start_old, watch
-from harness import PROGRAM, events, start_job, wait_for, write_list
+from cases import start_leak, start_old, watch_behind_server
+from harness import PROTECTED, cue, events, guard_command, run_cases, start_job, wait_for, write_list
 
 # Each process notes what happens to it in one file, so that they're in order.
 NOTING = """
@@ -56,7 +56,7 @@ def expect_save_and_stop(kind="USR1"):
 
 def a_victim_saves(kind="USR1"):
     write_list(train=saving(start_train(), kind), old=start_old())
-    watch(grace="6s")
+    watch_behind_server(grace="6s")
     expect_save_and_stop(kind)
 
 
@@ -68,7 +68,7 @@ def a_victim_does_not_save():
     train, old = start_train("pass"), start_old()
     open("train.saved", "w").close()
     write_list(train=saving(train), old=old)
-    watch(grace="6s")
+    watch_behind_server(grace="6s")
     stopped, seconds = wait_for_stop()
     assert (stopped["saved"], stopped["killed"]) == ([], ["train"]) and 6 <= seconds < 9
     assert notes() == ["train USR1"] and train.wait() == -signal.SIGKILL
@@ -79,7 +79,7 @@ def a_suspended_victim_has_a_worker():
     write_list(train=saving(train), old=start_old())
     for pid in train.pid, int(train.said):
         os.kill(pid, signal.SIGSTOP)
-    watch(grace="6s")
+    watch_behind_server(grace="6s")
     assert wait_for_stop()[0]["saved"] == ["train"]
     assert notes()[:2] == ["train USR1", "train saves"]
     assert sorted(notes()[2:]) == ["train TERM", "worker TERM"]
@@ -88,7 +88,7 @@ def a_suspended_victim_has_a_worker():
 def another_victim_does_not_wait():
     old = start_job(f"{NOTING}\nname = 'old'; data = hold(100); work(2); ready(); rest()")
     write_list(train=saving(start_train()), old=old)
-    watch("50M", "6s")
+    watch_behind_server("50M", "6s")
     stopped, _ = wait_for_stop()
     assert (stopped["victims"], stopped["saved"]) == (["old", "train"], ["train"])
     assert sorted(notes()[:2]) == ["old TERM", "train USR1"]
@@ -97,14 +97,14 @@ def another_victim_does_not_wait():
 
 def a_victim_exits_as_it_saves():
     write_list(train=saving(start_train("save(); os._exit(0)")), old=start_old())
-    watch(grace="6s")
+    watch_behind_server(grace="6s")
     stopped, _ = wait_for_stop()
     assert (stopped["saved"], stopped["killed"]) == (["train"], [])
 
 
 def a_victim_has_no_save_signal():
     write_list(train=(start_train(), {"checkpoint": "train.saved"}), old=start_old())
-    watch(grace="6s")
+    watch_behind_server(grace="6s")
     assert "saved" not in wait_for_stop()[0] and notes() == ["train TERM"]
 
 
@@ -117,15 +117,15 @@ if (worker := os.fork()) == 0:
 signal.signal(signal.SIGUSR1, lambda *_: (os.kill(worker, signal.SIGUSR1), os._exit(0)))
 rest()""")
     other = start_leak(mib=100)
-    write_list(train=saving(script), other=(other, {"protected": True}))
-    watch(grace="6s")
+    write_list(train=saving(script), other=(other, PROTECTED))
+    watch_behind_server(grace="6s")
     return script, other
 
 
 def a_script_has_exited_before_the_request():
     script, other = watch_script()
     script.kill()
-    grow(other)
+    cue(other)
     stopped, seconds = wait_for_stop()
     assert notes() == ["train TERM"] and seconds < 2
     assert (stopped["victims"], stopped["saved"], stopped["killed"]) == (["train"], [], [])
@@ -133,7 +133,7 @@ def a_script_has_exited_before_the_request():
 
 def a_script_passes_the_request_on_and_exits():
     _, other = watch_script()
-    grow(other)
+    cue(other)
     expect_save_and_stop()
 
 
@@ -142,9 +142,8 @@ def bad_save_signals_are_refused():
     entries = [saving(train, kind) for kind in ("KILL", "usr1", 10, {"USR1": None})]
     for entry in [*entries, (train, {"save_signal": "USR1"})]:
         write_list(train=entry, old=old)
-        for command in ["plan"], ["watch", "--records", "records"]:
-            options = ["--jobs", "jobs.json", "--budget", "200M"]
-            run = subprocess.run([PROGRAM, *command, *options], capture_output=True, timeout=30)
+        for command in guard_command("plan", "200M"), guard_command("watch", "200M", "--records", "records"):
+            run = subprocess.run(command, capture_output=True, timeout=30)
             assert run.returncode == 2, entry
     assert notes() == []
 
@@ -152,7 +151,7 @@ def bad_save_signals_are_refused():
 def a_save_signal_is_added():
     train, old = start_train(), start_old()
     write_list(train=(train, {"checkpoint": "train.saved"}))
-    watch(grace="6s", flags=["--follow"])
+    watch_behind_server(grace="6s", flags=["--follow"])
     write_list(train=saving(train, "KILL"))
     wait_for(lambda: events("records", "list_refused"))
     write_list(train=saving(train))

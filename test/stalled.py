@@ -4,7 +4,7 @@ import os
 import pty
 import termios
 
-from harness import PROGRAM, events, start, start_job, wait_for, write_list
+from harness import cue, events, start_job, wait_for, watch, write_list
 
 
 def full_pipe():
@@ -25,14 +25,12 @@ for stall in [full_pipe, paused_terminal]:
     reader, writer, resume = stall()
     records = stall.__name__
     first = start_job("data = hold(60); ready(); rest()")
-    second = start_job("ready(); os.read(0, 1); data = hold(60); rest()")
+    second = start_job("ready(); wait_for_cue(); data = hold(60); rest()")
     write_list(first=first, second=second)
-    options = ["--jobs", "jobs.json", "--budget", "40M", "--records", records, "--interval", "50ms"]
-    guard = start([PROGRAM, "watch", *options], stderr=writer)
+    guard = watch("40M", records, grace="10s", stderr=writer)
 
     wait_for(lambda: events(records, "stopped"))
-    second.stdin.write(b".")
-    second.stdin.flush()
+    cue(second)
     wait_for(lambda: len(events(records, "stopped")) == 2)
 
     # What it had to say is still there once the reader is back.

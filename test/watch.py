@@ -4,7 +4,7 @@ import os
 import signal
 import time
 
-from harness import events, is_running, start_job, wait_for, watch, write_list
+from harness import PROTECTED, cue, events, is_running, log_of, start_job, wait_for, watch, write_list
 
 # The biggest job has most to lose, so two others go. One of those is suspended, and saves at
 # SIGTERM. The other has a child that ignores SIGTERM, and outlives its parent.
@@ -21,7 +21,7 @@ rest()""")
 database = start_job("data = hold(220); ready(); rest()")
 bystander = start_job("data = hold(120); ready(); rest()")
 polite.send_signal(signal.SIGSTOP)
-write_list(week=week, polite=polite, stubborn=stubborn, database=(database, {"protected": True}))
+write_list(week=week, polite=polite, stubborn=stubborn, database=(database, PROTECTED))
 
 guard = watch("480M", "first", grace="3s")
 [stopped] = wait_for(lambda: events("first", "stopped"))
@@ -31,7 +31,7 @@ assert stopped["killed"] == ["stubborn"] and stopped["survivors"] == []
 assert watch("1M", "first").wait() == 2  # The folder is in use.
 
 time.sleep(0.3)
-print(open("first.log").read())
+print(log_of("first"))
 [choice] = events("first", "chosen")
 assert choice["chosen"]["victims"] == ["polite", "stubborn"] and choice["is_exact"]
 assert [plan["victims"] for plan in choice["rejected"]] == [["week"]]
@@ -42,7 +42,7 @@ assert guard.wait(60) == 0
 
 # A save makes an old job the cheapest. Its checkpoint is a link, in a folder that's made later.
 old = start_job("data = hold(100); work(1.5); ready(); rest()")
-young = start_job("data = hold(100); work(0.5); ready(); os.read(0, 1); more = hold(60); rest()")
+young = start_job("data = hold(100); work(0.5); ready(); wait_for_cue(); more = hold(60); rest()")
 write_list(old=(old, {"checkpoint": "saves/latest"}), young=young)
 guard = watch("240M", "second", grace="0s")
 wait_for(lambda: events("second", "started"))
@@ -50,8 +50,7 @@ os.mkdir("saves")
 open("epoch-1", "w").close()
 os.symlink("../epoch-1", "saves/latest")
 time.sleep(0.5)  # A round that was already under way could miss the save.
-young.stdin.write(b".")
-young.stdin.flush()
+cue(young)
 
 wait_for(lambda: events("second", "stopped"))
 [choice] = events("second", "chosen")
