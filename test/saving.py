@@ -7,7 +7,8 @@ import time
 from datetime import datetime
 
 from cases import start_leak, start_old, watch_behind_server
-from harness import PROTECTED, cue, events, guard_command, run_cases, start_job, wait_for, write_list
+from harness import PROTECTED, cue, events, guard_command, run_cases, start_job, wait_for, watch
+from harness import write_list
 
 # Each process notes what happens to it in one file, so that they're in order.
 NOTING = """
@@ -162,6 +163,50 @@ def a_save_signal_is_added():
     expect_save_and_stop()
 
 
+def a_spared_victim_is_asked_again_in_the_next_stop():
+    train = start_train("pass")
+    write_list(train=saving(train))
+    watch("100M", grace="4s", flags=["--follow"])
+    wait_for(notes)
+    write_list(train=(train, {**saving(train)[1], **PROTECTED}))
+    wait_for(lambda: events("records", "cannot_fit"))
+    write_list(train=saving(train))
+    wait_for(lambda: len(events("records", "stopped")) == 2)
+
+    outcomes = [(it["spared"], it["killed"], it["saved"]) for it in events("records", "stopped")]
+    assert outcomes == [(["train"], [], []), ([], ["train"], [])]
+    assert notes() == ["train USR1", "train USR1"]
+
+
+def three_victims_each_go_their_own_way():
+    """One saves, one can't be asked, and one has no save_signal and outlasts SIGTERM."""
+    a = start_job(f"""{NOTING}
+name = "a"
+signal.signal(signal.SIGUSR1, lambda *_: (note("USR1"), save()))
+data = hold(50); ready(); rest()""")
+    b = start_job(f"""{NOTING}
+if os.fork() == 0: name = "b"; data = hold(50); ready()
+rest()""")
+    c = start_job(f"""{NOTING}
+name = "c"
+signal.signal(signal.SIGTERM, lambda *_: note("TERM"))
+data = hold(50); ready(); rest()""")
+    big = start_job("ready(); wait_for_cue(); data = hold(280); ready(); rest()")
+    write_list(a=saving(a), b=(b, {"checkpoint": "b.saved", "save_signal": "USR1"}), c=c, big=(big, PROTECTED))
+    guard, _ = watch_behind_server("300M", "3s")
+    b.kill()
+    b.wait()
+
+    guard.send_signal(signal.SIGSTOP)  # so that no round sees just part of the growth
+    cue(big)
+    big.stdout.readline()
+    guard.send_signal(signal.SIGCONT)
+
+    stopped, _ = wait_for_stop()
+    assert (stopped["victims"], stopped["saved"], stopped["killed"]) == (["a", "b", "c"], ["a"], ["c"])
+    assert sorted(notes()[:3]) == ["a USR1", "b TERM", "c TERM"] and notes()[3:] == ["a saves", "a TERM"]
+
+
 run_cases([
     a_victim_saves,
     a_victim_saves_on_usr2,
@@ -174,4 +219,6 @@ run_cases([
     a_script_passes_the_request_on_and_exits,
     bad_save_signals_are_refused,
     a_save_signal_is_added,
+    a_spared_victim_is_asked_again_in_the_next_stop,
+    three_victims_each_go_their_own_way,
 ])
