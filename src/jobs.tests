@@ -1,7 +1,7 @@
 import system { FakeLog }
 import tasks
 import unix { FakeProcess }
-import ./workstation { Task, put }
+import ./workstation { Stat, Task, put, put_stat }
 
 with Fs, Disk, FileInfo, FileControl = workstation.new_disk(),
   Process, ProcessControl = FakeProcess.new(),
@@ -150,7 +150,8 @@ test "a signal reaches all of a job's processes and no others, as pids are reuse
 test "a job isn't forgotten if a read catches its old main thread being discarded" {
   put(Task { pid: 10 })
   var jobs = find([10])
-  Fs.read.answer_next(:ok(copy "10 (job) X 0 -1 -1 0 -1 0 0 0 0 0 0 0 0 0 20 0 0 0 0 0\n".bytes))
+  discarded = Stat { pid: 10, state: "X", parent_pid: 0, thread_count: 0 }
+  Fs.read.answer_next(:ok(discarded.line().into_bytes()))
   jobs.update()
   expect not jobs.is_empty()
 }
@@ -161,16 +162,14 @@ type WorkTicks = List<u8> where it.size <= 100
 test "all the work counts in a pool that ignores SIGCHLD" (work_ticks: WorkTicks) {
   var pid = workstation.own_pid + 1
   for task in [Task { pid: 10 }, Task { pid, parent_pid: 10 }] { put(task) }
-  ignoring = io.read_text("/proc/10/stat").replace("\n", " 0 0 0 0 0 0 0 0 0 {1 << 16}\n")
-  io.save("/proc/10/stat", ignoring)
+  put_stat(Stat { pid: 10, ignores_sigchld: true })
   var jobs = find([10]), total_ms = 0
 
   // Each worker replaces the last, and does its work in children that are too brief to be seen.
   for ticks in work_ticks {
     workstation.end(pid)
     pid += 1
-    io.make_folders("/proc/{pid}")
-    io.save("/proc/{pid}/stat", "{pid} (job) S 10 0 0 0 -1 0 0 0 0 0 0 0 {ticks} 0 20 0 1 0 0 0\n")
+    put_stat(Stat { pid, parent_pid: 10, reaped_ticks: Int(ticks) })
     jobs.update()
     total_ms += Int(ticks) * 10
     expect jobs.measure()[0].reading.unsaved_ms == total_ms

@@ -2,19 +2,16 @@
 import system { FakeDisk }
 import tasks
 import unix { FakeProcess }
-
-fn stat_line(pid: Int, state: Str, threads: Int) -> Text {
-  "{pid} (job) {state} 1 0 0 0 -1 0 0 0 0 0 5 5 0 0 20 0 {threads} 0 700 0\n"
-}
+import ./workstation { Stat }
 
 fn fake_proc() -> FakeDisk {
   var disk = FakeDisk.new()
   for (path, contents) in [
     ("meminfo", ""),
-    ("10/stat", stat_line(10, "S", 1)),
+    ("10/stat", Stat { pid: 10 }.line()),
     ("10/status", "RssAnon: 8 kB\n"),
     ("10/smaps_rollup", "Pss: 7 kB\nPss_Anon: 4 kB\nAnonymous: 8 kB\n"),
-    ("11/stat", stat_line(11, "Z", 2)),
+    ("11/stat", Stat { pid: 11, state: "Z", thread_count: 2 }.line()),
     ("11/status", "Name: job\n"),
     ("11/task/11/status", "Name: job\n"),
     ("11/task/13/status", "RssAnon: 3 kB\n"),
@@ -58,7 +55,7 @@ test "memory is found through another thread once the main one has ended" {
 }
 
 test "the stack is found through another thread once the main one has ended" {
-  io.save("/proc/11/task/13/stat", stat_line(13, "S", 2).replace("\n", " 0 0 0 0 9000 0\n"))
+  io.save("/proc/11/task/13/stat", Stat { pid: 13, thread_count: 2, stack_start: 9000 }.line())
   expect processes()[1].stack_start == 9000
 }
 
@@ -83,8 +80,8 @@ test "a child that borrows its parent's memory has none of its own" {
 
 // Makes process 10 a child that has just started, and mirrors a parent that's a fork itself.
 fn mirroring_child(parent_state: Str) -> ProcessStat {
-  id = ProcessId { pid: 10, start_ticks: Process.read_clock(:since_boot) / 10_000_000 }
-  stat = stat_line(12, parent_state, 1).replace("-1 0", "-1 64")
+  id = ProcessId { pid: 10, start_ticks: workstation.ticks_now() }
+  stat = Stat { pid: 12, state: parent_state, has_execed: false }.line()
   io.make_folders("/proc/12/task/12")
   io.save("/proc/12/stat", stat)
   io.save("/proc/12/task/12/stat", stat)

@@ -6,7 +6,7 @@ import ./checkpoints { Checkpoints }
 import ./job_list { Entry }
 import ./jobs { Jobs }
 import ./kernel
-import ./workstation
+import ./workstation { Stat }
 
 with Fs, Disk, FileInfo, FileControl = workstation.new_disk(),
   Process, ProcessControl = FakeProcess.new(),
@@ -26,17 +26,13 @@ table Thread | letter: Str | has_ended: Bool {
 // The main thread comes first.
 type Threads = List<Thread> where 1 <= it.size <= 4
 
-fn stat(id: Int, thread: Thread, parent_pid: Int, thread_count: Int) -> List<u8> {
-  figures = "0 0 0 -1 0 0 0 0 0 0 0 0 0 20 0 {thread_count} 0 0 0"
-  "{id} (job) {thread.letter} {parent_pid} {figures}\n".into_bytes()
-}
-
 // Makes process 10, which holds 8 KiB. A thread that has ended doesn't show that.
 fn put_process(threads: [Thread]) {
   for at, thread in threads {
+    stat = Stat { pid: 10 + at, state: thread.letter, thread_count: threads.size }
     memory = if thread.has_ended { "" } else { "RssAnon: 8 kB\n" }
     for (name, contents) in [
-      ("stat", stat(10 + at, thread, 1, threads.size)),
+      ("stat", stat.line().into_bytes()),
       ("status", "Uid: 1000 1000 1000 1000\n{memory}".into_bytes()),
     ] {
       Fs.files["/proc/10/task/{10 + at}/{name}"] = contents
@@ -52,7 +48,8 @@ test "a read that catches a discarded thread changes nothing in the listing" (
   if threads is some(present) { put_process(present) }
   io.make_folders("/proc/10")
   listing = kernel.processes()
-  Fs.read.answer_next(:ok(stat(10, discarded, 0, 0)))
+  stat = Stat { pid: 10, state: discarded.letter, parent_pid: 0, thread_count: 0 }
+  Fs.read.answer_next(:ok(stat.line().into_bytes()))
   expect kernel.processes() == listing
 }
 
