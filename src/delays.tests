@@ -1,19 +1,16 @@
 // Runs the real main in simulated time, while the jobs and the list change during a slow
 // measurement.
-import exec
 import io
-import json
 import sim
-import system { At, FakeEnv, FakeLog, FakeStdout }
+import system { At, FakeLog, FakeStdout }
 import tasks
 import unix { FakeProcess, FakeStderr }
-import ./main as guard
+import ./operator { entry, protected }
 import ./workstation { Task, end, pause, put }
 
 with Fs, Disk, FileInfo, FileControl = workstation.new_disk(),
   Process, ProcessControl = FakeProcess.new(),
   Stderr = FakeStderr {},
-  Env = FakeEnv { vars: Map(), arguments: [] },
   Stdout = FakeStdout {},
   Log = FakeLog.new()
 
@@ -42,11 +39,12 @@ SlowProc is Fs {
     remove
 }
 
-fn run(command: Str, measuring_time: Duration) -> u8 {
+// Returns the exit code.
+fn plan(measuring_time: Duration) -> u8 {
   sim.set_max_delay(0ms)
-  arguments = "{command} --jobs jobs.json --budget {budget_mib}M"
-  Env.arguments = arguments.words().map(word => copy word)
-  with Fs = SlowProc { delay: measuring_time / 2 } { guard.main() }
+  with Fs = SlowProc { delay: measuring_time / 2 } {
+    operator.run_command("plan --jobs jobs.json --budget {budget_mib}M")
+  }
 }
 
 // Runs the guard until `scene` ends.
@@ -55,20 +53,11 @@ fn watch<T>(
   measuring_time: Duration,
   scene: concurrent fn() -> T fails io.Error,
 ) -> T {
-  Exec.standard_stream.answer_next(:failed(:other))  // so that its messages go to the fake Stderr
-  command = "watch --records records" + if follows { " --follow" } else { "" }
-  (_, result) = tasks.race(
-    () => {
-      _ = run(command, measuring_time)
-      expect tasks.is_canceled()
-    },
-    () => {
-      pause(100ms)
-      scene() catch e { panic("{e}") }
-    },
-  )
-
-  result
+  sim.set_max_delay(0ms)
+  options = "--budget {budget_mib}M" + if follows { " --follow" } else { "" }
+  operator.run_during(() => {
+    with Fs = SlowProc { delay: measuring_time / 2 } { operator.watch(options) }
+  }, 100ms, scene)
 }
 
 data Job {
@@ -83,11 +72,9 @@ fn Job.put(self) {
   if @is_running { put(Task { pid: @pid, mib: @mib }) } else { end(@pid) }
 }
 
-fn save_list(jobs: [Job]) {
-  entries = jobs
-    .filter(it => it.is_listed)
-    .map(it => "\{\"name\":\"j{it.pid}\",\"pid\":{it.pid},\"protected\":{it.is_protected}}")
-  io.save("jobs.json", "\{\"jobs\": [{entries.join(",")}]}")
+fn list(jobs: [Job]) {
+  listed = jobs.filter(it => it.is_listed)
+  operator.save_list(listed.map(it => protected(entry("j{it.pid}", it.pid), it.is_protected)))
 }
 
 // One job is measured before the pool, and two after it. Any two of 50 MiB fit beside it.
@@ -100,7 +87,7 @@ fn start_jobs(sizes: [Mib; 3]) -> List<Job> {
   ]
 
   for job in jobs { job.put() }
-  save_list(jobs)
+  list(jobs)
 
   // A pool's ceiling counts its data for each worker, so every round measures.
   status: Path = "/proc/{pool_pid}/status"
@@ -143,7 +130,7 @@ fn apply(edit jobs: List<Job>, step: Step) {
   }
 
   job.put()
-  if step.change is :edit_list(_) { save_list(jobs) }
+  if step.change is :edit_list(_) { list(jobs) }
 }
 
 fn without_edits(steps: [Step]) -> List<Step> { steps.filter(it => it.change is not :edit_list(_)) }
@@ -162,26 +149,6 @@ fn play(take jobs: List<Job>, steps: [Step], measuring_time: Duration) -> List<S
 
   pause(measuring_time * 2 + 2s)
   history + [Spell { jobs, until: Clock.now() }]
-}
-
-data Line { pid: Int, memory_bytes: Int, is_protected: Bool }
-
-// The time of the first choice, and the readings that it went by.
-fn first_choice() -> (Moment, List<Line>)? {
-  record = io.read_text("records/decisions.jsonl")
-  event = json.parse(try record.lines().first_where(it => it.starts_with(`{"event":"chosen"`)))
-  count = event.at("jobs").decode<List<json.Tree>>().size
-  var lines = List<Line>()
-  for at in 0..count {
-    job = event.at("jobs").item(at)
-    lines.push(Line {
-      pid: job.at("pid").decode<Int>(),
-      memory_bytes: job.at("memory_bytes").decode<Int>(),
-      is_protected: job.at("protected").decode<Bool>(),
-    })
-  }
-
-  (event.at("time").decode<Moment>(), lines)
 }
 
 // Each state that the job was in from 2 seconds before the choice.
@@ -206,11 +173,13 @@ test "a choice goes by the last 2 seconds, and a shortage that lasts gets one" (
   taken = if follows { steps } else { without_edits(steps) }
   history = watch(follows, 1s * seconds, () => play(jobs, taken, 1s * seconds))
 
-  (chosen_at, lines) = first_choice() else {
+  choices = operator.lines_for("chosen", operator.record_text())
+  first_choice = choices.first() else {
     expect not must_be_acted_on(history[history.size - 1].jobs)
     return
   }
 
+  (chosen_at, lines) = operator.parse_choice(first_choice)
   for line in lines {
     states = recent_states(history, line.pid, chosen_at)
     expect states.any(it => it.is_running and line.memory_bytes <= it.mib << 20)
@@ -248,7 +217,7 @@ test "a shortage is acted on, even while jobs keep coming and going" (
 test "a plan goes by the last 2 seconds" (sizes: [Mib; 3], steps: Steps, seconds: Seconds) {
   jobs = start_jobs(sizes)
   ((exit_code, chosen_at), history) = tasks.all(
-    () => (run("plan", 1s * seconds), Clock.now()),
+    () => (plan(1s * seconds), Clock.now()),
     () => {
       pause(100ms)
       play(jobs, without_edits(steps), 1s * seconds)

@@ -1,17 +1,14 @@
 // These tests run the real main with --follow, on a made-up /proc and in simulated time.
-import exec
 import io
 import json
-import system { FakeEnv, FakeLog, FakeStdout }
-import tasks
+import system { FakeLog, FakeStdout }
 import unix { FakeProcess, FakeStderr }
-import ./main as guard
-import ./workstation { Task, end, pause, put, signals_to }
+import ./operator { events, protected, record_text, save_list, saving }
+import ./workstation { Task, end, pause, put, save, signals_to }
 
 with Fs, Disk, FileInfo, FileControl = workstation.new_disk(),
   Process, ProcessControl = FakeProcess { live_pids: [10, 20, 21, 30] },
   Stderr = FakeStderr {},
-  Env = FakeEnv { vars: Map(), arguments: [] },
   Stdout = FakeStdout {},
   Log = FakeLog.new()
 
@@ -20,53 +17,14 @@ const week = `"name": "week", "pid": 10`
 const leak = `"name": "leak", "pid": 20`
 const other = `"name": "other", "pid": 30`
 
-fn protected(entry: Str) -> Text { entry + `, "protected": true` }
-
-fn save_list(entries: [Str]) {
-  io.save("jobs.json", "\{\"jobs\": [{entries.map(entry => "\{{entry}}").join(",")}]}")
-}
-
 fn grow_leak() { put(Task { pid: 20, mib: 150, processor_seconds: 1 }) }
 
 // Runs the guard until `scene` ends. The jobs fit until the leak grows, and ignore SIGTERM.
-fn follow(entries: [Str], scene: concurrent fn() fails io.Error | json.Error) {
+fn follow(entries: [Text], scene: concurrent fn() fails io.Error | json.Error) {
   put(Task { pid: 10, mib: 100, processor_seconds: 600_000 })
   put(Task { pid: 20, mib: 1, processor_seconds: 1 })
   save_list(entries)
-  Exec.standard_stream.answer_next(:failed(:other))  // so that its messages go to the fake Stderr
-  command = "watch --follow --jobs jobs.json --budget 200M --records records --grace 6s"
-  Env.arguments = command.words().map(word => copy word)
-  tasks.cancel_when(
-    () => {
-      _ = guard.main()
-      expect tasks.is_canceled()
-    },
-    () => {
-      pause(500ms)
-      scene() catch e { panic("{e}") }
-    },
-  )
-}
-
-const name_fields = [
-  "added", "removed", "changed", "victims", "killed", "survivors", "spared", "saved",
-]
-
-// The events after `started`, each with its lists of names that aren't empty.
-fn events() -> List<Text> {
-  io.read_text("records/decisions.jsonl").lines()[1..].map(line => {
-    event = json.parse(line)
-    var words: Text = event.at("event").text()
-    _ = event.at("time").decode<Moment>()
-    details = if words == "chosen" { event.at("chosen") } else { event.root() }
-    for field in name_fields {
-      if not details.at(field).has_value() { continue }
-      names = details.at(field).decode<List<Text>>()
-      if not names.is_empty() { words.add(" {field}={names.join("+")}") }
-    }
-
-    words
-  })
+  operator.run_during(() => operator.watch("--follow --budget 200M --grace 6s"), 500ms, scene)
 }
 
 test "the guard takes up new jobs, and outlasts them all" {
@@ -121,7 +79,7 @@ test "a bad list is refused once for each reason, and the last good one stays in
     pause(3s)
     expect events() == ["list_refused", "list_refused", "list_refused", "chosen victims=leak"]
     for reason in ["ends too soon", "no such file", "shares a process"] {
-      expect io.read_text("records/decisions.jsonl").count(reason) == 1
+      expect record_text().count(reason) == 1
       expect Stderr.bytes.utf8_lossy().count(reason) == 1
     }
   })
@@ -240,17 +198,8 @@ test "from the first SIGKILL, a change waits until the stop is over" {
     end(20)
     pause(2s)
     expect events()[1..] == ["stopped victims=leak killed=leak", "list_changed changed=leak"]
-    expect io.read_text("records/decisions.jsonl").contains(`"survivors":[],"spared":[]}`)
+    expect record_text().contains(`"survivors":[],"spared":[]}`)
   })
-}
-
-fn saving(entry: Str, signal: Str = "USR1", checkpoint: Str = "saved") -> Text {
-  "{entry}, \"checkpoint\": \"{checkpoint}\", \"save_signal\": \"{signal}\""
-}
-
-fn save(checkpoint: Path = "saved") {
-  Fs.time = Clock.now().ms() * 1_000_000
-  io.save(checkpoint, "")
 }
 
 test "only the listed process is asked to save, and all of them get SIGTERM once it has" {
@@ -297,7 +246,7 @@ test "nobody is asked to save in place of a listed process that has exited" {
     expect signals_to(20) == [] and signals_to(21) == [:cont, :term, :cont]
     end(21)
     pause(500ms)
-    expect io.read_text("records/decisions.jsonl").contains(`"saved":[]`)
+    expect record_text().contains(`"saved":[]`)
   })
 }
 
@@ -331,7 +280,7 @@ test "a victim that saves and exits at once is on record as saved, even after SI
     pause(2s)
     end(10)
     pause(500ms)
-    expect events().size == 4 and io.read_text("records/decisions.jsonl").count(`"saved"`) == 1
+    expect events().size == 4 and record_text().count(`"saved"`) == 1
   })
 }
 
@@ -376,7 +325,7 @@ test "a request that fails isn't repeated, and is followed by SIGTERM and SIGKIL
     for pid in [20, 21] { end(pid) }
     pause(500ms)
     expect events()[1] == "stopped victims=leak killed=leak"
-    expect io.read_text("records/decisions.jsonl").contains(`"saved":[]`)
+    expect record_text().contains(`"saved":[]`)
   })
 }
 
@@ -389,7 +338,7 @@ test "a save_signal that's added during a stop counts from the next choice" {
     end(20)
     pause(2s)
     expect signals_to(20) == [:term, :cont] and signals_to(10) == [:usr1, :cont]
-    expect not io.read_text("records/decisions.jsonl").contains(`"saved"`)
+    expect not record_text().contains(`"saved"`)
   })
 }
 

@@ -1,39 +1,26 @@
 // These tests run the real main on a made-up /proc, in simulated time.
-import exec
 import json
-import system { FakeEnv, FakeLog, FakeStdout }
+import system { FakeLog, FakeStdout }
 import tasks
 import unix { FakeProcess, FakeStderr }
-import ./workstation { Task, end, pause, put, signals_to }
+import ./operator {
+  entry, events, protected, record_text, run_command, save_list, with_checkpoint, with_importance,
+}
+import ./workstation { Task, end, pause, put, save, signals_to }
 
 with Fs, Disk, FileInfo, FileControl = workstation.new_disk(),
   Process, ProcessControl = FakeProcess { live_pids: [10, 20, 30, 40] },
   Stderr = FakeStderr {},
-  Env = FakeEnv { vars: Map(), arguments: [] },
   Stdout = FakeStdout {},
   Log = FakeLog.new()
 
-fn run_command(arguments: Str) -> u8 {
-  Env.arguments = arguments.words().map(word => copy word)
-  main()
-}
-
-fn start_four_jobs() {
+fn start_four_jobs(climate: Str = `"name": "climate", "pid": 10`) {
   put(Task { pid: 10, mib: 400, processor_seconds: 600_000 })
   put(Task { pid: 20, mib: 60, processor_seconds: 20 })
   put(Task { pid: 30, mib: 60, processor_seconds: 90 })
   put(Task { pid: 40, mib: 100 })
-  io.save(
-    "jobs.json",
-    """
-      \{"jobs": [
-        \{"name": "climate", "pid": 10},
-        \{"name": "build", "pid": 20, "importance": 2},
-        \{"name": "tests", "pid": 30},
-        \{"name": "database", "pid": 40, "protected": true}
-      ]}
-      """,
-  )
+  build = with_importance(entry("build", 20), 2)
+  save_list([climate, build, entry("tests", 30), protected(entry("database", 40))])
 }
 
 test "plan shows the readings, the choice and the alternatives, and signals nothing" {
@@ -92,9 +79,8 @@ test "a list with a mistake is refused" {
 
 // Runs the guard while `scene` plays the jobs, and then ends those that are left.
 fn watch_while(budget: Str, scene: concurrent fn() fails io.Error | json.Error) {
-  Exec.standard_stream.answer_next(:failed(:other))  // so that its messages go to the fake Stderr
   (exit_code, _) = tasks.all(
-    () => run_command("watch --jobs jobs.json --budget {budget} --records records"),
+    () => operator.watch("--budget {budget}"),
     () => {
       scene()
       for pid in [10, 20, 30, 40] { end(pid) }
@@ -103,35 +89,30 @@ fn watch_while(budget: Str, scene: concurrent fn() fails io.Error | json.Error) 
   expect exit_code == 0
 }
 
-// Each event in the record, with the victims that it names.
-fn events() -> List<Text> {
-  io.read_text("records/decisions.jsonl").lines().map(line => {
-    event = json.parse(line)
-    kind = event.at("event").text()
-    if kind != "chosen" { return copy kind }
-    names = event.at("chosen").at("victims").decode<List<Text>>()
-    "chose {names.join("+")}"
-  })
-}
-
 test "nothing more is chosen until the victims have exited, and then only if it's still needed" {
   start_four_jobs()
   watch_while("500M", () => {
     pause(2s)
-    expect events() == ["started", "chose build+tests"]
+    expect events() == ["chosen victims=build+tests"]
     end(20)
     put(Task { pid: 10, mib: 900, processor_seconds: 600_000 })
     pause(5s)
     put(Task { pid: 10, mib: 400, processor_seconds: 600_000 })
     end(30)
     pause(5s)
-    expect events() == ["started", "chose build+tests", "stopped"] and signals_to(10) == []
+    expect events() == ["chosen victims=build+tests", "stopped victims=build+tests"]
+      and signals_to(10) == []
 
     put(Task { pid: 10, mib: 401, processor_seconds: 600_000 })
     pause(2s)
   })
 
-  expect events() == ["started", "chose build+tests", "stopped", "chose climate", "stopped"]
+  expect events() == [
+    "chosen victims=build+tests",
+    "stopped victims=build+tests",
+    "chosen victims=climate",
+    "stopped victims=climate",
+  ]
   expect signals_to(40) == []
 }
 
@@ -139,50 +120,56 @@ test "a victim that Linux won't signal is on record, and isn't chosen again" {
   start_four_jobs()
   ProcessControl.signal_exact.answer_next(:failed(:denied))
   watch_while("600M", () => pause(5s))
-  expect events() == ["started", "chose build", "stopped", "chose tests", "stopped"]
-  expect io.read_text("records/decisions.jsonl").count(`"survivors":["build"]`) == 1
+  expect events() == [
+    "chosen victims=build",
+    "stopped victims=build survivors=build",
+    "chosen victims=tests",
+    "stopped victims=tests",
+  ]
+  expect record_text().count(`"survivors":["build"]`) == 1
   expect Stderr.bytes.utf8_lossy().lines().has("Linux wouldn't let the guard stop all of build")
   expect Stderr.bytes.contains("can't be signaled")
 }
 
 test "a job that has just saved is the cheapest to lose" {
-  start_four_jobs()
-  io.save("jobs.json", io.read_text("jobs.json").replace(`10}`, `10, "checkpoint": "saved"}`))
+  start_four_jobs(with_checkpoint(entry("climate", 10)))
   watch_while("700M", () => {
     pause(5s)
-    Fs.time = Clock.now().ms() * 1_000_000
-    io.save("saved", "")
+    save()
     pause(5s)
     put(Task { pid: 10, mib: 500, processor_seconds: 600_005 })
     pause(2s)
   })
 
-  expect events() == ["started", "chose climate", "stopped"]
+  expect events() == ["chosen victims=climate", "stopped victims=climate"]
 }
 
 test "a save during another job's grace covers the work up to then" {
-  start_four_jobs()
-  io.save("jobs.json", io.read_text("jobs.json").replace(`10}`, `10, "checkpoint": "saved"}`))
+  start_four_jobs(with_checkpoint(entry("climate", 10)))
   watch_while("600M", () => {
     pause(2s)
     put(Task { pid: 10, mib: 400, processor_seconds: 600_500 })
     pause(2s)
-    Fs.time = Clock.now().ms() * 1_000_000
-    io.save("saved", "")
+    save()
     pause(1s)
     put(Task { pid: 10, mib: 460, processor_seconds: 600_503 })
     end(20)
     pause(3s)
   })
 
-  expect events() == ["started", "chose build", "stopped", "chose climate", "stopped"]
-  expect io.read_text("records/decisions.jsonl").contains(`"unsaved_ms":3000,"basis":"seen"`)
+  expect events() == [
+    "chosen victims=build",
+    "stopped victims=build",
+    "chosen victims=climate",
+    "stopped victims=climate",
+  ]
+  expect record_text().contains(`"unsaved_ms":3000,"basis":"seen"`)
 }
 
 test "nothing is stopped while the protected job is over budget by itself" {
   start_four_jobs()
   watch_while("99M", () => pause(10s))
-  expect events() == ["started", "cannot_fit"]
+  expect events() == ["cannot_fit"]
   expect ProcessControl.signal_exact never called
 }
 
@@ -206,8 +193,8 @@ test "a second guard with the same records refuses to start" {
   start_four_jobs()
   watch_while("1G", () => {
     pause(2s)
-    expect run_command("watch --jobs jobs.json --budget 1M --records records") == 2
+    expect run_command(operator.watch_command("--budget 1M")) == 2
   })
 
-  expect events() == ["started"] and ProcessControl.signal_exact never called
+  expect events() == [] and ProcessControl.signal_exact never called
 }

@@ -1,11 +1,11 @@
 // Runs the real main in simulated time, while a file server stops answering and comes back.
 import io
-import json
 import sim
 import system
 import unix { FakeProcess }
 import server/scenarios { main_host, read_file, set_disk_fault, start_command, wait, write_file }
 import ./main as guard
+import ./operator { entry, lines_for, saving, watch_command, with_checkpoint, with_importance }
 import ./workstation { Task, signals_to }
 
 const pids = [10, 20, 30]
@@ -102,31 +102,41 @@ fn Trial.list(self) -> Text {
   if @list_use is :followed_on_server { "server/jobs.json" } else { "jobs.json" }
 }
 
-fn Trial.save_list(self, importance: Int, job_count: Int = pids.size, fields: Str = "") {
+// Runs a helper on the guard's own machine.
+fn on_host<T: Owned>(helper: fn() -> T fails io.Error) -> T {
+  main_host().run_function(() => helper() catch e { panic("{e}") })
+}
+
+fn Trial.save_list(self, importance: Int, job_count: Int = pids.size, asks: Bool = false) {
   entries = List.filled_by(job_count, job => {
-    rest =
-      "\"importance\":{if job == 0 { importance } else { 1 }},\"checkpoint\":\"{@checkpoint(job)}\""
-    "\{\"name\":\"j{job}\",\"pid\":{pids[job]},{rest}{fields}}"
+    fields = with_importance(entry("j{job}", pids[job]), if job == 0 { importance } else { 1 })
+    if asks {
+      saving(fields, "USR1", @checkpoint(job))
+    } else {
+      with_checkpoint(fields, @checkpoint(job))
+    }
   })
 
-  write_file(@list(), "\{\"jobs\": [{entries.join(",")}]}")
+  write_file(@list(), operator.list_text(entries))
 }
 
 fn put(pid: Int, mib: Int) {
-  main_host().run_function(() => {
-    workstation.put(Task { pid, mib, processor_seconds: 9 }) catch e { panic("{e}") }
-  })
+  on_host(() => workstation.put(Task { pid, mib, processor_seconds: 9 }))
 }
 
-fn start_guard(trial: Trial, grace_ticks: Int = grace, fields: Str = "") -> scenarios.HostProcess {
+fn start_guard(
+  trial: Trial,
+  grace_ticks: Int = grace,
+  asks: Bool = false,
+) -> scenarios.HostProcess {
   put(workstation.own_pid, 1)
   write_file("/proc/{workstation.own_pid}/fd/0", "")
   for pid in pids { put(pid, 1) }
-  trial.save_list(1, fields: fields)
+  trial.save_list(1, asks: asks)
   for folder in ["server", "local"] { write_file("{folder}/other", "") }
   follow = if trial.list_use is :read_once { "" } else { " --follow" }
-  places = "--jobs {trial.list()} --records {trial.records()}"
-  running = start_command("watch {places} --budget 100M --grace {tick * grace_ticks}{follow}")
+  options = "--budget 100M --grace {tick * grace_ticks}{follow}"
+  running = start_command(watch_command(options, trial.list(), trial.records()))
   wait(1500ms)
   for job in 0..pids.size { write_file(trial.checkpoint(job), "") }
   wait(1s)
@@ -136,7 +146,7 @@ fn start_guard(trial: Trial, grace_ticks: Int = grace, fields: Str = "") -> scen
 // If a scene's last work on files was io.append_lines on the server, it stalls the next call too,
 // even one on a local file. A local read in between keeps it from that.
 fn stall_server() {
-  main_host().run_function(() => _ = io.read("local/other") catch e { panic("{e}") })
+  on_host(() => _ = io.read("local/other"))
   set_disk_fault(:stalled("server"), optional: true)
 }
 
@@ -157,19 +167,19 @@ fn play(trial: Trial) -> (Int?, Int?) {
     if termed is none and signals_to(leak).has(:term) { termed = now }
     if killed is none and signals_to(leak).has(:kill) {
       killed = now
-      main_host().run_function(() => workstation.end(leak) catch e { panic("{e}") })
+      on_host(() => workstation.end(leak))
     }
   }
 
   (termed, killed)
 }
 
+fn record_in(records: Str) -> Text { read_file("{records}/decisions.jsonl") else "" }
+
 // Returns the line for an event. It has to be in the file if that answered throughout `silences`.
 fn line_on_record(trial: Trial, stderr: Str, event: Str, silences: [Bool]) -> Text {
-  start = "\{\"event\":\"{event}\""
-  file = read_file("{trial.records()}/decisions.jsonl") else ""
-  written = file.lines().filter(line => line.starts_with(start))
-  printed = stderr.lines().filter(line => line.starts_with(start))
+  written = lines_for(event, record_in(trial.records()))
+  printed = lines_for(event, stderr)
   expect written.size <= 1 and printed.size <= 1
   if not trial.record_is_on_server or not silences.has(true) {
     expect written.size == 1 and printed.is_empty()
@@ -177,11 +187,6 @@ fn line_on_record(trial: Trial, stderr: Str, event: Str, silences: [Bool]) -> Te
 
   if written.size == printed.size { expect written == printed }
   copy (written.first() else printed.first() else panic("{event} isn't on record"))
-}
-
-fn bases_in(chosen: Str) -> List<Text> {
-  event = json.parse(chosen)
-  List.filled_by(pids.size, job => copy event.at("jobs").item(job).at("basis").text())
 }
 
 test "a job is stopped in time and on record, however a file server comes and goes" (trial: Trial)
@@ -200,7 +205,9 @@ test "a job is stopped in time and on record, however a file server comes and go
     expect stopped.contains(`"killed":["j2"]`)
 
     // Only a silent checkpoint loses its save, with one warning for each silence at most.
-    for job, basis in bases_in(chosen) catch e { panic("{e}") } {
+    (_, readings) = operator.parse_choice(chosen) catch e { panic("{e}") }
+    for job in 0..pids.size {
+      basis = readings[job].basis
       warnings = running.stderr().count("the checkpoint of j{job} ")
       if not trial.checkpoint_is_on_server[job] {
         expect basis == "seen" and warnings == 0
@@ -248,21 +255,20 @@ test "a list that's saved while the round waits for a checkpoint is in time for 
   })
 }
 
-const save_signal = `,"save_signal":"USR1"`
 const long_grace = 24
 const second = 4
 
 // Here the ticks are counted from the request to save. The leak ignores SIGTERM.
 fn check_save(trial: Trial, saves_at: Int) {
   sim.set_max_delay(0ms)
-  running = start_guard(trial, long_grace, save_signal)
+  running = start_guard(trial, long_grace, asks: true)
   put(leak, 200)
   while signals_to(leak).is_empty() { wait(50ms) }
 
   start = Clock.monotonic()
   for now in 0..=long_grace {
     play_server(trial, now)
-    if trial.edits.any(it => it == now) { trial.save_list(now + 2, fields: save_signal) }
+    if trial.edits.any(it => it == now) { trial.save_list(now + 2, asks: true) }
     if now == saves_at { write_file(trial.checkpoint(2), "new") }
     wait(start + tick * (now + 1) - Clock.monotonic())
 
@@ -277,7 +283,7 @@ fn check_save(trial: Trial, saves_at: Int) {
   }
 
   expect signals_to(leak).has(:kill)
-  main_host().run_function(() => workstation.end(leak) catch e { panic("{e}") })
+  on_host(() => workstation.end(leak))
   wait(4s)
   signals = signals_to(leak)
   expect signals.count(it => it is :usr1) == 1 and signals.count(it => it is :term) <= 1
@@ -317,7 +323,7 @@ test "a silent record or list doesn't put off the SIGTERM that follows a save" w
 test "a save between the choice and the request isn't taken for the answer" with scenarios {
   scenarios.run(main, autostart: false, () => {
     sim.set_max_delay(0ms)
-    running = start_guard(local_checkpoints, long_grace, save_signal)
+    running = start_guard(local_checkpoints, long_grace, asks: true)
     stall_server()
     put(leak, 200)
     wait(2s)
@@ -334,7 +340,7 @@ test "a victim whose checkpoint is silent is still asked, and killed on time" wi
   grace_ticks = each(0, grace)
   scenarios.run(main, autostart: false, () => {
     sim.set_max_delay(0ms)
-    running = start_guard(trial, grace_ticks, save_signal)
+    running = start_guard(trial, grace_ticks, asks: true)
     stall_server()
     put(leak, 200)
     while signals_to(leak).is_empty() { wait(50ms) }
@@ -356,16 +362,16 @@ fn start_crowded_guard(limit: Int, inherited: Int, silent: Int) -> scenarios.Hos
   put(workstation.own_pid, 1)
   for number in 0..inherited { write_file("/proc/{workstation.own_pid}/fd/{number}", "") }
 
-  var entries: List<Text> = [`{"name":"leak","pid":30,"checkpoint":"local/leak"}`]
+  var entries: List<Text> = [with_checkpoint(entry("leak", leak), "local/leak")]
   put(leak, 0)
   for pid in 100..100 + silent {
     put(pid, 0)
-    entries.push("\{\"name\":\"far{pid}\",\"pid\":{pid},\"checkpoint\":\"server/{pid}\"}")
+    entries.push(with_checkpoint(entry("far{pid}", pid), "server/{pid}"))
   }
 
-  write_file("jobs.json", "\{\"jobs\": [{entries.join(",")}]}")
+  write_file("jobs.json", operator.list_text(entries))
   for folder in ["server", "local"] { write_file("{folder}/other", "") }
-  start_command("watch --jobs jobs.json --records records --budget 100M")
+  start_command(watch_command("--budget 100M"))
 }
 
 test "silent checkpoints leave the guard its own files, and crowd out others only if they must" (
@@ -393,7 +399,7 @@ test "silent checkpoints leave the guard its own files, and crowd out others onl
     put(leak, 200)
     wait(2s)
     expect signals_to(leak) == [:term, :cont]
-    expect (read_file("records/decisions.jsonl") else "").contains(`"basis":"seen"`)
+    expect record_in("records").contains(`"basis":"seen"`)
     running.signal(:kill)
   })
 }

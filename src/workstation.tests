@@ -4,6 +4,8 @@ import system { FakeDisk }
 import tasks
 import unix
 
+with Fs, Disk, FileInfo, FileControl = new_disk()  // for `save`, which sets a field of the fake
+
 pub const own_pid = 4242  // FakeProcess's
 
 pub data Task {
@@ -72,3 +74,9 @@ pub fn signals_to(pid: Int) -> List<unix.SignalKind> {
 }
 
 pub fn pause(time: Duration) { _ = tasks.sleep(time) }
+
+// Touches a checkpoint. The fake disk's clock doesn't run by itself.
+pub fn save(checkpoint: Path = "saved") {
+  Fs.time = Clock.now().ms() * 1_000_000
+  io.save(checkpoint, "")
+}
