@@ -331,7 +331,7 @@ fn Job.update_request(edit self, looks: Map<(Text, ProcessId), Look>) {
   request.update(looks.get((request.checkpoint.display(), @family.root)) else return)
 }
 
-fn Job.awaits_save(self) -> Bool { @request is some(request) and request.is_awaited() }
+fn Job.awaits_save(self) -> Bool { @request is some(request) and request.holds_back_sigterm() }
 
 pub fn Jobs.awaits_save(self) -> Bool { @running.any(job => job.awaits_save()) }
 
@@ -343,7 +343,7 @@ pub fn Jobs.look_for_saves(self) {
 }
 
 fn Job.look_for_save(self) {
-  if @request is some(request) and request.is_open() {
+  if @request is some(request) and request.needs_another_look() {
     Checkpoints.ask(request.checkpoint, @family.root, look_at(@family))
   }
 }
@@ -357,13 +357,15 @@ fn requests_of(jobs: [Job]) -> List<(Text, SaveRequest)> {
   jobs.filter_map(job => (job.entry.name, try job.request))
 }
 
-pub fn Jobs.has_open_request(self) -> Bool { @requests().any(((_, request)) => request.is_open()) }
+pub fn Jobs.has_open_request(self) -> Bool {
+  @requests().any(((_, request)) => request.needs_another_look())
+}
 
 // The victims that were asked and then saved, or none if no victim had a save_signal.
 pub fn Jobs.saved_names(self) -> List<Text>? {
   requests = @requests()
   if requests.is_empty() { return none }
-  answered = requests.filter(((_, request)) => request.delivery is :sent and request.has_saved)
+  answered = requests.filter(((_, request)) => request.has_saved())
   answered.map(((name, _)) => name).sorted()
 }
 
@@ -536,11 +538,8 @@ fn Job.signal(edit self, kind: unix.SignalKind) -> system.FsError? {
 
   var failure: system.FsError? = none
   for process in @family.living() {
-    match ProcessControl.signal_exact(process.id.pid, process.id.start_ticks, kind) {
-      :done | :failed(:missing) => {}
-      :failed(:denied) => _ = @out_of_reach.add(process.id)
-      :failed(reason) => failure = reason
-    }
+    answer = ProcessControl.signal_exact(process.id.pid, process.id.start_ticks, kind)
+    failure = @note_answer(process.id, answer) else failure
   }
 
   failure
@@ -564,16 +563,27 @@ fn Job.ask_to_save(edit self) -> system.FsError? {
   }
 
   edit request = @request else return none
-  request.delivery = :failed
-  signal = try @entry.save_signal
-  request.begin_wait(Clock.now())
   root = @family.root
-  if not @family.living().any(it => it.id == root) { return none }
+  asked_at = Clock.now()
+  answer = if @entry.save_signal is some(signal) and @family.living().any(it => it.id == root) {
+    ProcessControl.signal_exact(root.pid, root.start_ticks, signal.kind)
+  } else {
+    :failed(:missing)  // There's nobody to ask.
+  }
 
-  match ProcessControl.signal_exact(root.pid, root.start_ticks, signal.kind) {
-    :done => request.delivery = :sent
-    :failed(:missing) => {}
-    :failed(:denied) => _ = @out_of_reach.add(root)
+  if answer is :done { request.note_sent(asked_at) } else { request.note_undelivered() }
+  @note_answer(root, answer)
+}
+
+// Returns the failure, if it's worth another try.
+fn Job.note_answer(
+  edit self,
+  id: ProcessId,
+  answer: ProcessControl.signal_exact,
+) -> system.FsError? {
+  match answer {
+    :done | :failed(:missing) => {}
+    :failed(:denied) => _ = @out_of_reach.add(id)
     :failed(reason) => return reason
   }
 
@@ -656,12 +666,12 @@ pub fn Jobs.terminate(edit self) -> system.FsError? {
 
   // The harm: SIGTERM never cuts short a save that the guard is waiting for.
   claim before Job.signal(job, _) {
-    if job.request is some(request) { request.has_saved or request.delivery is :failed }
+    if job.request is some(request) { request.stage is :saved | :undelivered }
   }
 
   // A victim that's yet to save holds up no other.
   claim every job in old @running {
-    is_due = job.request?.has_saved != false or job.request?.delivery == :failed
+    is_due = job.request?.stage is none | some(:saved | :undelivered)
     if job.is_victim and not job.has_had_term and is_due {
       every process in job.family.living() {
         ProcessControl.signal_exact(process.id.pid, process.id.start_ticks, :term) called

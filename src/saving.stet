@@ -6,57 +6,87 @@ import ./progress { Look, Progress, file_time_slack }
 
 const clock_tick = 10ms  // Linux dates files by a clock that may be this far behind.
 
-pub type Delivery = pending | sent | failed
+// A request only moves down this list, and the last three stages are final.
+pub type Stage =
+  // `has_fresh_date` says whether the checkpoint has answered since the choice.
+  | unsent(chosen_at: Moment, has_fresh_date: Bool)
+  // It was delivered, and a new save may be dated from `earliest_save`.
+  | sent(earliest_save: Moment)
+  // The victim has ended, and may have saved just before. No save counts if it was never asked.
+  | exited(at: Moment, earliest_save: Moment?)
+  | saved
+  | missed       // A look from after the exit showed no new save.
+  | undelivered  // The victim couldn't be asked.
+
+// What the checkpoint has shown so far.
+type Baseline = no_answer | no_file | date(Moment)  // A date is kept even if the file goes missing.
 
 pub type SaveRequest {
   pub readonly checkpoint: Path,
-  chosen_at: Moment,
-  is_examined: Bool,              // The checkpoint has answered at some time.
-  last_date: Moment?,             // the last that it showed, even if it's missing now
-  is_current: Bool = false,       // It has answered since the choice.
-  earliest_date: Moment? = none,  // of a new save, once the wait for one has begun
-  exited_at: Moment? = none,      // when the job was found to have ended
-  is_missed: Bool = false,        // The checkpoint showed no new save after that.
-  pub delivery: Delivery = :pending,
-  pub readonly has_saved: Bool = false,
+  baseline: Baseline,
+  pub readonly stage: Stage,
 }
 
 pub fn SaveRequest.new(checkpoint: Path, seen: Progress, now: Moment) -> SaveRequest {
-  SaveRequest {
-    checkpoint,
-    chosen_at: now,
-    is_examined: seen.is_examined,
-    last_date: seen.last_date(),
+  baseline: Baseline = match seen.last_date() {
+    some(date) => :date(date)
+    none => if seen.is_examined { :no_file } else { :no_answer }
   }
+
+  SaveRequest { checkpoint, baseline, stage: :unsent(now, false) }
 }
 
-// Without a current answer, only its date can show that a save followed the request.
-pub fn SaveRequest.begin_wait(edit self, now: Moment) {
-  @earliest_date = now - if @is_current { file_time_slack } else { clock_tick }
+// Without a fresh date to compare with, only a save's own date can show that it followed the
+// request.
+pub fn SaveRequest.note_sent(edit self, at: Moment) {
+  @stage = :sent(at - if @stage is :unsent(_, true) { file_time_slack } else { clock_tick })
+}
+
+pub fn SaveRequest.note_undelivered(edit self) { @stage = :undelivered }
+
+pub fn SaveRequest.note_exit(edit self, now: Moment) {
+  if @stage is :unsent(_, _) | :sent(_) { @stage = :exited(now, @stage.earliest_save()) }
 }
 
 pub fn SaveRequest.move_to(edit self, checkpoint: Path) {
   if checkpoint.display() == @checkpoint.display() { return }
-  self = SaveRequest { ..self, checkpoint, is_examined: false, last_date: none }
+  self = SaveRequest { ..self, checkpoint, baseline: :no_answer }
 }
 
-pub fn SaveRequest.note_exit(edit self, now: Moment) { @exited_at = @exited_at else now }
+pub fn SaveRequest.has_saved(self) -> Bool { @stage is :saved }
 
-// Whether its victim's SIGTERM has to wait.
-pub fn SaveRequest.is_awaited(self) -> Bool { not @has_saved and @delivery is not :failed }
+pub fn SaveRequest.holds_back_sigterm(self) -> Bool { @stage is not :saved | :undelivered }
 
-// Whether its checkpoint is still worth examining.
-pub fn SaveRequest.is_open(self) -> Bool { @is_awaited() and not @is_missed }
+pub fn SaveRequest.needs_another_look(self) -> Bool {
+  @stage is not :saved | :missed | :undelivered
+}
+
+fn Stage.earliest_save(self) -> Moment? {
+  match self {
+    :sent(earliest) => earliest
+    :exited(_, earliest) => earliest
+    :unsent(_, _) | :saved | :missed | :undelivered => none
+  }
+}
+
+fn SaveRequest.is_new_save(self, date: Moment) -> Bool {
+  has_changed = @baseline is not :no_answer and @baseline != :date(date)
+  has_changed and @stage.earliest_save() is some(earliest) and date >= earliest
+}
 
 pub fn SaveRequest.update(edit self, look: Look) {
-  if not @is_open() or look.is_silent or look.failure is not none { return }
+  if not @needs_another_look() or look.is_silent or look.failure is not none { return }
 
-  if look.checkpoint_modified is some(date) and @last_date != date {
-    if @is_examined and @earliest_date is some(earliest) and date >= earliest { @has_saved = true }
-    @last_date = date
+  if look.checkpoint_modified is some(date) {
+    if @is_new_save(date) { @stage = :saved }
+    @baseline = :date(date)
+  } else if @baseline is :no_answer {
+    @baseline = :no_file
   }
 
-  @is_examined = true
-  @is_current = look.at >= @chosen_at
-  @is_missed = not @has_saved and @exited_at is some(exited_at) and look.at >= exited_at
+  match @stage {
+    :unsent(chosen_at, _) => @stage = :unsent(chosen_at, look.at >= chosen_at)
+    :exited(at, _) if look.at >= at => @stage = :missed
+    else => {}
+  }
 }

@@ -10,7 +10,7 @@ fn asked(measured_date: Int?, last_look: Look) -> SaveRequest {
   now = Moment.from_ms(10_000)
   var request = SaveRequest.new("saved", Progress.new(look(7000, measured_date)), now)
   request.update(last_look)
-  request.begin_wait(now)
+  request.note_sent(now)
   request
 }
 
@@ -18,7 +18,7 @@ fn asked(measured_date: Int?, last_look: Look) -> SaveRequest {
 fn is_new_save(measured: Int?, before: Int?, after: Int?) -> Bool {
   var request = asked(measured, look(10_000, before))
   request.update(look(11_000, after))
-  request.has_saved
+  request.has_saved()
 }
 
 test is_new_save {
@@ -43,17 +43,17 @@ test "if the checkpoint gave no answer before the request, a save has to be date
 
   var request = asked(5000, last_look)
   request.update(look(11_000, 9900))
-  expect not request.has_saved
+  expect not request.has_saved()
   request.update(look(12_000, 9996))
-  expect request.has_saved
+  expect request.has_saved()
 }
 
 test "what a checkpoint first shows is no new save" {
   now = Moment.from_ms(10_000)
   var request = SaveRequest.new("saved", Progress.unexamined(look(7000, none)), now)
-  request.begin_wait(now)
+  request.note_sent(now)
   request.update(look(11_000, 99_000))
-  expect not request.has_saved
+  expect not request.has_saved()
   request.update(look(12_000, 99_001))
-  expect request.has_saved
+  expect request.has_saved()
 }
