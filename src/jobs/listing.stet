@@ -1,0 +1,193 @@
+// Finds the jobs that a list names, at the start and whenever a later list is taken up.
+part of jobs
+
+// A list that can't be followed without the risk of stopping the wrong process.
+pub type UnsafeList =
+  | newer_than_list(job: Text)
+  | overlap(outer: Text, inner: Text)
+  | shared_process(job: Text, other: Text)
+  | holds_guard(job: Text)
+
+UnsafeList is Shown {
+  fn text(self) -> LogLine {
+    match self {
+      :newer_than_list(job) =>
+        "the process for {job} started after the list was written, so its pid may have been reused"
+      :overlap(outer, inner) => "{inner} is part of {outer}, so list only one of them"
+      :shared_process(job, other) => "{job} shares a process with {other}, so list only one of them"
+      :holds_guard(job) => "the guard itself is part of {job}"
+    }
+  }
+}
+
+// Ties the entry to the process that has its pid now, or returns none if it isn't running.
+fn Job.find(entry: Entry, written: Moment, processes: ProcessTable) -> Job? {
+  root = try processes.with_pid(entry.pid)
+  if root.state is :exited { return none }
+  if Clock.now() - kernel.age_of(root.id) > written + progress.file_time_slack {
+    fail UnsafeList.newer_than_list(entry.name)
+  }
+
+  members = Family.new(root.id, processes)
+  Job { entry, family: members, progress: Progress.unexamined(look_at(members)) }
+}
+
+fn warn_of_skip(entry: Entry) { Log.line("{entry.name} isn't running") }
+
+// Finds the jobs at the start, and waits for their checkpoints. `written` is when the list was
+// saved.
+pub fn Jobs.find(entries: [Entry], written: Moment) -> Jobs {
+  listed = Roster.new(entries)
+  processes = ProcessTable.new(kernel.processes())
+  var running = List<Job>()
+  for entry in listed.entries() {
+    (modified, failure) = entry.checkpoint.map(path => checkpoints.examine(path)) else (none, none)
+    warn_of_checkpoint(entry, failure)
+    var job = Job.find(entry, written, processes) else {
+      warn_of_skip(entry)
+      continue
+    }
+
+    job.progress.update(Look { ..look_at(job.family), checkpoint_modified: modified })
+    running.push(job)
+  }
+
+  check_apart(running)
+  Jobs { listed, running, processes }
+}
+
+spec fn Job.follows(self, before: Job) -> Bool {
+  @entry.name == before.entry.name
+    and @family.root == before.family.root
+    and (before.is_victim or not @is_victim)
+}
+
+// Puts a later list in force, or else fails and takes up no part of it. A victim that it protects
+// or drops is spared. It asks about the checkpoints, but doesn't wait for the answers.
+pub fn Jobs.adopt(edit self, entries: [Entry], written: Moment) -> Change {
+  claim if fails {
+    identical(@listed, old @listed) and are_same_jobs(@running, old @running)
+  }
+
+  claim if succeeds and not result.is_empty() { identical(@listed, Roster.new(entries)) }
+
+  // The harm: an old entry never comes to stand for another process, and no job becomes a victim.
+  claim every job in @running {
+    if job.is_victim or (old @listed).by_name.get(job.entry.name)?.pid == job.entry.pid {
+      any before in old @running { job.follows(before) }
+    }
+  }
+
+  claim if succeeds and not result.is_empty() {
+    every job in @running { not (job.is_victim and job.entry.is_protected) }
+  }
+
+  listed = Roster.new(entries)
+  change = @listed.change_to(listed)
+  if change.is_empty() { return change }
+
+  // A job that started just before the list was saved isn't in the last listing. If there's no new
+  // entry to check, a /proc that can't be read mustn't keep a job from being protected.
+  new_entries = listed.without(@listed)
+  @collect_answers()
+  @update_processes() catch e {
+    if not new_entries.is_empty() { fail e }
+  }
+
+  kept = jobs_kept_by(listed, @running)
+  (found, skipped) = find_new_jobs(new_entries, written, @processes)
+  check_apart(found)
+  check_apart_from(found, kept)
+
+  for job in @running {
+    later = listed.counterpart(job.entry)
+    if later is none { @dropped.extend(job.family.ids()) }
+    if job.is_victim and later?.is_protected != false { @spared.push(job) }
+  }
+
+  @listed = listed
+  @running = kept + found
+  @update_progress()
+  for entry in skipped { warn_of_skip(entry) }
+  change
+}
+
+fn jobs_kept_by(listed: Roster, jobs: [Job]) -> List<Job> {
+  claim every job in result {
+    listed.has(job.entry)
+      and not (job.is_victim and job.entry.is_protected)
+      and any before in jobs { job.follows(before) }
+  }
+
+  // No job that stays is lost, and a victim stays one unless it's protected.
+  claim every before in jobs {
+    if listed.counterpart(before.entry) is some(entry) {
+      any job in result {
+        job.entry == entry
+          and identical(job.family, before.family)
+          and job.is_victim == (before.is_victim and not entry.is_protected)
+      }
+    }
+  }
+
+  var kept = List<Job>()
+  for job in jobs {
+    if listed.counterpart(job.entry) is some(entry) { kept.push(job.with_entry(entry)) }
+  }
+
+  kept
+}
+
+// Also returns the entries that aren't running.
+fn find_new_jobs(
+  entries: [Entry],
+  written: Moment,
+  processes: ProcessTable,
+) -> (List<Job>, List<Entry>) {
+  claim if succeeds {
+    every job in result.0 { entries.has(job.entry) and not job.is_victim }
+  }
+
+  var found = List<Job>(), skipped = List<Entry>()
+  for entry in entries {
+    if Job.find(entry, written, processes) is some(job) {
+      found.push(job)
+    } else {
+      skipped.push(entry)
+    }
+  }
+
+  (found, skipped)
+}
+
+fn Job.with_entry(self, entry: Entry) -> Job {
+  proved require entry.pid == @entry.pid
+
+  var job = Job { ..self, entry, is_victim: @is_victim and not entry.is_protected }
+  if not job.is_victim { job.request = none }  // A spared victim's copy keeps it.
+  if edit job.request is some(request) and entry.checkpoint is some(path) { request.move_to(path) }
+  if not entry.has_same_checkpoint(@entry) { job.progress = Progress.unexamined(look_at(@family)) }
+  job
+}
+
+fn check_apart(jobs: [Job]) {
+  for outer in jobs {
+    name = outer.entry.name
+    if outer.family.has_pid(Process.pid()) { fail UnsafeList.holds_guard(name) }
+    for inner in jobs {
+      if inner.entry.name != name and outer.family.has_pid(inner.entry.pid) {
+        fail UnsafeList.overlap(name, inner.entry.name)
+      }
+    }
+  }
+}
+
+// The older jobs may have orphans, so it isn't enough to look for each one's first process.
+fn check_apart_from(found: [Job], older: [Job]) {
+  owners = Map.of_pairs(older.flat_map(job => job.family.ids().map(id => (id, job.entry.name))))
+  for job in found {
+    if job.family.ids().filter_map(id => owners.get(id)).min() is some(owner) {
+      fail UnsafeList.shared_process(job.entry.name, owner)
+    }
+  }
+}
