@@ -20,9 +20,7 @@ type Job {
   family: Family,
   progress: Progress,
   out_of_reach: Set<ProcessId> = Set(),  // the processes that Linux has refused to signal
-  is_victim: Bool = false,               // It's being stopped, and hasn't been spared.
-  has_had_term: Bool = false,            // in this stop
-  request: SaveRequest? = none,          // for a victim whose entry had a save_signal at the choice
+  victim: Victim? = none,                // if it was chosen for the stop that's under way
 }
   claim @family.root.pid == @entry.pid
 
@@ -30,8 +28,7 @@ type Job {
 pub type Jobs {
   listed: Roster,  // the list in force, even the entries that have ended or were skipped
   running: List<Job>,
-  spared: List<Job> = [],  // copies of this stop's spared victims, which are only waited for
-  ended: List<Job> = [],  // this stop's victims that had a request, and have exited
+  departed: List<Job> = [],  // this stop's victims that have ended, or that the list has dropped
   dropped: Set<ProcessId> = Set(),  // what's left of the jobs whose entries have gone
   processes: ProcessTable,  // the whole machine's, as of the last update
 }
@@ -59,7 +56,7 @@ spec fn are_same_jobs(jobs: [Job], earlier: [Job]) -> Bool {
     any before in earlier {
       job.entry.name == before.entry.name
         and job.entry.is_protected == before.entry.is_protected
-        and job.is_victim == before.is_victim
+        and job.is_being_stopped() == before.is_being_stopped()
         and job.family.root == before.family.root
     }
   }
@@ -87,11 +84,16 @@ pub fn Jobs.update_processes(edit self) {
   // A job that adopts the orphan of a dropped or spared one mustn't get it signaled.
   var taken = Set.of(@running.flat_map(job => job.family.ids()))
   taken.add_all(@dropped)
-  for job in @spared { taken.extend(job.family.ids()) }
+  for job in @departed {
+    if job.is_spared() { taken.extend(job.family.ids()) }
+  }
 
   for edit job in @running { job.update_processes(@processes, taken) }
-  for edit job in @spared { job.update_processes(@processes, taken) }
-  @ended.append(@running.filter(job => job.request is not none and job.has_ended()))
+  for edit job in @departed {
+    if job.is_spared() { job.update_processes(@processes, taken) }
+  }
+
+  @departed.append(@running.filter(job => job.victim is not none and job.has_ended()))
   @running.retain(job => not job.has_ended())
 }
 
@@ -99,7 +101,7 @@ fn Job.has_ended(self) -> Bool { @family.living().is_empty() }
 
 fn Job.update_processes(edit self, processes: ProcessTable, taken: Set<ProcessId>) {
   @family.update(processes, taken)
-  if @has_ended() and edit @request is some(request) { request.note_exit(Clock.now()) }
+  if @has_ended() and edit @request() is some(request) { request.note_exit(Clock.now()) }
 }
 
 fn Jobs.update_progress(edit self) {
@@ -120,8 +122,7 @@ pub fn Jobs.collect_answers(edit self) {
   claim are_same_jobs(@running, old @running)
 
   looks = Checkpoints.collect()
-  for edit job in @spared { job.update_request(looks) }
-  for edit job in @ended { job.update_request(looks) }
+  for edit job in @departed { job.update_request(looks) }
   for edit job in @running {
     job.update_request(looks)
     path = job.entry.checkpoint else continue

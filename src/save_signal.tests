@@ -180,3 +180,21 @@ test "a victim's new checkpoint path isn't a save, but its save is awaited there
     expect signals_to(20) == [:usr1, :cont, :term, :cont]
   })
 }
+
+test "a spared victim is on record once, and its save is still looked for at its old path" {
+  (later, checkpoint) = (each(saving(leak, checkpoint: "moved"), other), each("saved", "moved"))
+  follow([week, saving(leak)], () => {
+    have_leak_chosen()
+    save_list([week, protected(saving(leak, checkpoint: "moved"))])
+    pause(1s)
+    save_list([week, later])
+    pause(1s)
+    save("./{checkpoint}")
+    pause(1s)
+    end(20)
+    pause(500ms)
+    saved = if checkpoint == "saved" { " saved=leak" } else { "" }
+    expect events()[3..] == ["stopped victims=leak spared=leak{saved}"]
+    expect signals_to(20) == [:usr1, :cont]
+  })
+}

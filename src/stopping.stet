@@ -135,7 +135,7 @@ pub fn stop(
 // way can't show that, so there may have to be another.
 fn take_last_look(edit watched: Jobs) {
   for _ in 0..2 {
-    if not watched.has_open_request() { return }
+    if not watched.needs_another_look() { return }
     watched.look_for_saves()
     _ = checkpoints.wait_for_answers()
     watched.collect_answers()

@@ -59,7 +59,7 @@ pub fn Jobs.find(entries: [Entry], written: Moment) -> Jobs {
 spec fn Job.follows(self, before: Job) -> Bool {
   @entry.name == before.entry.name
     and @family.root == before.family.root
-    and (before.is_victim or not @is_victim)
+    and (before.is_being_stopped() or not @is_being_stopped())
 }
 
 // Puts a later list in force, or else fails and takes up no part of it. A victim that it protects
@@ -73,13 +73,13 @@ pub fn Jobs.adopt(edit self, entries: [Entry], written: Moment) -> Change {
 
   // The harm: an old entry never comes to stand for another process, and no job becomes a victim.
   claim every job in @running {
-    if job.is_victim or (old @listed).by_name.get(job.entry.name)?.pid == job.entry.pid {
+    if job.is_being_stopped() or (old @listed).by_name.get(job.entry.name)?.pid == job.entry.pid {
       any before in old @running { job.follows(before) }
     }
   }
 
   claim if succeeds and not result.is_empty() {
-    every job in @running { not (job.is_victim and job.entry.is_protected) }
+    every job in @running { not (job.is_being_stopped() and job.entry.is_protected) }
   }
 
   listed = Roster.new(entries)
@@ -100,9 +100,9 @@ pub fn Jobs.adopt(edit self, entries: [Entry], written: Moment) -> Change {
   check_apart_from(found, kept)
 
   for job in @running {
-    later = listed.counterpart(job.entry)
-    if later is none { @dropped.extend(job.family.ids()) }
-    if job.is_victim and later?.is_protected != false { @spared.push(job) }
+    if listed.counterpart(job.entry) is not none { continue }
+    @dropped.extend(job.family.ids())
+    if job.victim is some(victim) { @departed.push(Job { ..job, victim: victim.spared() }) }
   }
 
   @listed = listed
@@ -115,7 +115,7 @@ pub fn Jobs.adopt(edit self, entries: [Entry], written: Moment) -> Change {
 fn jobs_kept_by(listed: Roster, jobs: [Job]) -> List<Job> {
   claim every job in result {
     listed.has(job.entry)
-      and not (job.is_victim and job.entry.is_protected)
+      and not (job.is_being_stopped() and job.entry.is_protected)
       and any before in jobs { job.follows(before) }
   }
 
@@ -125,7 +125,7 @@ fn jobs_kept_by(listed: Roster, jobs: [Job]) -> List<Job> {
       any job in result {
         job.entry == entry
           and identical(job.family, before.family)
-          and job.is_victim == (before.is_victim and not entry.is_protected)
+          and job.is_being_stopped() == (before.is_being_stopped() and not entry.is_protected)
       }
     }
   }
@@ -145,7 +145,7 @@ fn find_new_jobs(
   processes: ProcessTable,
 ) -> (List<Job>, List<Entry>) {
   claim if succeeds {
-    every job in result.0 { entries.has(job.entry) and not job.is_victim }
+    every job in result.0 { entries.has(job.entry) and not job.is_being_stopped() }
   }
 
   var found = List<Job>(), skipped = List<Entry>()
@@ -163,9 +163,7 @@ fn find_new_jobs(
 fn Job.with_entry(self, entry: Entry) -> Job {
   proved require entry.pid == @entry.pid
 
-  var job = Job { ..self, entry, is_victim: @is_victim and not entry.is_protected }
-  if not job.is_victim { job.request = none }  // A spared victim's copy keeps it.
-  if edit job.request is some(request) and entry.checkpoint is some(path) { request.move_to(path) }
+  var job = Job { ..self, entry, victim: @victim.map(victim => victim.under(entry)) }
   if not entry.has_same_checkpoint(@entry) { job.progress = Progress.unexamined(look_at(@family)) }
   job
 }

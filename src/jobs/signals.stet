@@ -50,7 +50,7 @@ fn Job.ask_to_save(edit self) -> system.FsError? {
     @awaits_save() == (ProcessControl.signal_exact returned :done)
   }
 
-  edit request = @request else return none
+  edit request = @request() else return none
   root = @family.root
   asked_at = Clock.now()
   answer = if @entry.save_signal is some(signal) and @family.living().any(it => it.id == root) {
@@ -80,12 +80,12 @@ fn Job.note_answer(
 
 // Signals each process of the victims, even if that fails for some.
 pub fn Jobs.signal(edit self, kind: unix.SignalKind) -> system.FsError? {
-  claim before Job.signal(job, sent) { job.is_victim and sent == kind }
+  claim before Job.signal(job, sent) { job.is_being_stopped() and sent == kind }
   claim are_same_jobs(@running, old @running)
 
   var failure: system.FsError? = none
   for edit job in @running {
-    if job.is_victim { failure = job.signal(kind) else failure }
+    if job.is_being_stopped() { failure = job.signal(kind) else failure }
   }
 
   failure
@@ -93,18 +93,18 @@ pub fn Jobs.signal(edit self, kind: unix.SignalKind) -> system.FsError? {
 
 // Sends SIGTERM to each victim that has yet to get it, unless it's waiting for that one to save.
 pub fn Jobs.terminate(edit self) -> system.FsError? {
-  claim before Job.signal(job, _) { job.is_victim }
+  claim before Job.signal(job, _) { job.is_being_stopped() }
   claim are_same_jobs(@running, old @running)
 
   // The harm: SIGTERM never cuts short a save that the guard is waiting for.
   claim before Job.signal(job, _) {
-    if job.request is some(request) { request.stage is :saved | :undelivered }
+    if job.victim?.request is some(request) { request.stage is :saved | :undelivered }
   }
 
   // A victim that's yet to save holds up no other.
   claim every job in old @running {
-    is_due = job.request?.stage is none | some(:saved | :undelivered)
-    if job.is_victim and not job.has_had_term and is_due {
+    is_due = job.victim?.request?.stage is none | some(:saved | :undelivered)
+    if job.victim?.standing is some(:owed_term) and is_due {
       every process in job.family.living() {
         ProcessControl.signal_exact(process.id.pid, process.id.start_ticks, :term) called
       }
@@ -113,10 +113,10 @@ pub fn Jobs.terminate(edit self) -> system.FsError? {
 
   var failure: system.FsError? = none
   for edit job in @running {
-    if not job.is_victim or job.has_had_term or job.awaits_save() { continue }
+    if not job.is_owed_term() or job.awaits_save() { continue }
     failure = job.signal(:term) else failure
     failure = job.signal(:cont) else failure  // A suspended job can't act on a signal.
-    job.has_had_term = true
+    if edit job.victim is some(victim) { victim.standing = :had_term }
   }
 
   failure
@@ -125,7 +125,7 @@ pub fn Jobs.terminate(edit self) -> system.FsError? {
 // No victim that's to save is passed over, so long as its listed process is alive.
 spec fn Job.was_tried(self) -> Bool {
   root = @family.root
-  if @is_victim and @awaits_save() and @entry.save_signal is some(signal) {
+  if @awaits_save() and @entry.save_signal is some(signal) {
     not @family.living().any(it => it.id == root)
       or ProcessControl.signal_exact(root.pid, root.start_ticks, signal.kind) called
   }
@@ -134,7 +134,7 @@ spec fn Job.was_tried(self) -> Bool {
 // The harm: SIGTERM only waits for a save that its victim has really been asked for.
 spec fn Job.only_awaits_if_asked(self) -> Bool {
   root = @family.root
-  if @is_victim and @awaits_save() {
+  if @awaits_save() {
     @entry.save_signal is some(signal)
       and ProcessControl.signal_exact(root.pid, root.start_ticks, signal.kind) returned :done
   }
@@ -142,8 +142,8 @@ spec fn Job.only_awaits_if_asked(self) -> Bool {
 
 // Sends each victim its entry's save_signal, if that has one, and wakes it.
 pub fn Jobs.ask_to_save(edit self) -> system.FsError? {
-  claim before Job.signal(job, kind) { job.is_victim and kind is :cont }
-  claim before Job.ask_to_save(job) { job.is_victim }
+  claim before Job.signal(job, kind) { job.is_being_stopped() and kind is :cont }
+  claim before Job.ask_to_save(job) { job.is_being_stopped() }
   claim are_same_jobs(@running, old @running)
   claim every job in old @running { job.was_tried() }
   claim every job in @running { job.only_awaits_if_asked() }
@@ -160,7 +160,7 @@ pub fn Jobs.ask_to_save(edit self) -> system.FsError? {
     // And this is about each as its turn left it.
     invariant every done in @running[..at] { done.only_awaits_if_asked() }
 
-    if not job.is_victim or not job.awaits_save() { continue }
+    if not job.awaits_save() { continue }
     failure = job.ask_to_save() else failure
     failure = job.signal(:cont) else failure
   }
