@@ -10,7 +10,7 @@ import ./family { Family, ProcessTable }
 import ./job_list { Change, Entry, Roster }
 import ./kernel { Residency }
 import ./memory
-import ./proc { ProcessId }
+import ./proc { ProcessId, ProcessStat }
 import ./progress { Basis, Look, Progress }
 import ./saving { SaveRequest }
 import ./victims { Reading }

@@ -20,10 +20,16 @@ UnsafeList is Shown {
   }
 }
 
+fn running_process(entry: Entry, processes: ProcessTable) -> ProcessStat? {
+  process = try processes.with_pid(entry.pid)
+  if process.state is :exited { none } else { process }
+}
+
 // Ties the entry to the process that has its pid now, or returns none if it isn't running.
 fn Job.find(entry: Entry, written: Moment, processes: ProcessTable) -> Job? {
-  root = try processes.with_pid(entry.pid)
-  if root.state is :exited { return none }
+  claim if succeeds and result is some(job) { job.entry == entry and not job.is_being_stopped() }
+
+  root = try running_process(entry, processes)
   if Clock.now() - kernel.age_of(root.id) > written + progress.file_time_slack {
     fail UnsafeList.newer_than_list(entry.name)
   }
@@ -32,27 +38,27 @@ fn Job.find(entry: Entry, written: Moment, processes: ProcessTable) -> Job? {
   Job { entry, family: members, progress: Progress.unexamined(look_at(members)) }
 }
 
-fn warn_of_skip(entry: Entry) { Log.line("{entry.name} isn't running") }
+fn warn_if_skipped(entry: Entry, processes: ProcessTable) {
+  if running_process(entry, processes) is none { Log.line("{entry.name} isn't running") }
+}
 
-// Finds the jobs at the start, and waits for their checkpoints. `written` is when the list was
-// saved.
+// Before the rounds have begun, the guard can wait for the checkpoint, and give warnings at once.
+fn Job.find_at_start(entry: Entry, written: Moment, processes: ProcessTable) -> Job? {
+  (modified, failure) = entry.checkpoint.map(path => checkpoints.examine(path)) else (none, none)
+  warn_of_checkpoint(entry, failure)
+  warn_if_skipped(entry, processes)
+
+  var job = try Job.find(entry, written, processes)
+  job.progress.update(Look { ..look_at(job.family), checkpoint_modified: modified })
+  job
+}
+
+// Finds the jobs at the start. `written` is when the list was saved.
 pub fn Jobs.find(entries: [Entry], written: Moment) -> Jobs {
   listed = Roster.new(entries)
   processes = ProcessTable.new(kernel.processes())
-  var running = List<Job>()
-  for entry in listed.entries() {
-    (modified, failure) = entry.checkpoint.map(path => checkpoints.examine(path)) else (none, none)
-    warn_of_checkpoint(entry, failure)
-    var job = Job.find(entry, written, processes) else {
-      warn_of_skip(entry)
-      continue
-    }
-
-    job.progress.update(Look { ..look_at(job.family), checkpoint_modified: modified })
-    running.push(job)
-  }
-
-  check_apart(running)
+  running = listed.entries().filter_map(entry => Job.find_at_start(entry, written, processes))
+  check_none_holds_another(running)
   Jobs { listed, running, processes }
 }
 
@@ -95,9 +101,9 @@ pub fn Jobs.adopt(edit self, entries: [Entry], written: Moment) -> Change {
   }
 
   kept = jobs_kept_by(listed, @running)
-  (found, skipped) = find_new_jobs(new_entries, written, @processes)
-  check_apart(found)
-  check_apart_from(found, kept)
+  found = new_entries.filter_map(entry => Job.find(entry, written, @processes))
+  check_none_holds_another(found)
+  check_no_process_is_shared(found, kept)
 
   for job in @running {
     if listed.counterpart(job.entry) is not none { continue }
@@ -108,7 +114,7 @@ pub fn Jobs.adopt(edit self, entries: [Entry], written: Moment) -> Change {
   @listed = listed
   @running = kept + found
   @update_progress()
-  for entry in skipped { warn_of_skip(entry) }
+  for entry in new_entries { warn_if_skipped(entry, @processes) }
   change
 }
 
@@ -138,28 +144,6 @@ fn jobs_kept_by(listed: Roster, jobs: [Job]) -> List<Job> {
   kept
 }
 
-// Also returns the entries that aren't running.
-fn find_new_jobs(
-  entries: [Entry],
-  written: Moment,
-  processes: ProcessTable,
-) -> (List<Job>, List<Entry>) {
-  claim if succeeds {
-    every job in result.0 { entries.has(job.entry) and not job.is_being_stopped() }
-  }
-
-  var found = List<Job>(), skipped = List<Entry>()
-  for entry in entries {
-    if Job.find(entry, written, processes) is some(job) {
-      found.push(job)
-    } else {
-      skipped.push(entry)
-    }
-  }
-
-  (found, skipped)
-}
-
 fn Job.with_entry(self, entry: Entry) -> Job {
   proved require entry.pid == @entry.pid
 
@@ -168,7 +152,8 @@ fn Job.with_entry(self, entry: Entry) -> Job {
   job
 }
 
-fn check_apart(jobs: [Job]) {
+// Nor may one hold the guard.
+fn check_none_holds_another(jobs: [Job]) {
   for outer in jobs {
     name = outer.entry.name
     if outer.family.has_pid(Process.pid()) { fail UnsafeList.holds_guard(name) }
@@ -181,7 +166,7 @@ fn check_apart(jobs: [Job]) {
 }
 
 // The older jobs may have orphans, so it isn't enough to look for each one's first process.
-fn check_apart_from(found: [Job], older: [Job]) {
+fn check_no_process_is_shared(found: [Job], older: [Job]) {
   owners = Map.of_pairs(older.flat_map(job => job.family.ids().map(id => (id, job.entry.name))))
   for job in found {
     if job.family.ids().filter_map(id => owners.get(id)).min() is some(owner) {
