@@ -58,7 +58,7 @@ test "a dropped job's orphan doesn't join the job that has adopted it" {
   _ = watched.adopt([a, b], Clock.now())
   put(Task { pid: 11, parent_pid: 20, mib: 5 })
   _ = watched.adopt([b], Clock.now())
-  watched.update()
+  watched.update_processes_and_progress()
   expect sizes(watched) == [("b", 0)]
 }
 
@@ -108,7 +108,7 @@ fn save(path: Path, ahead: Duration = 0s) {
 fn answer_questions() { checkpoints.answer_questions(1024) }
 
 fn basis_after_a_look(edit watched: Jobs) -> Basis {
-  watched.update()
+  watched.update_processes_and_progress()
   expect tasks.cancel_when(() => checkpoints.wait_for_answers(), answer_questions)
   watched.collect_answers()
   watched.measure()[0].basis
@@ -128,7 +128,7 @@ test "a job keeps a seen save, but a changed checkpoint is judged as at the star
   _ = watched.adopt([Entry { ..a, checkpoint: "second" }], Clock.now())
   if each(false, true) {  // It's silent at first.
     pause(1s)
-    watched.update()
+    watched.update_processes_and_progress()
     expect watched.measure()[0].basis == :no_save
     tasks.cancel_when(() => pause(100ms), answer_questions)
   }
@@ -142,7 +142,7 @@ test "a late answer about a job's old checkpoint isn't taken for its new one" {
   put(Task { pid: 10, processor_seconds: 9 })
   pause(1m)
   var watched = Jobs.find([Entry { ..a, checkpoint: "first" }], Clock.now())
-  watched.update()
+  watched.update_processes_and_progress()
   _ = watched.adopt([Entry { ..a, checkpoint: "second" }], Clock.now())
   Checkpoints.answer("first", Clock.now(), none)
   watched.collect_answers()
@@ -204,7 +204,7 @@ test "the jobs match a plain model, as lists are saved and pids are reused" (ste
     }
   }
 
-  watched.update()
+  watched.update_processes_and_progress()
   readings = watched.measure().map(job => job.reading).sorted()
   running =
     ties.filter(it => it.start_ticks is not none and starts.get(it.entry.pid) == it.start_ticks)

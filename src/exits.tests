@@ -3,7 +3,7 @@ import io
 import system { At, FakeLog }
 import unix { FakeProcess, SystemError }
 import ./job_list { Entry }
-import ./jobs { Jobs }
+import ./jobs { Jobs, Readings }
 import ./pages { Machine, Step }
 import ./workstation
 
@@ -48,7 +48,7 @@ FailingProc is Fs {
 fn can_measure(pid: Int) -> Bool {
   {
     var jobs = Jobs.find([Entry { name: "a", pid: job_list.Pid(pid) }], Clock.now())
-    _ = jobs.recheck(jobs.measure())
+    _ = jobs.recheck(Readings.of(jobs.measure()))
     true
   } catch io.Error(_) {
     false

@@ -18,12 +18,14 @@ pub type Follower {
 
 pub fn Follower.new(is_on: Bool) -> Follower { Follower { is_on } }
 
-// Puts the list in force as it is now, unless it's bad or silent.
-pub fn Follower.catch_up(edit self, edit watched: Jobs) {
+// Puts the list in force as it is now, unless it's bad or silent, and records any change or
+// refusal.
+pub fn Follower.catch_up(edit self, edit watched: Jobs, log: Record) {
   if not @is_on { return }
 
   now = Clock.monotonic()
   if list_file.read_in_time() is some(answer) { @take_up(edit watched, answer, now) }
+  @record(log)
 }
 
 pub fn Follower.take_up(edit self, edit watched: Jobs, answer: Answer, asked_at: MonotonicTime) {

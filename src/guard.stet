@@ -9,7 +9,7 @@ import ./checkpoints { Checkpoints, Inquiries }
 import ./choice
 import ./follower { Follower }
 import ./job_list { JobList }
-import ./jobs { Jobs, Measurement }
+import ./jobs { Jobs, Measurement, Readings }
 import ./kernel
 import ./list_file { ListFile, Tray }
 import ./outbox { Backlog, Diversion, Outbox }
@@ -29,39 +29,46 @@ pub data Policy {
 }
 
 // A choice has to allow for whatever happened 2 seconds before it. That leaves the search a second.
-const last_look_limit = 1s
+const quick_recheck = 1s
 
-// Measures the jobs, and then catches up with what has become of them and the list meanwhile.
+// The first recheck may be slow for a new job, and the second for a silent record. To wait any
+// longer for a quick one could put off a stop for as long as the list keeps changing.
+const max_rechecks = 3
+
+// Measures the jobs, and then rechecks the readings against what has become of the jobs and the
+// list meanwhile. A slow recheck is out of date itself, so it's repeated.
 fn take_readings(edit watched: Jobs, edit list: Follower, log: Record) -> List<Measurement> {
-  // The readings are this call's own, and none is lost on the way from one check to the next.
+  // The readings are this call's own, and none is lost on the way from one recheck to the next.
   claim if succeeds { last Jobs.recheck returned result }
-  claim before Jobs.recheck(_, given) {
-    last Jobs.recheck returned given
-      or any Jobs.measure(_) returned first {
-        any Jobs.measure_added(_, known) returned added {
-          known == first and given == first + added
-        }
-      }
+  claim before Readings.of(given) {
+    last Jobs.recheck returned given or (Jobs.measure returned given and not Jobs.recheck called)
   }
 
-  first = watched.measure()
-  var look_began = Clock.monotonic()
-  list.catch_up(edit watched)
-  list.record(log)
+  claim before Jobs.measure_added(_, given) { last Readings.of returned given }
+  claim before Jobs.recheck(_, given) {
+    if Jobs.recheck called {
+      last Readings.of returned given
+    } else {
+      Jobs.measure_added returned given
+    }
+  }
 
-  // If new jobs waited for the next round, those that end sooner would never count.
-  _ = checkpoints.wait_for_answers()
-  watched.collect_answers()
-  var measured = watched.recheck(first + watched.measure_added(first))
+  var measured = watched.measure()
+  for earlier_rechecks in 0..max_rechecks {
+    began = Clock.monotonic()
+    list.catch_up(edit watched, log)
 
-  // That look may have been slow for a new job, and the next may be for a silent record. But to
-  // wait for a quick one could put off a stop for as long as the list keeps changing.
-  for _ in 0..2 {
-    if Clock.monotonic() - look_began < last_look_limit { break }
-    look_began = Clock.monotonic()
-    list.catch_up(edit watched)
-    list.record(log)
-    measured = watched.recheck(measured)
+    // If new jobs waited for the next round, those that end sooner would never count. They're only
+    // measured once, since that's slow, and the list may never stop adding them.
+    var known = Readings.of(measured)
+    if earlier_rechecks == 0 {
+      _ = checkpoints.wait_for_answers()
+      watched.collect_answers()
+      known = watched.measure_added(known)
+    }
+
+    measured = watched.recheck(known)
+    if Clock.monotonic() - began < quick_recheck { break }
   }
 
   measured
@@ -77,7 +84,10 @@ fn run_round(
 ) -> Bool {
   // Each round stops at most one set of victims, which it chose from its own measurement.
   claim stopping.stop.calls.size <= 1
-  claim before Jobs.measure(_) { Jobs.update returned _ and not stopping.stop called }
+  claim before Jobs.measure(_) {
+    Jobs.update_processes_and_progress returned _ and not stopping.stop called
+  }
+
   claim before choice.decide(readings, budget_bytes, effort) {
     budget_bytes == policy.budget_bytes
       and effort == search.usual_effort
@@ -121,12 +131,11 @@ fn run_round(
 
   claim after stopping.stop(names: names) returned _ { Record.add_outcome(names: names) called }
 
-  list.catch_up(edit watched)
-  list.record(log)
+  list.catch_up(edit watched, log)
 
   // If a checkpoint is silent, the listing is a second old. The others aren't asked again, since
   // they'd get no turn to answer during the measurement.
-  watched.update()
+  watched.update_processes_and_progress()
   if not checkpoints.wait_for_answers() { watched.update_processes() }
   watched.collect_answers()
   if watched.memory_ceiling() <= policy.budget_bytes { return false }

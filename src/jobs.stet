@@ -62,9 +62,9 @@ spec fn are_same_jobs(jobs: [Job], earlier: [Job]) -> Bool {
   }
 }
 
-// Catches up with each job's processes, and forgets the jobs that have ended. It asks about their
-// checkpoints, but doesn't wait for the answers.
-pub fn Jobs.update(edit self) {
+// Also takes a new look at each job's work. That asks about its checkpoint, but doesn't wait for
+// the answer.
+pub fn Jobs.update_processes_and_progress(edit self) {
   claim are_same_jobs(@running, old @running)
 
   @collect_answers()
@@ -72,6 +72,7 @@ pub fn Jobs.update(edit self) {
   @update_progress()
 }
 
+// Catches up with each job's processes, and forgets the jobs that have ended.
 pub fn Jobs.update_processes(edit self) {
   claim are_same_jobs(@running, old @running)
   claim if succeeds {

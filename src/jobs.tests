@@ -55,7 +55,7 @@ test "a job that has ended is forgotten, even if its pid is reused" {
   expect Log.lines == [`"j20" isn't running`] and not jobs.is_empty()
   put(Task { pid: 10, start_ticks: 5 })
   put(Task { pid: 20 })
-  jobs.update()
+  jobs.update_processes_and_progress()
   expect jobs.is_empty()
 }
 
@@ -84,7 +84,7 @@ test "an orphan that another job adopts is only in its own job" {
   var jobs = Jobs.find(entries, Clock.now())
   put(Task { pid: 21, parent_pid: 10, mib: 5 })
   put(Task { pid: 22, parent_pid: 21, mib: 2 })
-  jobs.update()
+  jobs.update_processes_and_progress()
   jobs.begin_stop(["box"])
   _ = jobs.signal(:term)
   expect ProcessControl.signal_exact.calls.map(call => call.args.pid) == [10]
@@ -135,10 +135,10 @@ test "a signal reaches all of a job's processes and no others, as pids are reuse
     for it in model { put(it.task) }
 
     // The guard may miss an exit, and the new owner of its pid, but sees each fork in time.
-    if step is :fork(_, _) { jobs.update() }
+    if step is :fork(_, _) { jobs.update_processes_and_progress() }
   }
 
-  jobs.update()
+  jobs.update_processes_and_progress()
   jobs.begin_stop(["j10"])
   _ = jobs.signal(:term)
   signaled = ProcessControl.signal_exact.calls.map(call => (call.args.pid, call.args.start_time))
@@ -152,7 +152,7 @@ test "a job isn't forgotten if a read catches its old main thread being discarde
   var jobs = find([10])
   discarded = Stat { pid: 10, state: "X", parent_pid: 0, thread_count: 0 }
   Fs.read.answer_next(:ok(discarded.line().into_bytes()))
-  jobs.update()
+  jobs.update_processes_and_progress()
   expect not jobs.is_empty()
 }
 
@@ -170,7 +170,7 @@ test "all the work counts in a pool that ignores SIGCHLD" (work_ticks: WorkTicks
     workstation.end(pid)
     pid += 1
     put_stat(Stat { pid, parent_pid: 10, reaped_ticks: Int(ticks) })
-    jobs.update()
+    jobs.update_processes_and_progress()
     total_ms += Int(ticks) * 10
     expect jobs.measure()[0].reading.unsaved_ms == total_ms
   }

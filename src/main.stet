@@ -8,7 +8,7 @@ import ./checkpoints
 import ./choice
 import ./guard { Policy }
 import ./job_list { JobList }
-import ./jobs { Jobs }
+import ./jobs { Jobs, Readings }
 import ./kernel
 import ./list_file
 import ./receipt
@@ -107,7 +107,7 @@ fn find_jobs(path: Path) -> Jobs {
 }
 
 fn print_plan(take watched: Jobs, budget_bytes: Size) {
-  measured = watched.recheck(watched.measure())
+  measured = watched.recheck(Readings.of(watched.measure()))
   decision = choice.decide(measured.map(job => job.reading), budget_bytes)
   io.write_stdout(report.describe(measured, budget_bytes, decision))
 }

@@ -14,6 +14,7 @@ pub table Basis | text: Str {
   estimated     | "estimated"
 }
 
+// A look is a job's processor time at one moment, with the date that its checkpoint then showed.
 pub data Look {
   at: Moment,
   age: Duration,  // how long the job has existed

@@ -29,8 +29,8 @@ Canceled is Shown {
 type Stopping { warnings: Warnings }
 
 // If /proc can't be read, the victims are still taken to be running.
-fn Stopping.look(edit self, edit watched: Jobs) {
-  watched.update() catch e {
+fn Stopping.update_victims(edit self, edit watched: Jobs) {
+  watched.update_processes_and_progress() catch e {
     if not tasks.is_canceled() {
       @warnings.give("can't see whether the victims have exited: {e}")
     }
@@ -89,7 +89,7 @@ pub fn stop(
 
   var stopping = Stopping { warnings: Warnings.new() }, killed = List<Text>()
   watched.begin_stop(names)
-  stopping.look(edit watched)
+  stopping.update_victims(edit watched)
   stopping.warn_of(watched.terminate())
 
   deadline = Clock.monotonic() + grace
@@ -120,10 +120,10 @@ pub fn stop(
     }
 
     wait_to_poll()
-    stopping.look(edit watched)
+    stopping.update_victims(edit watched)
   }
 
-  take_last_look(edit watched)
+  collect_last_saves(edit watched)
   list.record(log)
   spared = if list.is_on { some(watched.spared_names()) } else { none }
   outcome = Outcome { killed, survivors: watched.survivors(), spared, saved: watched.saved_names() }
@@ -133,7 +133,7 @@ pub fn stop(
 
 // A victim may have saved just before it exited. A call on its checkpoint that was already under
 // way can't show that, so there may have to be another.
-fn take_last_look(edit watched: Jobs) {
+fn collect_last_saves(edit watched: Jobs) {
   for _ in 0..2 {
     if not watched.needs_another_look() { return }
     watched.look_for_saves()
@@ -200,7 +200,7 @@ fn recorded(take list: Follower, log: Record) -> Follower {
 fn Stopping.poll(edit self, edit watched: Jobs) {
   claim watched.has_same_victims(old watched)
 
-  @look(edit watched)
+  @update_victims(edit watched)
   @warn_of(watched.terminate())
 }
 

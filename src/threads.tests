@@ -57,7 +57,7 @@ test "a job has all its memory until its last thread ends, and then it's gone" (
   put_process([:running])
   var jobs = Jobs.find([Entry { name: "a", pid: 10 }], Clock.now())
   put_process(threads)
-  jobs.update()
+  jobs.update_processes_and_progress()
 
   expected: List<Int> = if threads.all(it => it.has_ended) { [] } else { [8192] }
   expect jobs.measure().map(job => Int(job.reading.memory_bytes)) == expected

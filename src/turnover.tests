@@ -2,7 +2,7 @@
 import system { At, FakeLog }
 import unix { FakeProcess }
 import ./job_list { Entry }
-import ./jobs { Jobs }
+import ./jobs { Jobs, Readings }
 import ./pages { Machine, heap, is_anonymous, page_kib }
 import ./workstation
 
@@ -79,7 +79,7 @@ fn measure(machine: Machine, job: Int, events: [Event]) -> (Int, List<Machine>) 
   with Fs = edit live {
     entry = Entry { name: "a", pid: job_list.Pid(job) }
     var jobs = Jobs.find([entry], Clock.now())
-    bytes = jobs.recheck(jobs.measure())[0].reading.memory_bytes
+    bytes = jobs.recheck(Readings.of(jobs.measure()))[0].reading.memory_bytes
   }
 
   (bytes.ceil_div(page_kib * 1024), live.moments)

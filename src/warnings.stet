@@ -1,4 +1,4 @@
-// Logs a trouble that lasts, without repeating it at every look.
+// Logs a trouble that lasts, without repeating it each time that it's met.
 import system
 
 pub type Warnings { given: Set<Text> = Set() }

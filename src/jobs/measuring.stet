@@ -72,56 +72,62 @@ pub fn Jobs.measure(self) -> List<Measurement> {
   measured
 }
 
-spec fn has_reading_for(measured: [Measurement], entry: Entry) -> Bool {
-  any it in measured { it.reading.name == entry.name and it.pid == entry.pid }
-}
+// The readings so far, by each job's name and pid. Those say which job it is under any list.
+pub type Readings { by_job: Map<(Text, Int), Reading> }
 
-fn by_name_and_pid(measured: [Measurement]) -> Map<(Text, Int), Reading> {
-  claim every it in measured { result.has((it.reading.name, it.pid)) }
-  claim every key, reading in result {
+pub fn Readings.of(measured: [Measurement]) -> Readings {
+  claim every it in measured { result.by_job.has((it.reading.name, it.pid)) }
+  claim every key, reading in result.by_job {
     any it in measured { it.reading == reading and key == (it.reading.name, it.pid) }
   }
 
-  Map.of(measured, it => ((it.reading.name, it.pid), it.reading))
+  Readings { by_job: Map.of(measured, it => ((it.reading.name, it.pid), it.reading)) }
 }
 
-// Measures the jobs that the list has added since the others were.
-pub fn Jobs.measure_added(self, measured: [Measurement]) -> List<Measurement> {
-  // Between them, the two lists cover every job.
+fn Job.key(self) -> (Text, Int) { (@entry.name, @entry.pid) }
+
+// Adds a reading for each job that the list has added since the others were measured.
+pub fn Jobs.measure_added(self, known: Readings) -> Readings {
+  // Every job then has one, and the others are as they were.
   claim if succeeds {
-    every job in @running {
-      has_reading_for(measured, job.entry) or has_reading_for(result, job.entry)
+    (every job in @running { result.by_job.has(job.key()) })
+      and every key, reading in known.by_job { result.by_job.get(key) == reading }
+  }
+
+  // Each new one comes from measuring its own job.
+  claim if succeeds {
+    every key, reading in result.by_job {
+      known.by_job.has(key)
+        or any Job.measure(job, _) returned made { key == job.key() and reading == made.reading }
     }
   }
 
-  readings = by_name_and_pid(measured)
-  var added = List<Measurement>()
+  var by_job = copy known.by_job
   for job in @running {
-    if not readings.has((job.entry.name, job.entry.pid)) { added.push(job.measure(@processes)) }
+    if not by_job.has(job.key()) { by_job[job.key()] = job.measure(@processes).reading }
   }
 
-  added
+  Readings { by_job }
 }
 
-spec fn is_lowered(current: Measurement, job: Job, measured: [Measurement]) -> Bool {
+spec fn is_lowered(current: Measurement, job: Job, known: Readings) -> Bool {
   any memory.ceiling_bytes(members) returned ceiling {
-    members == job.family.living() and any earlier in measured {
-      earlier.reading.name == job.entry.name
-        and current.reading.memory_bytes == min(earlier.reading.memory_bytes, ceiling)
-    }
+    members == job.family.living()
+      and known.by_job.get(job.key()) is some(earlier)
+      and current.reading.memory_bytes == min(earlier.memory_bytes, ceiling)
   }
 }
 
 // Measuring a large pool takes seconds, so its readings may be out of date by the end, and another
 // try would be no better. This is quick. It leaves out the jobs that have ended or been dropped,
 // and holds each of the others to its ceiling and to its entry in the list in force.
-pub fn Jobs.recheck(edit self, measured: [Measurement]) -> List<Measurement> {
+pub fn Jobs.recheck(edit self, known: Readings) -> List<Measurement> {
   claim before memory.ceiling_bytes(_) { Jobs.update_processes returned _ }
 
   // Each job that's left keeps its one reading, under the name by which it would be stopped.
   claim if succeeds {
     result.map(it => it.reading.name)
-      == @running.filter(job => has_reading_for(measured, job.entry)).map(job => job.entry.name)
+      == @running.filter(job => known.by_job.has(job.key())).map(job => job.entry.name)
   }
 
   // The harm: no reading is of a job that has ended, goes by an older list, or has more memory than
@@ -129,17 +135,16 @@ pub fn Jobs.recheck(edit self, measured: [Measurement]) -> List<Measurement> {
   claim if succeeds {
     every it in result {
       any job in @running {
-        not job.has_ended() and it.is_of(job.entry) and is_lowered(it, job, measured)
+        not job.has_ended() and it.is_of(job.entry) and is_lowered(it, job, known)
       }
     }
   }
 
   @update_processes()  // The ceiling has to cover a worker that has replaced a measured one.
 
-  readings = by_name_and_pid(measured)
   var current = List<Measurement>()
   for job in @running {
-    earlier = readings.get((job.entry.name, job.entry.pid)) else continue
+    earlier = known.by_job.get(job.key()) else continue
     memory_bytes = min(earlier.memory_bytes, memory.ceiling_bytes(job.family.living()))
     current.push(job.measurement(Size(memory_bytes), earlier.can_signal))
   }
