@@ -143,8 +143,9 @@ test "a late answer about a job's old checkpoint isn't taken for its new one" {
   pause(1m)
   var watched = Jobs.find([Entry { ..a, checkpoint: "first" }], Clock.now())
   watched.update_processes_and_progress()
+  expect Checkpoints.start_next()?.display() == "first"
   _ = watched.adopt([Entry { ..a, checkpoint: "second" }], Clock.now())
-  Checkpoints.answer("first", Clock.now(), none)
+  Checkpoints.finish("first", Clock.now(), none)
   watched.collect_answers()
   expect watched.measure()[0].basis == :no_save
 }

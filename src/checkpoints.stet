@@ -1,13 +1,14 @@
-// Examines each checkpoint from a task of its own, so that one on a file server that has stopped
-// answering holds up nothing else.
+// Examines the checkpoints, as slow calls. A silent one delays a round by a second when it falls
+// silent, and holds an open file. Enough of them leave the others no turn, so those are silent too.
 //
-// A call that's overdue is left to finish, and that checkpoint gets no other meanwhile. Giving the
-// call up wouldn't free its thread, so each new try would cost another.
+// An Errand won't do here. There are many paths, jobs may share one, and the guard asks about them
+// all before it waits. So each question has its own deadline, and the answers are collected later.
 import cores
 import io
 import tasks
 import ./proc { ProcessId }
 import ./progress { Look }
+import ./slow_calls { Calls }
 
 const answer_limit = 1s
 
@@ -23,13 +24,12 @@ data Question { looks: Map<ProcessId, Look>, deadline: MonotonicTime }
 
 // Each of these is by the checkpoint's path, since a call on that can outlast the job that asked.
 pub type Inquiries {
-  open: Map<Text, Question> = Map(),
-  unstarted: Map<Text, Path> = Map(),
-  overdue: Set<Text> = Set(),
+  calls: Calls<Path> = Calls.new(),
+  open: Map<Text, Question> = Map(),  // those that are neither answered nor overdue
   finished: Map<(Text, ProcessId), Look> = Map(),
 }
 
-pub shared port Checkpoints = Inquiries { ask, collect, start_next, is_settled, answer }
+pub shared port Checkpoints = Inquiries { ask, collect, start_next, is_settled, finish }
 
 pub fn Inquiries.new() -> Inquiries { Inquiries {} }
 
@@ -37,15 +37,14 @@ pub fn Inquiries.new() -> Inquiries { Inquiries {} }
 // waiting, or the checkpoint is already being examined.
 fn Inquiries.ask(edit self, checkpoint: Path, job: ProcessId, look: Look) {
   path = checkpoint.display()
-  if @overdue.has(path) {
-    @finished[(path, job)] = Look { ..look, is_silent: true }
-  } else if edit @open.get(path) is some(question) {
-    if @unstarted.has(path) and not question.looks.has(job) { question.looks[job] = look }
-  } else {
+  if edit @open.get(path) is some(question) {
+    if @calls.is_unstarted(path) and not question.looks.has(job) { question.looks[job] = look }
+  } else if @calls.hand_over(path, checkpoint) {
     deadline = Clock.monotonic() + answer_limit
     @open[path] = Question { looks: Map.of_pairs([(job, look)]), deadline }
-    @unstarted[path] = checkpoint
     asked.wake_all()
+  } else {
+    @finished[(path, job)] = Look { ..look, is_silent: true }
   }
 }
 
@@ -54,7 +53,7 @@ fn Inquiries.collect(edit self) -> Map<(Text, ProcessId), Look> {
   now = Clock.monotonic()
   for path, question in @open {
     if now >= question.deadline {
-      _ = @overdue.add(path)
+      @calls.mark_overdue(path)
       for job, look in question.looks { @finished[(path, job)] = Look { ..look, is_silent: true } }
     }
   }
@@ -63,17 +62,12 @@ fn Inquiries.collect(edit self) -> Map<(Text, ProcessId), Look> {
   replace(edit @finished, Map())
 }
 
-fn Inquiries.start_next(edit self) -> Path? {
-  for path, _ in @unstarted { return @unstarted.swap_remove(copy path) }
-  none
-}
+fn Inquiries.start_next(edit self) -> Path? { @calls.start_next() }
 
 fn Inquiries.is_settled(self) -> Bool { @open.is_empty() }
 
-// An overdue answer is dropped, since there's no telling when it was true.
-fn Inquiries.answer(edit self, path: Str, modified: Moment?, failure: io.Error? = none) {
-  _ = @overdue.swap_remove(path)
-  if @open.swap_remove(path) is some(question) {
+fn Inquiries.finish(edit self, path: Str, modified: Moment?, failure: io.Error? = none) {
+  if @calls.finish(path) and @open.swap_remove(path) is some(question) {
     for job, look in question.looks {
       @finished[(copy path, job)] = Look { ..look, checkpoint_modified: modified, failure }
     }
@@ -108,7 +102,7 @@ pub fn answer_questions(spare_files: Int) {
         return
       }
 
-      Checkpoints.answer(path.display(), modified, failure)
+      Checkpoints.finish(path.display(), modified, failure)
     },
   )
 }

@@ -11,7 +11,8 @@ test "an answer goes with the look that asked for it, and not with a later one" 
   inquiries.ask("a", job, look(1))
   inquiries.ask("a", job, look(2))
   expect inquiries.collect().is_empty() and not inquiries.is_settled()
-  inquiries.answer("a", date)
+  _ = inquiries.start_next()
+  inquiries.finish("a", date)
   expect inquiries.collect().values() == [Look { ..look(1), checkpoint_modified: date }]
 }
 
@@ -27,7 +28,7 @@ test "a checkpoint isn't asked again while it's overdue, and that answer doesn't
 
   inquiries.ask("a", job, look(2))
   expect inquiries.is_settled() and inquiries.start_next() is none
-  inquiries.answer("a", date)
+  inquiries.finish("a", date)
   expect inquiries.collect().values() == [Look { ..look(2), is_silent: true }]
   inquiries.ask("a", job, look(3))
   expect inquiries.start_next()?.display() == "a"
@@ -40,6 +41,6 @@ test "jobs with one checkpoint share a call, unless it began before they asked" 
   expect inquiries.start_next()?.display() == "a"
   inquiries.ask("a", ProcessId { pid: 30, start_ticks: 0 }, look(3))
   expect inquiries.start_next() is none
-  inquiries.answer("a", date)
+  inquiries.finish("a", date)
   expect inquiries.collect().keys() == [("a", job), ("a", other_job)]
 }

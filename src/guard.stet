@@ -11,12 +11,13 @@ import ./follower { Follower }
 import ./job_list { JobList }
 import ./jobs { Jobs, Measurement, Readings }
 import ./kernel
-import ./list_file { ListFile, Tray }
+import ./list_file { ListFile }
 import ./outbox { Backlog, Diversion, Outbox }
 import ./record { Record }
 import ./report
-import ./scribe { Desk, Scribe }
+import ./scribe { Scribe }
 import ./search
+import ./slow_calls { Errand }
 import ./stopping
 import ./warnings { Warnings }
 
@@ -198,7 +199,7 @@ fn run_rounds(edit watched: Jobs, policy: Policy, log: Record) {
 fn run_diverted(take watched: Jobs, policy: Policy, log: Record)
     uses Outbox, ListFile, files, tasks, Clock, Timer, Random, Process, ProcessControl, programs,
       Log.implement, Stderr.implement {
-  with Log, Stderr = Diversion {}, Checkpoints = Inquiries.new(), Scribe = Desk.new() {
+  with Log, Stderr = Diversion {}, Checkpoints = Inquiries.new(), Scribe = Errand.new() {
     tasks.cancel_when(
       () => run_rounds(edit watched, policy, log),
       () => _ = tasks.all(
@@ -225,7 +226,7 @@ pub fn watch(
   load_list: concurrent fn() -> JobList fails settings.Invalid | cli.Error,
 ) {
   changed = tasks.Notify.new()
-  with Outbox = Backlog.new(changed), ListFile = Tray.new() {
+  with Outbox = Backlog.new(changed), ListFile = Errand.new() {
     if not policy.follows { return run_and_deliver(watched, policy, log, changed) }
 
     cores.each(2, core => {

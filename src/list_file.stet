@@ -1,65 +1,40 @@
-// Reads the list again whenever it's asked to, from a thread of its own, so that a file server that
-// has stopped answering holds up nothing else. A task wouldn't do: settings.load looks the path up
-// on its caller's thread, even inside cores.without_blocking.
-//
-// A read that's overdue is left to finish, and no other begins meanwhile.
+// Reads the list again, as a slow call. Its worker needs a thread of its own, and so a locked port.
+// A task wouldn't do: settings.load looks the path up on its caller's thread, even inside
+// cores.without_blocking.
 import cli
 import io
 import settings
 import tasks
 import ./job_list { Entry, JobList }
+import ./slow_calls { Errand }
 
 const answer_limit = 1s
 
 // No real list this long could be read in time, and trying could run the guard out of memory.
 const max_bytes = 64 << 20
 
-const asked = tasks.Notify.new()
-const answered = tasks.Notify.new()
-
 pub data SavedList { entries: List<Entry>, written: Moment }
 
 pub type Answer = read(SavedList) | bad(reason: Text) | silent
 
-pub type Tray { is_asked: Bool = false, is_overdue: Bool = false, answer: Answer? = none }
+pub data Reread {}  // The question is always the same.
 
-pub locked port ListFile = Tray { ask, start, finish, has_answer, take_answer }
-
-pub fn Tray.new() -> Tray { Tray {} }
-
-fn Tray.ask(edit self) {
-  if @is_overdue {
-    @answer = :silent
-  } else {
-    self = Tray { is_asked: true }
-    asked.wake_all()
-  }
+pub locked port ListFile = Errand<Reread, Answer> {
+  changed,
+  hand_over,
+  start_next,
+  finish,
+  has_answer,
+  take_answer,
 }
 
-fn Tray.start(edit self) -> Bool { replace(edit @is_asked, false) }
-
-// An answer to an earlier question is dropped, since the list may have been saved after it.
-fn Tray.finish(edit self, take answer: Answer) {
-  if not @is_overdue and not @is_asked { @answer = answer }
-  @is_overdue = false
-  answered.wake_all()
-}
-
-fn Tray.has_answer(self) -> Bool { @answer is not none }
-
-fn Tray.take_answer(edit self, is_due: Bool) -> Answer? {
-  if @answer is not none or not is_due { return @answer.take() }
-  @is_overdue = true
-  :silent
-}
-
-// Returns what the list holds now, or none if `patience` runs out before the answer is due. Only
-// the first question of a silence waits.
+// Returns what the list holds now, or none if `patience` runs out before the answer is due.
 pub fn read_in_time(patience: Duration = forever) -> Answer? {
   if patience <= 0s { return none }
-  ListFile.ask()
-  _ = answered.wait_until(min(patience, answer_limit), () => ListFile.has_answer())
-  ListFile.take_answer(patience >= answer_limit)
+  if not ListFile.hand_over(Reread {}) { return :silent }
+  _ = ListFile.changed().wait_until(min(patience, answer_limit), () => ListFile.has_answer())
+  if patience < answer_limit and not ListFile.has_answer() { return none }
+  ListFile.take_answer() else :silent
 }
 
 pub fn stat_of(list: Path) -> io.Stat {
@@ -92,7 +67,7 @@ fn read(path: Path, load: fn() -> JobList fails settings.Invalid | cli.Error) ->
 
 // Runs until it's canceled, and blocks its thread for as long as the disk does.
 pub fn answer_questions(path: Path, load: fn() -> JobList fails settings.Invalid | cli.Error) {
-  while asked.wait_until(() => ListFile.start()) {
+  while ListFile.changed().wait_for_item(() => ListFile.start_next()) is :ok(_) {
     ListFile.finish(read(path, load) catch e { :bad("{e}") })
   }
 }

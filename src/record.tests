@@ -3,12 +3,13 @@ import system { FakeDisk, FakeLog }
 import tasks
 import unix { FakeStderr }
 import ./scribe { Scribe }
+import ./slow_calls { Errand }
 import ./victims { Reading }
 
 with Fs, Disk, FileInfo, FileControl = FakeDisk.new(),
   Log = FakeLog.new(),
   Stderr = FakeStderr {},
-  Scribe = scribe.Desk.new()
+  Scribe = Errand.new()
 
 fn measurement(name: Str, unsaved_ms: Size) -> Measurement {
   Measurement { reading: Reading { name, memory_bytes: 8, unsaved_ms }, pid: 7, basis: :seen }

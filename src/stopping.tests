@@ -6,14 +6,15 @@ import ./checkpoints { Checkpoints }
 import ./job_list { Entry, JobList }
 import ./list_file { ListFile }
 import ./scribe { Scribe }
+import ./slow_calls { Errand }
 import ./workstation { Task, end, pause, put, signals_to }
 
 with Fs, Disk, FileInfo, FileControl = workstation.new_disk(),
   Process, ProcessControl = FakeProcess { live_pids: [10, 11, 12, 20] },
   Log = FakeLog.new(),
   Checkpoints = checkpoints.Inquiries.new(),
-  ListFile = list_file.Tray.new(),
-  Scribe = scribe.Desk.new()
+  ListFile = Errand.new(),
+  Scribe = Errand.new()
 
 fn two_jobs() -> Jobs {
   for task in [Task { pid: 10 }, Task { pid: 11, parent_pid: 10 }, Task { pid: 20 }] { put(task) }
