@@ -101,6 +101,9 @@ pub fn Jobs.update_processes(edit self) {
 fn Job.has_ended(self) -> Bool { @family.living().is_empty() }
 
 fn Job.update_processes(edit self, processes: ProcessTable, taken: Set<ProcessId>) {
+  claim @entry == old @entry and @family.root == old @family.root
+  claim @victim?.standing == (old @victim)?.standing
+
   @family.update(processes, taken)
   if @has_ended() and edit @request() is some(request) { request.note_exit(Clock.now()) }
 }
@@ -121,6 +124,7 @@ fn Jobs.update_progress(edit self) {
 // Catches up with the saves that the checkpoints have shown so far.
 pub fn Jobs.collect_answers(edit self) {
   claim are_same_jobs(@running, old @running)
+  claim @has_same_processes(old self)
 
   looks = Checkpoints.collect()
   for edit job in @departed { job.update_request(looks) }

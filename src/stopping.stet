@@ -101,6 +101,7 @@ pub fn stop(
     stopping.warn_of(watched.terminate())
   }
 
+  prove watched.has_as_victims(names) and watched.has_victims_only_in(names)
   stopping.wait_through_grace(edit watched, deadline, edit list, log)
   loop {
     // The victims are the named jobs, less any that a list has spared.
@@ -134,6 +135,8 @@ pub fn stop(
 // A victim may have saved just before it exited. A call on its checkpoint that was already under
 // way can't show that, so there may have to be another.
 fn collect_last_saves(edit watched: Jobs) {
+  claim watched.has_same_processes(old watched)
+
   for _ in 0..2 {
     if not watched.needs_another_look() { return }
     watched.look_for_saves()

@@ -85,6 +85,18 @@ pub spec fn Jobs.has_same_victims(self, earlier: Jobs) -> Bool {
   are_same_jobs(@running, earlier.running)
 }
 
+// Nothing that says whether a stop is over has changed since `earlier`.
+pub spec fn Jobs.has_same_processes(self, earlier: Jobs) -> Bool {
+  every job in @running {
+    any before in earlier.running {
+      job.entry == before.entry
+        and job.victim?.standing == before.victim?.standing
+        and identical(job.family, before.family)
+        and identical(job.out_of_reach, before.out_of_reach)
+    }
+  }
+}
+
 pub spec fn Jobs.has_same_list(self, earlier: Jobs) -> Bool { identical(@listed, earlier.listed) }
 
 // Visits each of this stop's victims once, even if it's spared or has ended.
