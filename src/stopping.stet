@@ -101,6 +101,7 @@ pub fn stop(
     stopping.warn_of(watched.terminate())
   }
 
+  // No list has been taken up yet. Without this step, the next loop's proof runs out of time.
   prove watched.has_as_victims(names) and watched.has_victims_only_in(names)
   stopping.wait_through_grace(edit watched, deadline, edit list, log)
   loop {
