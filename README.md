@@ -41,6 +41,8 @@ Build it with `stet build -o cheapest`.
 | `save_signal` | Optional. `"USR1"` or `"USR2"`, which asks the job to save before it's stopped. It needs a `checkpoint`, and doesn't affect the choice |
 | `protected` | If `true`, the job counts against the budget but is never stopped |
 
+A `~` in a checkpoint's path isn't expanded, so such a checkpoint is always missing.
+
 The list is read once, unless `watch` has `--follow`. Keep it outside the `--records` folder, since the guard refuses a list that it could edit itself.
 
 **A process that's orphaned before the guard has seen it escapes both the budget and the stop,** because a job isn't a control group. That goes for a daemon, and even for a process that a victim forks at SIGTERM: the victim is recorded as stopped, and its fork keeps the memory. List a daemon by its own pid. Otherwise have each parent wait for its children, or start the job under a process that adopts orphans and outlasts them (`PR_SET_CHILD_SUBREAPER`), and list that one. It has to ignore SIGTERM, so that it's still there to adopt them.
@@ -59,9 +61,10 @@ If the listed process has exited before the request, or the signal fails, the jo
 
 - **The grace must be long enough for a save,** and for the exit after it. It runs from the start of the stop. If it ends with no save, the job gets SIGKILL without a SIGTERM, even in the middle of saving.
 - **A checkpoint that's written in place looks saved too soon.** Its date changes at the first write, so SIGTERM cuts the save short, and may leave neither the old one nor the new. Write it under another name and rename it into place, or list a marker file that's touched afterward.
+- **A checkpoint that's a folder looks saved at its first temporary file,** so renaming a file into it doesn't help. List a marker file instead.
 - **The listed process has to handle the signal.** One that doesn't, such as a wrapper script, dies of it, and its workers then get SIGKILL when the grace ends.
 
-A new save is a change in the checkpoint's date, to one that's no more than 2 seconds before the request. So a save goes unnoticed if a file server's clock is further behind than that. And the guard can't tell who saved, so give each job a checkpoint of its own.
+A new save is a change in the checkpoint's date, to one that's no more than 2 seconds before the request. So a save goes unnoticed if a file server's clock is further behind than that. And the guard can't tell who saved, so give each job a checkpoint of its own. Nor can it tell why, so a routine save that ends just after the request is taken for the answer.
 
 ## Following the list
 
@@ -74,7 +77,7 @@ However long measuring takes, a good list that's saved 2 seconds or more before 
 - **A job whose entry is gone** no longer counts.
 - **A bad list is refused whole,** and the last good one stays in force. That's one that's missing, unreadable or invalid, a device or a file over 64 MiB. It's also one with a new entry that shares a process with another of its jobs, includes the guard, or started more than 2 seconds after the list was saved. The guard tries again every round, and reports a reason once while it lasts.
 
-**To rescue a victim,** protect or drop it at least 2 seconds before its grace ends. It has had SIGTERM or its `save_signal`, but gets no more signals in that stop. The guard waits for it until the grace ends, stops the other victims as usual, and then measures again, so another job may go in its place. From the first SIGKILL, changes wait until the stop is over.
+**To rescue a victim,** protect or drop it at least 2 seconds before its grace ends. It has had SIGTERM or its `save_signal`, but gets no more signals in that stop. The guard waits for it until the grace ends, stops the other victims as usual, and then measures again, so another job may go in its place. Nothing else is chosen until that stop is over, however the jobs grow. From the first SIGKILL, changes wait until the stop is over.
 
 ### Adding a job safely
 
@@ -118,6 +121,9 @@ There are limits to what the guard can see:
 - Where Linux hides a process's sharing, as it does from other users and before version 5.3, all its anonymous pages count in full. Run the guard as root to see everyone's.
 - A hidden process outside the job can go unnoticed as a holder of its workers' pages, and then they count for the workers' part of them, or in full in a reading during which a worker comes, goes or spawns a program. So can a stranger whose pages KSM has merged with the job's, before Linux 6.6.
 - Linux doesn't mark a child that uses its parent's own memory, as `vfork`'s does, so the guard goes by their having the same figures. A real fork has those too if its parent is a fork, and is then told apart by whether the parent is waiting for it. A fork that's still mistaken, as when it and its parent have both called `mlockall`, loses its own pages from the reading. The other mistake takes a bare `clone(CLONE_VM)` in a forked process, whose share can then count twice.
+- Where addresses aren't randomized, as under `setarch -R`, the orphans of another run of the same program can hide nearly all of a pool's memory.
+- Pages that a job has given back by `MADV_FREE` still count.
+- Two jobs that share data may be stopped one after the other, since the data only counts once the first has gone.
 - Pages that a process has written over a private mapping of a file count as anonymous. If it shares both written and unwritten pages of such mappings, and shares with the outside, some of its own may be missed.
 
 ## What counts as work
@@ -125,6 +131,8 @@ There are limits to what the guard can see:
 A job's work is the processor time of its processes, and of the children that they've waited for. Some can be missed:
 - If no process in the job waits for a child, as in a pool that ignores SIGCHLD, it only counts for the work that the guard saw it do.
 - If the guard couldn't tell that nobody would, as when a child is killed along with its parent, it may miss the work of brief children that end within one measurement of then.
+
+If the guard didn't see a save, such as one from before it started, it estimates the work since then as if the job had kept an even pace, and marks it as estimated. That can be far too low, as for a job that idled until it saved. And a save during a long measurement may not count for that choice.
 
 ## The record
 
