@@ -87,6 +87,7 @@ fn have_all_threads_ended(pid: Int) -> Bool {
 fn read_stat(pid: Int) -> ProcessStat? {
   path = "{pid}/stat"
   process = proc.parse_stat(try read_if_visible(path)) else fail io.error(in_proc(path), :invalid)
+  if process.id.pid != pid { fail io.error(in_proc(path), :invalid) }
   process
 }
 

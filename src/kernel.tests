@@ -41,6 +41,11 @@ test "a line that can't be parsed isn't taken for an exit" {
   expect processes() fails io.Error { reason: :invalid, .. }
 }
 
+test "a line for another pid is refused, since its pid could otherwise be signaled" {
+  io.save("/proc/11/stat", "{each(0, 1, 12)} )S 10 0 0 0 0 0 0 1 0 0 0 0 0 0 0 0 0 0 0")
+  expect processes() fails io.Error { reason: :invalid, .. }
+}
+
 test "memory is the process's share, or its ceiling if Linux doesn't give that" {
   process = processes()[0]
   expect share(process).bytes == 4096 and memory_ceiling(process) == 8192
